@@ -1,0 +1,97 @@
+// An hour of the schedule, and the two ways to change one: filler becomes a play, or a play becomes
+// filler.
+import json { Json }
+
+// The server finds the audio by these two names.
+pub data Play is Json { announcement: Text, dialect: Text }
+
+// An item has no id until the server has saved it. `rest` carries the fields that only the server
+// understands, so that a save doesn't lose them.
+pub data Item { id: Text?, kind: Text, seconds: u32, play: Play?, rest: json.Unknown }
+  where (kind == "announcement") == (play is not none), "only an announcement has a play, and must"
+
+pub Item is Json
+
+// The items run back to back from `start`. They needn't add up to 3,600 seconds.
+pub data Hour is Json { start: Moment, items: List<Item> }
+
+pub fn filler(seconds: u32) -> Item {
+  Item { id: none, kind: "filler", seconds, play: none, rest: json.Unknown.empty() }
+}
+
+pub fn announcement(play: Play, seconds: u32) -> Item {
+  Item { id: none, kind: "announcement", seconds, play, rest: json.Unknown.empty() }
+}
+
+pub fn Item.is_filler(self) -> Bool { @kind == "filler" }
+
+pub fn Hour.seconds(self) -> Int { @items.sum(item => Int(item.seconds)) }
+
+pub fn Hour.time_at(self, offset: Int) -> Moment { @start + 1s * offset }
+
+pub fn Hour.end(self) -> Moment { @time_at(@seconds()) }
+
+spec fn length(items: [Item]) -> Int { items.sum(item => Int(item.seconds)) }
+
+// The news, the shows and whatever else must stay put, each with the second at which it starts.
+spec fn programs(items: [Item]) -> [(Int, Item)] {
+  last = items.last() else return []
+  earlier = items[..items.size - 1]
+  if last.kind == "filler" or last.kind == "announcement" { return programs(earlier) }
+  programs(earlier) + [(length(earlier), last)]
+}
+
+// Returns the hour with a play in place of the music from `offset` on, which may span several
+// filler items. Returns none unless all of that stretch is filler.
+pub fn Hour.with_play(self, play: Play, offset: Size, seconds: u32) -> Hour? {
+  require seconds > 0
+  claim if result is some(hour) {
+    hour.start == @start and length(hour.items) == length(@items)
+  }
+
+  claim if result is some(hour) { identical(programs(hour.items), programs(@items)) }
+
+  play_end = offset + seconds
+  var items = List<Item>(), start = 0
+  for index, item in @items {
+    invariant start == length(@items[..index])
+    invariant length(items) == if offset < start < play_end { play_end } else { start }
+    invariant identical(programs(items), programs(@items[..index]))
+
+    end = start + item.seconds
+    if end <= offset or start >= play_end {
+      items.push(item)
+    } else {
+      if not item.is_filler() { return none }
+      if start < offset { items.push(Item { ..item, seconds: u32(offset - start) }) }
+      if start <= offset { items.push(announcement(play, seconds)) }
+      if end > play_end {
+        // When filler is cut in two, the first part keeps the id.
+        id = if start < offset { none } else { item.id }
+        items.push(Item { ..item, id, seconds: u32(end - play_end) })
+      }
+    }
+
+    start = end
+  }
+
+  if start < play_end { return none }
+  Hour { start: @start, items }
+}
+
+// Returns the hour with filler in place of the plays that have these ids.
+pub fn Hour.without_plays(self, ids: Set<Text>) -> Hour {
+  claim result.start == @start and length(result.items) == length(@items)
+  claim identical(programs(result.items), programs(@items))
+
+  var items = List<Item>()
+  for index, item in @items {
+    invariant length(items) == length(@items[..index])
+    invariant identical(programs(items), programs(@items[..index]))
+
+    is_named = item.play is not none and item.id is some(id) and ids.has(id)
+    items.push(if is_named { filler(item.seconds) } else { item })
+  }
+
+  Hour { start: @start, items }
+}

@@ -1,0 +1,37 @@
+// Short ways to write schedules in tests.
+import json
+import time
+import ./hours { Hour, Item, Play }
+
+// A time on 2027-03-01, such as "09:30" or "09:30:15".
+pub fn at(clock: Str) -> Moment {
+  seconds = if clock.size == 5 { ":00" } else { "" }
+  time.parse("2027-03-01T{clock}{seconds}Z") else panic("not a time of day")
+}
+
+// Reads a layout such as "news 300, storm/north 40, filler 200", where storm/north is a play of the
+// announcement storm in the dialect north. The items of the 09:00 hour get the ids 09:00#0,
+// 09:00#1…
+pub fn hour_of(start: Str, items_text: Str) -> Hour {
+  var items = List<Item>()
+  for part in items_text.split(',') {
+    (name, some(digits)) = part.trim().cut(' ') else panic("an item needs a length")
+    seconds = u32(digits.to_int() else panic("not a length"))
+    (first, dialect) = name.cut('/')
+    play = dialect.map(spoken => Play { announcement: first, dialect: spoken })
+    kind = if play is none { name } else { "announcement" }
+    items.push(Item { id: "{start}#{items.size}", kind, seconds, play, rest: json.Unknown.empty() })
+  }
+
+  Hour { start: at(start), items }
+}
+
+// The reverse of `hour_of`.
+pub fn layout(hour: Hour) -> Text {
+  hour.items
+    .map(item => match item.play {
+      some(play) => "{play.announcement}/{play.dialect} {item.seconds}"
+      none => "{item.kind} {item.seconds}"
+    })
+    .join(", ")
+}
