@@ -2,6 +2,7 @@
 import json
 import time
 import ./hours { Hour, Item, Play }
+import ./stations { AiredLog, Airing, Station }
 
 // A time on 2027-03-01, such as "09:30" or "09:30:15".
 pub fn at(clock: Str) -> Moment {
@@ -34,4 +35,13 @@ pub fn layout(hour: Hour) -> Text {
       none => "{item.kind} {item.seconds}"
     })
     .join(", ")
+}
+
+// A station whose log is empty and up to date.
+pub fn station_at(now: Str, take schedule: List<Hour>) -> Station {
+  Station { now: at(now), log: AiredLog { complete_until: at(now), aired: [] }, hours: schedule }
+}
+
+pub fn airing(announcement: Str, dialect: Str, clock: Str, item: Str? = none) -> Airing {
+  Airing { item, play: Play { announcement, dialect }, at: at(clock) }
 }

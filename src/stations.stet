@@ -1,0 +1,87 @@
+// What the server says about the station, and which plays count against a request.
+import json { Json }
+import ./hours { Hour, Play }
+
+// Nothing this close to air is changed, since the host is already cueing it.
+const lead_time = 2m
+
+// A live hour may run this late and still air its last plays.
+const overrun = 10m
+
+// `item` is the schedule's id for the play, or none if a host played it by hand.
+pub data Airing { item: Text?, play: Play, at: Moment }
+
+// Every play that began before `complete_until` is in `aired`. Later ones may be too.
+pub data AiredLog is Json { complete_until: Moment, aired: List<Airing> }
+
+// `now` is by the server's clock, which is the one that the broadcast follows.
+pub data Station { now: Moment, log: AiredLog, hours: List<Hour> }
+
+// A play at its place in the schedule. `hour` is an index into the station's hours.
+pub data Slot { hour: Size, item: Text?, play: Play, start: Moment, end: Moment }
+
+pub table Contradiction | message: LogLine {
+  log_ahead_of_clock    | "the aired log claims to be complete beyond the present"
+  hours_out_of_order    | "the hours are out of order, or one is repeated"
+  play_without_id       | "a scheduled play has no id"
+  repeated_id           | "two scheduled plays have the same id"
+}
+
+// In an hour that ended by this time, a play that isn't in the log was missed.
+pub fn AiredLog.settled_until(self) -> Moment { @complete_until - overrun }
+
+pub fn Station.open_from(self) -> Moment { @now + lead_time }
+
+// Returns the plays that aren't in the log and may yet be. That includes those whose time has
+// passed but whose hour isn't settled, since making one of them up could repeat a play that aired.
+pub fn Station.scheduled(self) -> List<Slot> {
+  logged = Set.of(@log.aired.filter_map(airing => airing.item))
+  var slots = List<Slot>()
+  for index, hour in @hours {
+    if hour.end() <= @log.settled_until() { continue }
+
+    var start = hour.start
+    for item in hour.items {
+      end = start + 1s * item.seconds
+      if item.play is some(play) and not (item.id is some(id) and logged.has(id)) {
+        slots.push(Slot { hour: index, item: item.id, play, start, end })
+      }
+
+      start = end
+    }
+  }
+
+  slots
+}
+
+// Returns the starts of each announcement's aired and scheduled plays, earliest first.
+pub fn Station.play_times(self) -> Map<Text, List<Moment>> {
+  var times = Map<Text, List<Moment>>()
+  for airing in @log.aired {
+    times.get_or_insert(airing.play.announcement, []).push(airing.at)
+  }
+
+  for slot in @scheduled() {
+    times.get_or_insert(slot.play.announcement, []).push(slot.start)
+  }
+
+  for _, edit starts in times { starts.sort() }
+  times
+}
+
+// Returns a reason why plays can't be counted safely from what the server sent, if there is one.
+pub fn Station.contradiction(self) -> Contradiction? {
+  if @log.complete_until > @now { return :log_ahead_of_clock }
+
+  var ids = Set<Text>()
+  for index, hour in @hours {
+    if index > 0 and hour.start <= @hours[index - 1].start { return :hours_out_of_order }
+    for item in hour.items {
+      if item.play is none { continue }
+      id = item.id else return :play_without_id
+      if not ids.add(id) { return :repeated_id }
+    }
+  }
+
+  none
+}

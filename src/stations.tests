@@ -1,0 +1,44 @@
+import ./samples { airing, at, hour_of, station_at }
+
+fn morning(now: Str) -> Station {
+  station_at(now, [hour_of("08:00", "news 300, storm/north 40, show 3260")])
+}
+
+test "a play that aired counts once, at the time that it aired" {
+  var station = morning(each("08:30", "12:00"))
+  station.log.aired = [airing("storm", "north", "08:07", "08:00#1")]
+  expect station.scheduled().is_empty()
+  expect station.play_times()["storm"] == [at("08:07")]
+}
+
+test "a play that a host made by hand counts beside the scheduled one" {
+  var station = morning("08:30")
+  station.log.aired = [airing("storm", "north", "08:20")]
+  expect station.play_times()["storm"] == [at("08:05"), at("08:20")]
+}
+
+test "an unlogged play is missed once the log is ten minutes past its hour" {
+  expect morning("09:09:59").scheduled().size == 1
+  expect morning("09:10:00").scheduled().is_empty()
+}
+
+test "a log that's behind doesn't make a play missed" {
+  var station = morning("12:00")
+  station.log.complete_until = at("08:00")
+  expect station.scheduled().map(slot => (slot.start, slot.end)) == [(at("08:05"), at("08:05:40"))]
+}
+
+test "what can't be counted safely is a contradiction" {
+  var station = morning("08:00")
+  expect station.contradiction() is none
+
+  wrong = each(Contradiction.all)
+  match wrong {
+    :log_ahead_of_clock => station.log.complete_until = at("08:00:01")
+    :hours_out_of_order => station.hours.push(hour_of(each("07:00", "08:00"), "show 3600"))
+    :play_without_id => station.hours[0].items[1].id = none
+    :repeated_id => station.hours[0].items.push(station.hours[0].items[1])
+  }
+
+  expect station.contradiction() == wrong
+}
