@@ -2,6 +2,7 @@
 import json
 import time
 import ./hours { Hour, Item, Play }
+import ./requests { Announcement, Recording }
 import ./stations { AiredLog, Airing, Station }
 
 // A time on 2027-03-01, such as "09:30" or "09:30:15".
@@ -44,4 +45,18 @@ pub fn station_at(now: Str, take schedule: List<Hour>) -> Station {
 
 pub fn airing(announcement: Str, dialect: Str, clock: Str, item: Str? = none) -> Airing {
   Airing { item, play: Play { announcement, dialect }, at: at(clock) }
+}
+
+// A weather announcement with one recording, of 40 seconds in north. Its community requested north
+// and south.
+pub fn wanted(id: Str, plays: Size, expires: Str) -> Announcement {
+  Announcement {
+    id,
+    kind: :weather,
+    community: "Igloolik",
+    dialects: ["north", "south"],
+    plays,
+    expires: at(expires),
+    recordings: [Recording { dialect: "north", seconds: 40 }],
+  }
 }

@@ -20,6 +20,9 @@ pub data Station { now: Moment, log: AiredLog, hours: List<Hour> }
 // A play at its place in the schedule. `hour` is an index into the station's hours.
 pub data Slot { hour: Size, item: Text?, play: Play, start: Moment, end: Moment }
 
+// A new version of the hour at this index.
+pub data Change { index: Size, hour: Hour }
+
 pub table Contradiction | message: LogLine {
   log_ahead_of_clock    | "the aired log claims to be complete beyond the present"
   hours_out_of_order    | "the hours are out of order, or one is repeated"
@@ -31,6 +34,8 @@ pub table Contradiction | message: LogLine {
 pub fn AiredLog.settled_until(self) -> Moment { @complete_until - overrun }
 
 pub fn Station.open_from(self) -> Moment { @now + lead_time }
+
+pub fn Station.apply(edit self, change: Change) { @hours[change.index] = change.hour }
 
 // Returns the plays that aren't in the log and may yet be. That includes those whose time has
 // passed but whose hour isn't settled, since making one of them up could repeat a play that aired.

@@ -1,0 +1,53 @@
+import ./samples { airing, at, hour_of, station_at, wanted }
+
+// Storm has two plays and expires at 10:10.
+fn is_allowed(station: Station, items: Str) -> Bool {
+  allows([wanted("storm", 2, "10:10")], station, Change { index: 0, hour: hour_of("10:00", items) })
+}
+
+fn plain_station(now: Str = "09:00") -> Station {
+  station_at(now, [hour_of("10:00", "filler 60, news 240, filler 600")])
+}
+
+fn may_become(items: Str) -> Bool { is_allowed(plain_station(), items) }
+
+test may_become {
+  "filler 60, news 240, storm/north 40, storm/south 40, filler 520" => true
+  "filler 60, news 240, storm/north 40, storm/south 40, storm/north 40, filler 480" => false
+  "filler 60, news 240, filler 260, storm/north 40, filler 300" => true
+  "filler 60, news 240, filler 261, storm/north 40, filler 299" => false
+  "filler 60, news 240, storm/west 40, filler 560"  => false
+  "filler 60, news 240, bingo/north 40, filler 560" => false
+  "filler 60, news 240, filler 601"                 => false
+  "filler 60, news 240, filler 599"                 => false
+  "filler 61, news 240, filler 599"                 => false
+  "filler 60, news 239, filler 601"                 => false
+  "filler 900"                                      => false
+}
+
+test "an hour can't be moved" {
+  station = plain_station()
+  moved = Hour { ..station.hours[0], start: at("10:01") }
+  expect not allows([], station, Change { index: 0, hour: moved })
+}
+
+test "plays in the log and in other hours count" {
+  items = "filler 60, news 240, storm/north 40, filler 560"
+  var station = plain_station()
+  station.log.aired = [airing("storm", "south", "08:00")]
+  expect is_allowed(station, items)
+
+  station.hours.push(hour_of("11:00", "storm/north 40"))
+  expect not is_allowed(station, items)
+}
+
+test "nothing is added or removed in the last two minutes" {
+  (now, is_in_time) = each(("09:58:00", true), ("09:58:01", false))
+  expect is_allowed(plain_station(now), "storm/north 60, news 240, filler 600") == is_in_time
+  expect is_allowed(station_at(now, [hour_of("10:00", "storm/north 40")]), "filler 40")
+    == is_in_time
+}
+
+test "an announcement that isn't in the file can't be removed" {
+  expect not is_allowed(station_at("09:00", [hour_of("10:00", "bingo/north 40")]), "filler 40")
+}
