@@ -1,0 +1,43 @@
+// The stretches of filler music that announcements may replace.
+import ./stations { Station }
+
+// Filler from `from` up to `to`, in seconds after `hour_start`. `hour` is an index into the
+// station's hours.
+pub data Gap { hour: Size, hour_start: Moment, from: Int, to: Int }
+
+pub fn Gap.time_at(self, offset: Int) -> Moment { @hour_start + 1s * offset }
+
+// Returns the gaps, earliest first. Filler items that follow one another make one gap.
+pub fn find(station: Station) -> List<Gap> {
+  var gaps = List<Gap>()
+  for index, hour in station.hours {
+    opens = (station.open_from() - hour.start).round_up(1s).seconds()
+
+    // If a host has overfilled an hour, the part that runs into the next one may never air.
+    closes = station.hours.get(index + 1).map(next => (next.start - hour.start).seconds())
+
+    var start = 0
+    for item in hour.items {
+      end = start + item.seconds
+      from = max(start, opens)
+      to = min(end, closes else end)
+      start = end
+      if not item.is_filler() or from >= to { continue }
+
+      if edit gaps.last() is some(last) and last.hour == index and last.to == from {
+        last.to = to
+      } else {
+        gaps.push(Gap { hour: index, hour_start: hour.start, from, to })
+      }
+    }
+  }
+
+  gaps
+}
+
+// Takes a play's seconds out of the gap at `index`, and keeps what's left on each side.
+pub fn use_up(edit gaps: List<Gap>, index: Size, offset: Int, seconds: Int) {
+  gap = gaps.remove(index)
+  if offset + seconds < gap.to { gaps.insert(index, Gap { ..gap, from: offset + seconds }) }
+  if gap.from < offset { gaps.insert(index, Gap { ..gap, to: offset }) }
+}

@@ -1,0 +1,39 @@
+import ./samples { hour_of, station_at }
+
+fn spans(gaps: [Gap]) -> Text {
+  gaps.map(gap => "{gap.hour}: {gap.from}-{gap.to}").join(", ")
+}
+
+test "songs in a row make one gap, but not across the news or two hours" {
+  station = station_at("09:00", [
+    hour_of("10:00", "filler 100, filler 50, news 3400, filler 50"),
+    hour_of("11:00", "filler 60, storm/north 40"),
+  ])
+  expect spans(find(station)) == "0: 0-150, 0: 3550-3600, 1: 0-60"
+}
+
+test "the hour that's on air opens two minutes ahead, at a whole second" {
+  var station = station_at("10:10", [hour_of("10:00", "filler 100, news 200, filler 3300")])
+  expect spans(find(station)) == "0: 720-3600"
+
+  station.now += 1ms
+  expect spans(find(station)) == "0: 721-3600"
+}
+
+test "filler that runs into the next hour isn't used" {
+  station =
+    station_at("09:00", [hour_of("10:00", "show 3500, filler 200"), hour_of("11:00", "news 300")])
+  expect spans(find(station)) == "0: 3500-3600"
+}
+
+fn left_after(offset: Int, seconds: Int) -> Text {
+  var gaps = find(station_at("09:00", [hour_of("10:00", "filler 100")]))
+  use_up(edit gaps, 0, offset, seconds)
+  spans(gaps)
+}
+
+test left_after {
+  0, 100 => ""
+  0, 40  => "0: 40-100"
+  30, 40 => "0: 0-30, 0: 70-100"
+}
