@@ -60,3 +60,10 @@ pub fn wanted(id: Str, plays: Size, expires: Str) -> Announcement {
     recordings: [Recording { dialect: "north", seconds: 40 }],
   }
 }
+
+// Hours from 10:00 on, all with the same layout.
+pub fn hours_from_ten(count: Int, items: Str) -> List<Hour> {
+  List.filled_by(count, index => hour_of("{10 + index}:00", items))
+}
+
+pub fn clock_of(moment: Moment) -> Text { time.format(moment)[11..16] }

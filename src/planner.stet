@@ -1,0 +1,140 @@
+// Chooses a time and a dialect for each play that's still owed.
+import ./gaps { Gap }
+import ./hours { Play }
+import ./requests { Announcement, Recording }
+import ./stations { Change, Station }
+
+// Repeats are spread over this long, unless the announcement or the schedule ends sooner.
+const day = 24h
+
+// A play goes at the start of a gap, which wastes none of it. So that repeats can be spread through
+// a long gap, it may also be broken into on the hour's ten-minute marks, after five minutes of
+// music.
+fn next_break(offset: Int) -> Int { (offset + 300).round_up(600) }
+
+// An announcement, with the starts of its plays so far, in order, and their count in each dialect.
+type Progress { announcement: Announcement, starts: List<Moment>, by_dialect: Map<Text, Int> }
+
+type Place { gap: Size, offset: Int, distance: Duration }
+
+type Booking { hour: Size, offset: Int, play: Play, seconds: Int }
+
+fn progress_so_far(announcements: [Announcement], station: Station) -> List<Progress> {
+  times = station.play_times()
+  plays = station.log.aired.map(airing => airing.play) + station.scheduled().map(slot => slot.play)
+  var counts = Map<Text, Map<Text, Int>>()
+  for play in plays {
+    counts.get_or_insert(play.announcement, Map()).increment(play.dialect)
+  }
+
+  announcements.map(announcement => Progress {
+    announcement,
+    starts: times.get(announcement.id) else [],
+    by_dialect: counts.get(announcement.id) else Map(),
+  })
+}
+
+fn Progress.is_complete(self) -> Bool { @starts.size >= @announcement.plays }
+
+// Returns the time between plays that would spread them evenly.
+fn Progress.spacing(self, opens: Moment, closes: Moment) -> Duration {
+  first = min(@starts.first() else opens, opens)
+  min(min(@announcement.expires, closes) - first, day) / @announcement.plays
+}
+
+fn Progress.distance_to_nearest(self, start: Moment) -> Duration {
+  next = @starts.partition_point(other => other < start)
+  var distance: Duration = forever
+  if next > 0 { distance = start - @starts[next - 1] }
+  if next < @starts.size { distance = min(distance, @starts[next] - start) }
+  distance
+}
+
+// Returns the earliest place that's `spacing` away from the other plays, or else the farthest.
+fn Progress.best_place(self, free: [Gap], seconds: Int, spacing: Duration) -> Place? {
+  var best: Place? = none
+  for index, gap in free {
+    var offset = gap.from
+    while offset + seconds <= gap.to {
+      if gap.time_at(offset + seconds) > @announcement.expires { return best }
+
+      place = Place { gap: index, offset, distance: @distance_to_nearest(gap.time_at(offset)) }
+      if place.distance >= spacing { return place }
+      if not (best is some(farthest) and farthest.distance >= place.distance) { best = place }
+      offset = next_break(offset)
+    }
+  }
+
+  best
+}
+
+// Prefers the dialect that has been heard least, among those that fit somewhere.
+fn Progress.next_play(self, free: [Gap], spacing: Duration) -> (Recording, Place)? {
+  var recordings = @announcement.usable_recordings()
+  recordings.sort_by(recording => @by_dialect.get(recording.dialect) else 0)
+  for recording in recordings {
+    if @best_place(free, recording.seconds, spacing) is some(place) { return (recording, place) }
+  }
+
+  none
+}
+
+// Every announcement gets one play before any gets a second, and so on. The least goes first.
+fn Progress.turn(self) -> (Int, Int, Int) {
+  (@starts.size, @announcement.kind.rank, @announcement.expires.micros())
+}
+
+fn book(announcements: [Announcement], station: Station) -> List<Booking> {
+  var free = gaps.find(station)
+  opens = free.first().map(gap => gap.time_at(gap.from)) else return []
+  closes = station.hours[station.hours.size - 1].end()
+
+  var waiting = progress_so_far(announcements, station), bookings = List<Booking>()
+  waiting.retain(progress => not progress.is_complete())
+  while waiting.find_min_by(progress => progress.turn()) is some(next) {
+    edit progress = waiting[next]
+    (recording, place) = progress.next_play(free, progress.spacing(opens, closes)) else {
+      _ = waiting.remove(next)
+      continue
+    }
+
+    gap = free[place.gap]
+    play = Play { announcement: progress.announcement.id, dialect: recording.dialect }
+    bookings.push(Booking {
+      hour: gap.hour,
+      offset: place.offset,
+      play,
+      seconds: recording.seconds,
+    })
+
+    gaps.use_up(edit free, place.gap, place.offset, recording.seconds)
+
+    start = gap.time_at(place.offset)
+    progress.starts.insert(progress.starts.partition_point(other => other < start), start)
+    progress.by_dialect.increment(recording.dialect)
+    if progress.is_complete() { _ = waiting.remove(next) }
+  }
+
+  bookings
+}
+
+// Returns one change for each hour that gains a play, earliest first.
+pub fn changes(announcements: [Announcement], station: Station) -> List<Change> {
+  bookings = book(announcements, station)
+
+  var changed = List<Change>()
+  for index, original in station.hours {
+    in_hour = bookings.filter(booking => booking.hour == index)
+    if in_hour.is_empty() { continue }
+
+    var hour = original
+    for booking in in_hour {
+      hour = hour.with_play(booking.play, Size(booking.offset), u32(booking.seconds))
+        else panic("a play was booked outside the filler")
+    }
+
+    changed.push(Change { index, hour })
+  }
+
+  changed
+}

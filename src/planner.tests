@@ -1,0 +1,81 @@
+import ./rules
+import ./samples { airing, at, clock_of, hour_of, hours_from_ten, station_at, wanted }
+
+const usual_hour = "news 300, filler 100, show 3200"
+
+// Returns all that's scheduled once the plan is applied.
+fn planned(announcements: [Announcement], take station: Station) -> Text {
+  plan = changes(announcements, station)
+  for change in plan {
+    expect rules.allows(announcements, station, change)
+    station.apply(change)
+  }
+
+  expect changes(announcements, station).is_empty()
+  station.scheduled()
+    .map(slot => "{clock_of(slot.start)} {slot.play.announcement}/{slot.play.dialect}")
+    .join(", ")
+}
+
+fn in_three_dialects(plays: Size, south_seconds: requests.RecordingSeconds) -> Announcement {
+  var storm = wanted("storm", plays, "23:00")
+  storm.recordings.push(Recording { dialect: "west", seconds: 30 })
+  storm.recordings.push(Recording { dialect: "south", seconds: south_seconds })
+  storm
+}
+
+test "repeats are spread up to the expiry or the schedule's end" {
+  station = station_at("09:00", hours_from_ten(12, usual_hour))
+  expect planned([wanted("storm", 3, "23:00")], station)
+    == "10:05 storm/north, 14:05 storm/north, 18:05 storm/north"
+  expect planned([wanted("storm", 3, "16:00")], station)
+    == "10:05 storm/north, 12:05 storm/north, 14:05 storm/north"
+}
+
+test "repeats are spread through one long stretch of music" {
+  expect planned(
+    [wanted("storm", 3, "23:00")],
+    station_at("09:00", hours_from_ten(1, "filler 3600")),
+  ) == "10:00 storm/north, 10:20 storm/north, 10:40 storm/north"
+}
+
+test "a repeat keeps its distance from a play that just aired, and changes dialect" {
+  var station = station_at("09:55", hours_from_ten(6, usual_hour))
+  station.log.aired = [airing("storm", "north", "09:50")]
+  expect planned([in_three_dialects(2, 45)], station) == "13:05 storm/south"
+}
+
+test "the requested dialects take turns, unless one fits nowhere" {
+  station = station_at("09:00", hours_from_ten(3, usual_hour))
+  expect planned([in_three_dialects(3, 100)], station)
+    == "10:05 storm/north, 11:05 storm/south, 12:05 storm/north"
+  expect planned([in_three_dialects(3, 101)], station)
+    == "10:05 storm/north, 11:05 storm/north, 12:05 storm/north"
+}
+
+test "a play may end at the moment of expiry, and no later" {
+  station = station_at("09:00", hours_from_ten(2, usual_hour))
+  expect planned([wanted("storm", 2, "10:05:40")], station) == "10:05 storm/north"
+  expect planned([wanted("storm", 2, each("10:05:39", "08:00"))], station) == ""
+}
+
+test "when time is short, each is heard once before any repeats, and weather goes first" {
+  birthday = Announcement { ..wanted("birthday", 2, "22:00"), kind: :family }
+  station = station_at("09:00", hours_from_ten(3, "filler 40, show 3560"))
+  expect planned([birthday, wanted("storm", 3, "23:00")], station)
+    == "10:00 storm/north, 11:00 birthday/north, 12:00 storm/north"
+}
+
+test "nothing is planned with no hours, no filler or no plays" {
+  storm = wanted("storm", 1, "23:00")
+  expect planned([storm], station_at("09:00", [])) == ""
+  expect planned([storm], station_at("09:00", [hour_of("10:00", "show 3600")])) == ""
+  expect planned([wanted("storm", 0, "23:00")], station_at("09:00", hours_from_ten(1, usual_hour)))
+    == ""
+}
+
+test "the largest number of plays and a distant expiry just use up the filler" {
+  storm = Announcement { ..wanted("storm", 1 << 56, "23:00"), expires: at("23:00") + forever * 250 }
+  expect planned([storm], station_at("09:00", hours_from_ten(1, usual_hour)))
+    == "10:05 storm/north, 10:05 storm/north"
+}
