@@ -13,12 +13,18 @@ const day = 24h
 fn next_break(offset: Int) -> Int { (offset + 300).round_up(600) }
 
 // An announcement, with the starts of its plays so far, in order, and their count in each dialect.
-type Progress { announcement: Announcement, starts: List<Moment>, by_dialect: Map<Text, Int> }
+type Progress {
+  announcement: Announcement,
+  shortest_seconds: Int,  // It needs a gap at least this long.
+  starts: List<Moment>,
+  by_dialect: Map<Text, Int>,
+}
 
 type Place { gap: Size, offset: Int, distance: Duration }
 
 type Booking { hour: Size, offset: Int, play: Play, seconds: Int }
 
+// Leaves out the announcements that have no usable recording.
 fn progress_so_far(announcements: [Announcement], station: Station) -> List<Progress> {
   times = station.play_times()
   plays = station.log.aired.map(airing => airing.play) + station.scheduled().map(slot => slot.play)
@@ -27,8 +33,11 @@ fn progress_so_far(announcements: [Announcement], station: Station) -> List<Prog
     counts.get_or_insert(play.announcement, Map()).increment(play.dialect)
   }
 
-  announcements.map(announcement => Progress {
+  announcements.filter_map(announcement => Progress {
     announcement,
+    shortest_seconds: try announcement.usable_recordings()
+      .map(recording => recording.seconds)
+      .min(),
     starts: times.get(announcement.id) else [],
     by_dialect: counts.get(announcement.id) else Map(),
   })
@@ -79,19 +88,26 @@ fn Progress.next_play(self, free: [Gap], spacing: Duration) -> (Recording, Place
   none
 }
 
-// Every announcement gets one play before any gets a second, and so on. The least goes first.
-fn Progress.turn(self) -> (Int, Int, Int) {
-  (@starts.size, @announcement.kind.rank, @announcement.expires.micros())
+// In rounds, every announcement gets one play before any gets a second, and so on.
+type Order = in_rounds | by_expiry
+
+// The announcement with the least key books its next play.
+fn Progress.turn(self, order: Order) -> (Int, Int, Int) {
+  expires = @announcement.expires.micros()
+  match order {
+    :in_rounds => (@starts.size, @announcement.kind.rank, expires)
+    :by_expiry => (expires, -@shortest_seconds, @starts.size)
+  }
 }
 
-fn book(announcements: [Announcement], station: Station) -> List<Booking> {
+fn book(announcements: [Announcement], station: Station, order: Order) -> List<Booking> {
   var free = gaps.find(station)
   opens = free.first().map(gap => gap.time_at(gap.from)) else return []
   closes = station.hours[station.hours.size - 1].end()
 
   var waiting = progress_so_far(announcements, station), bookings = List<Booking>()
   waiting.retain(progress => not progress.is_complete())
-  while waiting.find_min_by(progress => progress.turn()) is some(next) {
+  while waiting.find_min_by(progress => progress.turn(order)) is some(next) {
     edit progress = waiting[next]
     (recording, place) = progress.next_play(free, progress.spacing(opens, closes)) else {
       _ = waiting.remove(next)
@@ -118,9 +134,23 @@ fn book(announcements: [Announcement], station: Station) -> List<Booking> {
   bookings
 }
 
+fn plays_booked(bookings: [Booking], announcement: Announcement) -> Int {
+  bookings.count(booking => booking.play.announcement == announcement.id)
+}
+
+// Rounds are fair when time is short, but an announcement that could have gone elsewhere may take
+// another's only place. So booking by expiry wins if it fits more plays, at nobody's expense.
+fn best_bookings(announcements: [Announcement], station: Station) -> List<Booking> {
+  fair = book(announcements, station, :in_rounds)
+  tight = book(announcements, station, :by_expiry)
+  is_better = tight.size > fair.size
+    and announcements.all(wanted => plays_booked(tight, wanted) >= plays_booked(fair, wanted))
+  if is_better { tight } else { fair }
+}
+
 // Returns one change for each hour that gains a play, earliest first.
 pub fn changes(announcements: [Announcement], station: Station) -> List<Change> {
-  bookings = book(announcements, station)
+  bookings = best_bookings(announcements, station)
 
   var changed = List<Change>()
   for index, original in station.hours {

@@ -79,3 +79,28 @@ test "the largest number of plays and a distant expiry just use up the filler" {
   expect planned([storm], station_at("09:00", hours_from_ten(1, usual_hour)))
     == "10:05 storm/north, 10:05 storm/north"
 }
+
+test "a message that expires soon gets its only place, unless that costs the weather a play" {
+  birthday = Announcement { ..wanted("birthday", 1, "10:30"), kind: :family }
+  station = station_at("09:00", hours_from_ten(2, "filler 40, show 3560"))
+  expect planned([wanted("storm", 1, "23:00"), birthday], station)
+    == "10:00 birthday/north, 11:00 storm/north"
+  expect planned([wanted("storm", 2, "23:00"), birthday], station)
+    == "10:00 storm/north, 11:00 storm/north"
+}
+
+test "a short message leaves the only long gap to a long one" {
+  var flight = wanted("flight", 1, "23:00")
+  flight.recordings[0].seconds = 60
+  station = station_at("09:00", hours_from_ten(1, "filler 60, show 540, filler 40"))
+  expect planned([wanted("storm", 1, "23:00"), flight], station)
+    == "10:00 flight/north, 10:10 storm/north"
+}
+
+test "a long warning isn't traded for two short greetings" {
+  var storm = wanted("storm", 1, "23:00")
+  storm.recordings[0].seconds = 80
+  birthday = Announcement { ..wanted("birthday", 2, "10:30"), kind: :family }
+  station = station_at("09:00", hours_from_ten(1, "filler 80"))
+  expect planned([birthday, storm], station) == "10:00 storm/north"
+}
