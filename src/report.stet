@@ -1,0 +1,82 @@
+// What the command prints about the announcements in the file.
+import printf
+import time
+import ./hours { Play }
+import ./requests { Announcement }
+import ./stations { Station }
+import ./withdrawals { Withdrawal }
+
+// Why an announcement has fewer plays than were requested.
+table Shortfall | text: Str {
+  no_recording  | "no recording is in a dialect that the community requested"
+  expired       | "it has expired"
+  no_room       | "no room was left in the filler"
+  awaits_hours  | "it outlasts the published hours"
+}
+
+fn shortfall(announcement: Announcement, station: Station) -> Shortfall {
+  if announcement.usable_recordings().is_empty() { return :no_recording }
+  if announcement.expires <= station.now { return :expired }
+  if station.hours.all(hour => hour.end() < announcement.expires) { return :awaits_hours }
+  :no_room
+}
+
+fn timestamp(moment: Moment) -> Text { time.format(moment.round_down(1s)).replace(".000Z", "Z") }
+
+fn title(announcement: Announcement) -> Text {
+  "{announcement.id} ({announcement.kind.name}, {announcement.community})"
+}
+
+type Row { at: Moment, play: Play, remark: Text = "" }
+
+fn play_lines(announcements: [Announcement], rows: [Row]) -> List<Text> {
+  titles = Map.of(announcements, announcement => (announcement.id, title(announcement)))
+  rows.sorted_by(row => row.at).filter_map(row => {
+    name = try titles.get(row.play.announcement)
+    "{timestamp(row.at)}  {name} in {row.play.dialect}{row.remark}"
+  })
+}
+
+fn section(heading: Str, lines: [Text]) -> Text {
+  if lines.is_empty() { return "{heading}\n  none\n" }
+  "{heading}\n" + lines.map(line => "  {printf.replace_control_chars(line)}\n").join("")
+}
+
+pub fn text(announcements: [Announcement], station: Station, withdrawn: [Withdrawal]) -> Text {
+  aired = station.log.aired.map(airing => Row { at: airing.at, play: airing.play })
+  scheduled = station.scheduled().map(slot => Row {
+    at: slot.start,
+    play: slot.play,
+    remark: if slot.start < station.now { ": not in the aired log yet" } else { "" },
+  })
+
+  taken_out = withdrawn.map(taken => Row {
+    at: taken.slot.start,
+    play: taken.slot.play,
+    remark: ": {taken.reason.text}",
+  })
+
+  times = station.play_times()
+  var unfitted = List<Text>(), waiting = List<Text>()
+  for announcement in announcements {
+    missing = announcement.plays - (times.get(announcement.id)?.size else 0)
+    if missing <= 0 { continue }
+
+    reason = shortfall(announcement, station)
+    count = "{missing} of {announcement.plays.with_noun("play", "plays")}"
+    edit lines = if reason is :awaits_hours { waiting } else { unfitted }
+    lines.push(
+      "{title(announcement)}, {count} due by {timestamp(announcement.expires)}: {reason.text}"
+    )
+  }
+
+  var report = section("Aired", play_lines(announcements, aired))
+  report += section("Scheduled", play_lines(announcements, scheduled))
+  report += section("Couldn't fit before expiring", unfitted)
+  if not waiting.is_empty() { report += section("Waiting for later hours", waiting) }
+  if not taken_out.is_empty() {
+    report += section("Taken out", play_lines(announcements, taken_out))
+  }
+
+  report
+}

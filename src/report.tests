@@ -1,0 +1,51 @@
+import ./samples { airing, hour_of, station_at, wanted }
+
+test "the report lists what aired, what's scheduled and what's short, and why" {
+  var station = station_at("10:02", [
+    hour_of("10:00", "storm/north 40, storm/south 40, bingo/north 40, show 3440, storm/north 40"),
+  ])
+  station.log.aired = [
+    airing("storm", "north", "10:00:03", "10:00#0"),
+    airing("bingo", "north", "09:00"),
+    airing("flight", "north", "08:00"),
+  ]
+  announcements = [
+    wanted("storm", 4, "11:00"),
+    wanted("flight", 3, "10:02"),
+    Announcement { ..wanted("birthday", 1, "12:00"), kind: :family, dialects: ["west"] },
+    wanted("ice", 2, "11:00:01"),
+  ]
+
+  expect text(announcements, station, []) == """
+    Aired
+      2027-03-01T08:00:00Z  flight (weather, Igloolik) in north
+      2027-03-01T10:00:03Z  storm (weather, Igloolik) in north
+    Scheduled
+      2027-03-01T10:00:40Z  storm (weather, Igloolik) in south: not in the aired log yet
+      2027-03-01T10:59:20Z  storm (weather, Igloolik) in north
+    Couldn't fit before expiring
+      storm (weather, Igloolik), 1 of 4 plays due by 2027-03-01T11:00:00Z: no room was left in the filler
+      flight (weather, Igloolik), 2 of 3 plays due by 2027-03-01T10:02:00Z: it has expired
+      birthday (family, Igloolik), 1 of 1 play due by 2027-03-01T12:00:00Z: no recording is in a dialect that the community requested
+    Waiting for later hours
+      ice (weather, Igloolik), 2 of 2 plays due by 2027-03-01T11:00:01Z: it outlasts the published hours
+
+    """
+}
+
+test "a play that was taken out is listed, with syllabics kept and control characters replaced" {
+  announcements = [wanted("storm", 0, "11:00")]
+  before = station_at("09:00", [hour_of("10:00", "storm/ᐊᐃ\nᕕᓕᒃ 40")])
+  expect text(announcements, station_at("09:00", []), withdrawals.needed(announcements, before))
+    == """
+      Aired
+        none
+      Scheduled
+        none
+      Couldn't fit before expiring
+        none
+      Taken out
+        2027-03-01T10:00:00Z  storm (weather, Igloolik) in ᐊᐃ\u{fffd}ᕕᓕᒃ: the community didn't request this dialect
+
+      """
+}
