@@ -40,7 +40,8 @@ pub fn layout(hour: Hour) -> Text {
 
 // A station whose log is empty and up to date.
 pub fn station_at(now: Str, take schedule: List<Hour>) -> Station {
-  Station { now: at(now), log: AiredLog { complete_until: at(now), aired: [] }, hours: schedule }
+  log = AiredLog { complete_until: at(now), aired: [] }
+  Station { revision: "1", now: at(now), log, hours: schedule }
 }
 
 pub fn airing(announcement: Str, dialect: Str, clock: Str, item: Str? = none) -> Airing {

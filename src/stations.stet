@@ -14,8 +14,9 @@ pub data Airing { item: Text?, play: Play, at: Moment }
 // Every play that began before `complete_until` is in `aired`. Later ones may be too.
 pub data AiredLog is Json { complete_until: Moment, aired: List<Airing> }
 
-// `now` is by the server's clock, which is the one that the broadcast follows.
-pub data Station { now: Moment, log: AiredLog, hours: List<Hour> }
+// `now` is by the server's clock, which is the one that the broadcast follows. `revision` names
+// this version of the whole schedule.
+pub data Station { revision: Text, now: Moment, log: AiredLog, hours: List<Hour> }
 
 // A play at its place in the schedule. `hour` is an index into the station's hours.
 pub data Slot { hour: Size, item: Text?, play: Play, start: Moment, end: Moment }

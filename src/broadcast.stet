@@ -1,0 +1,42 @@
+// The broadcast server's API, which README.md describes.
+import error
+import json { Json }
+import settings
+import system
+import web
+import ./hours { Hour, Item }
+import ./stations { AiredLog, Change, Station }
+
+pub type Server { api: web.Client }
+
+pub data Schedule is Json { revision: Text, now: Moment, hours: List<Hour> }
+pub data SaveRequest is Json { revision: Text, items: List<Item> }
+pub data SaveReply is Json { revision: Text }
+
+pub fn configured_server() -> Server {
+  url = settings.url("BROADCAST_URL") else fail error.other("BROADCAST_URL isn't set")
+  var api = web.Client { site: web.site(url), retry: web.Retry { max_attempts: 3 } }
+  if settings.has("BROADCAST_TOKEN") { api.auth = web.bearer_from_env("BROADCAST_TOKEN", url) }
+  Server { api }
+}
+
+// The log is read first, and the schedule from where the log leaves off, so that a play which airs
+// between the two calls is still counted.
+pub fn Server.read_station(self) -> Station {
+  get = web.Request { max_body: system.no_limit }
+  log = @api.request("/aired", get).parse_json<AiredLog>()
+  schedule = @api.request("/hours?from={log.settled_until()}", get).parse_json<Schedule>()
+
+  station = Station { revision: schedule.revision, now: schedule.now, log, hours: schedule.hours }
+  if station.contradiction() is some(contradiction) { fail contradiction }
+  station
+}
+
+// Saves the hour if the schedule is still as it is in `station`, and returns the new revision. That
+// condition makes it harmless for the request to be repeated, or to arrive late.
+pub fn Server.save(self, station: Station, change: Change) -> Text {
+  body = json.encode(SaveRequest { revision: station.revision, items: change.hour.items })
+  put = web.Request { method: "PUT", body: :json(body) }
+  response = @api.request("/hours/{change.hour.start}", put)
+  response.parse_json<SaveReply>().revision
+}

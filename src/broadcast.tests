@@ -1,0 +1,44 @@
+import ./samples { airing, at, hour_of, layout, station_at }
+
+const log_json = `{"complete_until": "2027-03-01T09:00:00Z", "aired": [{"item": "a7", "at": "2027-03-01T08:05:00Z", "play": {"announcement": "storm", "dialect": "north"}}]}`
+
+const schedule_json = `{"revision": "r1", "now": "2027-03-01T09:00:02Z", "hours": [{"start": "2027-03-01T10:00:00Z", "items": [{"id": "n", "kind": "news", "seconds": 300}]}]}`
+
+fn server() -> Server {
+  Server { api: web.Client { site: web.site("https://radio.example") } }
+}
+
+test "the log and the schedule are read" {
+  var http = web.FakeHttp { replies: [web.reply(200, log_json), web.reply(200, schedule_json)] }
+  with Http = edit http {
+    station = server().read_station()
+    expect station.revision == "r1" and station.now == at("09:00:02")
+    expect station.log.aired == [airing("storm", "north", "08:05", "a7")]
+    expect station.hours.map(layout) == ["news 300"]
+  }
+}
+
+test "a log that's missing or damaged isn't taken for an empty one" {
+  reply = each(
+    web.reply(404),
+    web.reply(200, `{"complete_until": "2027-03-01T09:00:00Z"}`),
+    web.reply(200, log_json[..70]),
+  )
+  with Http = web.FakeHttp { replies: [reply, web.reply(200, schedule_json)] } {
+    expect server().read_station() fails error.Error { .. }
+  }
+}
+
+test "answers that contradict each other are refused" {
+  ahead = log_json.replace("09:00", "11:00")
+  with Http = web.FakeHttp { replies: [web.reply(200, ahead), web.reply(200, schedule_json)] } {
+    expect server().read_station() fails :log_ahead_of_clock
+  }
+}
+
+test "a save returns the new revision" {
+  station = station_at("09:00", [hour_of("10:00", "filler 40")])
+  with Http = web.FakeHttp { replies: [web.reply(200, `{"revision": "2"}`)] } {
+    expect server().save(station, Change { index: 0, hour: station.hours[0] }) == "2"
+  }
+}
