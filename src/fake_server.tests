@@ -1,0 +1,100 @@
+// A broadcast server for tests. It checks SPEC.md's rules at every save, in its own way.
+import json
+import time
+import server/scenarios { FakeResponse, PeerRequest, Peers }
+import ./broadcast { SaveReply, SaveRequest, Schedule }
+import ./hours { Hour, Item }
+import ./requests { Announcement }
+import ./stations { AiredLog, Airing }
+
+// A play airs when its time comes, unless that time is in `missed`.
+pub shared data FakeServer {
+  announcements: List<Announcement> = [],
+  schedule: List<Hour> = [],
+  missed: List<Moment> = [],
+  log_delay: Duration = 0s,
+  revision: Int = 0,
+}
+
+fn timed_items(hour: Hour) -> List<(Moment, Item)> {
+  List.filled_by(hour.items.size, index => {
+    (hour.start + 1s * hour.items[..index].sum(item => Int(item.seconds)), hour.items[index])
+  })
+}
+
+// All that listeners have heard or will hear.
+pub fn FakeServer.plays(self) -> List<Airing> { airings(@schedule, @missed) }
+
+fn airings(schedule: [Hour], missed: [Moment]) -> List<Airing> {
+  schedule.flat_map(timed_items)
+    .filter_map(((at, item)) => Airing { item: item.id, play: try item.play, at })
+    .filter(airing => not missed.has(airing.at))
+}
+
+fn news(hour: Hour) -> List<(Moment, Item)> {
+  timed_items(hour).filter(((_, item)) => item.kind is "news" | "show")
+}
+
+fn check_save(
+  announcements: [Announcement],
+  before: Hour,
+  after: Hour,
+  plays: [Airing],
+  now: Moment,
+) {
+  expect after.items.sum(item => Int(item.seconds)) == before.items.sum(item => Int(item.seconds))
+  expect news(after) == news(before)
+
+  for (start, item) in timed_items(after) {
+    play = item.play else continue
+    if timed_items(before).has((start, item)) { continue }
+
+    request = announcements.first_where(wanted => wanted.id == play.announcement)
+      else panic("nobody requested this")
+    expect now <= start and start + 1s * item.seconds <= request.expires
+    expect request.dialects.has(play.dialect)
+    expect request.recordings.any(
+      tape => tape.dialect == play.dialect and tape.seconds == item.seconds
+    )
+    expect plays.count(airing => airing.play.announcement == request.id) <= request.plays
+  }
+}
+
+pub FakeServer is Peers {
+  fn respond(edit self, request: PeerRequest) -> FakeResponse {
+    if request.header("authorization") != "Bearer placeholder" {
+      return FakeResponse { status: 401 }
+    }
+
+    match request.route {
+      ["GET", "aired"] => {
+        complete_until = request.at - @log_delay
+        aired = airings(@schedule, @missed).filter(airing => airing.at < complete_until)
+        FakeResponse { body: json.encode(AiredLog { complete_until, aired }) }
+      }
+      ["GET", "hours"] => {
+        from = time.parse(request.query["from"]) else panic("not a time")
+        coming = @schedule.filter(hour => hour.end() > from)
+        reply = Schedule { revision: "{@revision}", now: request.at, hours: coming }
+        FakeResponse { body: json.encode(reply) }
+      }
+      ["PUT", "hours", start] => {
+        sent = json.try_decode<SaveRequest>(request.body) else panic("not a save")
+        if sent.revision != "{@revision}" { return FakeResponse { status: 409 } }
+
+        index =
+          @schedule.find_where(hour => hour.start == time.parse(start)) else panic("no such hour")
+        @revision += 1
+        var after = Hour { start: @schedule[index].start, items: sent.items }
+        for position, edit item in after.items {
+          if item.id is none { item.id = "r{@revision}#{position}" }
+        }
+
+        before = replace(edit @schedule[index], after)
+        check_save(@announcements, before, after, airings(@schedule, @missed), request.at)
+        FakeResponse { body: json.encode(SaveReply { revision: "{@revision}" }) }
+      }
+      else => FakeResponse { status: 404 }
+    }
+  }
+}

@@ -1,0 +1,104 @@
+// These run the real main against the fake server. Each begins on 2027-03-01 at 09:00 UTC.
+import server/scenarios {
+  CommandResult, Peers, peer_address, run_command, set_peer, wait, write_file,
+}
+import ./fake_server { FakeServer }
+import ./samples { at, clock_of, hours_from_ten, layout }
+
+with scenarios
+with Peers = FakeServer { schedule: hours_from_ten(6, "news 300, filler 100, show 3200") }
+
+const storm_file = """
+  \{"communities": [\{"name": "Igloolik", "dialects": ["north", "south"]}],
+   "announcements": [\{
+     "id": "storm", "kind": "weather", "community": "Igloolik",
+     "plays": 3, "expires": "2027-03-01T16:00:00Z",
+     "recordings": [
+       \{"dialect": "west", "seconds": 30},
+       \{"dialect": "north", "seconds": 40},
+       \{"dialect": "south", "seconds": 45}]}]}
+  """
+
+// Writes the announcements file, and has the server hold each save to it.
+fn set_requests(file: Str) {
+  write_file("today.json", file)
+  Peers.announcements = requests.parse(file) catch _ { panic("not a valid file") }
+}
+
+fn with_server(story: fn()) {
+  variables: [Str] = ["BROADCAST_URL={peer_address("radio")}", "BROADCAST_TOKEN=placeholder"]
+  scenarios.run(main, autostart: false, settings: variables, () => {
+    set_requests(storm_file)
+    story()
+  })
+}
+
+// Runs the command, and returns the plays that listeners get in the whole day.
+fn patched_day() -> Text {
+  expect run_command("today.json").exit_code == 0
+  Peers.plays().map(airing => "{clock_of(airing.at)} {airing.play.dialect}").join(", ")
+}
+
+test "it swaps filler for plays and reports them, and a second run saves nothing" {
+  with_server(() => {
+    expect patched_day() == "10:05 north, 12:05 south, 14:05 north"
+    expect layout(Peers.schedule[0]) == "news 300, storm/north 40, filler 60, show 3200"
+
+    wait(90m)
+    stdout = """
+      Aired
+        2027-03-01T10:05:00Z  storm (weather, Igloolik) in north
+      Scheduled
+        2027-03-01T12:05:00Z  storm (weather, Igloolik) in south
+        2027-03-01T14:05:00Z  storm (weather, Igloolik) in north
+      Couldn't fit before expiring
+        none
+
+      """
+    expect run_command("today.json") == CommandResult { stdout }
+    expect Peers.revision == 3
+  })
+}
+
+test "a missed play is made up, and the one that aired isn't" {
+  with_server(() => {
+    _ = patched_day()
+    Peers.missed = [at("12:05")]
+    wait(4h + 15m)
+    expect patched_day() == "10:05 north, 14:05 north, 15:05 south"
+  })
+}
+
+test "nothing is repeated while the log is hours behind" {
+  with_server(() => {
+    day = patched_day()
+    Peers.log_delay = 4h
+    wait(4h + 15m)
+    expect patched_day() == day
+  })
+}
+
+test "when the expiry moves up, a late play comes out before its replacement goes in" {
+  with_server(() => {
+    _ = patched_day()
+    set_requests(storm_file.replace("16:00", "13:00"))
+    expect run_command("today.json").stdout.contains("Taken out\n  2027-03-01T14:05:00Z  storm")
+    expect patched_day() == "10:05 north, 11:05 north, 12:05 south"
+  })
+}
+
+test "a missing or wrong file exits with 2, and saves nothing" {
+  with_server(() => {
+    write_file("wrong.json", storm_file.replace("weather", "sport"))
+    run = run_command(each("", "missing.json", "wrong.json"))
+    expect run.exit_code == 2 and run.stdout == "" and Peers.revision == 0
+  })
+}
+
+test "a server that fails exits with 1, and prints no report" {
+  with_server(() => {
+    set_peer("radio", each(:down, :stall, :status(401), :status(500)))
+    run = run_command("today.json")
+    expect run.exit_code == 1 and run.stdout == "" and run.stderr.contains("safe to run again")
+  })
+}
