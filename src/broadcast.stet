@@ -13,6 +13,13 @@ pub data Schedule is Json { revision: Text, now: Moment, hours: List<Hour> }
 pub data SaveRequest is Json { revision: Text, items: List<Item> }
 pub data SaveReply is Json { revision: Text }
 
+// The schedule has changed since it was read, or the broadcast has reached the part to be changed.
+pub data Conflict {}
+
+pub Conflict is Shown {
+  fn text(self) -> LogLine { "the schedule changed before an hour could be saved" }
+}
+
 pub fn configured_server() -> Server {
   url = settings.url("BROADCAST_URL") else fail error.other("BROADCAST_URL isn't set")
   var api = web.Client { site: web.site(url), retry: web.Retry { max_attempts: 3 } }
@@ -37,6 +44,10 @@ pub fn Server.read_station(self) -> Station {
 pub fn Server.save(self, station: Station, change: Change) -> Text {
   body = json.encode(SaveRequest { revision: station.revision, items: change.hour.items })
   put = web.Request { method: "PUT", body: :json(body) }
-  response = @api.request("/hours/{change.hour.start}", put)
+  response = @api.request("/hours/{change.hour.start}", put) catch e {
+    if e.code == "409" { fail Conflict {} }
+    fail e
+  }
+
   response.parse_json<SaveReply>().revision
 }

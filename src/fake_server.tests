@@ -13,7 +13,10 @@ pub shared data FakeServer {
   schedule: List<Hour> = [],
   missed: List<Moment> = [],
   log_delay: Duration = 0s,
+  save_reply_delay: Duration = 0s,
   revision: Int = 0,
+  save_calls: Int = 0,
+  host_edits: Map<Int, Hour> = Map(),  // Each lands just before the save call with its number.
 }
 
 fn timed_items(hour: Hour) -> List<(Moment, Item)> {
@@ -33,6 +36,10 @@ fn airings(schedule: [Hour], missed: [Moment]) -> List<Airing> {
 
 fn news(hour: Hour) -> List<(Moment, Item)> {
   timed_items(hour).filter(((_, item)) => item.kind is "news" | "show")
+}
+
+fn begun(hour: Hour, now: Moment) -> List<(Moment, Item)> {
+  timed_items(hour).filter(((start, item)) => start < now and item.kind != "filler")
 }
 
 fn check_save(
@@ -80,19 +87,33 @@ pub FakeServer is Peers {
       }
       ["PUT", "hours", start] => {
         sent = json.try_decode<SaveRequest>(request.body) else panic("not a save")
+        @save_calls += 1
+        if @host_edits.get(@save_calls) is some(edited) {
+          for edit hour in @schedule {
+            if hour.start == edited.start { hour = copy edited }
+          }
+
+          @revision += 1
+        }
+
         if sent.revision != "{@revision}" { return FakeResponse { status: 409 } }
 
         index =
           @schedule.find_where(hour => hour.start == time.parse(start)) else panic("no such hour")
-        @revision += 1
         var after = Hour { start: @schedule[index].start, items: sent.items }
+        if begun(after, request.at) != begun(@schedule[index], request.at) {
+          return FakeResponse { status: 409 }
+        }
+
+        @revision += 1
         for position, edit item in after.items {
           if item.id is none { item.id = "r{@revision}#{position}" }
         }
 
         before = replace(edit @schedule[index], after)
         check_save(@announcements, before, after, airings(@schedule, @missed), request.at)
-        FakeResponse { body: json.encode(SaveReply { revision: "{@revision}" }) }
+        body = json.encode(SaveReply { revision: "{@revision}" })
+        FakeResponse { body, delay_ms: @save_reply_delay.ms() }
       }
       else => FakeResponse { status: 404 }
     }

@@ -1,10 +1,13 @@
 // Reads the station, plans its hours and saves them.
-import ./broadcast { Server }
+import tasks
+import ./broadcast { Conflict, Server }
 import ./planner
 import ./requests { Announcement }
 import ./rules
 import ./stations { Change, Station }
 import ./withdrawals { Withdrawal }
+
+const max_attempts = 10
 
 pub data Outcome { station: Station, withdrawn: List<Withdrawal> }
 
@@ -21,15 +24,43 @@ fn save_all(
   }
 }
 
-pub fn run(server: Server, announcements: [Announcement]) -> Outcome {
+// Adds the plays that it means to take out to `withdrawn`, even if it then fails.
+fn attempt(
+  server: Server,
+  announcements: [Announcement],
+  edit withdrawn: List<Withdrawal>,
+) -> Station {
   var station = server.read_station()
-  withdrawn = withdrawals.needed(announcements, station)
+
+  // An earlier attempt may not have got as far as these.
+  remaining = Set.of(station.hours.flat_map(hour => hour.items.map(item => item.id)))
+  withdrawn.retain(withdrawal => not remaining.has(withdrawal.slot.item))
+  needed = withdrawals.needed(announcements, station)
+  withdrawn.extend(needed)
 
   // Plays come out before their replacements go in, so that no count is exceeded between two saves.
-  removals = withdrawals.changes(station, withdrawn)
+  removals = withdrawals.changes(station, needed)
   save_all(server, announcements, edit station, removals)
   additions = planner.changes(announcements, station)
   save_all(server, announcements, edit station, additions)
 
-  Outcome { station, withdrawn }
+  station
+}
+
+// After a conflict everything is read and counted again, because the edit may have added or removed
+// a play. The hours that were saved already stay as they are.
+pub fn run(server: Server, announcements: [Announcement]) -> Outcome {
+  var withdrawn = List<Withdrawal>(), attempts = 0
+  loop {
+    attempts += 1
+    station = attempt(server, announcements, edit withdrawn) catch Conflict(conflict) {
+      if attempts == max_attempts { fail conflict }
+
+      // The pause is random, so that two runs don't keep colliding.
+      _ = tasks.sleep(1ms * (500 + Random.below(1000)))
+      continue
+    }
+
+    return Outcome { station, withdrawn }
+  }
 }
