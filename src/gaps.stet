@@ -16,18 +16,20 @@ pub fn find(station: Station) -> List<Gap> {
     // If a host has overfilled an hour, the part that runs into the next one may never air.
     closes = station.hours.get(index + 1).map(next => (next.start - hour.start).seconds())
 
-    var start = 0
+    var start = 0, is_in_gap = false
     for item in hour.items {
       end = start + item.seconds
       from = max(start, opens)
       to = min(end, closes else end)
       start = end
-      if not item.is_filler() or from >= to { continue }
 
-      if edit gaps.last() is some(last) and last.hour == index and last.to == from {
-        last.to = to
-      } else {
+      if not item.is_filler() {
+        is_in_gap = false
+      } else if is_in_gap {
+        gaps[gaps.size - 1].to = to
+      } else if from < to {
         gaps.push(Gap { hour: index, hour_start: hour.start, from, to })
+        is_in_gap = true
       }
     }
   }

@@ -12,6 +12,11 @@ test "songs in a row make one gap, but not across the news or two hours" {
   expect spans(find(station)) == "0: 0-150, 0: 3550-3600, 1: 0-60"
 }
 
+test "an item of no length still divides two gaps" {
+  station = station_at("09:00", [hour_of("10:00", "filler 5, news 0, filler 1")])
+  expect spans(find(station)) == "0: 0-5, 0: 5-6"
+}
+
 test "the hour that's on air opens two minutes ahead, at a whole second" {
   var station = station_at("10:10", [hour_of("10:00", "filler 100, news 200, filler 3300")])
   expect spans(find(station)) == "0: 720-3600"
