@@ -61,6 +61,11 @@ fn Progress.distance_to_nearest(self, start: Moment) -> Duration {
 
 // Returns the earliest place that's `spacing` away from the other plays, or else the farthest.
 fn Progress.best_place(self, free: [Gap], seconds: Int, spacing: Duration) -> Place? {
+  claim if result is some(place) {
+    place.gap < free.size
+      and free[place.gap].time_at(place.offset + seconds) <= @announcement.expires
+  }
+
   var best: Place? = none
   for index, gap in free {
     var offset = gap.from
@@ -79,6 +84,13 @@ fn Progress.best_place(self, free: [Gap], seconds: Int, spacing: Duration) -> Pl
 
 // Prefers the dialect that has been heard least, among those that fit somewhere.
 fn Progress.next_play(self, free: [Gap], spacing: Duration) -> (Recording, Place)? {
+  // Nobody is to hear a message that's out of date, or in a dialect that they didn't ask for.
+  claim if result is some((recording, place)) {
+    free[place.gap].time_at(place.offset + recording.seconds) <= @announcement.expires
+  }
+
+  claim if result is some((recording, _)) { @announcement.dialects.has(recording.dialect) }
+
   var recordings = @announcement.usable_recordings()
   recordings.sort_by(recording => @by_dialect.get(recording.dialect) else 0)
   for recording in recordings {
