@@ -32,6 +32,10 @@ fn attempt(
 ) -> Station {
   var station = server.read_station()
 
+  // The log may go back years, and a slow plan gives a host more time to edit first.
+  ids = Set.of(announcements.map(announcement => announcement.id))
+  station.log.aired.retain(airing => ids.has(airing.play.announcement))
+
   // An earlier attempt may not have got as far as these.
   remaining = Set.of(station.hours.flat_map(hour => hour.items.map(item => item.id)))
   withdrawn.retain(withdrawal => not remaining.has(withdrawal.slot.item))
