@@ -19,3 +19,26 @@
 4. No announcement is scheduled to end after it expires.
 5. No announcement is scheduled in a dialect that its community didn't request.
 6. A host's edit is never overwritten by a plan that was made before it.
+
+## Other rules
+- Times follow the server's clock, and are printed in UTC.
+- The hour that's on air can be changed, but nothing in the next two minutes is. A play there stays
+  and counts, even if it breaks a rule.
+- An unlogged play is missed once the log is complete to ten minutes past the end of its hour. Until
+  then it counts as scheduled, and is marked "not in the aired log yet".
+- A coming play that would end after expiry, is in an unrequested dialect or is over the number becomes
+  filler, whoever put it there, and is listed under "Taken out". Of those over the number, the latest go.
+- A play that a host deletes is scheduled again. Announcements that aren't in the file are left alone,
+  and aren't reported.
+- A first play goes in the earliest place. Repeats aim for even spacing over 24 hours, night included,
+  or up to the expiry or the schedule's end if that's sooner. They go closer, even back to back, rather
+  than be left out.
+- Each play uses the requested dialect that has had the fewest, unless that recording fits nowhere.
+- Every announcement gets one play before any gets a second, in the order weather, travel, family, and
+  then earliest expiry. Booking by expiry alone is used instead if it fits more and costs nobody a play.
+  Plays that are already saved aren't moved to make room, so a person might still find a tighter fit.
+- A recording is 1 to 3,600 seconds long. A play never spans two hours, or uses filler that overruns
+  into the next.
+- Plays that don't fit, but expire after the last published hour, are listed under "Waiting for later
+  hours".
+- A run gives up after ten conflicts.
