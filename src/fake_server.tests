@@ -12,6 +12,7 @@ pub shared data FakeServer {
   announcements: List<Announcement> = [],
   schedule: List<Hour> = [],
   missed: List<Moment> = [],
+  out_of_place: List<Airing> = [],  // These air too, as when a host plays an item early or late.
   log_delay: Duration = 0s,
   save_reply_delay: Duration = 0s,
   revision: Int = 0,
@@ -26,12 +27,13 @@ fn timed_items(hour: Hour) -> List<(Moment, Item)> {
 }
 
 // All that listeners have heard or will hear.
-pub fn FakeServer.plays(self) -> List<Airing> { airings(@schedule, @missed) }
+pub fn FakeServer.plays(self) -> List<Airing> { airings(@schedule, @missed, @out_of_place) }
 
-fn airings(schedule: [Hour], missed: [Moment]) -> List<Airing> {
-  schedule.flat_map(timed_items)
+fn airings(schedule: [Hour], missed: [Moment], out_of_place: [Airing]) -> List<Airing> {
+  in_place = schedule.flat_map(timed_items)
     .filter_map(((at, item)) => Airing { item: item.id, play: try item.play, at })
     .filter(airing => not missed.has(airing.at))
+  (in_place + out_of_place).sorted_by(airing => airing.at)
 }
 
 fn news(hour: Hour) -> List<(Moment, Item)> {
@@ -76,7 +78,8 @@ pub FakeServer is Peers {
     match request.route {
       ["GET", "aired"] => {
         complete_until = request.at - @log_delay
-        aired = airings(@schedule, @missed).filter(airing => airing.at < complete_until)
+        aired =
+          airings(@schedule, @missed, @out_of_place).filter(airing => airing.at < complete_until)
         FakeResponse { body: json.encode(AiredLog { complete_until, aired }) }
       }
       ["GET", "hours"] => {
@@ -111,7 +114,13 @@ pub FakeServer is Peers {
         }
 
         before = replace(edit @schedule[index], after)
-        check_save(@announcements, before, after, airings(@schedule, @missed), request.at)
+        check_save(
+          @announcements,
+          before,
+          after,
+          airings(@schedule, @missed, @out_of_place),
+          request.at,
+        )
         body = json.encode(SaveReply { revision: "{@revision}" })
         FakeResponse { body, delay_ms: @save_reply_delay.ms() }
       }

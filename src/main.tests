@@ -4,7 +4,7 @@ import server/scenarios {
   CommandResult, Peers, peer_address, run_command, set_peer, wait, write_file,
 }
 import ./fake_server { FakeServer }
-import ./samples { at, clock_of, hour_of, hours_from_ten, layout }
+import ./samples { airing, at, clock_of, hour_of, hours_from_ten, layout }
 
 with scenarios
 with Peers = FakeServer { schedule: hours_from_ten(6, "news 300, filler 100, show 3200") }
@@ -76,6 +76,20 @@ test "nothing is repeated while the log is hours behind" {
     Peers.log_delay = 4h
     wait(4h + 15m)
     expect patched_day() == day
+  })
+}
+
+test "a play isn't made up while its hour may be running late" {
+  with_server(() => {
+    set_requests(storm_file.replace(`"plays": 3`, `"plays": 1`))
+    Peers.schedule = [
+      hour_of("08:00", "show 3560, storm/north 40"),
+      hour_of("09:00", "filler 3600"),
+    ]
+    Peers.missed = [at("08:59:20")]
+    Peers.out_of_place = [airing("storm", "north", "09:09:59", "08:00#1")]
+    wait(each(5m, 9m + 55s))
+    expect patched_day() == "09:09 north"
   })
 }
 
