@@ -32,6 +32,21 @@ test "repeats are spread up to the expiry or the schedule's end" {
     == "10:05 storm/north, 12:05 storm/north, 14:05 storm/north"
 }
 
+test "repeats are spread over 24 hours, when the schedule and the announcement last longer" {
+  var station = station_at("09:00", [])
+  for index in 0..72 {
+    station.hours.push(hours.Hour {
+      ..hour_of("10:00", "filler 3600"),
+      start: at("10:00") + 1h * index,
+    })
+  }
+
+  storm = Announcement { ..wanted("storm", 1, "10:00"), expires: at("10:00") + 72h }
+  (plays, expected) = each((2, "[0, 12]"), (3, "[0, 8, 16]"), (4, "[0, 6, 12, 18]"))
+  plan = changes([Announcement { ..storm, plays }], station)
+  expect "{plan.map(change => change.index)}" == expected
+}
+
 test "repeats are spread through one long stretch of music" {
   expect planned(
     [wanted("storm", 3, "23:00")],
