@@ -4,6 +4,9 @@
 - **What is the broadcast server's real API?** SPEC.md gives none, so README.md defines one. Rule 3
   needs two things of it: one revision for the whole schedule, and a log that says how far it's
   complete. With a revision for each hour, two runs could put the same play in different hours.
+- **Can the server air an item twice?** It's assumed that it can, if a host plays the item more than two
+  minutes ahead of its place. If it can't, such a play counts twice until its hour is over, which may
+  cost the announcement a repeat.
 - **Where do the requests come from?** SPEC.md only reads the hours and the log from the server, so
   the announcements and each community's dialects come from a file.
 - **Is the number requested for each dialect, or for all together?** It's taken as the total, which
@@ -26,6 +29,9 @@
   and counts, even if it breaks a rule.
 - An unlogged play is missed once the log is complete to ten minutes past the end of its hour. Until
   then it counts as scheduled, and is marked "not in the aired log yet".
+- A play whose place is still to come counts as scheduled, even if its id is in the log. Once the place
+  has passed, an entry stands for it only if it has the same id and announcement, and is at most two
+  minutes early. So an item that a host airs ahead of its place counts both there and in its place.
 - A coming play that would end after expiry, is in an unrequested dialect or is over the number becomes
   filler, whoever put it there, and is listed under "Taken out". Of those over the number, the latest go.
 - A play that a host deletes is scheduled again. Announcements that aren't in the file are left alone,

@@ -43,7 +43,9 @@ It exits with 1 if it couldn't finish. The hours that it saved then stay, and it
 ## The server's API
 
 **`GET /aired`** returns the whole log. Every play that began before `complete_until` has to be in it.
-`item` is the play's id in the schedule, and is left out if a host played it by hand.
+`item` is the play's id in the schedule, and is left out if a host played it by hand. An item that
+airs twice has two entries. One that airs from two minutes before its place onward has used that
+place, and the server mustn't air it from there again.
 
 ```json
 {"complete_until": "2027-03-01T09:00:00Z", "aired": [

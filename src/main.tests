@@ -93,6 +93,35 @@ test "a play isn't made up while its hour may be running late" {
   })
 }
 
+// Schedules a play for 09:28, and has a host air that very item at 09:06:40.
+fn play_ahead_of_place(plays: Int) {
+  set_requests(storm_file.replace(`"plays": 3`, "\"plays\": {plays}"))
+  Peers.schedule.insert(0, hour_of("09:00", "show 1680, storm/north 40, show 1880"))
+  Peers.out_of_place = [airing("storm", "north", "09:06:40", "09:00#1")]
+  wait(10m)
+}
+
+test "a play that aired ahead of its place comes out, if airing again would be one too many" {
+  with_server(() => {
+    play_ahead_of_place(1)
+    expect run_command("today.json").stdout.contains("Taken out\n  2027-03-01T09:28:00Z  storm")
+    expect patched_day() == "09:06 north"
+  })
+}
+
+test "a play that aired ahead of its place counts there too, even while the log is behind" {
+  with_server(() => {
+    play_ahead_of_place(2)
+    expect run_command("today.json").stdout.contains("Scheduled\n  2027-03-01T09:28:00Z  storm")
+
+    Peers.log_delay = 10m
+    for _ in 0..4 {
+      wait(20m)
+      expect patched_day() == "09:06 north, 09:28 north"
+    }
+  })
+}
+
 test "when the expiry moves up, a late play comes out before its replacement goes in" {
   with_server(() => {
     _ = patched_day()

@@ -8,6 +8,9 @@ const lead_time = 2m
 // A live hour may run this late and still air its last plays.
 const overrun = 10m
 
+// A live hour may run this early. An item that aired sooner than that may air again in its place.
+const head_start = 2m
+
 // `item` is the schedule's id for the play, or none if a host played it by hand.
 pub data Airing { item: Text?, play: Play, at: Moment }
 
@@ -38,10 +41,30 @@ pub fn Station.open_from(self) -> Moment { @now + lead_time }
 
 pub fn Station.apply(edit self, change: Change) { @hours[change.index] = change.hour }
 
-// Returns the plays that aren't in the log and may yet be. That includes those whose time has
-// passed but whose hour isn't settled, since making one of them up could repeat a play that aired.
+// When each item last aired, by its id and its announcement.
+type LatestAirings = Map<(Text, Text), Moment>
+
+fn AiredLog.latest_airings(self) -> LatestAirings {
+  var latest = LatestAirings()
+  for airing in @aired {
+    id = airing.item else continue
+    key = (id, airing.play.announcement)
+    latest[key] = max(latest.get(key) else airing.at, airing.at)
+  }
+
+  latest
+}
+
+fn Slot.is_logged(self, latest: LatestAirings) -> Bool {
+  id = @item else return false
+  latest.get((id, @play.announcement)) is some(at) and at >= @start - head_start
+}
+
+// Returns the plays that may yet be added to the log. That's all whose place is still to come,
+// whatever the log says. It's also the unlogged ones whose time has passed but whose hour isn't
+// settled, since making one of them up could repeat a play that aired.
 pub fn Station.scheduled(self) -> List<Slot> {
-  logged = Set.of(@log.aired.filter_map(airing => airing.item))
+  latest = @log.latest_airings()
   var slots = List<Slot>()
   for index, hour in @hours {
     if hour.end() <= @log.settled_until() { continue }
@@ -49,8 +72,9 @@ pub fn Station.scheduled(self) -> List<Slot> {
     var start = hour.start
     for item in hour.items {
       end = start + 1s * item.seconds
-      if item.play is some(play) and not (item.id is some(id) and logged.has(id)) {
-        slots.push(Slot { hour: index, item: item.id, play, start, end })
+      if item.play is some(play) {
+        slot = Slot { hour: index, item: item.id, play, start, end }
+        if start >= @now or not slot.is_logged(latest) { slots.push(slot) }
       }
 
       start = end

@@ -11,6 +11,36 @@ test "a play that aired counts once, at the time that it aired" {
   expect station.play_times()["storm"] == [at("08:07")]
 }
 
+// Whether the 08:05 play is still scheduled, with its id in the log at that time.
+fn is_still_scheduled(now: Str, logged: Str) -> Bool {
+  var station = morning(now)
+  station.log.aired = [airing("storm", "north", logged, "08:00#1")]
+  not station.scheduled().is_empty()
+}
+
+test is_still_scheduled {
+  "08:01", "08:00"    => true
+  "08:05", "08:04"    => true
+  "08:01", "23:00"    => true
+  "08:30", "08:02:59" => true
+  "08:30", "08:03"    => false
+  "08:05:01", "08:05" => false
+  "09:10", "08:00"    => false
+}
+
+test "an item that aired early and then in its place counts twice, in any order of the log" {
+  var station = morning("08:30")
+  (first, second) = each(("08:00", "08:05"), ("08:05", "08:00"))
+  station.log.aired = [first, second].map(clock => airing("storm", "north", clock, "08:00#1"))
+  expect station.play_times()["storm"] == [at("08:00"), at("08:05")]
+}
+
+test "another announcement's entry doesn't stand for a play, even with its id" {
+  var station = morning("08:30")
+  station.log.aired = [airing("flight", "north", "08:05", "08:00#1")]
+  expect station.play_times()["storm"] == [at("08:05")]
+}
+
 test "a play that a host made by hand counts beside the scheduled one" {
   var station = morning("08:30")
   station.log.aired = [airing("storm", "north", "08:20")]
