@@ -41,6 +41,20 @@ spec fn programs(items: [Item]) -> [(Int, Item)] {
   programs(earlier) + [(length(earlier), last)]
 }
 
+// The plays, each with the second at which it starts.
+pub spec fn plays(items: [Item]) -> [(Int, Item)] {
+  last = items.last() else return []
+  earlier = items[..items.size - 1]
+  if last.play is none { return plays(earlier) }
+  plays(earlier) + [(length(earlier), last)]
+}
+
+spec fn inserted(others: [(Int, Item)], offset: Int, item: Item) -> [(Int, Item)] {
+  others.filter(other => other.0 <= offset)
+    + [(offset, item)]
+    + others.filter(other => other.0 > offset)
+}
+
 // Returns the hour with a play in place of the music from `offset` on, which may span several
 // filler items. Returns none unless all of that stretch is filler.
 pub fn Hour.with_play(self, play: Play, offset: Size, seconds: u32) -> Hour? {
@@ -51,12 +65,26 @@ pub fn Hour.with_play(self, play: Play, offset: Size, seconds: u32) -> Hour? {
 
   claim if result is some(hour) { identical(programs(hour.items), programs(@items)) }
 
+  // The play lands at `offset`, and the other plays are unchanged at the same second.
+  claim if result is some(hour) {
+    identical(plays(hour.items), inserted(plays(@items), offset, announcement(play, seconds)))
+  }
+
   play_end = offset + seconds
   var items = List<Item>(), start = 0
   for index, item in @items {
     invariant start == length(@items[..index])
     invariant length(items) == if offset < start < play_end { play_end } else { start }
     invariant identical(programs(items), programs(@items[..index]))
+    invariant if start <= offset {
+      every other in plays(@items[..index]) { other.0 <= offset }
+    }
+
+    invariant if start <= offset {
+      identical(plays(items), plays(@items[..index]))
+    } else {
+      identical(plays(items), inserted(plays(@items[..index]), offset, announcement(play, seconds)))
+    }
 
     end = start + item.seconds
     if end <= offset or start >= play_end {
@@ -79,15 +107,23 @@ pub fn Hour.with_play(self, play: Play, offset: Size, seconds: u32) -> Hour? {
   Hour { start: @start, items }
 }
 
+spec fn unnamed(all: [(Int, Item)], ids: Set<Text>) -> [(Int, Item)] {
+  all.filter(((_, item)) => not (item.id is some(id) and ids.has(id)))
+}
+
 // Returns the hour with filler in place of the plays that have these ids.
 pub fn Hour.without_plays(self, ids: Set<Text>) -> Hour {
   claim result.start == @start and length(result.items) == length(@items)
   claim identical(programs(result.items), programs(@items))
 
+  // Just the named plays come out, and the others are unchanged at the same second.
+  claim identical(plays(result.items), unnamed(plays(@items), ids))
+
   var items = List<Item>()
   for index, item in @items {
     invariant length(items) == length(@items[..index])
     invariant identical(programs(items), programs(@items[..index]))
+    invariant identical(plays(items), unnamed(plays(@items[..index]), ids))
 
     is_named = item.play is not none and item.id is some(id) and ids.has(id)
     items.push(if is_named { filler(item.seconds) } else { item })
