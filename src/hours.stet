@@ -31,7 +31,16 @@ pub fn Hour.time_at(self, offset: Int) -> Moment { @start + 1s * offset }
 
 pub fn Hour.end(self) -> Moment { @time_at(@seconds()) }
 
-spec fn length(items: [Item]) -> Int { items.sum(item => Int(item.seconds)) }
+// Like all arithmetic on times, this stops at the last Moment that there is.
+pub spec fn seconds_after(start: Moment, seconds: Int) -> Moment {
+  opaque
+
+  claim result.micros() == min(start.micros() + 1_000_000 * max(seconds, 0), 1 << 59)
+
+  start + 1s * min(max(seconds, 0), Int.max_value())
+}
+
+pub spec fn length(items: [Item]) -> Int { items.sum(item => Int(item.seconds)) }
 
 // The news, the shows and whatever else must stay put, each with the second at which it starts.
 spec fn programs(items: [Item]) -> [(Int, Item)] {

@@ -1,5 +1,8 @@
 // What the server says about the station, and which plays count against a request.
 import json { Json }
+import ./counting {
+  aired_count, all_pending, all_slots, has_aired, pending, slot_count, total_plays,
+}
 import ./hours { Hour, Play }
 
 // Nothing this close to air is changed, since the host is already cueing it.
@@ -41,12 +44,51 @@ pub fn Station.open_from(self) -> Moment { @now + lead_time }
 
 pub fn Station.apply(edit self, change: Change) { @hours[change.index] = change.hour }
 
+// Returns every play in the hour at this index, whether or not it has aired.
+pub fn slots_in(index: Size, hour: Hour) -> List<Slot> {
+  claim result == all_slots(index, hour.start, hour.items)
+
+  var slots = List<Slot>(), start = hour.start
+  for position, item in hour.items {
+    invariant start == hours.seconds_after(hour.start, hours.length(hour.items[..position]))
+    invariant slots == all_slots(index, hour.start, hour.items[..position])
+
+    end = start + 1s * item.seconds
+    if item.play is some(play) {
+      slots.push(Slot { hour: index, item: item.id, play, start, end })
+    }
+
+    start = end
+  }
+
+  slots
+}
+
 // When each item last aired, by its id and its announcement.
 type LatestAirings = Map<(Text, Text), Moment>
 
+spec fn is_latest(latest: LatestAirings, aired: [Airing]) -> Bool {
+  (every airing in aired {
+    if airing.item is some(id) {
+      latest.get((id, airing.play.announcement)) is some(at) and at >= airing.at
+    }
+  })
+    and every key: (Text, Text) {
+      if latest.get(key) is some(at) {
+        any airing in aired {
+          airing.item == key.0 and airing.play.announcement == key.1 and airing.at == at
+        }
+      }
+    }
+}
+
 fn AiredLog.latest_airings(self) -> LatestAirings {
+  claim is_latest(result, @aired)
+
   var latest = LatestAirings()
-  for airing in @aired {
+  for index, airing in @aired {
+    invariant is_latest(latest, @aired[..index])
+
     id = airing.item else continue
     key = (id, airing.play.announcement)
     latest[key] = max(latest.get(key) else airing.at, airing.at)
@@ -64,38 +106,55 @@ fn Slot.is_logged(self, latest: LatestAirings) -> Bool {
 // whatever the log says. It's also the unlogged ones whose time has passed but whose hour isn't
 // settled, since making one of them up could repeat a play that aired.
 pub fn Station.scheduled(self) -> List<Slot> {
+  claim result == all_pending(@hours, @now, @log)
+
   latest = @log.latest_airings()
   var slots = List<Slot>()
   for index, hour in @hours {
+    invariant slots == all_pending(@hours[..index], @now, @log)
+
     if hour.end() <= @log.settled_until() { continue }
-
-    var start = hour.start
-    for item in hour.items {
-      end = start + 1s * item.seconds
-      if item.play is some(play) {
-        slot = Slot { hour: index, item: item.id, play, start, end }
-        if start >= @now or not slot.is_logged(latest) { slots.push(slot) }
-      }
-
-      start = end
+    in_hour = slots_in(index, hour)
+    prove every slot in in_hour {
+      (slot.start >= @now or not slot.is_logged(latest)) == not has_aired(slot, @now, @log)
     }
+
+    unlogged = in_hour.filter(slot => slot.start >= @now or not slot.is_logged(latest))
+    prove unlogged == pending(index, hour, @now, @log)
+    slots.append(unlogged)
   }
 
   slots
 }
 
+spec fn size_at(times: Map<Text, List<Moment>>, id: Text) -> Int { times.get(id)?.size else 0 }
+
 // Returns the starts of each announcement's aired and scheduled plays, earliest first.
 pub fn Station.play_times(self) -> Map<Text, List<Moment>> {
+  claim every id: Text { size_at(result, id) == total_plays(self, id) }
+
   var times = Map<Text, List<Moment>>()
-  for airing in @log.aired {
+  for index, airing in @log.aired {
+    invariant every id: Text { size_at(times, id) == aired_count(@log.aired[..index], id) }
+
     times.get_or_insert(airing.play.announcement, []).push(airing.at)
   }
 
-  for slot in @scheduled() {
+  slots = @scheduled()
+  for index, slot in slots {
+    invariant every id: Text {
+      size_at(times, id) == aired_count(@log.aired, id) + slot_count(slots[..index], id)
+    }
+
     times.get_or_insert(slot.play.announcement, []).push(slot.start)
   }
 
-  for _, edit starts in times { starts.sort() }
+  for _, edit starts in times {
+    invariant every id: Text { size_at(times, id) == total_plays(self, id) }
+
+    starts.sort()
+  }
+
   times
 }
 
