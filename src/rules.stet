@@ -9,14 +9,21 @@ pub fn allows(announcements: [Announcement], before: Station, change: Change) ->
   after.apply(change)
 
   scheduled = after.scheduled()
-  old_plays = before.scheduled().filter(slot => slot.hour == change.index)
-  new_plays = scheduled.filter(slot => slot.hour == change.index)
+  old_plays = stations.slots_in(change.index, before.hours[change.index])
+  new_plays = stations.slots_in(change.index, change.hour)
   added = new_plays.filter(slot => not old_plays.has(slot))
   removed = old_plays.filter(slot => not new_plays.has(slot))
 
   has_same_frame(before.hours[change.index], change.hour)
     and (added + removed).all(slot => is_ours_to_change(announcements, before, slot))
-    and announcements.all(announcement => was_requested(announcement, added, after, scheduled))
+    and announcements.all(announcement => added.all(slot => is_as_requested(announcement, slot)))
+    and announcements.all(announcement => {
+      // With nothing gained, it passes even when a host has put it over its number, or one hour's
+      // excess would stop every other hour from being saved.
+      id = announcement.id
+      has_gained = plays_of(id, added) > 0 or plays_of(id, new_plays) > plays_of(id, old_plays)
+      not has_gained or is_within_number(announcement, after, scheduled)
+    })
 }
 
 fn has_same_frame(before: Hour, after: Hour) -> Bool {
@@ -41,21 +48,14 @@ fn is_ours_to_change(announcements: [Announcement], station: Station, slot: Slot
     and announcements.any(announcement => announcement.id == slot.play.announcement)
 }
 
-// Tests the added plays of one announcement. If there are none, it passes even when a host has
-// put it over its number, or one hour's excess would stop every other hour from being saved.
-fn was_requested(
-  announcement: Announcement,
-  added: [Slot],
-  after: Station,
-  scheduled: [Slot],
-) -> Bool {
-  own = added.filter(slot => slot.play.announcement == announcement.id)
-  if own.is_empty() { return true }
+fn is_as_requested(announcement: Announcement, slot: Slot) -> Bool {
+  if slot.play.announcement != announcement.id { return true }
+  slot.end <= announcement.expires and announcement.dialects.has(slot.play.dialect)
+}
 
-  aired_count = after.log.aired.count(airing => airing.play.announcement == announcement.id)
-  scheduled_count = scheduled.count(slot => slot.play.announcement == announcement.id)
+fn plays_of(id: Text, slots: [Slot]) -> Size { slots.count(slot => slot.play.announcement == id) }
 
-  aired_count + scheduled_count <= announcement.plays
-    and own.all(slot => slot.end <= announcement.expires)
-    and own.all(slot => announcement.dialects.has(slot.play.dialect))
+fn is_within_number(announcement: Announcement, station: Station, scheduled: [Slot]) -> Bool {
+  aired = station.log.aired.count(airing => airing.play.announcement == announcement.id)
+  aired + plays_of(announcement.id, scheduled) <= announcement.plays
 }

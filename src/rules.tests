@@ -51,3 +51,20 @@ test "nothing is added or removed in the last two minutes" {
 test "an announcement that isn't in the file can't be removed" {
   expect not is_allowed(station_at("09:00", [hour_of("10:00", "bingo/north 40")]), "filler 40")
 }
+
+test "the past can't be changed, even where it no longer counts" {
+  var station = station_at(each("10:05", "12:00"), [hour_of("10:00", "storm/north 40, filler 40")])
+  station.log.aired = [airing("storm", "north", "10:00", "10:00#0")]
+  expect is_allowed(station, "storm/north 40, filler 40")
+  expect not is_allowed(
+    station,
+    each("filler 80", "storm/west 40, filler 40", "storm/north 40, storm/north 40"),
+  )
+}
+
+test "an exact copy of a play counts, though only one of no length can have it" {
+  station = station_at("09:00", [hour_of("10:00", "storm/north 0")])
+  var hour = station.hours[0]
+  hour.items.push(hour.items[0])
+  expect not allows([wanted("storm", 1, "10:10")], station, Change { index: 0, hour })
+}
