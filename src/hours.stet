@@ -43,7 +43,7 @@ pub spec fn seconds_after(start: Moment, seconds: Int) -> Moment {
 pub spec fn length(items: [Item]) -> Int { items.sum(item => Int(item.seconds)) }
 
 // The news, the shows and whatever else must stay put, each with the second at which it starts.
-spec fn programs(items: [Item]) -> [(Int, Item)] {
+pub spec fn programs(items: [Item]) -> [(Int, Item)] {
   last = items.last() else return []
   earlier = items[..items.size - 1]
   if last.kind == "filler" or last.kind == "announcement" { return programs(earlier) }

@@ -2,6 +2,7 @@ import cli
 import io
 import ./broadcast
 import ./patch
+import ./promises
 import ./report
 import ./requests
 import ./rules
@@ -10,6 +11,13 @@ import ./rules
 claim before broadcast.Server.save(_, station, change) {
   last rules.allows(_, station, change) returned true
 }
+
+// Every hour that's sent keeps the rules for the announcements that were parsed from the file.
+claim before broadcast.Server.save(_, station, change) {
+  last requests.parse returned announcements and promises.are_kept(announcements, station, change)
+}
+
+claim before requests.parse(contents) { last io.read returned file and contents == file }
 
 claim never uses network except [broadcast.Server.read_station, broadcast.Server.save]
 

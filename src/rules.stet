@@ -1,28 +1,44 @@
-// The check that each change has to pass before it's saved. It shares no code with the planner, so
-// that a mistake there can't reach the air.
+// The check that each change has to pass before it's saved. It shares only proved code with the
+// planner, so that a mistake there can't reach the air.
+import ./counting
 import ./hours { Hour, Item }
+import ./promises
 import ./requests { Announcement }
 import ./stations { Change, Slot, Station }
 
 pub fn allows(announcements: [Announcement], before: Station, change: Change) -> Bool {
+  claim if result { promises.keeps_frame(before, change) }
+  claim if result { promises.adds_within_number(announcements, before, change) }
+  claim if result { promises.causes_no_excess(announcements, before, change) }
+  claim if result { promises.adds_as_requested(announcements, before, change) }
+  claim if result { promises.changes_only_ours(announcements, before, change) }
+
+  // It refuses nothing else.
+  claim if promises.are_kept(announcements, before, change) { result }
+
   var after = copy before
   after.apply(change)
 
-  scheduled = after.scheduled()
+  old_times = before.play_times()
+  new_times = after.play_times()
   old_plays = stations.slots_in(change.index, before.hours[change.index])
   new_plays = stations.slots_in(change.index, change.hour)
   added = new_plays.filter(slot => not old_plays.has(slot))
   removed = old_plays.filter(slot => not new_plays.has(slot))
 
+  prove added == promises.added(before, change)
+  prove removed == promises.removed(before, change)
+  prove every id: Text { plays_in(old_times, id) == counting.total_plays(before, id) }
+  prove every id: Text {
+    plays_in(new_times, id) == promises.total_after(before, change, id)
+  }
+
   has_same_frame(before.hours[change.index], change.hour)
     and (added + removed).all(slot => is_ours_to_change(announcements, before, slot))
     and announcements.all(announcement => added.all(slot => is_as_requested(announcement, slot)))
     and announcements.all(announcement => {
-      // With nothing gained, it passes even when a host has put it over its number, or one hour's
-      // excess would stop every other hour from being saved.
       id = announcement.id
-      has_gained = plays_of(id, added) > 0 or plays_of(id, new_plays) > plays_of(id, old_plays)
-      not has_gained or is_within_number(announcement, after, scheduled)
+      is_within_number(announcement, added, plays_in(old_times, id), plays_in(new_times, id))
     })
 }
 
@@ -34,8 +50,13 @@ fn has_same_frame(before: Hour, after: Hour) -> Bool {
 
 // Returns the news, the shows and the like, each with the second at which it starts.
 fn fixed_items(hour: Hour) -> List<(Int, Item)> {
+  claim identical(result, hours.programs(hour.items))
+
   var fixed = List<(Int, Item)>(), offset = 0
-  for item in hour.items {
+  for index, item in hour.items {
+    invariant offset == hours.length(hour.items[..index])
+    invariant identical(fixed, hours.programs(hour.items[..index]))
+
     if not item.is_filler() and item.play is none { fixed.push((offset, item)) }
     offset += item.seconds
   }
@@ -53,9 +74,15 @@ fn is_as_requested(announcement: Announcement, slot: Slot) -> Bool {
   slot.end <= announcement.expires and announcement.dialects.has(slot.play.dialect)
 }
 
-fn plays_of(id: Text, slots: [Slot]) -> Size { slots.count(slot => slot.play.announcement == id) }
+fn plays_in(times: Map<Text, List<Moment>>, id: Text) -> Size { times.get(id)?.size else 0 }
 
-fn is_within_number(announcement: Announcement, station: Station, scheduled: [Slot]) -> Bool {
-  aired = station.log.aired.count(airing => airing.play.announcement == announcement.id)
-  aired + plays_of(announcement.id, scheduled) <= announcement.plays
+// One that gains nothing passes even when a host has put it over its number, or one hour's excess
+// would stop every other hour from being saved.
+fn is_within_number(announcement: Announcement, added: [Slot], was: Size, total: Size) -> Bool {
+  claim result
+    == (total <= announcement.plays
+      or (total <= was and counting.slot_count(added, announcement.id) == 0))
+
+  total <= announcement.plays
+    or (total <= was and added.all(slot => slot.play.announcement != announcement.id))
 }

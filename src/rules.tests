@@ -68,3 +68,12 @@ test "an exact copy of a play counts, though only one of no length can have it" 
   hour.items.push(hour.items[0])
   expect not allows([wanted("storm", 1, "10:10")], station, Change { index: 0, hour })
 }
+
+test "a copy of a logged play can't be traded for a copy of a coming one" {
+  var station = station_at("10:01", [hour_of("10:00", "storm/north 0, show 300, storm/north 0")])
+  station.log.aired = [airing("storm", "north", "10:00", "10:00#0")]
+  var hour = station.hours[0]
+  station.hours[0].items.insert(0, hour.items[0])
+  hour.items.push(hour.items[2])
+  expect not allows([wanted("storm", 2, "10:10")], station, Change { index: 0, hour })
+}

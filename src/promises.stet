@@ -1,0 +1,97 @@
+// The rules of NOTES.md, as claims state them of a change to a station. None of this runs.
+import ./counting { all_slots, slot_count, total_plays }
+import ./hours { length, programs }
+import ./requests { Announcement }
+import ./stations { Change, Slot, Station }
+
+pub spec fn old_slots(station: Station, change: Change) -> [Slot] {
+  hour = station.hours.get(change.index) else return []
+  all_slots(change.index, hour.start, hour.items)
+}
+
+pub spec fn new_slots(change: Change) -> [Slot] {
+  all_slots(change.index, change.hour.start, change.hour.items)
+}
+
+// A play that's moved, or given another length or dialect, is both removed and added.
+pub spec fn added(station: Station, change: Change) -> [Slot] {
+  new_slots(change).filter(slot => not old_slots(station, change).has(slot))
+}
+
+pub spec fn removed(station: Station, change: Change) -> [Slot] {
+  old_slots(station, change).filter(slot => not new_slots(change).has(slot))
+}
+
+pub spec fn total_after(station: Station, change: Change, id: Text) -> Int {
+  if change.index >= station.hours.size { return total_plays(station, id) }
+  schedule = station.hours.with_item_at(change.index, change.hour)
+  counting.aired_count(station.log.aired, id)
+    + slot_count(counting.all_pending(schedule, station.now, station.log), id)
+}
+
+// The hour keeps its start and its length, with the news and the other fixed items unmoved.
+pub spec fn keeps_frame(station: Station, change: Change) -> Bool {
+  station.hours.get(change.index) is some(hour)
+    and change.hour.start == hour.start
+    and length(change.hour.items) == length(hour.items)
+    and programs(change.hour.items) == programs(hour.items)
+}
+
+// An announcement that has a play added ends up within its number.
+pub spec fn adds_within_number(
+  announcements: [Announcement],
+  station: Station,
+  change: Change,
+) -> Bool {
+  every wanted in announcements {
+    if slot_count(added(station, change), wanted.id) > 0 {
+      total_after(station, change, wanted.id) <= wanted.plays
+    }
+  }
+}
+
+// Whatever the change is, it puts no announcement over its number, or further over.
+pub spec fn causes_no_excess(
+  announcements: [Announcement],
+  station: Station,
+  change: Change,
+) -> Bool {
+  every wanted in announcements {
+    total_after(station, change, wanted.id) <= max(wanted.plays, total_plays(station, wanted.id))
+  }
+}
+
+// Each added play ends by its expiry, and is in a dialect that its community requested.
+pub spec fn adds_as_requested(
+  announcements: [Announcement],
+  station: Station,
+  change: Change,
+) -> Bool {
+  every wanted in announcements {
+    every slot in added(station, change) {
+      if slot.play.announcement == wanted.id {
+        slot.end <= wanted.expires and wanted.dialects.has(slot.play.dialect)
+      }
+    }
+  }
+}
+
+// Each play that comes or goes is one of these announcements, and is two minutes or more from air.
+pub spec fn changes_only_ours(
+  announcements: [Announcement],
+  station: Station,
+  change: Change,
+) -> Bool {
+  every slot in added(station, change) + removed(station, change) {
+    slot.start >= station.now + 2m
+      and any wanted in announcements { wanted.id == slot.play.announcement }
+  }
+}
+
+pub spec fn are_kept(announcements: [Announcement], station: Station, change: Change) -> Bool {
+  keeps_frame(station, change)
+    and adds_within_number(announcements, station, change)
+    and causes_no_excess(announcements, station, change)
+    and adds_as_requested(announcements, station, change)
+    and changes_only_ours(announcements, station, change)
+}
