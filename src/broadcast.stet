@@ -27,12 +27,23 @@ pub fn configured_server() -> Server {
   Server { api }
 }
 
+fn hours_from(time: Moment) -> Url { "/hours?from={time}" }
+
+fn hour_at(start: Moment) -> Url { "/hours/{start}" }
+
 // The log is read first, and the schedule from where the log leaves off, so that a play which airs
 // between the two calls is still counted.
 pub fn Server.read_station(self) -> Station {
+  // It asks for every hour whose plays may still count.
+  claim if succeeds {
+    any web.Client.request(_, path, _) returned _ {
+      path == hours_from(result.log.complete_until - 10m)
+    }
+  }
+
   get = web.Request { max_body: system.no_limit }
   log = @api.request("/aired", get).parse_json<AiredLog>()
-  schedule = @api.request("/hours?from={log.settled_until()}", get).parse_json<Schedule>()
+  schedule = @api.request(hours_from(log.settled_until()), get).parse_json<Schedule>()
 
   station = Station { revision: schedule.revision, now: schedule.now, log, hours: schedule.hours }
   if station.contradiction() is some(contradiction) { fail contradiction }
@@ -42,9 +53,16 @@ pub fn Server.read_station(self) -> Station {
 // Saves the hour if the schedule is still as it is in `station`, and returns the new revision. That
 // condition makes it harmless for the request to be repeated, or to arrive late.
 pub fn Server.save(self, station: Station, change: Change) -> Text {
+  // What's sent is this hour, with the revision that it was planned from.
+  claim before web.Client.request(_, path, call) {
+    path == hour_at(change.hour.start)
+      and call.body is :json(sent)
+      and sent == json.encode(SaveRequest { revision: station.revision, items: change.hour.items })
+  }
+
   body = json.encode(SaveRequest { revision: station.revision, items: change.hour.items })
   put = web.Request { method: "PUT", body: :json(body) }
-  response = @api.request("/hours/{change.hour.start}", put) catch e {
+  response = @api.request(hour_at(change.hour.start), put) catch e {
     if e.code == "409" { fail Conflict {} }
     fail e
   }

@@ -19,6 +19,30 @@ claim before broadcast.Server.save(_, station, change) {
 
 claim before requests.parse(contents) { last io.read returned file and contents == file }
 
+// Those rules are judged by the server's clock, and by all that its log has on the announcements.
+claim before broadcast.Server.save(_, station, _) {
+  last broadcast.Server.read_station returned seen
+    and last requests.parse returned announcements
+    and station.now == seen.now
+    and station.log.complete_until == seen.log.complete_until
+    and station.log.aired == promises.entries_for(announcements, seen.log.aired)
+}
+
+// They're judged on the hours that were read, as the saves since then have left them, and the
+// revision is the one for those hours. So the server can refuse a plan that's older than an edit.
+claim before broadcast.Server.save(_, station, _) inside patch.attempt {
+  if broadcast.Server.save called {
+    last broadcast.Server.save(_, earlier, change) returned revision
+      and station.revision == revision
+      and change.index < earlier.hours.size
+      and identical(station.hours, earlier.hours.with_item_at(change.index, change.hour))
+  } else {
+    last broadcast.Server.read_station returned seen
+      and station.revision == seen.revision
+      and identical(station.hours, seen.hours)
+  }
+}
+
 claim never uses network except [broadcast.Server.read_station, broadcast.Server.save]
 
 const exit_unfinished: u8 = 1

@@ -2,9 +2,10 @@
 import tasks
 import ./broadcast { Conflict, Server }
 import ./planner
+import ./promises
 import ./requests { Announcement }
 import ./rules
-import ./stations { Change, Station }
+import ./stations { Airing, Change, Station }
 import ./withdrawals { Withdrawal }
 
 const max_attempts = 10
@@ -24,6 +25,15 @@ fn save_all(
   }
 }
 
+// The log may go back years, and a slow plan gives a host more time to edit first.
+fn airings_of(announcements: [Announcement], aired: [Airing]) -> List<Airing> {
+  claim result == promises.entries_for(announcements, aired)
+
+  ids = Set.of(announcements.map(announcement => announcement.id))
+  prove every id: Text { ids.has(id) == announcements.any(wanted => wanted.id == id) }
+  aired.filter(airing => ids.has(airing.play.announcement))
+}
+
 // Adds the plays that it means to take out to `withdrawn`, even if it then fails.
 fn attempt(
   server: Server,
@@ -31,10 +41,7 @@ fn attempt(
   edit withdrawn: List<Withdrawal>,
 ) -> Station {
   var station = server.read_station()
-
-  // The log may go back years, and a slow plan gives a host more time to edit first.
-  ids = Set.of(announcements.map(announcement => announcement.id))
-  station.log.aired.retain(airing => ids.has(airing.play.announcement))
+  station.log.aired = airings_of(announcements, station.log.aired)
 
   // An earlier attempt may not have got as far as these.
   remaining = Set.of(station.hours.flat_map(hour => hour.items.map(item => item.id)))

@@ -2,7 +2,7 @@
 import ./counting { all_slots, slot_count, total_plays }
 import ./hours { length, programs }
 import ./requests { Announcement }
-import ./stations { Change, Slot, Station }
+import ./stations { Airing, Change, Slot, Station }
 
 pub spec fn old_slots(station: Station, change: Change) -> [Slot] {
   hour = station.hours.get(change.index) else return []
@@ -94,4 +94,9 @@ pub spec fn are_kept(announcements: [Announcement], station: Station, change: Ch
     and causes_no_excess(announcements, station, change)
     and adds_as_requested(announcements, station, change)
     and changes_only_ours(announcements, station, change)
+}
+
+// The part of a log that's about these announcements.
+pub spec fn entries_for(announcements: [Announcement], aired: [Airing]) -> [Airing] {
+  aired.filter(airing => announcements.any(wanted => wanted.id == airing.play.announcement))
 }
