@@ -7,10 +7,22 @@ pub data Gap { hour: Size, hour_start: Moment, from: Int, to: Int }
 
 pub fn Gap.time_at(self, offset: Int) -> Moment { @hour_start + 1s * offset }
 
+pub spec fn are_in(gaps: [Gap], station: Station) -> Bool {
+  every gap in gaps {
+    gap.from >= 0
+      and gap.hour < station.hours.size
+      and gap.hour_start == station.hours[gap.hour].start
+  }
+}
+
 // Returns the gaps, earliest first. Filler items that follow one another make one gap.
 pub fn find(station: Station) -> List<Gap> {
+  claim are_in(result, station)
+
   var gaps = List<Gap>()
   for index, hour in station.hours {
+    invariant are_in(gaps, station)
+
     opens = (station.open_from() - hour.start).round_up(1s).seconds()
 
     // If a host has overfilled an hour, the part that runs into the next one may never air.
@@ -18,6 +30,8 @@ pub fn find(station: Station) -> List<Gap> {
 
     var start = 0, is_in_gap = false
     for item in hour.items {
+      invariant are_in(gaps, station) and start >= 0
+
       end = start + item.seconds
       from = max(start, opens)
       to = min(end, closes else end)
@@ -39,6 +53,10 @@ pub fn find(station: Station) -> List<Gap> {
 
 // Takes a play's seconds out of the gap at `index`, and keeps what's left on each side.
 pub fn use_up(edit gaps: List<Gap>, index: Size, offset: Int, seconds: Int) {
+  claim every station: Station {
+    if are_in(old gaps, station) and offset + seconds >= 0 { are_in(gaps, station) }
+  }
+
   gap = gaps.remove(index)
   if offset + seconds < gap.to { gaps.insert(index, Gap { ..gap, from: offset + seconds }) }
   if gap.from < offset { gaps.insert(index, Gap { ..gap, to: offset }) }

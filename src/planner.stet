@@ -1,6 +1,7 @@
 // Chooses a time and a dialect for each play that's still owed.
 import ./gaps { Gap }
-import ./hours { Play }
+import ./hours { Hour, Item, Play, seconds_after }
+import ./promises
 import ./requests { Announcement, Recording }
 import ./stations { Change, Station }
 
@@ -26,6 +27,8 @@ type Booking { hour: Size, offset: Int, play: Play, seconds: Int }
 
 // Leaves out the announcements that have no usable recording.
 fn progress_so_far(announcements: [Announcement], station: Station) -> List<Progress> {
+  claim every progress in result { announcements.has(progress.announcement) }
+
   times = station.play_times()
   plays = station.log.aired.map(airing => airing.play) + station.scheduled().map(slot => slot.play)
   var counts = Map<Text, Map<Text, Int>>()
@@ -63,6 +66,7 @@ fn Progress.distance_to_nearest(self, start: Moment) -> Duration {
 fn Progress.best_place(self, free: [Gap], seconds: Int, spacing: Duration) -> Place? {
   claim if result is some(place) {
     place.gap < free.size
+      and place.offset >= free[place.gap].from
       and free[place.gap].time_at(place.offset + seconds) <= @announcement.expires
   }
 
@@ -90,6 +94,11 @@ fn Progress.next_play(self, free: [Gap], spacing: Duration) -> (Recording, Place
   }
 
   claim if result is some((recording, _)) { @announcement.dialects.has(recording.dialect) }
+  claim if result is some((recording, place)) {
+    @announcement.recordings.has(recording)
+      and place.gap < free.size
+      and place.offset >= free[place.gap].from
+  }
 
   var recordings = @announcement.usable_recordings()
   recordings.sort_by(recording => @by_dialect.get(recording.dialect) else 0)
@@ -112,7 +121,38 @@ fn Progress.turn(self, order: Order) -> (Int, Int, Int) {
   }
 }
 
+spec fn is_requested(
+  announcements: [Announcement],
+  hour_start: Moment,
+  offset: Int,
+  play: Play,
+  seconds: Int,
+) -> Bool {
+  any wanted in announcements {
+    promises.suits(wanted, play, seconds, seconds_after(hour_start, offset + seconds))
+  }
+}
+
+spec fn are_requested(
+  announcements: [Announcement],
+  station: Station,
+  bookings: [Booking],
+) -> Bool {
+  every booking in bookings {
+    booking.hour < station.hours.size
+      and is_requested(
+        announcements,
+        station.hours[booking.hour].start,
+        booking.offset,
+        booking.play,
+        booking.seconds,
+      )
+  }
+}
+
 fn book(announcements: [Announcement], station: Station, order: Order) -> List<Booking> {
+  claim are_requested(announcements, station, result)
+
   var free = gaps.find(station)
   opens = free.first().map(gap => gap.time_at(gap.from)) else return []
   closes = station.hours[station.hours.size - 1].end()
@@ -120,6 +160,10 @@ fn book(announcements: [Announcement], station: Station, order: Order) -> List<B
   var waiting = progress_so_far(announcements, station), bookings = List<Booking>()
   waiting.retain(progress => not progress.is_complete())
   while waiting.find_min_by(progress => progress.turn(order)) is some(next) {
+    invariant gaps.are_in(free, station)
+    invariant every other in waiting { announcements.has(other.announcement) }
+    invariant are_requested(announcements, station, bookings)
+
     edit progress = waiting[next]
     (recording, place) = progress.next_play(free, progress.spacing(opens, closes)) else {
       _ = waiting.remove(next)
@@ -128,6 +172,13 @@ fn book(announcements: [Announcement], station: Station, order: Order) -> List<B
 
     gap = free[place.gap]
     play = Play { announcement: progress.announcement.id, dialect: recording.dialect }
+    prove promises.suits(
+      progress.announcement,
+      play,
+      recording.seconds,
+      seconds_after(gap.hour_start, place.offset + recording.seconds),
+    )
+    prove is_requested(announcements, gap.hour_start, place.offset, play, recording.seconds)
     bookings.push(Booking {
       hour: gap.hour,
       offset: place.offset,
@@ -160,17 +211,42 @@ fn best_bookings(announcements: [Announcement], station: Station) -> List<Bookin
   if is_better { tight } else { fair }
 }
 
+// Each play in `hour` either was in `original` at the same second, or is one that was requested.
+spec fn gains_only_requested(announcements: [Announcement], original: Hour, hour: Hour) -> Bool {
+  hour.start == original.start and every placed in hours.plays(hour.items) {
+    (any other in hours.plays(original.items) { identical(other, placed) })
+      or (placed.1.play is some(play)
+        and is_requested(announcements, hour.start, placed.0, play, placed.1.seconds))
+  }
+}
+
 // Returns one change for each hour that gains a play, earliest first.
 pub fn changes(announcements: [Announcement], station: Station) -> List<Change> {
+  // This doesn't rely on the check before a save.
+  claim every change in result {
+    change.index < station.hours.size
+      and gains_only_requested(announcements, station.hours[change.index], change.hour)
+  }
+
   bookings = best_bookings(announcements, station)
 
   var changed = List<Change>()
   for index, original in station.hours {
+    invariant every change in changed {
+      change.index < station.hours.size
+        and gains_only_requested(announcements, station.hours[change.index], change.hour)
+    }
+
     in_hour = bookings.filter(booking => booking.hour == index)
     if in_hour.is_empty() { continue }
 
     var hour = original
     for booking in in_hour {
+      invariant gains_only_requested(announcements, original, hour)
+
+      prove is_requested(
+        announcements, original.start, booking.offset, booking.play, booking.seconds,
+      )
       hour = hour.with_play(booking.play, Size(booking.offset), u32(booking.seconds))
         else panic("a play was booked outside the filler")
     }

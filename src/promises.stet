@@ -1,6 +1,6 @@
 // The rules of NOTES.md, as claims state them of a change to a station. None of this runs.
 import ./counting { all_slots, slot_count, total_plays }
-import ./hours { length, programs }
+import ./hours { Play, length, programs }
 import ./requests { Announcement }
 import ./stations { Airing, Change, Slot, Station }
 
@@ -99,4 +99,15 @@ pub spec fn are_kept(announcements: [Announcement], station: Station, change: Ch
 // The part of a log that's about these announcements.
 pub spec fn entries_for(announcements: [Announcement], aired: [Airing]) -> [Airing] {
   aired.filter(airing => announcements.any(wanted => wanted.id == airing.play.announcement))
+}
+
+// The play is the whole of one of this announcement's recordings, in a dialect that its community
+// requested, and ends by the expiry.
+pub spec fn suits(wanted: Announcement, play: Play, seconds: Int, end: Moment) -> Bool {
+  play.announcement == wanted.id
+    and end <= wanted.expires
+    and wanted.dialects.has(play.dialect)
+    and any recording in wanted.recordings {
+      recording.dialect == play.dialect and recording.seconds == seconds
+    }
 }
