@@ -1,4 +1,6 @@
 // Finds the scheduled plays that have to come out, as after a host's edit or a change to a request.
+import ./counting
+import ./hours
 import ./requests { Announcement }
 import ./stations { Change, Slot, Station }
 
@@ -16,37 +18,107 @@ fn objection(announcement: Announcement, slot: Slot) -> Reason? {
   none
 }
 
+// The scheduled plays that are two minutes or more from air.
+spec fn coming(station: Station) -> [Slot] {
+  counting.all_pending(station.hours, station.now, station.log)
+    .filter(slot => slot.start >= station.now + 2m)
+}
+
+// Each of its plays in `slots` that ends after expiry, or is in an unrequested dialect, is taken.
+spec fn takes_unsuitable(taken: [Withdrawal], wanted: Announcement, slots: [Slot]) -> Bool {
+  every slot in slots {
+    if slot.play.announcement == wanted.id
+        and (slot.end > wanted.expires or not wanted.dialects.has(slot.play.dialect)) {
+      any withdrawal in taken { withdrawal.slot == slot }
+    }
+  }
+}
+
+spec fn taken_count(taken: [Withdrawal], id: Text) -> Int {
+  taken.count(withdrawal => withdrawal.slot.play.announcement == id)
+}
+
+// It's brought down to its number, or else loses all of its coming plays.
+spec fn takes_excess(taken: [Withdrawal], wanted: Announcement, station: Station) -> Bool {
+  excess = counting.total_plays(station, wanted.id) - wanted.plays
+  taken_count(taken, wanted.id) >= min(excess, counting.slot_count(coming(station), wanted.id))
+}
+
+// `total` is the announcement's aired and scheduled plays.
+fn needed_by(announcement: Announcement, total: Size, removable: [Slot]) -> List<Withdrawal> {
+  claim takes_unsuitable(result, announcement, removable)
+  claim taken_count(result, announcement.id)
+    >= min(total - announcement.plays, counting.slot_count(removable, announcement.id))
+
+  var withdrawals = List<Withdrawal>(), suitable = List<Slot>()
+  for index, slot in removable {
+    invariant takes_unsuitable(withdrawals, announcement, removable[..index])
+    invariant taken_count(withdrawals, announcement.id) == withdrawals.size
+    invariant every other in suitable { other.play.announcement == announcement.id }
+    invariant withdrawals.size + suitable.size
+      == counting.slot_count(removable[..index], announcement.id)
+
+    if slot.play.announcement != announcement.id { continue }
+    if objection(announcement, slot) is some(reason) {
+      withdrawals.push(Withdrawal { slot, reason })
+    } else {
+      suitable.push(slot)
+    }
+  }
+
+  excess = total - withdrawals.size - announcement.plays
+  if excess <= 0 { return withdrawals }
+
+  latest = suitable.last_items(excess).map(slot => Withdrawal { slot, reason: :excess })
+  prove taken_count(latest, announcement.id) == latest.size
+  withdrawals + latest
+}
+
 pub fn needed(announcements: [Announcement], station: Station) -> List<Withdrawal> {
+  claim every wanted in announcements { takes_unsuitable(result, wanted, coming(station)) }
+  claim every wanted in announcements { takes_excess(result, wanted, station) }
+
   times = station.play_times()
   removable = station.scheduled().filter(slot => slot.start >= station.open_from())
 
   var withdrawals = List<Withdrawal>()
-  for announcement in announcements {
-    starts = times.get(announcement.id) else continue
-    var excess = starts.size - announcement.plays, suitable = List<Slot>()
-    for slot in removable {
-      if slot.play.announcement != announcement.id { continue }
-      if objection(announcement, slot) is some(reason) {
-        withdrawals.push(Withdrawal { slot, reason })
-        excess -= 1
-      } else {
-        suitable.push(slot)
-      }
+  prove removable == coming(station)
+  for index, announcement in announcements {
+    invariant every wanted in announcements[..index] {
+      takes_unsuitable(withdrawals, wanted, removable)
     }
 
-    if excess <= 0 { continue }
-    for slot in suitable.last_items(excess) {
-      withdrawals.push(Withdrawal { slot, reason: :excess })
-    }
+    invariant every wanted in announcements[..index] { takes_excess(withdrawals, wanted, station) }
+
+    starts = times.get(announcement.id) else continue
+    withdrawals.append(needed_by(announcement, starts.size, removable))
   }
 
   withdrawals
 }
 
+spec fn is_carried_out(withdrawal: Withdrawal, change: Change) -> Bool {
+  change.index == withdrawal.slot.hour
+    and every placed in hours.plays(change.hour.items) { placed.1.id != withdrawal.slot.item }
+}
+
+spec fn are_carried_out(taken: [Withdrawal], changed: [Change], hour_count: Int) -> Bool {
+  every withdrawal in taken {
+    if withdrawal.slot.hour < hour_count and withdrawal.slot.item is not none {
+      any change in changed { is_carried_out(withdrawal, change) }
+    }
+  }
+}
+
 // Returns one change for each hour that loses a play.
 pub fn changes(station: Station, withdrawals: [Withdrawal]) -> List<Change> {
+  // Each of these plays is gone from its hour, provided that it has an id.
+  claim are_carried_out(withdrawals, result, station.hours.size)
+
   var changed = List<Change>()
   for index, hour in station.hours {
+    invariant are_carried_out(withdrawals, changed, index)
+
     ids = withdrawals.filter(taken => taken.slot.hour == index).filter_map(taken => taken.slot.item)
     if not ids.is_empty() {
       changed.push(Change { index, hour: hour.without_plays(Set.of(ids)) })
