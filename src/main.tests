@@ -4,6 +4,8 @@ import server/scenarios {
   CommandResult, Peers, peer_address, run_command, set_peer, wait, write_file,
 }
 import ./fake_server { FakeServer }
+import ./hours { Hour }
+import ./stations { Airing }
 import ./samples { airing, at, clock_of, hour_of, hours_from_ten, layout }
 
 with scenarios
@@ -215,5 +217,82 @@ test "several runs at once, on a flaky server, schedule the number requested" {
     _ = patched_day()
     wait(1m)
     expect Peers.plays().size == 3
+  })
+}
+
+type Minutes = Int where 0 <= it <= 90
+type Lateness = Int where 1 <= it <= 599
+
+// What can happen between two runs.
+type Event =
+  | time_passes(Minutes)
+  | log_stalls(Minutes)
+  | next_is_missed
+  | next_airs_late(Lateness)
+  | last_airs_early
+  | host_plays_by_hand
+
+type Events = List<Event> where it.size <= 12
+
+fn plays_after(moment: Moment) -> List<Airing> { Peers.plays().filter(play => play.at > moment) }
+
+// No run could know of an unscheduled airing that isn't logged, so the log catches up with it.
+fn air_now(item: Text?) {
+  Peers.out_of_place.push(Airing { ..airing("storm", "north", "09:00"), item, at: Clock.now() })
+  Peers.log_delay = 0s
+  wait(1s)
+}
+
+// Waits for the next play's place, and doesn't air it there.
+fn pass_over_next() -> Airing? {
+  next = try plays_after(Clock.now()).first_where(play => not Peers.out_of_place.has(play))
+  Peers.missed.push(next.at)
+  wait(next.at - Clock.now() + 1s)
+  next
+}
+
+fn happen(event: Event) {
+  match event {
+    :time_passes(minutes) => {
+      Peers.log_delay = 0s
+      wait(1m * minutes)
+    }
+    :log_stalls(minutes) => {
+      Peers.log_delay += 1m * minutes
+      wait(1m * minutes)
+    }
+    :next_is_missed => _ = pass_over_next()
+    :next_airs_late(seconds) => if pass_over_next() is some(play) {
+      Peers.out_of_place.push(Airing { ..play, at: play.at + 1s * seconds })
+    }
+    :last_airs_early => air_now(plays_after(Clock.now() + 2m + 1s).last()?.item)
+    :host_plays_by_hand => air_now(none)
+  }
+}
+
+test "through any day, listeners get the number requested, unless a host plays more" (
+  events: Events,
+) {
+  with_server(() => {
+    set_requests(storm_file.replace(`"plays": 3`, `"plays": 4`).replace("03-01T16", "04-01T16"))
+    Peers.schedule = []
+
+    // The last three let the log settle, so that every missed play has been made up.
+    for event in events + List.filled(3, Event.time_passes(30)) {
+      happen(event)
+
+      // The station publishes three hours ahead.
+      while Peers.schedule.size < (Clock.now() - at("09:00")) / 1h + 4 {
+        hour = hour_of("09:00", "news 300, filler 100, show 3150, filler 50")
+        start = hour.start + 1h * Peers.schedule.size
+        Peers.schedule.push(Hour { ..hour, start })
+      }
+
+      _ = patched_day()
+      expect Peers.plays().size <= 4
+        or plays_after(Clock.now() + 2m).all(play => Peers.out_of_place.has(play))
+    }
+
+    expect Peers.plays().size >= 4
   })
 }
