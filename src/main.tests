@@ -133,6 +133,15 @@ test "when the expiry moves up, a late play comes out before its replacement goe
   })
 }
 
+test "asking for no plays cancels those that are still to come" {
+  with_server(() => {
+    _ = patched_day()
+    wait(90m)
+    set_requests(storm_file.replace(`"plays": 3`, `"plays": 0`))
+    expect patched_day() == "10:05 north"
+  })
+}
+
 test "a missing or wrong file exits with 2, and saves nothing" {
   with_server(() => {
     write_file("wrong.json", storm_file.replace("weather", "sport"))

@@ -57,17 +57,49 @@ pub fn Announcement.usable_recordings(self) -> List<Recording> {
   @recordings.filter(recording => @dialects.has(recording.dialect))
 }
 
+// These are the dialects that the file lists for this community.
+spec fn are_dialects_of(dialects: [Text], name: Text, communities: [Community]) -> Bool {
+  any community in communities {
+    community.name == name and dialects == community.dialects.map(dialect => Text(dialect))
+  }
+}
+
+spec fn is_as_written(announcement: Announcement, entry: Entry, communities: [Community]) -> Bool {
+  announcement.id == entry.id
+    and announcement.kind == entry.kind
+    and announcement.community == entry.community
+    and announcement.plays == entry.plays
+    and announcement.expires == entry.expires
+    and announcement.recordings == entry.recordings
+    and are_dialects_of(announcement.dialects, entry.community, communities)
+}
+
 pub fn parse(contents: [u8]) -> List<Announcement> {
+  // Every announcement in the file is returned as it's written, with its own community's dialects.
+  claim if succeeds {
+    written = json.decode_strict<File>(contents)
+    result.size == written.announcements.size and every i, announcement in result {
+      is_as_written(announcement, written.announcements[i], written.communities)
+    }
+  }
+
   file = json.decode_strict<File>(contents)
 
   var dialects_of = Map<Text, List<Text>>()
   for community in file.communities {
+    invariant every name, listed in dialects_of { are_dialects_of(listed, name, file.communities) }
+
     if dialects_of.has(community.name) { fail Mistake.repeated_community(community.name) }
     dialects_of[community.name] = community.dialects.map(dialect => Text(dialect))
   }
 
   var announcements = List<Announcement>(), ids = Set<Text>()
-  for entry in file.announcements {
+  for index, entry in file.announcements {
+    invariant announcements.size == index
+    invariant every i, announcement in announcements {
+      is_as_written(announcement, file.announcements[i], file.communities)
+    }
+
     Entry { id, kind, community, plays, expires, recordings } = entry
     if not ids.add(id) { fail Mistake.repeated_id(id) }
 

@@ -36,3 +36,14 @@ test "a wrong value or a misspelled field is refused" {
   )
   expect parsed(igloolik, storm.replace(right, wrong)) fails json.Error { .. }
 }
+
+test "each announcement gets its own community's dialects" {
+  arviat = `{"name": "Arviat", "dialects": ["south"]}`
+  flight = storm.replace("storm", "flight").replace("Igloolik", "Arviat")
+  announcements = parsed(each("{igloolik}, {arviat}", "{arviat}, {igloolik}"), "{storm}, {flight}")
+  usable = announcements.flat_map(announcement => announcement.usable_recordings())
+  expect usable.map(recording => recording.seconds) == [40, 45]
+}
+
+expect parsed(igloolik, storm.replace("45", "1")) succeeds
+expect parsed(igloolik, storm.replace("45", "3600")) succeeds
