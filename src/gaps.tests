@@ -26,8 +26,9 @@ test "the hour that's on air opens two minutes ahead, at a whole second" {
 }
 
 test "filler that runs into the next hour isn't used" {
+  music = each("filler 200", "filler 50, filler 150", "filler 100, filler 50, filler 50")
   station =
-    station_at("09:00", [hour_of("10:00", "show 3500, filler 200"), hour_of("11:00", "news 300")])
+    station_at("09:00", [hour_of("10:00", "show 3500, {music}"), hour_of("11:00", "news 300")])
   expect spans(find(station)) == "0: 3500-3600"
 }
 

@@ -119,3 +119,33 @@ test "a long warning isn't traded for two short greetings" {
   station = station_at("09:00", hours_from_ten(1, "filler 80"))
   expect planned([birthday, storm], station) == "10:00 storm/north"
 }
+
+test "weather goes before travel and travel before family, whichever expires first" {
+  birthday = Announcement { ..wanted("birthday", 1, "21:00"), kind: :family }
+  flight = Announcement { ..wanted("flight", 1, "22:00"), kind: :travel }
+  station = station_at("09:00", hours_from_ten(3, "filler 40, show 3560"))
+  expect planned([birthday, flight, wanted("storm", 1, "23:00")], station)
+    == "10:00 storm/north, 11:00 flight/north, 12:00 birthday/north"
+}
+
+test "of two of a kind, the one that expires first gets the only place" {
+  station = station_at("09:00", hours_from_ten(1, "filler 40, show 3560"))
+  expect planned([wanted("storm", 1, "23:00"), wanted("ice", 1, "22:00")], station)
+    == "10:00 ice/north"
+}
+
+test "repeats keep their distance from a later play, and from each other" {
+  var station = station_at("09:00", hours_from_ten(8, usual_hour))
+  station.hours[1] = hour_of("11:00", "news 300, storm/north 40, show 3260")
+  expect planned([wanted("storm", 2, "23:00")], station) == "11:05 storm/north, 15:05 storm/north"
+
+  station.hours[7] = hour_of("17:00", "news 300, storm/north 40, show 3260")
+  expect planned([wanted("storm", 4, "23:00")], station)
+    == "11:05 storm/north, 13:05 storm/north, 15:05 storm/north, 17:05 storm/north"
+}
+
+test next_break {
+  0   => 600
+  300 => 600
+  301 => 1200
+}
