@@ -42,3 +42,12 @@ test "a save returns the new revision" {
     expect server().save(station, Change { index: 0, hour: station.hours[0] }) == "2"
   }
 }
+
+test "only a 409 is a conflict" {
+  station = station_at("09:00", [hour_of("10:00", "filler 40")])
+  change = Change { index: 0, hour: station.hours[0] }
+  with Http = web.FakeHttp { replies: [web.reply(409), web.reply(each(400, 403, 404))] } {
+    expect server().save(station, change) fails Conflict {}
+    expect server().save(station, change) fails error.Error { .. }
+  }
+}

@@ -23,6 +23,14 @@ test "filler that's cut in two doesn't repeat its id" {
   expect hour.items.filter_map(item => item.id) == ["10:00#0"]
 }
 
+test "filler that's cut keeps its id and the server's fields" {
+  song = json.decode<Item>(`{"id":"f1","kind":"filler","seconds":100,"track":7}`)
+  whole = Hour { ..hour_of("10:00", "filler 100"), items: [song] }
+  hour = whole.with_play(storm(), each(0, 30, 60), 40) else panic("it fits")
+  expect hour.items.filter_map(item => item.id) == ["f1"]
+  expect hour.items.all(item => item.is_filler() == json.encode(item).contains(`"track":7`))
+}
+
 test "only a play can be turned into filler" {
   hour = hour_of("10:00", "news 300, storm/north 40, storm/south 45")
   ids: List<Text> = ["10:00#0", "10:00#1"]

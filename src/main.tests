@@ -150,6 +150,14 @@ test "a missing or wrong file exits with 2, and saves nothing" {
   })
 }
 
+test "without the server's address, it exits with 2" {
+  scenarios.run(main, autostart: false, () => {
+    set_requests(storm_file)
+    run = run_command("today.json")
+    expect run.exit_code == 2 and run.stdout == "" and run.stderr.contains("BROADCAST_URL")
+  })
+}
+
 test "a server that fails exits with 1, and prints no report" {
   with_server(() => {
     set_peer("radio", each(:down, :stall, :status(401), :status(500)))

@@ -1,4 +1,4 @@
-import ./samples { airing, hour_of, station_at, wanted }
+import ./samples { airing, at, hour_of, station_at, wanted }
 
 test "the report lists what aired, what's scheduled and what's short, and why" {
   var station = station_at("10:02", [
@@ -49,3 +49,18 @@ test "a play that was taken out is listed, with syllabics kept and control chara
 
       """
 }
+
+test "a play only waits for later hours if it outlasts all the published ones" {
+  station = station_at("09:00", [hour_of("10:00", "show 3600"), hour_of("11:00", "show 3600")])
+  (expires, is_waiting) = each(("11:30", false), ("12:00", false), ("12:00:01", true))
+  expect text([wanted("storm", 1, expires)], station, []).contains("Waiting") == is_waiting
+}
+
+test "a play is marked as unlogged as soon as it has begun" {
+  (now, is_marked) = each(("10:00", false), ("10:00:01", true))
+  station = station_at(now, [hour_of("10:00", "storm/north 40")])
+  expect text([wanted("storm", 1, "11:00")], station, []).contains("not in the aired log")
+    == is_marked
+}
+
+expect timestamp(at("10:00") + 999ms) == "2027-03-01T10:00:00Z"

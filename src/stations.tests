@@ -72,3 +72,9 @@ test "what can't be counted safely is a contradiction" {
 
   expect station.contradiction() == wrong
 }
+
+test "two hours can't have a play with the same id" {
+  var station = morning("08:00")
+  station.hours.push(Hour { ..station.hours[0], start: at("09:00") })
+  expect station.contradiction() == :repeated_id
+}

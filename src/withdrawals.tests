@@ -39,3 +39,10 @@ test "a play that's about to air stays, and still counts" {
 test "an announcement that isn't in the file is left alone" {
   expect cleared("09:00", "show 900, bingo/west 40") == "show 900, bingo/west 40"
 }
+
+test "each play that comes out has its own reason" {
+  items = "storm/west 40, storm/north 40, storm/north 40, show 600, storm/north 40"
+  taken = needed([wanted("storm", 1, "10:10")], station_at("09:00", [hour_of("10:00", items)]))
+  expect taken.map(withdrawal => "{withdrawal.slot.item else ""} {withdrawal.reason.name}").sorted()
+    == ["10:00#0 wrong_dialect", "10:00#2 excess", "10:00#4 expired"]
+}
