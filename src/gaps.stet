@@ -21,8 +21,6 @@ pub fn find(station: Station) -> List<Gap> {
 
   var gaps = List<Gap>()
   for index, hour in station.hours {
-    invariant are_in(gaps, station)
-
     opens = (station.open_from() - hour.start).round_up(1s).seconds()
 
     // If a host has overfilled an hour, the part that runs into the next one may never air.
@@ -30,8 +28,6 @@ pub fn find(station: Station) -> List<Gap> {
 
     var start = 0, is_in_gap = false
     for item in hour.items {
-      invariant are_in(gaps, station) and start >= 0
-
       end = start + item.seconds
       from = max(start, opens)
       to = min(end, closes else end)

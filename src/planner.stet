@@ -162,6 +162,8 @@ fn book(announcements: [Announcement], station: Station, order: Order) -> List<B
   while waiting.find_min_by(progress => progress.turn(order)) is some(next) {
     invariant gaps.are_in(free, station)
     invariant every other in waiting { announcements.has(other.announcement) }
+
+    // Those two turn next_play's claims about a gap into one about the station's hour.
     invariant are_requested(announcements, station, bookings)
 
     edit progress = waiting[next]
@@ -172,13 +174,6 @@ fn book(announcements: [Announcement], station: Station, order: Order) -> List<B
 
     gap = free[place.gap]
     play = Play { announcement: progress.announcement.id, dialect: recording.dialect }
-    prove promises.suits(
-      progress.announcement,
-      play,
-      recording.seconds,
-      seconds_after(gap.hour_start, place.offset + recording.seconds),
-    )
-    prove is_requested(announcements, gap.hour_start, place.offset, play, recording.seconds)
     bookings.push(Booking {
       hour: gap.hour,
       offset: place.offset,

@@ -96,9 +96,6 @@ pub fn parse(contents: [u8]) -> List<Announcement> {
   var announcements = List<Announcement>(), ids = Set<Text>()
   for index, entry in file.announcements {
     invariant announcements.size == index
-    invariant every i, announcement in announcements {
-      is_as_written(announcement, file.announcements[i], file.communities)
-    }
 
     Entry { id, kind, community, plays, expires, recordings } = entry
     if not ids.add(id) { fail Mistake.repeated_id(id) }

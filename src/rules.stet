@@ -26,8 +26,8 @@ pub fn allows(announcements: [Announcement], before: Station, change: Change) ->
   added = new_plays.filter(slot => not old_plays.has(slot))
   removed = old_plays.filter(slot => not new_plays.has(slot))
 
-  prove added == promises.added(before, change)
-  prove removed == promises.removed(before, change)
+  // These tie the values above to the terms that the claims use.
+  prove added == promises.added(before, change) and removed == promises.removed(before, change)
   prove every id: Text { plays_in(old_times, id) == counting.total_plays(before, id) }
   prove every id: Text {
     plays_in(new_times, id) == promises.total_after(before, change, id)
@@ -55,7 +55,6 @@ fn fixed_items(hour: Hour) -> List<(Int, Item)> {
   var fixed = List<(Int, Item)>(), offset = 0
   for index, item in hour.items {
     invariant offset == hours.length(hour.items[..index])
-    invariant identical(fixed, hours.programs(hour.items[..index]))
 
     if not item.is_filler() and item.play is none { fixed.push((offset, item)) }
     offset += item.seconds

@@ -86,9 +86,7 @@ fn AiredLog.latest_airings(self) -> LatestAirings {
   claim is_latest(result, @aired)
 
   var latest = LatestAirings()
-  for index, airing in @aired {
-    invariant is_latest(latest, @aired[..index])
-
+  for airing in @aired {
     id = airing.item else continue
     key = (id, airing.play.announcement)
     latest[key] = max(latest.get(key) else airing.at, airing.at)

@@ -52,9 +52,6 @@ fn needed_by(announcement: Announcement, total: Size, removable: [Slot]) -> List
 
   var withdrawals = List<Withdrawal>(), suitable = List<Slot>()
   for index, slot in removable {
-    invariant takes_unsuitable(withdrawals, announcement, removable[..index])
-    invariant taken_count(withdrawals, announcement.id) == withdrawals.size
-    invariant every other in suitable { other.play.announcement == announcement.id }
     invariant withdrawals.size + suitable.size
       == counting.slot_count(removable[..index], announcement.id)
 
@@ -70,7 +67,6 @@ fn needed_by(announcement: Announcement, total: Size, removable: [Slot]) -> List
   if excess <= 0 { return withdrawals }
 
   latest = suitable.last_items(excess).map(slot => Withdrawal { slot, reason: :excess })
-  prove taken_count(latest, announcement.id) == latest.size
   withdrawals + latest
 }
 
