@@ -42,8 +42,9 @@ edited_hour = usual_items()[::-1]
 originals = {**hours, stamp(1): edited_hour}
 aired = [
     {"item": str(next(ids)), "at": stamp(-1 - n / 4), "play": {"announcement": f"a{n}", "dialect": "north"}}
-    for n in range(100_000)
+    for n in range(200_000)
 ]
+assert len(json.dumps(aired)) > 16 << 20  # This is the HTTP client's usual limit on a reply.
 announcements = {
     f"a{n}": {
         "id": f"a{n}",
