@@ -4,9 +4,9 @@
 - **What is the broadcast server's real API?** SPEC.md gives none, so README.md defines one. Rule 3
   needs two things of it: one revision for the whole schedule, and a log that says how far it's
   complete. With a revision for each hour, two runs could put the same play in different hours.
-- **Can the server air an item twice?** It's assumed that it can, if a host plays the item more than two
-  minutes ahead of its place. If it can't, such a play counts twice until its hour is over, which may
-  cost the announcement a repeat.
+- **Can the server air an item twice?** It's assumed that it can, if the item first airs more than two
+  minutes ahead of its place. If it can't, such a play counts twice until ten minutes after its hour. A
+  later repeat may then be taken out, and is only booked again if there's still room before the expiry.
 - **Where do the requests come from?** SPEC.md only reads the hours and the log from the server, so
   the announcements and each community's dialects come from a file.
 - **Is the number requested for each dialect, or for all together?** It's taken as the total, which
@@ -39,6 +39,8 @@
 - A first play goes in the earliest place. Repeats aim for even spacing over 24 hours, night included,
   or up to the expiry or the schedule's end if that's sooner. They go closer, even back to back, rather
   than be left out.
+- A play goes at the start of a stretch of filler, or on one of the hour's ten-minute marks after at
+  least five minutes of music.
 - Each play uses the requested dialect that has had the fewest, unless that recording fits nowhere.
 - Every announcement gets one play before any gets a second, in the order weather, travel, family, and
   then earliest expiry. Booking by expiry alone is used instead if it fits more and costs nobody a play.

@@ -73,16 +73,34 @@ the change would alter time that has already been broadcast.
 
 ## What's proved, and what's tested
 
-**Proved:**
-- Putting a play into an hour, or taking one out, keeps the hour's length, and keeps the news and the
-  other fixed items unchanged at the same second (src/hours.stet).
-- When the planner picks a place and a recording, the play ends by the expiry and is in a requested
-  dialect (src/planner.stet). That the pick is written there is only tested.
+**Checked before every save, by a check that's proved right.** A run stops rather than send an hour
+that breaks one of these (src/promises.stet):
+- The hour keeps its length, with the news and the other fixed items unchanged at the same second.
+- An announcement that gains a play ends up with no more aired and scheduled plays than were requested.
+  No save puts any announcement in the file over its number, or further over.
+- Each added play ends by its expiry, and is in a dialect that its community requested.
+- Each play that's added or removed is of an announcement in the file, and two minutes or more from air.
 
-**Checked before every save** (src/rules.stet): the length and the fixed items again, and that each added
-play ends by its expiry, is in a requested dialect and keeps aired and scheduled plays within the
-number requested. It's proved that no save skips this check. The check itself is only tested.
+It's proved that the check passes exactly those hours (src/rules.stet), and that no save skips it. It's
+also proved that a save is judged by the file's announcements, and by the clock, log and hours that
+were read, as earlier saves have left them (src/main.stet). The request then holds that very hour, and
+the revision that it was judged on (src/broadcast.stet).
 
-**Only tested:** telling aired, scheduled and missed plays apart; taking out plays that break a rule;
-finding room and spreading repeats; reading the file; the HTTP calls; and the report. The tests include
-hosts' edits, a log that's behind, lost replies, kills and several runs at once.
+**Proved, without relying on that check:**
+
+| What's proved | Where the proof stops |
+|-|-|
+| If the file is accepted, every announcement is read as written, with its own community's dialects (src/requests.stet). | Which files are accepted is only tested. |
+| A run asks for every hour whose plays may still count (src/broadcast.stet). | Spelling the addresses, reading the replies and refusing contradictory ones are only tested. |
+| Plays are counted as aired, scheduled or missed just as NOTES.md says (src/stations.stet, src/counting.stet). | That this count covers all that listeners hear rests on the server, and is tested against a fake. |
+| A play that's put into an hour lands at the chosen second, and taking plays out removes just the named ones. Both keep the hour's length, and leave the fixed items and the other plays unchanged at the same second (src/hours.stet). | That a play is accepted wherever there's filler, and that cut filler keeps its id and fields, are only tested. |
+| Each play that the planner writes into an hour is a whole recording in a requested dialect, and ends by the expiry (src/planner.stet). | That it books the plays that are owed, and no more, is only tested. One too many would stop at the check. |
+| Of the plays two minutes or more from air, each that's past its expiry or in an unrequested dialect is picked to come out. So are enough to get down to the number, or else all of them. A picked play that has an id is gone from its new hour (src/withdrawals.stet). | That no others are picked, and that a run goes on to save those hours, are only tested. |
+
+**Only tested,** besides that last column: finding room, spreading repeats, and the order of kinds and
+dialects; planning again after a conflict; and the report. The tests include hosts' edits, a log that's
+behind, lost replies, kills, several runs at once, and generated days of missed, late and early plays.
+
+**Assumed of the server:** all that "The server's API" asks of it, and that an hour's plays air less
+than ten minutes after its end, or not at all. It's the server's 409 that protects a host's edit. A play
+that a host airs by hand, or ahead of its place, can only be counted once it's in the log.
