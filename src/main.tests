@@ -124,6 +124,16 @@ test "a play that aired ahead of its place counts there too, even while the log 
   })
 }
 
+test "a play that aired a minute early counts once, and costs no later repeat" {
+  with_server(() => {
+    _ = patched_day()
+    Peers.out_of_place = [Airing { ..Peers.plays()[0], at: at("10:04") }]
+    Peers.missed = [at("10:05")]
+    wait(1h + 4m + 30s)
+    expect patched_day() == "10:04 north, 12:05 south, 14:05 north"
+  })
+}
+
 test "when the expiry moves up, a late play comes out before its replacement goes in" {
   with_server(() => {
     _ = patched_day()
