@@ -14,9 +14,9 @@ pub spec fn all_slots(index: Size, hour_start: Moment, items: [Item]) -> [Slot] 
   hours.plays(items).filter_map(((offset, item)) => slot_at(index, hour_start, offset, item))
 }
 
-// Its place has passed, and the log has it there.
+// The log shows that it has used its place, which it can from two minutes before.
 pub spec fn has_aired(slot: Slot, now: Moment, log: AiredLog) -> Bool {
-  slot.start < now and slot.item is not none and any airing in log.aired {
+  now >= slot.start - 2m and slot.item is not none and any airing in log.aired {
     airing.item == slot.item
       and airing.play.announcement == slot.play.announcement
       and airing.at >= slot.start - 2m

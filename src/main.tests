@@ -134,6 +134,19 @@ test "a play that aired a minute early counts once, and costs no later repeat" {
   })
 }
 
+test "however a live hour drifts, a run at any moment lists each play once and changes nothing" {
+  drift = 1s * each(-120, -1, 0, 1, 599)
+  run_at = at("10:05") + 1s * each(-121, -119, 0, 1, 600, 4000)
+  with_server(() => {
+    _ = patched_day()
+    Peers.out_of_place = [Airing { ..Peers.plays()[0], at: at("10:05") + drift }]
+    Peers.missed = [at("10:05")]
+    Peers.log_delay = each(0s, 10m)
+    wait(run_at - Clock.now())
+    expect run_command("today.json").stdout.count("storm") == 3 and Peers.revision == 3
+  })
+}
+
 test "when the expiry moves up, a late play comes out before its replacement goes in" {
   with_server(() => {
     _ = patched_day()
