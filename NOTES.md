@@ -29,9 +29,9 @@
   and counts, even if it breaks a rule.
 - An unlogged play is missed once the log is complete to ten minutes past the end of its hour. Until
   then it counts as scheduled, and is marked "not in the aired log yet".
-- A play whose place is still to come counts as scheduled, even if its id is in the log. Once the place
-  has passed, an entry stands for it only if it has the same id and announcement, and is at most two
-  minutes early. So an item that a host airs ahead of its place counts both there and in its place.
+- A log entry stands for a scheduled play if it has the same id and announcement, and is at most two
+  minutes early. So an item that a host airs sooner than that counts both there and in its place. A play
+  that's more than two minutes from air counts as scheduled, whatever the log says.
 - A coming play that would end after expiry, is in an unrequested dialect or is over the number becomes
   filler, whoever put it there, and is listed under "Taken out". Of those over the number, the latest go.
 - A play that a host deletes is scheduled again. Announcements that aren't in the file are left alone,

@@ -95,14 +95,14 @@ fn AiredLog.latest_airings(self) -> LatestAirings {
   latest
 }
 
-fn Slot.is_logged(self, latest: LatestAirings) -> Bool {
+// An entry that's dated in the future can't use up a place that's still far off.
+fn Slot.is_used(self, latest: LatestAirings, now: Moment) -> Bool {
   id = @item else return false
-  latest.get((id, @play.announcement)) is some(at) and at >= @start - head_start
+  latest.get((id, @play.announcement)) is some(at) and min(at, now) >= @start - head_start
 }
 
-// Returns the plays that may yet be added to the log. That's all whose place is still to come,
-// whatever the log says. It's also the unlogged ones whose time has passed but whose hour isn't
-// settled, since making one of them up could repeat a play that aired.
+// Returns the plays that may yet be added to the log. That includes unlogged ones whose time has
+// passed but whose hour isn't settled, since making one of them up could repeat a play that aired.
 pub fn Station.scheduled(self) -> List<Slot> {
   claim result == all_pending(@hours, @now, @log)
 
@@ -113,11 +113,9 @@ pub fn Station.scheduled(self) -> List<Slot> {
 
     if hour.end() <= @log.settled_until() { continue }
     in_hour = slots_in(index, hour)
-    prove every slot in in_hour {
-      (slot.start >= @now or not slot.is_logged(latest)) == not has_aired(slot, @now, @log)
-    }
+    prove every slot in in_hour { slot.is_used(latest, @now) == has_aired(slot, @now, @log) }
 
-    unlogged = in_hour.filter(slot => slot.start >= @now or not slot.is_logged(latest))
+    unlogged = in_hour.filter(slot => not slot.is_used(latest, @now))
     prove unlogged == pending(index, hour, @now, @log)
     slots.append(unlogged)
   }

@@ -20,7 +20,9 @@ fn is_still_scheduled(now: Str, logged: Str) -> Bool {
 
 test is_still_scheduled {
   "08:01", "08:00"    => true
-  "08:05", "08:04"    => true
+  "08:05", "08:04"    => false
+  "08:03", "08:03"    => false
+  "08:04", "08:02:59" => true
   "08:01", "23:00"    => true
   "08:30", "08:02:59" => true
   "08:30", "08:03"    => false
