@@ -165,6 +165,13 @@ test "asking for no plays cancels those that are still to come" {
   })
 }
 
+test "filler that overruns the last published hour isn't used" {
+  with_server(() => {
+    Peers.schedule = [hour_of("10:00", "show 3550, filler 300")]
+    expect patched_day() == "10:59 north"
+  })
+}
+
 test "a missing or wrong file exits with 2, and saves nothing" {
   with_server(() => {
     write_file("wrong.json", storm_file.replace("weather", "sport"))

@@ -56,6 +56,12 @@ test "a play only waits for later hours if it outlasts all the published ones" {
   expect text([wanted("storm", 1, expires)], station, []).contains("Waiting") == is_waiting
 }
 
+test "later hours begin on the hour, whether the last published one is short or overfilled" {
+  (show, expires, is_waiting) = each(("show 3590", "11:00", false), ("show 3900", "11:04", true))
+  station = station_at("09:00", [hour_of("10:00", show)])
+  expect text([wanted("storm", 1, expires)], station, []).contains("Waiting") == is_waiting
+}
+
 test "a play is marked as unlogged as soon as it has begun" {
   (now, is_marked) = each(("10:00", false), ("10:00:01", true))
   station = station_at(now, [hour_of("10:00", "storm/north 40")])
