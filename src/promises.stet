@@ -76,6 +76,14 @@ pub spec fn adds_as_requested(
   }
 }
 
+// Each added play ends before the next hour is due, whether or not that one is published yet.
+pub spec fn adds_within_hour(station: Station, change: Change) -> Bool {
+  every slot in added(station, change) {
+    slot.end <= change.hour.start + 1h
+      and if station.hours.get(change.index + 1) is some(next) { slot.end <= next.start }
+  }
+}
+
 // Each play that comes or goes is one of these announcements, and is two minutes or more from air.
 pub spec fn changes_only_ours(
   announcements: [Announcement],
@@ -93,6 +101,7 @@ pub spec fn are_kept(announcements: [Announcement], station: Station, change: Ch
     and adds_within_number(announcements, station, change)
     and causes_no_excess(announcements, station, change)
     and adds_as_requested(announcements, station, change)
+    and adds_within_hour(station, change)
     and changes_only_ours(announcements, station, change)
 }
 

@@ -11,6 +11,7 @@ pub fn allows(announcements: [Announcement], before: Station, change: Change) ->
   claim if result { promises.adds_within_number(announcements, before, change) }
   claim if result { promises.causes_no_excess(announcements, before, change) }
   claim if result { promises.adds_as_requested(announcements, before, change) }
+  claim if result { promises.adds_within_hour(before, change) }
   claim if result { promises.changes_only_ours(announcements, before, change) }
 
   // It refuses nothing else.
@@ -35,6 +36,7 @@ pub fn allows(announcements: [Announcement], before: Station, change: Change) ->
 
   has_same_frame(before.hours[change.index], change.hour)
     and (added + removed).all(slot => is_ours_to_change(announcements, before, slot))
+    and added.all(slot => slot.end <= before.next_hour_due(change.index))
     and announcements.all(announcement => added.all(slot => is_as_requested(announcement, slot)))
     and announcements.all(announcement => {
       id = announcement.id

@@ -31,6 +31,16 @@ test "an hour can't be moved" {
   expect not allows([], station, Change { index: 0, hour: moved })
 }
 
+test "a play has to end before the next hour is due, published or not" {
+  (next, due) = each(("", 3600), ("10:30", 1800), ("11:00", 3600), ("12:00", 3600))
+  var station = station_at("09:00", [hour_of("10:00", "filler 4000")])
+  if next != "" { station.hours.push(hour_of(next, "news 300")) }
+
+  end = due + each(0, 1)
+  hour = hour_of("10:00", "filler {end - 40}, storm/north 40, filler {4000 - end}")
+  expect allows([wanted("storm", 1, "23:00")], station, Change { index: 0, hour }) == (end == due)
+}
+
 test "plays in the log and in other hours count" {
   items = "filler 60, news 240, storm/north 40, filler 560"
   var station = plain_station()

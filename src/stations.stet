@@ -42,6 +42,13 @@ pub fn AiredLog.settled_until(self) -> Moment { @complete_until - overrun }
 
 pub fn Station.open_from(self) -> Moment { @now + lead_time }
 
+// When the hour after this one begins. If a host has overfilled this one, the rest may never air.
+pub fn Station.next_hour_due(self, index: Size) -> Moment {
+  on_the_hour = @hours[index].start + 1h
+  next = @hours.get(index + 1) else return on_the_hour
+  min(next.start, on_the_hour)
+}
+
 pub fn Station.apply(edit self, change: Change) { @hours[change.index] = change.hour }
 
 // Returns every play in the hour at this index, whether or not it has aired.
