@@ -45,8 +45,8 @@
 - Every announcement gets one play before any gets a second, in the order weather, travel, family, and
   then earliest expiry. Booking by expiry alone is used instead if it fits more and costs nobody a play.
   Plays that are already saved aren't moved to make room, so a person might still find a tighter fit.
-- A recording is 1 to 3,600 seconds long. A play never spans two hours, or uses filler that overruns
-  into the next.
-- Plays that don't fit, but expire after the last published hour, are listed under "Waiting for later
-  hours".
+- A recording is 1 to 3,600 seconds long. A play that's added ends before the next hour is due, which
+  is at most 60 minutes after its own begins. So filler that overruns isn't used.
+- Plays that don't fit, but expire after the first unpublished hour is due, are listed under
+  "Waiting for later hours".
 - A run gives up after ten conflicts.

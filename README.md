@@ -78,7 +78,8 @@ that breaks one of these (src/promises.stet):
 - The hour keeps its length, with the news and the other fixed items unchanged at the same second.
 - An announcement that gains a play ends up with no more aired and scheduled plays than were requested.
   No save puts any announcement in the file over its number, or further over.
-- Each added play ends by its expiry, and is in a dialect that its community requested.
+- Each added play ends by its expiry and before the next hour is due, and is in a dialect that its
+  community requested.
 - Each play that's added or removed is of an announcement in the file, and two minutes or more from air.
 
 It's proved that the check passes exactly those hours (src/rules.stet), and that no save skips it. It's

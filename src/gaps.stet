@@ -22,15 +22,13 @@ pub fn find(station: Station) -> List<Gap> {
   var gaps = List<Gap>()
   for index, hour in station.hours {
     opens = (station.open_from() - hour.start).round_up(1s).seconds()
-
-    // If a host has overfilled an hour, the part that runs into the next one may never air.
-    closes = station.hours.get(index + 1).map(next => (next.start - hour.start).seconds())
+    closes = (station.next_hour_due(index) - hour.start).seconds()
 
     var start = 0, is_in_gap = false
     for item in hour.items {
       end = start + item.seconds
       from = max(start, opens)
-      to = min(end, closes else end)
+      to = min(end, closes)
       start = end
 
       if not item.is_filler() {
