@@ -42,5 +42,10 @@ test "an item keeps the fields that only the server understands" {
   expect json.encode(json.decode<Item>(text)) == text
 }
 
+test "a play keeps the fields that only the server understands" {
+  text = `{"kind":"announcement","seconds":40,"play":{"announcement":"bingo","dialect":"north","take":2}}`
+  expect json.encode(json.decode<Item>(text)) == text
+}
+
 expect json.try_decode<Item>(`{"id":"a","kind":"announcement","seconds":30}`) is none
 expect json.try_decode<Item>(`{"id":"a","kind":"filler","seconds":-1}`) is none
