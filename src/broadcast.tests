@@ -51,3 +51,28 @@ test "only a 409 is a conflict" {
     expect server().save(station, change) fails error.Error { .. }
   }
 }
+
+test "an hour is sent back as it came, with a field of the server's added to any object in it" (
+  value: Text,
+) {
+  items = """
+    [\{"id":"1","kind":"news","seconds":300},\{"id":"2","kind":"filler","seconds":60},
+    \{"id":"3","kind":"announcement","seconds":40,"play":\{"announcement":"a","dialect":"b"}}]
+    """.replace("\n", "")
+  for end, byte in items.bytes {
+    if byte != '}' { continue }
+
+    marked = "{items[..end]},\"note\":[{json.encode(value)},1.10,null]{items[end..]}"
+    schedule = schedule_json.replace(`[{"id": "n", "kind": "news", "seconds": 300}]`, marked)
+    var http = web.FakeHttp {
+      replies: [log_json, schedule, `{"revision": "r2"}`].map(body => web.reply(200, body)),
+    }
+
+    with Http = edit http {
+      station = server().read_station()
+      _ = server().save(station, Change { index: 0, hour: station.hours[0] })
+    }
+
+    expect http.sent[2].body.utf8() == "\{\"revision\":\"r1\",\"items\":{marked}}"
+  }
+}
