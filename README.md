@@ -64,8 +64,8 @@ changes whenever any hour does.
 ```
 
 Items run back to back. The server fits the music of a `filler` to its length. An `announcement` has a
-`play`, as in the log, and an id that's never reused. Every other kind is fixed. An item's other
-fields are sent back unchanged.
+`play`, as in the log, and an id that's never reused. Every other kind is fixed. Any other field
+of an item or its `play` is sent back unchanged.
 
 **`PUT /hours/START`** takes `{"revision": "41", "items": […]}`, gives ids to the new items, and returns
 `{"revision": "42"}`. It has to respond with 409, and save nothing, if the revision is out of date or

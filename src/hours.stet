@@ -2,11 +2,13 @@
 // filler.
 import json { Json }
 
-// The server finds the audio by these two names.
-pub data Play is Json { announcement: Text, dialect: Text }
+// The server finds the audio by the two names. Here and in an Item, `rest` carries the fields that
+// only the server understands, so that a save doesn't lose them.
+pub data Play { announcement: Text, dialect: Text, rest: json.Unknown = json.Unknown.empty() }
 
-// An item has no id until the server has saved it. `rest` carries the fields that only the server
-// understands, so that a save doesn't lose them.
+pub Play is Json
+
+// An item has no id until the server has saved it.
 pub data Item { id: Text?, kind: Text, seconds: u32, play: Play?, rest: json.Unknown }
   where (kind == "announcement") == (play is not none), "only an announcement has a play, and must"
 
