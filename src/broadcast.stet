@@ -31,6 +31,14 @@ fn hours_from(time: Moment) -> Url { "/hours?from={time}" }
 
 fn hour_at(start: Moment) -> Url { "/hours/{start}" }
 
+// The log only grows, so the time limit is on each wait for more of it, and not on the whole.
+fn Server.read_log(self) -> AiredLog {
+  var call = @api.open("/aired", web.Request { max_body: system.no_limit })
+  var body = List<u8>(), piece = List<u8>()
+  while call.next(edit piece) { body.extend(piece) }
+  json.decode<AiredLog>(body)
+}
+
 // The log is read first, and the schedule from where the log leaves off, so that a play which airs
 // between the two calls is still counted.
 pub fn Server.read_station(self) -> Station {
@@ -41,8 +49,8 @@ pub fn Server.read_station(self) -> Station {
     }
   }
 
+  log = @read_log() catch e { fail error.other("can't read the aired log: {e}") }
   get = web.Request { max_body: system.no_limit }
-  log = @api.request("/aired", get).parse_json<AiredLog>()
   schedule = @api.request(hours_from(log.settled_until()), get).parse_json<Schedule>()
 
   station = Station { revision: schedule.revision, now: schedule.now, log, hours: schedule.hours }
