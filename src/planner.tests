@@ -144,6 +144,13 @@ test "repeats keep their distance from a later play, and from each other" {
     == "11:05 storm/north, 13:05 storm/north, 15:05 storm/north, 17:05 storm/north"
 }
 
+test "a repeat goes closer, if spreading it would leave no room for another" {
+  var storm = wanted("storm", 5, "11:00")
+  storm.recordings[0].seconds = 160
+  station = station_at("09:00", hours_from_ten(1, "filler 800, show 2800"))
+  expect planned([storm], station).count("storm") == 5
+}
+
 test next_break {
   0   => 600
   300 => 600
