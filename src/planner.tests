@@ -151,6 +151,25 @@ test "a repeat goes closer, if spreading it would leave no room for another" {
   expect planned([storm], station).count("storm") == 5
 }
 
+type Stretch = Int where 0 <= it <= 1700
+type Length = Int where 30 <= it <= 400
+type Spare = Int where -2 <= it <= 2
+
+test "an announcement on its own gets every play that the filler can hold" (
+  stretches: [Stretch; 3],
+  seconds: Length,
+  spare: Spare,
+) {
+  schedule = [
+    hour_of("10:00", "filler {stretches[0]}, news 200, filler {stretches[1]}"),
+    hour_of("11:00", "news 300, filler {stretches[2]}"),
+  ]
+  room = stretches.sum(stretch => stretch / seconds)
+  var storm = wanted("storm", Size(max(room - spare, 0)), "23:00")
+  storm.recordings[0].seconds = seconds
+  expect planned([storm], station_at("09:00", schedule)).count("storm") == min(storm.plays, room)
+}
+
 test next_break {
   0   => 600
   300 => 600
