@@ -13,6 +13,9 @@ const day = 24h
 // music.
 fn next_break(offset: Int) -> Int { (offset + 300).round_up(600) }
 
+// Breaking into a gap spreads repeats better, but may leave pieces that are too short to use.
+type Places = starts_and_breaks | starts_only
+
 // An announcement, with the starts of its plays so far, in order, and their count in each dialect.
 type Progress {
   announcement: Announcement,
@@ -63,7 +66,13 @@ fn Progress.distance_to_nearest(self, start: Moment) -> Duration {
 }
 
 // Returns the earliest place that's `spacing` away from the other plays, or else the farthest.
-fn Progress.best_place(self, free: [Gap], seconds: Int, spacing: Duration) -> Place? {
+fn Progress.best_place(
+  self,
+  free: [Gap],
+  seconds: Int,
+  spacing: Duration,
+  places: Places,
+) -> Place? {
   claim if result is some(place) {
     place.gap < free.size
       and place.offset >= free[place.gap].from
@@ -79,6 +88,7 @@ fn Progress.best_place(self, free: [Gap], seconds: Int, spacing: Duration) -> Pl
       place = Place { gap: index, offset, distance: @distance_to_nearest(gap.time_at(offset)) }
       if place.distance >= spacing { return place }
       if not (best is some(farthest) and farthest.distance >= place.distance) { best = place }
+      if places is :starts_only { break }
       offset = next_break(offset)
     }
   }
@@ -87,7 +97,7 @@ fn Progress.best_place(self, free: [Gap], seconds: Int, spacing: Duration) -> Pl
 }
 
 // Prefers the dialect that has been heard least, among those that fit somewhere.
-fn Progress.next_play(self, free: [Gap], spacing: Duration) -> (Recording, Place)? {
+fn Progress.next_play(self, free: [Gap], spacing: Duration, places: Places) -> (Recording, Place)? {
   // Nobody is to hear a message that's out of date, or in a dialect that they didn't ask for.
   claim if result is some((recording, place)) {
     free[place.gap].time_at(place.offset + recording.seconds) <= @announcement.expires
@@ -103,7 +113,9 @@ fn Progress.next_play(self, free: [Gap], spacing: Duration) -> (Recording, Place
   var recordings = @announcement.usable_recordings()
   recordings.sort_by(recording => @by_dialect.get(recording.dialect) else 0)
   for recording in recordings {
-    if @best_place(free, recording.seconds, spacing) is some(place) { return (recording, place) }
+    if @best_place(free, recording.seconds, spacing, places) is some(place) {
+      return (recording, place)
+    }
   }
 
   none
@@ -150,7 +162,12 @@ spec fn are_requested(
   }
 }
 
-fn book(announcements: [Announcement], station: Station, order: Order) -> List<Booking> {
+fn book(
+  announcements: [Announcement],
+  station: Station,
+  order: Order,
+  places: Places,
+) -> List<Booking> {
   claim are_requested(announcements, station, result)
 
   var free = gaps.find(station)
@@ -167,7 +184,7 @@ fn book(announcements: [Announcement], station: Station, order: Order) -> List<B
     invariant are_requested(announcements, station, bookings)
 
     edit progress = waiting[next]
-    (recording, place) = progress.next_play(free, progress.spacing(opens, closes)) else {
+    (recording, place) = progress.next_play(free, progress.spacing(opens, closes), places) else {
       _ = waiting.remove(next)
       continue
     }
@@ -197,13 +214,26 @@ fn plays_booked(bookings: [Booking], announcement: Announcement) -> Int {
 }
 
 // Rounds are fair when time is short, but an announcement that could have gone elsewhere may take
-// another's only place. So booking by expiry wins if it fits more plays, at nobody's expense.
+// another's only place, and so may a break. So these are tried in turn as well.
+const other_ways: List<(Order, Places)> = [
+  (:by_expiry, :starts_and_breaks),
+  (:in_rounds, :starts_only),
+  (:by_expiry, :starts_only),
+]
+
+// Another way wins if it fits more plays, at nobody's expense.
 fn best_bookings(announcements: [Announcement], station: Station) -> List<Booking> {
-  fair = book(announcements, station, :in_rounds)
-  tight = book(announcements, station, :by_expiry)
-  is_better = tight.size > fair.size
-    and announcements.all(wanted => plays_booked(tight, wanted) >= plays_booked(fair, wanted))
-  if is_better { tight } else { fair }
+  claim are_requested(announcements, station, result)
+
+  var best = book(announcements, station, :in_rounds, :starts_and_breaks)
+  for (order, places) in other_ways {
+    other = book(announcements, station, order, places)
+    is_better = other.size > best.size
+      and announcements.all(wanted => plays_booked(other, wanted) >= plays_booked(best, wanted))
+    if is_better { best = other }
+  }
+
+  best
 }
 
 // Each play in `hour` either was in `original` at the same second, or is one that was requested.
