@@ -237,6 +237,17 @@ test "a plan that the broadcast overtakes is made again" {
   })
 }
 
+test "slow saves that take plays out don't leave a host seconds to cue a new one" {
+  with_server(() => {
+    // Taking out 13 plays lasts until 10:01:57.
+    Peers.schedule = hours_from_ten(13, "filler 3570, storm/west 30")
+    Peers.save_reply_delay = 9s
+    wait(1h)
+    _ = patched_day()
+    expect Peers.plays()[0].at >= at("10:03:57")
+  })
+}
+
 test "it gives up on a schedule that never stops changing" {
   with_server(() => {
     for call in 1..=20 { Peers.host_edits[call] = hour_of("15:00", "show 3600") }
