@@ -2,6 +2,7 @@ import cli
 import io
 import ./broadcast
 import ./patch
+import ./planner
 import ./promises
 import ./report
 import ./requests
@@ -42,6 +43,9 @@ claim before broadcast.Server.save(_, station, _) inside patch.attempt {
       and identical(station.hours, seen.hours)
   }
 }
+
+// New plays are planned straight after a read, so that no save has run down the clock since.
+claim before planner.changes(_, _) inside patch.attempt { broadcast.Server.save never called }
 
 claim never uses network except [broadcast.Server.read_station, broadcast.Server.save]
 
