@@ -25,8 +25,8 @@
 
 ## Other rules
 - Times follow the server's clock, and are printed in UTC.
-- The hour that's on air can be changed, but nothing in the next two minutes is. A play there stays
-  and counts, even if it breaks a rule.
+- The hour that's on air can be changed, but nothing in the next two minutes is, by the clock that
+  was last read. A play there stays and counts, even if it breaks a rule.
 - An unlogged play is missed once the log is complete to ten minutes past the end of its hour. Until
   then it counts as scheduled, and is marked "not in the aired log yet".
 - A log entry stands for a scheduled play if it has the same id and announcement, and is at most two
@@ -49,4 +49,5 @@
   is at most 60 minutes after its own begins. So filler that overruns isn't used.
 - Plays that don't fit, but expire after the first unpublished hour is due, are listed under
   "Waiting for later hours".
-- A run gives up after ten conflicts.
+- A run reads the station again after a conflict, and after taking plays out. It gives up if ten reads
+  aren't enough.

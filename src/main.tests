@@ -228,7 +228,7 @@ test "across a conflict, the report lists just the plays that really came out" {
   })
 }
 
-test "a plan that the broadcast overtakes is made again" {
+test "the plan follows the clock, when taking plays out lasts over two minutes" {
   with_server(() => {
     Peers.schedule = hours_from_ten(14, "filler 3570, storm/west 30")
     Peers.save_reply_delay = 9s

@@ -34,12 +34,13 @@ fn airings_of(announcements: [Announcement], aired: [Airing]) -> List<Airing> {
   aired.filter(airing => ids.has(airing.play.announcement))
 }
 
-// Adds the plays that it means to take out to `withdrawn`, even if it then fails.
+// Returns the patched station, or none if plays had to come out first. It adds those to
+// `withdrawn`, even if it then fails.
 fn attempt(
   server: Server,
   announcements: [Announcement],
   edit withdrawn: List<Withdrawal>,
-) -> Station {
+) -> Station? {
   var station = server.read_station()
   station.log.aired = airings_of(announcements, station.log.aired)
 
@@ -50,8 +51,13 @@ fn attempt(
   withdrawn.extend(needed)
 
   // Plays come out before their replacements go in, so that no count is exceeded between two saves.
+  // That takes time, so the replacements wait for a new reading of the clock.
   removals = withdrawals.changes(station, needed)
-  save_all(server, announcements, edit station, removals)
+  if not removals.is_empty() {
+    save_all(server, announcements, edit station, removals)
+    return none
+  }
+
   additions = planner.changes(announcements, station)
   save_all(server, announcements, edit station, additions)
 
@@ -61,17 +67,16 @@ fn attempt(
 // After a conflict everything is read and counted again, because the edit may have added or removed
 // a play. The hours that were saved already stay as they are.
 pub fn run(server: Server, announcements: [Announcement]) -> Outcome {
-  var withdrawn = List<Withdrawal>(), attempts = 0
-  loop {
-    attempts += 1
-    station = attempt(server, announcements, edit withdrawn) catch Conflict(conflict) {
-      if attempts == max_attempts { fail conflict }
-
+  var withdrawn = List<Withdrawal>()
+  for _ in 0..max_attempts {
+    patched = attempt(server, announcements, edit withdrawn) catch Conflict(_) {
       // The pause is random, so that two runs don't keep colliding.
       _ = tasks.sleep(1ms * (500 + Random.below(1000)))
       continue
     }
 
-    return Outcome { station, withdrawn }
+    if patched is some(station) { return Outcome { station, withdrawn } }
   }
+
+  fail Conflict {}
 }
