@@ -1,16 +1,32 @@
 # Notes
 
 ## Open questions
+- **May a saved play be moved to make room?** It isn't, since a host may have placed it. So a greeting
+  that could air at any time can hold the only filler before a new blizzard warning expires, and the
+  warning is listed under "Couldn't fit".
+- **Should repeats wait for hours that aren't published yet?** They don't, since those hours may have no
+  room, or never come. But with two hours published, a day's six repeats all go in those two, five of
+  them back to back if there's one stretch of filler an hour.
+- **How late can a play air?** It's assumed to be up to ten minutes past its hour. So one that's missed
+  at 10:05 isn't made up before 11:10, which is too late for a short warning. If a host plays it by hand
+  meanwhile, both count, and a later repeat may be taken out. A tighter limit would help with both, but
+  a play that airs past the limit is repeated.
+- **Is one message's first play worth another's repeat?** Not if the other had its turn first. With room
+  at 10:00 and 11:00, a storm's two plays take both, and a flight notice that expires at 10:30 gets none.
+- **Should a host's deletion stick?** It doesn't. The next run may put the play back in the same place.
+- **Should plays come out when their entry or recording leaves the file, or its length changes?** They
+  stay, unchanged and with no warning, since hosts may schedule and trim plays too.
 - **What is the broadcast server's real API?** SPEC.md gives none, so README.md defines one. Rule 3
   needs two things of it: one revision for the whole schedule, and a log that says how far it's
-  complete. With a revision for each hour, two runs could put the same play in different hours.
+  complete. With a revision for each hour, two runs could put the same play in different hours. Each
+  run also reads the whole log, with no limit on its size, so a way to ask for less would help.
 - **Can the server air an item twice?** It's assumed that it can, if the item first airs more than two
   minutes ahead of its place. If it can't, such a play counts twice until ten minutes after its hour. A
   later repeat may then be taken out, and is only booked again if there's still room before the expiry.
 - **Where do the requests come from?** SPEC.md only reads the hours and the log from the server, so
   the announcements and each community's dialects come from a file.
 - **Is the number requested for each dialect, or for all together?** It's taken as the total, which
-  exceeds neither reading.
+  exceeds neither reading. So with fewer plays than dialects, a dialect goes unheard, with no warning.
 - **May filler music be cut at any second?** It's assumed that the server fades it. Otherwise few
   hours could keep their exact length.
 
@@ -42,9 +58,9 @@
 - A play goes at the start of a stretch of filler, or on one of the hour's ten-minute marks after at
   least five minutes of music.
 - Each play uses the requested dialect that has had the fewest, unless that recording fits nowhere.
-- Every announcement gets one play before any gets a second, in the order weather, travel, family, and
-  then earliest expiry. Booking by expiry alone is used instead if it fits more and costs nobody a play.
-  Plays that are already saved aren't moved to make room, so a person might still find a tighter fit.
+- Every announcement has a turn for one play before any has a second, in the order weather, travel,
+  family, and then earliest expiry. Booking by expiry alone, or without the ten-minute marks, is used
+  instead if the whole plan then fits more and costs nobody a play. A person might find a tighter fit.
 - A recording is 1 to 3,600 seconds long. A play that's added ends before the next hour is due, which
   is at most 60 minutes after its own begins. So filler that overruns isn't used.
 - Plays that don't fit, but expire after the first unpublished hour is due, are listed under

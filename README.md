@@ -4,6 +4,7 @@ Fits community announcements into a live radio schedule. It reads the coming hou
 from a broadcast server, swaps filler music for announcements in the requested dialects, spreads the
 repeats through the day and makes up missed plays. If a host edits first, it plans again around the
 edit. It keeps nothing between runs, so run it as often as you like, such as every 15 minutes.
+Repeats only go in hours that are published, so publish a day ahead to have them spread over a day.
 
 ## Running it
 
@@ -27,8 +28,10 @@ machine. announcements.json looks like this:
 ```
 
 `kind` is weather, travel or family. `plays` is the total for all dialects, and 0 cancels a message.
-Plays are counted by `id`, so give each new or re-recorded message a new one. With the server's
-answers shown below, it prints:
+Plays are counted by `id`, so give each new or re-recorded message a new one. Keep the old entry with
+`"plays": 0`, because deleting it, or changing its recordings, leaves its plays in the schedule. Spell
+a dialect exactly as its community does, or that recording isn't used. With the server's answers shown
+below, it prints:
 
     Aired
       2027-03-01T08:05:00Z  blizzard-0301 (weather, Igloolik) in North Baffin
@@ -41,6 +44,9 @@ It exits with 0 after a report, even if some plays didn't fit, and with 2 for a 
 It exits with 1 if it couldn't finish. The hours that it saved then stay, and it's safe to run again.
 
 ## The server's API
+
+A time in an address is in UTC, with a fraction of a second, and percent-encoded, as in
+`/hours/2027-03-01T10%3A00%3A00.000Z`. The server has to read it as a time, and not compare it as text.
 
 **`GET /aired`** returns the whole log. Every play that began before `complete_until` has to be in it.
 `item` is the play's id in the schedule, and is left out if a host played it by hand. An item that
@@ -80,7 +86,8 @@ that breaks one of these (src/promises.stet):
   No save puts any announcement in the file over its number, or further over.
 - Each added play ends by its expiry and before the next hour is due, and is in a dialect that its
   community requested.
-- Each play that's added or removed is of an announcement in the file, and two minutes or more from air.
+- Each play that's added or removed is of an announcement in the file, and was two minutes or more from
+  air when the schedule was read.
 
 It's proved that the check passes exactly those hours (src/rules.stet), and that no save skips it. It's
 also proved that a save is judged by the file's announcements, and by the clock, log and hours that
@@ -92,7 +99,8 @@ the revision that it was judged on (src/broadcast.stet).
 | What's proved | Where the proof stops |
 |-|-|
 | If the file is accepted, every announcement is read as written, with its own community's dialects (src/requests.stet). | Which files are accepted is only tested. |
-| A run asks for every hour whose plays may still count (src/broadcast.stet). | Spelling the addresses, reading the replies and refusing contradictory ones are only tested. |
+| A run asks for every hour whose plays may still count (src/broadcast.stet). | Spelling the addresses, reading the replies, keeping the server's own fields and refusing contradictory replies are only tested. |
+| New plays are planned with no save since the server's clock was read (src/main.stet). | The saves that add them take time too, which comes out of the two minutes. |
 | Plays are counted as aired, scheduled or missed just as NOTES.md says (src/stations.stet, src/counting.stet). | That this count covers all that listeners hear rests on the server, and is tested against a fake. |
 | A play that's put into an hour lands at the chosen second, and taking plays out removes just the named ones. Both keep the hour's length, and leave the fixed items and the other plays unchanged at the same second (src/hours.stet). | That a play is accepted wherever there's filler, and that cut filler keeps its id and fields, are only tested. |
 | Each play that the planner writes into an hour is a whole recording in a requested dialect, and ends by the expiry (src/planner.stet). | That it books the plays that are owed, and no more, is only tested. One too many would stop at the check. |
