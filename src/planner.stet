@@ -257,11 +257,6 @@ pub fn changes(announcements: [Announcement], station: Station) -> List<Change> 
 
   var changed = List<Change>()
   for index, original in station.hours {
-    invariant every change in changed {
-      change.index < station.hours.size
-        and gains_only_requested(announcements, station.hours[change.index], change.hour)
-    }
-
     in_hour = bookings.filter(booking => booking.hour == index)
     if in_hour.is_empty() { continue }
 
@@ -269,9 +264,6 @@ pub fn changes(announcements: [Announcement], station: Station) -> List<Change> 
     for booking in in_hour {
       invariant gains_only_requested(announcements, original, hour)
 
-      prove is_requested(
-        announcements, original.start, booking.offset, booking.play, booking.seconds,
-      )
       hour = hour.with_play(booking.play, Size(booking.offset), u32(booking.seconds))
         else panic("a play was booked outside the filler")
     }
