@@ -13,6 +13,7 @@ pub shared data FakeServer {
   schedule: List<Hour> = [],
   missed: List<Moment> = [],
   out_of_place: List<Airing> = [],  // These air too, as when a host plays an item early or late.
+  stopped_clock: Moment? = none,
   log_delay: Duration = 0s,
   save_reply_delay: Duration = 0s,
   revision: Int = 0,
@@ -75,9 +76,10 @@ pub FakeServer is Peers {
       return FakeResponse { status: 401 }
     }
 
+    now = @stopped_clock else request.at
     match request.route {
       ["GET", "aired"] => {
-        complete_until = request.at - @log_delay
+        complete_until = now - @log_delay
         aired =
           airings(@schedule, @missed, @out_of_place).filter(airing => airing.at < complete_until)
         FakeResponse { body: json.encode(AiredLog { complete_until, aired }) }
@@ -85,7 +87,7 @@ pub FakeServer is Peers {
       ["GET", "hours"] => {
         from = time.parse(request.query["from"]) else panic("not a time")
         coming = @schedule.filter(hour => hour.end() > from)
-        reply = Schedule { revision: "{@revision}", now: request.at, hours: coming }
+        reply = Schedule { revision: "{@revision}", now: now, hours: coming }
         FakeResponse { body: json.encode(reply) }
       }
       ["PUT", "hours", start] => {
@@ -104,9 +106,7 @@ pub FakeServer is Peers {
         index =
           @schedule.find_where(hour => hour.start == time.parse(start)) else panic("no such hour")
         var after = Hour { start: @schedule[index].start, items: sent.items }
-        if begun(after, request.at) != begun(@schedule[index], request.at) {
-          return FakeResponse { status: 409 }
-        }
+        if begun(after, now) != begun(@schedule[index], now) { return FakeResponse { status: 409 } }
 
         @revision += 1
         for position, edit item in after.items {
@@ -114,13 +114,7 @@ pub FakeServer is Peers {
         }
 
         before = replace(edit @schedule[index], after)
-        check_save(
-          @announcements,
-          before,
-          after,
-          airings(@schedule, @missed, @out_of_place),
-          request.at,
-        )
+        check_save(@announcements, before, after, airings(@schedule, @missed, @out_of_place), now)
         body = json.encode(SaveReply { revision: "{@revision}" })
         FakeResponse { body, delay_ms: @save_reply_delay.ms() }
       }

@@ -354,3 +354,83 @@ test "through any day, listeners get the number requested, unless a host plays m
     expect Peers.plays().size >= 4
   })
 }
+
+// Publishes the hours from 08:00 to this one. Their filler starts at :28 and :58.
+fn publish_through(last: Int) {
+  for hour in 8 + Peers.schedule.size..=last {
+    items = "news 300, show 1380, filler 120, show 1680, filler 120"
+    Peers.schedule.push(hour_of("{hour.zero_pad(2)}:00", items))
+  }
+}
+
+// The server's clock stands at 08:00, and two hours are published.
+fn with_two_hours(story: fn()) {
+  with_server(() => {
+    Peers.stopped_clock = at("08:00")
+    Peers.schedule = []
+    publish_through(9)
+    story()
+  })
+}
+
+// Runs the command on a file that has just this entry, and returns what it prints.
+fn report_for(entry: Str) -> Text {
+  set_requests("""
+    \{"communities": [
+       \{"name": "Pond", "dialects": ["NB"]}, \{"name": "Igloolik", "dialects": ["NB", "Aivilik"]}],
+     "announcements": [{entry}]}
+    """)
+  run = run_command("today.json")
+  expect run.exit_code == 0
+  run.stdout
+}
+
+const ice = """
+  \{"id": "ice", "kind": "weather", "community": "Pond",
+   "plays": 1, "expires": "2027-03-01T10:00:00Z", "recordings": [\{"dialect": "NB", "seconds": 40}]}
+  """
+
+test "a play is booked again when its recording changes length, or reported if it no longer fits" {
+  with_two_hours(() => {
+    taken_out = """
+      Taken out
+        2027-03-01T08:28:00Z  ice (weather, Pond) in NB: it isn't the length of its recording
+      """
+    _ = report_for(ice)
+    expect report_for(ice.replace("40", "70")).contains(taken_out)
+    expect layout(Peers.schedule[0]).starts_with("news 300, show 1380, ice/NB 70, filler 50, show")
+
+    saves = Peers.save_calls
+    _ = report_for(ice.replace("40", "70"))
+    expect Peers.save_calls == saves
+
+    expect report_for(ice.replace("40", "130")) == """
+      Aired
+        none
+      Scheduled
+        none
+      Couldn't fit before expiring
+        ice (weather, Pond), 1 of 1 play due by 2027-03-01T10:00:00Z: no room was left in the filler
+      {taken_out}
+
+      """
+  })
+}
+
+test "a play whose recording is withdrawn makes way for one in another dialect" {
+  with_two_hours(() => {
+    in_igloolik = ice.replace("Pond", "Igloolik")
+    _ = report_for(in_igloolik.replace("NB", "Aivilik"))
+    expect report_for(in_igloolik) == """
+      Aired
+        none
+      Scheduled
+        2027-03-01T08:28:00Z  ice (weather, Igloolik) in NB
+      Couldn't fit before expiring
+        none
+      Taken out
+        2027-03-01T08:28:00Z  ice (weather, Igloolik) in Aivilik: it has no recording in this dialect
+
+      """
+  })
+}
