@@ -94,6 +94,10 @@ test "a plan keeps every rule, and is only short where nothing more fits" (
   for i, request in announcements {
     slots = station.scheduled().filter(slot => slot.play.announcement == request.id)
     expect slots.all(slot => slot.end <= request.expires and slot.play.dialect != "west")
+    expect slots.all(slot => request.recordings.any(recording => {
+      recording.dialect == slot.play.dialect and slot.start + 1s * recording.seconds == slot.end
+    }))
+
     expect slots.is_empty() or heard[i] + slots.size <= request.plays
     if heard[i] + slots.size < request.plays {
       shortest = min(request.recordings[0].seconds, request.recordings[1].seconds)

@@ -1,6 +1,7 @@
 // Finds the scheduled plays that have to come out, as after a host's edit or a change to a request.
 import ./counting
 import ./hours
+import ./promises
 import ./requests { Announcement }
 import ./stations { Change, Slot, Station }
 
@@ -24,11 +25,11 @@ spec fn coming(station: Station) -> [Slot] {
     .filter(slot => slot.start >= station.now + 2m)
 }
 
-// Each of its plays in `slots` that ends after expiry, or is in an unrequested dialect, is taken.
+// A saved play is held to the same rule as a new one. Each in `slots` that breaks it is taken.
 spec fn takes_unsuitable(taken: [Withdrawal], wanted: Announcement, slots: [Slot]) -> Bool {
   every slot in slots {
     if slot.play.announcement == wanted.id
-        and (slot.end > wanted.expires or not wanted.dialects.has(slot.play.dialect)) {
+        and not promises.suits(wanted, slot.play, (slot.end - slot.start).seconds(), slot.end) {
       any withdrawal in taken { withdrawal.slot == slot }
     }
   }
