@@ -14,8 +14,6 @@
 - **Is one message's first play worth another's repeat?** Not if the other had its turn first. With room
   at 10:00 and 11:00, a storm's two plays take both, and a flight notice that expires at 10:30 gets none.
 - **Should a host's deletion stick?** It doesn't. The next run may put the play back in the same place.
-- **Should plays come out when their entry or recording leaves the file, or its length changes?** They
-  stay, unchanged and with no warning, since hosts may schedule and trim plays too.
 - **What is the broadcast server's real API?** SPEC.md gives none, so README.md defines one. Rule 3
   needs two things of it: one revision for the whole schedule, and a log that says how far it's
   complete. With a revision for each hour, two runs could put the same play in different hours. Each
@@ -38,6 +36,8 @@
 4. No announcement is scheduled to end after it expires.
 5. No announcement is scheduled in a dialect that its community didn't request.
 6. A host's edit is never overwritten by a plan that was made before it.
+7. After a finished run, each play of the file's announcements that's two minutes or more from air is a
+   whole recording from the file.
 
 ## Other rules
 - Times follow the server's clock, and are printed in UTC.
@@ -48,8 +48,9 @@
 - A log entry stands for a scheduled play if it has the same id and announcement, and is at most two
   minutes early. So an item that a host airs sooner than that counts both there and in its place. A play
   that's more than two minutes from air counts as scheduled, whatever the log says.
-- A coming play that would end after expiry, is in an unrequested dialect or is over the number becomes
-  filler, whoever put it there, and is listed under "Taken out". Of those over the number, the latest go.
+- A coming play becomes filler, whoever placed or trimmed it, if it would end after expiry, is in an
+  unrequested dialect, has no recording, isn't its recording's length or is over the number. "Taken out"
+  gives the first of those reasons. Of the plays over the number, the latest go.
 - A play that a host deletes is scheduled again. Announcements that aren't in the file are left alone,
   and aren't reported.
 - A first play goes in the earliest place. Repeats aim for even spacing over 24 hours, night included,

@@ -28,9 +28,10 @@ machine. announcements.json looks like this:
 ```
 
 `kind` is weather, travel or family. `plays` is the total for all dialects, and 0 cancels a message.
-Plays are counted by `id`, so give each new or re-recorded message a new one. Keep the old entry with
-`"plays": 0`, because deleting it, or changing its recordings, leaves its plays in the schedule. Spell
-a dialect exactly as its community does, or that recording isn't used. With the server's answers shown
+Plays are counted by `id`, so give each new message a new one. If you withdraw a recording or change
+its length, its coming plays are taken out, and the same run books what's then owed. Those that have
+aired still count. Deleting an entry leaves its plays in the schedule, so cancel it first. Spell a
+dialect exactly as its community does, or that recording isn't used. With the server's answers shown
 below, it prints:
 
     Aired
@@ -104,7 +105,7 @@ the revision that it was judged on (src/broadcast.stet).
 | Plays are counted as aired, scheduled or missed just as NOTES.md says (src/stations.stet, src/counting.stet). | That this count covers all that listeners hear rests on the server, and is tested against a fake. |
 | A play that's put into an hour lands at the chosen second, and taking plays out removes just the named ones. Both keep the hour's length, and leave the fixed items and the other plays unchanged at the same second (src/hours.stet). | That a play is accepted wherever there's filler, and that cut filler keeps its id and fields, are only tested. |
 | Each play that the planner writes into an hour is a whole recording in a requested dialect, and ends by the expiry (src/planner.stet). | That it books the plays that are owed, and no more, is only tested. One too many would stop at the check. |
-| Of the plays two minutes or more from air, each that's past its expiry or in an unrequested dialect is picked to come out. So are enough to get down to the number, or else all of them. A picked play that has an id is gone from its new hour (src/withdrawals.stet). | That no others are picked, and that a run goes on to save those hours, are only tested. |
+| Of the plays two minutes or more from air, each that's past its expiry, in an unrequested dialect or not a whole recording from the file is picked to come out. So are enough to get down to the number, or else all of them. A picked play that has an id is gone from its new hour (src/withdrawals.stet). | That no others are picked, and that a run goes on to save those hours, are only tested. |
 
 **Only tested,** besides that last column: finding room, spreading repeats, and the order of kinds and
 dialects; planning again after a conflict; and the report. The tests include hosts' edits, a log that's

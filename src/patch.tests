@@ -8,15 +8,21 @@ type Plays = Int where 0 <= it <= 5
 type Length = Int where 0 <= it <= 90
 type Minute = Int where 0 <= it <= 25
 
-data ItemSeed { kind: Plays, id: Pick, dialect: Pick, seconds: Length }
+data ItemSeed { kind: Plays, id: Pick, dialect: Pick, seconds: Length, is_whole: Bool }
 data RequestSeed { kind: requests.Kind, plays: Plays, expires: Minute, seconds: [Length; 3] }
 
 const dialects: List<Text> = ["north", "south", "west"]
 
-fn item_text(seed: ItemSeed) -> Text {
+fn item_text(seed: ItemSeed, requested: [RequestSeed]) -> Text {
+  play_seconds = if seed.is_whole {
+    requested[seed.id].seconds[seed.dialect] + 1
+  } else {
+    seed.seconds
+  }
+
   match seed.kind {
     4 => "news {seed.seconds}"
-    5 => "a{seed.id}/{dialects[seed.dialect]} {seed.seconds}"
+    5 => "a{seed.id}/{dialects[seed.dialect]} {play_seconds}"
     else => "filler {seed.seconds}"
   }
 }
@@ -70,7 +76,9 @@ test "a plan keeps every rule, and is only short where nothing more fits" (
   // These hours are ten minutes apart, to keep the model small.
   var station = station_at("09:58", []), announcements = List<Announcement>()
   for i in 0..3 {
-    station.hours.push(hour_of("10:{i}0", layouts[i].map(item_text).join(", ")))
+    station.hours.push(
+      hour_of("10:{i}0", layouts[i].map(seed => item_text(seed, seeds)).join(", "))
+    )
     announcements.push(request_of("a{i}", seeds[i]))
     for _ in 0..heard[i] { station.log.aired.push(airing("a{i}", "north", "09:00")) }
   }

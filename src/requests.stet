@@ -57,6 +57,10 @@ pub fn Announcement.usable_recordings(self) -> List<Recording> {
   @recordings.filter(recording => @dialects.has(recording.dialect))
 }
 
+pub fn Announcement.recording_in(self, dialect: Str) -> Recording? {
+  @recordings.first_where(recording => recording.dialect == dialect)
+}
+
 // These are the dialects that the file lists for this community.
 spec fn are_dialects_of(dialects: [Text], name: Text, communities: [Community]) -> Bool {
   any community in communities {

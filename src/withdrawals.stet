@@ -8,6 +8,8 @@ import ./stations { Change, Slot, Station }
 pub table Reason | text: Str {
   expired        | "it would end after the announcement expires"
   wrong_dialect  | "the community didn't request this dialect"
+  no_recording   | "it has no recording in this dialect"
+  wrong_length   | "it isn't the length of its recording"
   excess         | "it's over the number requested"
 }
 
@@ -16,6 +18,8 @@ pub data Withdrawal { slot: Slot, reason: Reason }
 fn objection(announcement: Announcement, slot: Slot) -> Reason? {
   if slot.end > announcement.expires { return :expired }
   if not announcement.dialects.has(slot.play.dialect) { return :wrong_dialect }
+  recording = announcement.recording_in(slot.play.dialect) else return :no_recording
+  if slot.end - slot.start != 1s * recording.seconds { return :wrong_length }
   none
 }
 
