@@ -434,3 +434,44 @@ test "a play whose recording is withdrawn makes way for one in another dialect" 
       """
   })
 }
+
+const flight = """
+  \{"id": "flight", "kind": "travel", "community": "Pond",
+   "plays": 6, "expires": "2027-03-03T08:00:00Z", "recordings": [\{"dialect": "NB", "seconds": 45}]}
+  """
+
+fn play_times() -> Text {
+  Peers.plays().map(airing => Text("{airing.at}"[11..19])).join(", ")
+}
+
+test "repeats wait for later hours, and are booked as those are published" {
+  with_two_hours(() => {
+    waiting = """
+      Waiting for later hours
+        flight (travel, Pond), 5 of 6 plays due by 2027-03-03T08:00:00Z: it outlasts the published hours
+
+      """
+    expect report_for(flight).ends_with(waiting)
+    expect play_times() == "08:28:00"
+
+    publish_through(17)
+    expect report_for(flight).ends_with(waiting.replace("5 of", "3 of"))
+    expect play_times() == "08:28:00, 12:28:00, 16:28:00"
+  })
+}
+
+test "the interval is measured from the first play, and a repeat may be exactly that far" {
+  (expires, expected) = each(("12:28", "08:28:00, 09:28:00"), ("12:32", "08:28:00, 09:58:00"))
+  with_two_hours(() => {
+    entry = flight.replace(`"plays": 6`, `"plays": 4`).replace("03T08:00", "01T{expires}")
+    expect report_for(entry).contains("Waiting for later hours\n  flight (travel, Pond), 2 of 4")
+    expect play_times() == expected
+  })
+}
+
+test "once the published hours reach the expiry, repeats go closer rather than be left out" {
+  with_two_hours(() => {
+    _ = report_for(flight.replace("03T08:00", "01T10:00"))
+    expect play_times() == "08:28:00, 08:28:45, 08:58:00, 08:58:45, 09:28:00, 09:58:00"
+  })
+}
