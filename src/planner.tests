@@ -170,6 +170,74 @@ test "an announcement on its own gets every play that the filler can hold" (
   expect planned([storm], station_at("09:00", schedule)).count("storm") == min(storm.plays, room)
 }
 
+type Plays = Int where 2 <= it <= 12
+type Minutes = Int where 1 <= it <= 300
+
+// `saved_in` is the hour, if any, at whose end a host has put a play.
+data NoticeSeed {
+  plays: Plays,
+  outlasts_by: Minutes,
+  lasts_days: Bool,
+  seconds: [Length; 2],
+  aired_ago: Minutes?,
+  saved_in: Spare,
+}
+
+fn starts_of(id: Str, station: Station) -> List<Moment> { station.play_times().get(id) else [] }
+
+fn is_far_enough(notice: Announcement, start: Moment, others: [Moment]) -> Bool {
+  earliest = others.min() else return true
+  others.all(other => (start - other).abs() * notice.plays >= min(notice.expires - earliest, 24h))
+}
+
+test "a notice that outlasts the hours is never crammed into them, and only waits if it has to" (
+  stretches: [[Length; 2]; 4],
+  seeds: [NoticeSeed; 3],
+) {
+  var station = station_at("09:00", []), notices = List<Announcement>()
+  for index, [short, long] in stretches {
+    items = "filler {short}, show {1500 - short}, filler {4 * long}, show {1700 - 4 * long}"
+    station.hours.push(hour_of("{10 + index}:00", items))
+  }
+
+  for index, seed in seeds {
+    var notice = wanted("a{index}", seed.plays, "14:00")
+    notice.expires += 1m * seed.outlasts_by + if seed.lasts_days { 48h } else { 0s }
+    notice.recordings[0].seconds = seed.seconds[0]
+    notice.recordings.push(Recording { dialect: "south", seconds: seed.seconds[1] })
+    notices.push(notice)
+
+    heard = airing(notice.id, "north", "09:00")
+    if seed.aired_ago is some(minutes) {
+      station.log.aired.push(stations.Airing { ..heard, at: heard.at - 1m * minutes })
+    }
+
+    if seed.saved_in > 0 {
+      station.hours[seed.saved_in].items.push(hours.announcement(heard.play, 40))
+    }
+  }
+
+  before = copy station
+  for change in changes(notices, before) { station.apply(change) }
+
+  for notice in notices {
+    starts = starts_of(notice.id, station)
+    for start in starts.filter(each_start => not starts_of(notice.id, before).has(each_start)) {
+      expect is_far_enough(notice, start, starts.filter(other => other != start))
+    }
+
+    expect starts.size <= notice.plays
+    if starts.size == notice.plays { continue }
+
+    for gap in gaps.find(station) {
+      expect notice.recordings.all(recording => recording.seconds > gap.to - gap.from)
+        or not is_far_enough(notice, gap.time_at(gap.from), starts)
+    }
+  }
+
+  expect changes(notices, station).is_empty()
+}
+
 test next_break {
   0   => 600
   300 => 600
