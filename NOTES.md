@@ -4,9 +4,6 @@
 - **May a saved play be moved to make room?** It isn't, since a host may have placed it. So a greeting
   that could air at any time can hold the only filler before a new blizzard warning expires, and the
   warning is listed under "Couldn't fit".
-- **Should repeats wait for hours that aren't published yet?** They don't, since those hours may have no
-  room, or never come. But with two hours published, a day's six repeats all go in those two, five of
-  them back to back if there's one stretch of filler an hour.
 - **How late can a play air?** It's assumed to be up to ten minutes past its hour. So one that's missed
   at 10:05 isn't made up before 11:10, which is too late for a short warning. If a host plays it by hand
   meanwhile, both count, and a later repeat may be taken out. A tighter limit would help with both, but
@@ -38,6 +35,8 @@
 6. A host's edit is never overwritten by a plan that was made before it.
 7. After a finished run, each play of the file's announcements that's two minutes or more from air is a
    whole recording from the file.
+8. While an announcement outlasts the published hours, no repeat is added closer than its interval to
+   another of its plays.
 
 ## Other rules
 - Times follow the server's clock, and are printed in UTC.
@@ -53,9 +52,11 @@
   gives the first of those reasons. Of the plays over the number, the latest go.
 - A play that a host deletes is scheduled again. Announcements that aren't in the file are left alone,
   and aren't reported.
-- A first play goes in the earliest place. Repeats aim for even spacing over 24 hours, night included,
-  or up to the expiry or the schedule's end if that's sooner. They go closer, even back to back, rather
-  than be left out.
+- A first play goes in the earliest place. While an announcement outlasts the published hours, a repeat
+  takes the earliest place that's at least one interval, start to start, from each of its other plays.
+  Saved plays don't come out for being close.
+- Once the published hours reach the expiry, repeats aim for even spacing over 24 hours, night included,
+  or up to the expiry if that's sooner. They go closer, even back to back, rather than be left out.
 - A play goes at the start of a stretch of filler, or on one of the hour's ten-minute marks after at
   least five minutes of music.
 - Each play uses the requested dialect that has had the fewest, unless that recording fits nowhere.
@@ -64,7 +65,7 @@
   instead if the whole plan then fits more and costs nobody a play. A person might find a tighter fit.
 - A recording is 1 to 3,600 seconds long. A play that's added ends before the next hour is due, which
   is at most 60 minutes after its own begins. So filler that overruns isn't used.
-- Plays that don't fit, but expire after the first unpublished hour is due, are listed under
-  "Waiting for later hours".
+- An announcement outlasts the published hours if it expires after the hour that follows the last of
+  them is due. Its plays that don't fit are listed under "Waiting for later hours".
 - A run reads the station again after a conflict, and after taking plays out. It gives up if ten reads
   aren't enough.

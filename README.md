@@ -4,7 +4,12 @@ Fits community announcements into a live radio schedule. It reads the coming hou
 from a broadcast server, swaps filler music for announcements in the requested dialects, spreads the
 repeats through the day and makes up missed plays. If a host edits first, it plans again around the
 edit. It keeps nothing between runs, so run it as often as you like, such as every 15 minutes.
-Repeats only go in hours that are published, so publish a day ahead to have them spread over a day.
+
+While an announcement outlasts the published hours, its repeats keep an interval: the time from its
+earliest aired or scheduled play to its expiry, at most 24 hours, divided by its `plays`. Those with no
+such place yet are listed under "Waiting for later hours", for a later run to book. **Waiting plays are
+lost if later hours never come, or have no room.** Once the published hours reach the expiry, repeats go
+closer rather than be left out.
 
 ## Running it
 

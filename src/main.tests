@@ -330,17 +330,19 @@ fn happen(event: Event) {
 
 test "through any day, listeners get the number requested, unless a host plays more" (
   events: Events,
+  publishes_early: Bool,
 ) {
   with_server(() => {
     set_requests(storm_file.replace(`"plays": 3`, `"plays": 4`).replace("03-01T16", "04-01T16"))
     Peers.schedule = []
 
     // The last three let the log settle, so that every missed play has been made up.
-    for event in events + List.filled(3, Event.time_passes(30)) {
+    for step, event in events + List.filled(3, Event.time_passes(30)) {
       happen(event)
 
-      // The station publishes three hours ahead.
-      while Peers.schedule.size < (Clock.now() - at("09:00")) / 1h + 4 {
+      // With three hours published, repeats wait. A day and a half holds them all.
+      hours_ahead = if publishes_early or step >= events.size { 36 } else { 3 }
+      while Peers.schedule.size <= (Clock.now() - at("09:00")) / 1h + hours_ahead {
         hour = hour_of("09:00", "news 300, filler 100, show 3150, filler 50")
         start = hour.start + 1h * Peers.schedule.size
         Peers.schedule.push(Hour { ..hour, start })
@@ -473,5 +475,14 @@ test "once the published hours reach the expiry, repeats go closer rather than b
   with_two_hours(() => {
     _ = report_for(flight.replace("03T08:00", "01T10:00"))
     expect play_times() == "08:28:00, 08:28:45, 08:58:00, 08:58:45, 09:28:00, 09:58:00"
+  })
+}
+
+test "saved plays don't come out for being close" {
+  with_two_hours(() => {
+    _ = report_for(flight.replace("03T08:00", "01T10:00"))
+    saves = Peers.save_calls
+    _ = report_for(flight)
+    expect Peers.save_calls == saves and Peers.plays().size == 6
   })
 }

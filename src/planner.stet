@@ -5,7 +5,7 @@ import ./promises
 import ./requests { Announcement, Recording }
 import ./stations { Change, Station }
 
-// Repeats are spread over this long, unless the announcement or the schedule ends sooner.
+// Repeats are spread over this long, unless the announcement expires sooner.
 const day = 24h
 
 // A play goes at the start of a gap, which wastes none of it. So that repeats can be spread through
@@ -20,6 +20,7 @@ type Places = starts_and_breaks | starts_only
 type Progress {
   announcement: Announcement,
   shortest_seconds: Int,  // It needs a gap at least this long.
+  can_wait: Bool,         // It outlasts the published hours.
   starts: List<Moment>,
   by_dialect: Map<Text, Int>,
 }
@@ -28,7 +29,7 @@ type Place { gap: Size, offset: Int, distance: Duration }
 
 type Booking { hour: Size, offset: Int, play: Play, seconds: Int }
 
-// Leaves out the announcements that have no usable recording.
+// Leaves out the announcements that are complete, or have no usable recording.
 fn progress_so_far(announcements: [Announcement], station: Station) -> List<Progress> {
   claim every progress in result { announcements.has(progress.announcement) }
 
@@ -39,20 +40,31 @@ fn progress_so_far(announcements: [Announcement], station: Station) -> List<Prog
     counts.get_or_insert(play.announcement, Map()).increment(play.dialect)
   }
 
-  announcements.filter_map(announcement => Progress {
+  recorded = announcements.filter_map(announcement => Progress {
     announcement,
     shortest_seconds: try announcement.usable_recordings()
       .map(recording => recording.seconds)
       .min(),
+    can_wait: station.ends_before(announcement.expires),
     starts: times.get(announcement.id) else [],
     by_dialect: counts.get(announcement.id) else Map(),
   })
+
+  recorded.filter(progress => not progress.is_complete())
 }
 
 fn Progress.is_complete(self) -> Bool { @starts.size >= @announcement.plays }
 
+// A repeat goes no closer than this to another play, and waits for later hours instead.
+fn Progress.interval(self) -> Duration {
+  if not @can_wait { return 0s }
+  earliest = @starts.first() else return 0s
+  min(@announcement.expires - earliest, day) / @announcement.plays
+}
+
 // Returns the time between plays that would spread them evenly.
 fn Progress.spacing(self, opens: Moment, closes: Moment) -> Duration {
+  if @can_wait { return @interval() }
   first = min(@starts.first() else opens, opens)
   min(min(@announcement.expires, closes) - first, day) / @announcement.plays
 }
@@ -65,7 +77,8 @@ fn Progress.distance_to_nearest(self, start: Moment) -> Duration {
   distance
 }
 
-// Returns the earliest place that's `spacing` away from the other plays, or else the farthest.
+// Returns the earliest place that's `spacing` away from the other plays. Failing that, it returns
+// the farthest, unless the play can wait.
 fn Progress.best_place(
   self,
   free: [Gap],
@@ -87,7 +100,8 @@ fn Progress.best_place(
 
       place = Place { gap: index, offset, distance: @distance_to_nearest(gap.time_at(offset)) }
       if place.distance >= spacing { return place }
-      if not (best is some(farthest) and farthest.distance >= place.distance) { best = place }
+      is_farthest = not (best is some(farthest) and farthest.distance >= place.distance)
+      if is_farthest and not @can_wait { best = place }
       if places is :starts_only { break }
       offset = next_break(offset)
     }
@@ -175,7 +189,6 @@ fn book(
   closes = station.hours[station.hours.size - 1].end()
 
   var waiting = progress_so_far(announcements, station), bookings = List<Booking>()
-  waiting.retain(progress => not progress.is_complete())
   while waiting.find_min_by(progress => progress.turn(order)) is some(next) {
     invariant gaps.are_in(free, station)
     invariant every other in waiting { announcements.has(other.announcement) }
@@ -191,19 +204,25 @@ fn book(
 
     gap = free[place.gap]
     play = Play { announcement: progress.announcement.id, dialect: recording.dialect }
-    bookings.push(Booking {
-      hour: gap.hour,
-      offset: place.offset,
-      play,
-      seconds: recording.seconds,
-    })
-
+    booking = Booking { hour: gap.hour, offset: place.offset, play, seconds: recording.seconds }
+    bookings.push(booking)
     gaps.use_up(edit free, place.gap, place.offset, recording.seconds)
 
     start = gap.time_at(place.offset)
+    old_interval = progress.interval()
     progress.starts.insert(progress.starts.partition_point(other => other < start), start)
     progress.by_dialect.increment(recording.dialect)
-    if progress.is_complete() { _ = waiting.remove(next) }
+
+    // A shorter recording may go ahead of the plays just booked, and so lengthen the interval that
+    // they have to keep. They're then booked afresh.
+    if progress.interval() > old_interval and plays_booked(bookings, progress.announcement) > 1 {
+      bookings.retain(other => other == booking or other.play.announcement != play.announcement)
+      booked = with_bookings(station, bookings)
+      free = gaps.find(booked)
+      waiting = progress_so_far(announcements, booked)
+    } else if progress.is_complete() {
+      _ = waiting.remove(next)
+    }
   }
 
   bookings
@@ -245,15 +264,18 @@ spec fn gains_only_requested(announcements: [Announcement], original: Hour, hour
   }
 }
 
-// Returns one change for each hour that gains a play, earliest first.
-pub fn changes(announcements: [Announcement], station: Station) -> List<Change> {
-  // This doesn't rely on the check before a save.
+fn changes_for(station: Station, bookings: [Booking]) -> List<Change> {
   claim every change in result {
-    change.index < station.hours.size
-      and gains_only_requested(announcements, station.hours[change.index], change.hour)
+    change.index < station.hours.size and change.hour.start == station.hours[change.index].start
   }
 
-  bookings = best_bookings(announcements, station)
+  claim every announcements: [Announcement] {
+    if are_requested(announcements, station, bookings) {
+      every change in result {
+        gains_only_requested(announcements, station.hours[change.index], change.hour)
+      }
+    }
+  }
 
   var changed = List<Change>()
   for index, original in station.hours {
@@ -262,7 +284,11 @@ pub fn changes(announcements: [Announcement], station: Station) -> List<Change> 
 
     var hour = original
     for booking in in_hour {
-      invariant gains_only_requested(announcements, original, hour)
+      invariant every announcements: [Announcement] {
+        if are_requested(announcements, station, bookings) {
+          gains_only_requested(announcements, original, hour)
+        }
+      }
 
       hour = hour.with_play(booking.play, Size(booking.offset), u32(booking.seconds))
         else panic("a play was booked outside the filler")
@@ -272,4 +298,32 @@ pub fn changes(announcements: [Announcement], station: Station) -> List<Change> 
   }
 
   changed
+}
+
+fn with_bookings(station: Station, bookings: [Booking]) -> Station {
+  claim result.hours.size == station.hours.size
+  claim every index, hour in result.hours { hour.start == station.hours[index].start }
+
+  var booked = copy station
+  for change in changes_for(station, bookings) { booked.apply(change) }
+  booked
+}
+
+// Returns one change for each hour that gains a play, earliest first.
+pub fn changes(announcements: [Announcement], station: Station) -> List<Change> {
+  // This doesn't rely on the check before a save.
+  claim every change in result {
+    change.index < station.hours.size
+      and gains_only_requested(announcements, station.hours[change.index], change.hour)
+  }
+
+  // Each play opens a new place at its end, which may suit a repeat that had to wait.
+  var bookings = List<Booking>()
+  loop {
+    invariant are_requested(announcements, station, bookings)
+
+    more = best_bookings(announcements, with_bookings(station, bookings))
+    if more.is_empty() { return changes_for(station, bookings) }
+    bookings.append(more)
+  }
 }

@@ -17,16 +17,22 @@ fn planned(announcements: [Announcement], take station: Station) -> Text {
     .join(", ")
 }
 
-fn in_three_dialects(plays: Size, south_seconds: requests.RecordingSeconds) -> Announcement {
-  var storm = wanted("storm", plays, "23:00")
+fn in_three_dialects(
+  plays: Size,
+  expires: Str,
+  south_seconds: requests.RecordingSeconds,
+) -> Announcement {
+  var storm = wanted("storm", plays, expires)
   storm.recordings.push(Recording { dialect: "west", seconds: 30 })
   storm.recordings.push(Recording { dialect: "south", seconds: south_seconds })
   storm
 }
 
-test "repeats are spread up to the expiry or the schedule's end" {
+test "repeats are spread up to the expiry, whether or not the published hours reach it" {
   station = station_at("09:00", hours_from_ten(12, usual_hour))
   expect planned([wanted("storm", 3, "23:00")], station)
+    == "10:05 storm/north, 15:05 storm/north, 20:05 storm/north"
+  expect planned([wanted("storm", 3, "22:00")], station)
     == "10:05 storm/north, 14:05 storm/north, 18:05 storm/north"
   expect planned([wanted("storm", 3, "16:00")], station)
     == "10:05 storm/north, 12:05 storm/north, 14:05 storm/north"
@@ -49,7 +55,7 @@ test "repeats are spread over 24 hours, when the schedule and the announcement l
 
 test "repeats are spread through one long stretch of music" {
   expect planned(
-    [wanted("storm", 3, "23:00")],
+    [wanted("storm", 3, "11:00")],
     station_at("09:00", hours_from_ten(1, "filler 3600")),
   ) == "10:00 storm/north, 10:20 storm/north, 10:40 storm/north"
 }
@@ -57,14 +63,14 @@ test "repeats are spread through one long stretch of music" {
 test "a repeat keeps its distance from a play that just aired, and changes dialect" {
   var station = station_at("09:55", hours_from_ten(6, usual_hour))
   station.log.aired = [airing("storm", "north", "09:50")]
-  expect planned([in_three_dialects(2, 45)], station) == "13:05 storm/south"
+  expect planned([in_three_dialects(2, "16:00", 45)], station) == "13:05 storm/south"
 }
 
 test "the requested dialects take turns, unless one fits nowhere" {
   station = station_at("09:00", hours_from_ten(3, usual_hour))
-  expect planned([in_three_dialects(3, 100)], station)
+  expect planned([in_three_dialects(3, "13:00", 100)], station)
     == "10:05 storm/north, 11:05 storm/south, 12:05 storm/north"
-  expect planned([in_three_dialects(3, 101)], station)
+  expect planned([in_three_dialects(3, "13:00", 101)], station)
     == "10:05 storm/north, 11:05 storm/north, 12:05 storm/north"
 }
 
@@ -75,9 +81,9 @@ test "a play may end at the moment of expiry, and no later" {
 }
 
 test "when time is short, each is heard once before any repeats, and weather goes first" {
-  birthday = Announcement { ..wanted("birthday", 2, "22:00"), kind: :family }
+  birthday = Announcement { ..wanted("birthday", 2, "12:30"), kind: :family }
   station = station_at("09:00", hours_from_ten(3, "filler 40, show 3560"))
-  expect planned([birthday, wanted("storm", 3, "23:00")], station)
+  expect planned([birthday, wanted("storm", 3, "13:00")], station)
     == "10:00 storm/north, 11:00 birthday/north, 12:00 storm/north"
 }
 
@@ -100,7 +106,7 @@ test "a message that expires soon gets its only place, unless that costs the wea
   station = station_at("09:00", hours_from_ten(2, "filler 40, show 3560"))
   expect planned([wanted("storm", 1, "23:00"), birthday], station)
     == "10:00 birthday/north, 11:00 storm/north"
-  expect planned([wanted("storm", 2, "23:00"), birthday], station)
+  expect planned([wanted("storm", 2, "12:00"), birthday], station)
     == "10:00 storm/north, 11:00 storm/north"
 }
 
@@ -137,10 +143,10 @@ test "of two of a kind, the one that expires first gets the only place" {
 test "repeats keep their distance from a later play, and from each other" {
   var station = station_at("09:00", hours_from_ten(8, usual_hour))
   station.hours[1] = hour_of("11:00", "news 300, storm/north 40, show 3260")
-  expect planned([wanted("storm", 2, "23:00")], station) == "11:05 storm/north, 15:05 storm/north"
+  expect planned([wanted("storm", 2, "18:00")], station) == "11:05 storm/north, 15:05 storm/north"
 
   station.hours[7] = hour_of("17:00", "news 300, storm/north 40, show 3260")
-  expect planned([wanted("storm", 4, "23:00")], station)
+  expect planned([wanted("storm", 4, "18:00")], station)
     == "11:05 storm/north, 13:05 storm/north, 15:05 storm/north, 17:05 storm/north"
 }
 
@@ -165,9 +171,46 @@ test "an announcement on its own gets every play that the filler can hold" (
     hour_of("11:00", "news 300, filler {stretches[2]}"),
   ]
   room = stretches.sum(stretch => stretch / seconds)
-  var storm = wanted("storm", Size(max(room - spare, 0)), "23:00")
+  var storm = wanted("storm", Size(max(room - spare, 0)), "12:00")
   storm.recordings[0].seconds = seconds
   expect planned([storm], station_at("09:00", schedule)).count("storm") == min(storm.plays, room)
+}
+
+test "a repeat waits if the expiry is even a second after the first unpublished hour is due" {
+  (expires, plays) = each(("11:00", 2), ("11:00:01", 1))
+  station = station_at("09:00", [hour_of("10:00", "filler 80, show {each(3000, 3520, 4000)}")])
+  expect planned([wanted("storm", 2, expires)], station).count("storm") == plays
+}
+
+test "the interval is measured from a play that has aired" {
+  var station = station_at("09:00", hours_from_ten(6, usual_hour))
+  station.log.aired = [airing("storm", "north", "08:05"), airing("storm", "north", "02:00")]
+  expect planned([wanted("storm", 4, "22:00")], station) == "13:05 storm/north"
+}
+
+test "a repeat may go an interval ahead of a saved play, and the next keeps the longer interval" {
+  var station = station_at("09:00", hours_from_ten(8, usual_hour))
+  station.hours[3] = hour_of("13:00", "news 300, storm/north 40, show 3260")
+  expect planned([wanted("storm", 3, "22:05")], station)
+    == "10:05 storm/north, 13:05 storm/north, 17:05 storm/north"
+}
+
+test "a repeat takes the place that opens after another announcement's play" {
+  // Storm's interval is 3,620 seconds, so the start of the second hour is too soon.
+  var station = station_at("09:00", [hour_of("10:00", "filler 40"), hour_of("11:00", "filler 80")])
+  station.log.aired = [airing("birthday", "north", "08:00")]
+  birthday = Announcement { ..wanted("birthday", 2, "12:30"), kind: :family }
+  expect planned([wanted("storm", 2, "12:00:40"), birthday], station)
+    == "10:00 storm/north, 11:00 birthday/north, 11:00 storm/north"
+}
+
+test "when a short recording goes ahead of a long one, the interval is measured from it" {
+  var station = station_at("09:00", hours_from_ten(4, usual_hour))
+  for index in 0..2 { station.hours[index].items[1].seconds = 40 }
+
+  var storm = in_three_dialects(2, "16:05", 40)
+  storm.recordings[0].seconds = 100
+  expect planned([storm], station) == "10:05 storm/south, 13:05 storm/north"
 }
 
 type Plays = Int where 2 <= it <= 12

@@ -17,8 +17,7 @@ table Shortfall | text: Str {
 fn shortfall(announcement: Announcement, station: Station) -> Shortfall {
   if announcement.usable_recordings().is_empty() { return :no_recording }
   if announcement.expires <= station.now { return :expired }
-  last = Size.of(station.hours.size - 1) else return :awaits_hours
-  if station.next_hour_due(last) < announcement.expires { :awaits_hours } else { :no_room }
+  if station.ends_before(announcement.expires) { :awaits_hours } else { :no_room }
 }
 
 fn timestamp(moment: Moment) -> Text { time.format(moment.round_down(1s)).replace(".000Z", "Z") }

@@ -49,6 +49,12 @@ pub fn Station.next_hour_due(self, index: Size) -> Moment {
   min(next.start, on_the_hour)
 }
 
+// Whether this time is after the first unpublished hour is due.
+pub fn Station.ends_before(self, time: Moment) -> Bool {
+  last = Size.of(@hours.size - 1) else return true
+  @next_hour_due(last) < time
+}
+
 pub fn Station.apply(edit self, change: Change) { @hours[change.index] = change.hour }
 
 // Returns every play in the hour at this index, whether or not it has aired.
