@@ -414,6 +414,8 @@ test "a play is booked again when its recording changes length, or reported if i
       Couldn't fit before expiring
         ice (weather, Pond), 1 of 1 play due by 2027-03-01T10:00:00Z: no room was left in the filler
       {taken_out}
+      Dialects left out
+        ice (weather, Pond) in NB: no play has aired or is scheduled
 
       """
   })
@@ -432,6 +434,8 @@ test "a play whose recording is withdrawn makes way for one in another dialect" 
         none
       Taken out
         2027-03-01T08:28:00Z  ice (weather, Igloolik) in Aivilik: it has no recording in this dialect
+      Dialects left out
+        ice (weather, Igloolik) in Aivilik: there is no recording
 
       """
   })
@@ -484,5 +488,33 @@ test "saved plays don't come out for being close" {
     saves = Peers.save_calls
     _ = report_for(flight)
     expect Peers.save_calls == saves and Peers.plays().size == 6
+  })
+}
+
+const ice_in_both =
+  ice.replace("Pond", "Igloolik").replace("}]", `}, {"dialect": "Aivilik", "seconds": 40}]`)
+
+test "a dialect is reported when there are too few plays, or its recording is misspelled" {
+  (spelling, reason) =
+    each(("Aivilik", "no play has aired or is scheduled"), ("aivilik", "there is no recording"))
+  with_two_hours(() => {
+    expect report_for(ice_in_both.replace("Aivilik", spelling)) == """
+      Aired
+        none
+      Scheduled
+        2027-03-01T08:28:00Z  ice (weather, Igloolik) in NB
+      Couldn't fit before expiring
+        none
+      Dialects left out
+        ice (weather, Igloolik) in Aivilik: {reason}
+
+      """
+  })
+}
+
+test "no dialect is left out if each has a play, or the announcement is canceled or has expired" {
+  (was, now) = each((`"plays": 1`, `"plays": 2`), (`"plays": 1`, `"plays": 0`), ("T10", "T08"))
+  with_two_hours(() => {
+    expect not report_for(ice_in_both.replace(was, now)).contains("Dialects left out")
   })
 }
