@@ -69,4 +69,61 @@ test "a play is marked as unlogged as soon as it has begun" {
     == is_marked
 }
 
+type Dialect = north | south | west
+type Id = storm | ice | bingo
+type Plays = Int where 0 <= it <= 2
+type Minute = Int where 0 <= it <= 30
+
+data EntrySeed { plays: Plays, expires: Minute, requested: List<Dialect>, recorded: List<Dialect> }
+
+fn entry_of(id: Id, seed: EntrySeed) -> Announcement {
+  Announcement {
+    ..wanted(id.name, seed.plays, "10:00"),
+    expires: at("10:00") + 1m * seed.expires,
+    dialects: seed.requested.map(dialect => Text(dialect.name)),
+    recordings: seed.recorded.map(dialect => requests.Recording {
+      dialect: dialect.name,
+      seconds: 60,
+    }),
+  }
+}
+
+// The plays run a minute apart from 10:00, so later on they count as missed.
+fn station_of(now: Minute, saved: [(Id, Dialect)], aired: [(Id, Dialect)]) -> Station {
+  items = saved.map(((id, dialect)) => "{id.name}/{dialect.name} 60").join(", ")
+  var station = station_at("10:{now.zero_pad(2)}", [hour_of("10:00", items)])
+  station.log.aired = aired.map(((id, dialect)) => airing(id.name, dialect.name, "09:00"))
+  station
+}
+
+fn lines_under(heading: Str, report: Str) -> List<Text> {
+  (_, some(rest)) = report.cut_text("{heading}\n") else return []
+  lines = rest.lines()
+  count = lines.find_where(line => not line.starts_with("  ")) else lines.size
+  lines[..count].map(line => Text(line[2..]))
+}
+
+test "every requested dialect of a live announcement is named: as played, or else once as left out" (
+  seeds: [EntrySeed; 2],
+  now: Minute,
+  saved: [(Id, Dialect); 4],
+  aired: [(Id, Dialect); 2],
+) {
+  announcements = [entry_of(:storm, seeds[0]), entry_of(:ice, seeds[1])]
+  station = station_of(now, saved, aired)
+  report = text(announcements, station, [])
+  played = lines_under("Aired", report) + lines_under("Scheduled", report)
+  for announcement in announcements {
+    is_live = announcement.plays > 0 and announcement.expires > station.now
+    for dialect in Dialect.all {
+      name = "{announcement.id} (weather, Igloolik) in {dialect.name}"
+      is_unheard = is_live
+        and announcement.dialects.has(dialect.name)
+        and not played.any(line => line.contains(name))
+      expect lines_under("Dialects left out", report).count(line => line.starts_with(name))
+        == if is_unheard { 1 } else { 0 }
+    }
+  }
+}
+
 expect timestamp(at("10:00") + 999ms) == "2027-03-01T10:00:00Z"
