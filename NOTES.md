@@ -21,7 +21,7 @@
 - **Where do the requests come from?** SPEC.md only reads the hours and the log from the server, so
   the announcements and each community's dialects come from a file.
 - **Is the number requested for each dialect, or for all together?** It's taken as the total, which
-  exceeds neither reading. So with fewer plays than dialects, a dialect goes unheard, with no warning.
+  exceeds neither reading. So with fewer plays than dialects, a dialect goes unheard.
 - **May filler music be cut at any second?** It's assumed that the server fades it. Otherwise few
   hours could keep their exact length.
 
@@ -37,6 +37,8 @@
    whole recording from the file.
 8. While an announcement outlasts the published hours, no repeat is added closer than its interval to
    another of its plays.
+9. The report names every requested dialect of an unexpired, uncancelled announcement: as aired,
+   scheduled or left out.
 
 ## Other rules
 - Times follow the server's clock, and are printed in UTC.

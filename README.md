@@ -46,6 +46,14 @@ below, it prints:
     Couldn't fit before expiring
       blizzard-0301 (weather, Igloolik), 1 of 3 plays due by 2027-03-01T11:00:00Z: no room was left in the filler
 
+These sections follow, in this order, unless they're empty:
+
+| Section | What it lists |
+|-|-|
+| Waiting for later hours | Plays that are still owed, and could go in hours that aren't published yet. |
+| Taken out | Each play that this run removed, and why. |
+| Dialects left out | Each requested dialect with no aired or scheduled play, and whether it lacks a recording. Expired and cancelled announcements are skipped. They're in the file's order, and then the community's. |
+
 It exits with 0 after a report, even if some plays didn't fit, and with 2 for a wrong file or setting.
 It exits with 1 if it couldn't finish. The hours that it saved then stay, and it's safe to run again.
 

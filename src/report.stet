@@ -36,6 +36,28 @@ fn play_lines(announcements: [Announcement], rows: [Row]) -> List<Text> {
   })
 }
 
+// `played` is all that has aired or is scheduled.
+fn left_out_lines(announcements: [Announcement], now: Moment, played: [Row]) -> List<Text> {
+  var named = Set.of(played.map(row => (row.play.announcement, row.play.dialect)))
+  var lines = List<Text>()
+  for announcement in announcements {
+    if announcement.plays == 0 or announcement.expires <= now { continue }
+
+    for dialect in announcement.dialects {
+      if not named.add((announcement.id, dialect)) { continue }
+
+      reason = match announcement.recording_in(dialect) {
+        none => "there is no recording"
+        some(_) => "no play has aired or is scheduled"
+      }
+
+      lines.push("{title(announcement)} in {dialect}: {reason}")
+    }
+  }
+
+  lines
+}
+
 fn section(heading: Str, lines: [Text]) -> Text {
   if lines.is_empty() { return "{heading}\n  none\n" }
   "{heading}\n" + lines.map(line => "  {printf.replace_control_chars(line)}\n").join("")
@@ -76,6 +98,9 @@ pub fn text(announcements: [Announcement], station: Station, withdrawn: [Withdra
   if not taken_out.is_empty() {
     report += section("Taken out", play_lines(announcements, taken_out))
   }
+
+  left_out = left_out_lines(announcements, station.now, aired + scheduled)
+  if not left_out.is_empty() { report += section("Dialects left out", left_out) }
 
   report
 }

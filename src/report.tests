@@ -29,6 +29,10 @@ test "the report lists what aired, what's scheduled and what's short, and why" {
       birthday (family, Igloolik), 1 of 1 play due by 2027-03-01T12:00:00Z: no recording is in a dialect that the community requested
     Waiting for later hours
       ice (weather, Igloolik), 2 of 2 plays due by 2027-03-01T11:00:01Z: it outlasts the published hours
+    Dialects left out
+      birthday (family, Igloolik) in west: there is no recording
+      ice (weather, Igloolik) in north: no play has aired or is scheduled
+      ice (weather, Igloolik) in south: there is no recording
 
     """
 }
@@ -67,6 +71,20 @@ test "a play is marked as unlogged as soon as it has begun" {
   station = station_at(now, [hour_of("10:00", "storm/north 40")])
   expect text([wanted("storm", 1, "11:00")], station, []).contains("not in the aired log")
     == is_marked
+}
+
+test "dialects that are left out come in the file's order, and then the community's" {
+  announcements = ["storm", "ice"].map(id => Announcement {
+    ..wanted(id, 1, "11:00"),
+    dialects: ["south", "north", "south"],
+  })
+
+  expect lines_under("Dialects left out", text(announcements, station_at("09:00", []), [])) == [
+    "storm (weather, Igloolik) in south: there is no recording",
+    "storm (weather, Igloolik) in north: no play has aired or is scheduled",
+    "ice (weather, Igloolik) in south: there is no recording",
+    "ice (weather, Igloolik) in north: no play has aired or is scheduled",
+  ]
 }
 
 type Dialect = north | south | west
