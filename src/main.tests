@@ -518,3 +518,15 @@ test "no dialect is left out if each has a play, or the announcement is canceled
     expect not report_for(ice_in_both.replace(was, now)).contains("Dialects left out")
   })
 }
+
+test "a deleted entry's play is left alone, and reported until it has begun" {
+  listed = "Not in the file\n  2027-03-01T08:28:00Z  ice in NB\n"
+  (now, last_section) = each(("08:00", listed), ("08:28:00", listed), ("08:28:01", ""))
+  with_two_hours(() => {
+    _ = report_for(ice)
+    Peers.stopped_clock = at(now)
+    expect report_for("")
+      == "Aired\n  none\nScheduled\n  none\nCouldn't fit before expiring\n  none\n{last_section}"
+    expect Peers.save_calls == 1
+  })
+}
