@@ -144,4 +144,24 @@ test "every requested dialect of a live announcement is named: as played, or els
   }
 }
 
+test "whatever the file holds, each coming play is listed once" (
+  seeds: [EntrySeed?; 3],
+  now: Minute,
+  saved: [(Id, Dialect); 8],
+) {
+  announcements = Id.all.filter_map(id => entry_of(id, try seeds[Int(id)]))
+  report = text(announcements, station_of(now, saved, []), [])
+  for minute, (id, dialect) in saved {
+    scheduled = lines_under("Scheduled", report)
+    unknown = lines_under("Not in the file", report)
+    play = "2027-03-01T10:0{minute}:00Z  {id.name}"
+    if minute < now {
+      expect not unknown.any(line => line.starts_with(play))
+    } else {
+      expect (scheduled + unknown).count(line => line.starts_with(play)) == 1
+      expect unknown.has("{play} in {dialect.name}") == (seeds[Int(id)] is none)
+    }
+  }
+}
+
 expect timestamp(at("10:00") + 999ms) == "2027-03-01T10:00:00Z"
