@@ -52,8 +52,7 @@
 - A coming play becomes filler, whoever placed or trimmed it, if it would end after expiry, is in an
   unrequested dialect, has no recording, isn't its recording's length or is over the number. "Taken out"
   gives the first of those reasons. Of the plays over the number, the latest go.
-- A play that a host deletes is scheduled again. Announcements that aren't in the file are left alone,
-  and aren't reported.
+- A play that a host deletes is scheduled again.
 - A first play goes in the earliest place. While an announcement outlasts the published hours, a repeat
   takes the earliest place that's at least one interval, start to start, from each of its other plays.
   Saved plays don't come out for being close.

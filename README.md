@@ -53,8 +53,9 @@ These sections follow, in this order, unless they're empty:
 | Waiting for later hours | Plays that are still owed, and could go in hours that aren't published yet. |
 | Taken out | Each play that this run removed, and why. |
 | Dialects left out | Each requested dialect with no aired or scheduled play, and whether it lacks a recording. Expired and cancelled announcements are skipped. They're in the file's order, and then the community's. |
+| Not in the file | Each play that starts now or later, of an announcement that the file doesn't have. It's left alone. |
 
-It exits with 0 after a report, even if some plays didn't fit, and with 2 for a wrong file or setting.
+It exits with 0 after a report, whatever that lists, and with 2 for a wrong file or setting.
 It exits with 1 if it couldn't finish. The hours that it saved then stay, and it's safe to run again.
 
 ## The server's API

@@ -1,4 +1,4 @@
-// What the command prints about the announcements in the file.
+// What the command prints.
 import printf
 import time
 import ./hours { Play }
@@ -58,6 +58,14 @@ fn left_out_lines(announcements: [Announcement], now: Moment, played: [Row]) -> 
   lines
 }
 
+fn unknown_lines(announcements: [Announcement], now: Moment, scheduled: [Row]) -> List<Text> {
+  ids = Set.of(announcements.map(announcement => announcement.id))
+  scheduled
+    .filter(row => row.at >= now and not ids.has(row.play.announcement))
+    .sorted_by(row => row.at)
+    .map(row => "{timestamp(row.at)}  {row.play.announcement} in {row.play.dialect}")
+}
+
 fn section(heading: Str, lines: [Text]) -> Text {
   if lines.is_empty() { return "{heading}\n  none\n" }
   "{heading}\n" + lines.map(line => "  {printf.replace_control_chars(line)}\n").join("")
@@ -101,6 +109,9 @@ pub fn text(announcements: [Announcement], station: Station, withdrawn: [Withdra
 
   left_out = left_out_lines(announcements, station.now, aired + scheduled)
   if not left_out.is_empty() { report += section("Dialects left out", left_out) }
+
+  unknown = unknown_lines(announcements, station.now, scheduled)
+  if not unknown.is_empty() { report += section("Not in the file", unknown) }
 
   report
 }

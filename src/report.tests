@@ -87,6 +87,20 @@ test "dialects that are left out come in the file's order, and then the communit
   ]
 }
 
+test "plays that aren't in the file come last, in time order even where hours overlap" {
+  station = station_at("09:00", [
+    hour_of("10:00", "show 3700, bingo/north 40"),
+    hour_of("11:00", "ice/we\nst 40"),
+  ])
+  expect text([wanted("storm", 1, "11:00")], station, []).ends_with("""
+      storm (weather, Igloolik) in south: there is no recording
+    Not in the file
+      2027-03-01T11:00:00Z  ice in we\u{fffd}st
+      2027-03-01T11:01:40Z  bingo in north
+
+    """)
+}
+
 type Dialect = north | south | west
 type Id = storm | ice | bingo
 type Plays = Int where 0 <= it <= 2
