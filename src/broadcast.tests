@@ -29,6 +29,29 @@ test "a log that's missing or damaged isn't taken for an empty one" {
   }
 }
 
+type Cut = Int where 0 <= it < log_json.size
+type Cuts = List<Cut> where it.size <= 4
+
+test "wherever replies break off, the log is read whole within three tries, or not at all" (
+  cuts: Cuts,
+) {
+  // With no declared length, only the JSON can show that a reply was cut short.
+  bodies = cuts.map(cut => Text(log_json[..cut])) + [log_json, schedule_json]
+  replies = bodies.map(body => web.SendResult.response(web.Response {
+    status: 200,
+    body: copy body.bytes,
+    maybe_truncated: true,
+  }))
+
+  with Http = web.FakeHttp { replies } {
+    if cuts.size < 3 {
+      expect server().read_station().log.aired == [airing("storm", "north", "08:05", "a7")]
+    } else {
+      expect server().read_station() fails error.Error { .. }
+    }
+  }
+}
+
 test "answers that contradict each other are refused" {
   ahead = log_json.replace("09:00", "11:00")
   with Http = web.FakeHttp { replies: [web.reply(200, ahead), web.reply(200, schedule_json)] } {
