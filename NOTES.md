@@ -70,3 +70,5 @@
   them is due. Its plays that don't fit are listed under "Waiting for later hours".
 - A run reads the station again after a conflict, and after taking plays out. It gives up if ten reads
   aren't enough.
+- The log is read for as long as it keeps arriving. A reply that breaks off, or stalls for ten seconds,
+  is asked for again. After three such replies the run ends. Nothing is planned from part of a log.

@@ -1,4 +1,5 @@
 // The broadcast server's API, which README.md describes.
+import backoff
 import error
 import json { Json }
 import settings
@@ -6,6 +7,8 @@ import system
 import web
 import ./hours { Hour, Item }
 import ./stations { AiredLog, Change, Station }
+
+const max_attempts = 3
 
 pub type Server { api: web.Client }
 
@@ -22,7 +25,7 @@ pub Conflict is Shown {
 
 pub fn configured_server() -> Server {
   url = settings.url("BROADCAST_URL") else fail error.other("BROADCAST_URL isn't set")
-  var api = web.Client { site: web.site(url), retry: web.Retry { max_attempts: 3 } }
+  var api = web.Client { site: web.site(url), retry: web.Retry { max_attempts } }
   if settings.has("BROADCAST_TOKEN") { api.auth = web.bearer_from_env("BROADCAST_TOKEN", url) }
   Server { api }
 }
@@ -31,12 +34,24 @@ fn hours_from(time: Moment) -> Url { "/hours?from={time}" }
 
 fn hour_at(start: Moment) -> Url { "/hours/{start}" }
 
-// The log only grows, so the time limit is on each wait for more of it, and not on the whole.
-fn Server.read_log(self) -> AiredLog {
-  var call = @api.open("/aired", web.Request { max_body: system.no_limit })
+fn whole_log(edit call: web.Call) -> AiredLog {
   var body = List<u8>(), piece = List<u8>()
   while call.next(edit piece) { body.extend(piece) }
   json.decode<AiredLog>(body)
+}
+
+// The log only grows, so the time limit is on each wait for more of it, and not on the whole. The
+// client doesn't retry such a reply once it has begun.
+fn Server.read_log(self) -> AiredLog {
+  var retries = backoff.Backoff.new(max_attempts)
+  loop {
+    var call = @api.open("/aired", web.Request { max_body: system.no_limit })
+    return whole_log(edit call) catch e {
+      may_have_broken_off = call.response.truncated or call.response.maybe_truncated
+      if may_have_broken_off and retries.wait() { continue }
+      fail e
+    }
+  }
 }
 
 // The log is read first, and the schedule from where the log leaves off, so that a play which airs
