@@ -24,6 +24,7 @@ type Progress {
   starts: List<Moment>,
   by_dialect: Map<Text, Int>,
 }
+  claim @starts.is_sorted()
 
 type Place { gap: Size, offset: Int, distance: Duration }
 
@@ -92,6 +93,12 @@ fn Progress.best_place(
       and free[place.gap].time_at(place.offset + seconds) <= @announcement.expires
   }
 
+  claim if @can_wait and result is some(place) {
+    every other in @starts {
+      (free[place.gap].time_at(place.offset) - other).abs() >= spacing
+    }
+  }
+
   var best: Place? = none
   for index, gap in free {
     var offset = gap.from
@@ -111,7 +118,13 @@ fn Progress.best_place(
 }
 
 // Prefers the dialect that has been heard least, among those that fit somewhere.
-fn Progress.next_play(self, free: [Gap], spacing: Duration, places: Places) -> (Recording, Place)? {
+fn Progress.next_play(
+  self,
+  free: [Gap],
+  opens: Moment,
+  closes: Moment,
+  places: Places,
+) -> (Recording, Place)? {
   // Nobody is to hear a message that's out of date, or in a dialect that they didn't ask for.
   claim if result is some((recording, place)) {
     free[place.gap].time_at(place.offset + recording.seconds) <= @announcement.expires
@@ -124,6 +137,12 @@ fn Progress.next_play(self, free: [Gap], spacing: Duration, places: Places) -> (
       and place.offset >= free[place.gap].from
   }
 
+  // A repeat that could wait for later hours isn't crammed into these.
+  claim if @can_wait and @announcement.plays > 0 and result is some((_, place)) {
+    promises.keeps_interval(@announcement, free[place.gap].time_at(place.offset), @starts)
+  }
+
+  spacing = @spacing(opens, closes)
   var recordings = @announcement.usable_recordings()
   recordings.sort_by(recording => @by_dialect.get(recording.dialect) else 0)
   for recording in recordings {
@@ -197,7 +216,7 @@ fn book(
     invariant are_requested(announcements, station, bookings)
 
     edit progress = waiting[next]
-    (recording, place) = progress.next_play(free, progress.spacing(opens, closes), places) else {
+    (recording, place) = progress.next_play(free, opens, closes, places) else {
       _ = waiting.remove(next)
       continue
     }

@@ -120,3 +120,13 @@ pub spec fn suits(wanted: Announcement, play: Play, seconds: Int, end: Moment) -
       recording.dialect == play.dialect and recording.seconds == seconds
     }
 }
+
+// A play at `start` is at least one interval from each of the others. The earliest of them gives
+// the longest interval.
+pub spec fn keeps_interval(wanted: Announcement, start: Moment, others: [Moment]) -> Bool {
+  wanted.plays > 0 and every from in others {
+    every other in others {
+      (start - other).abs() >= min(wanted.expires - from, 24h) / wanted.plays
+    }
+  }
+}

@@ -141,6 +141,7 @@ spec fn size_at(times: Map<Text, List<Moment>>, id: Text) -> Int { times.get(id)
 // Returns the starts of each announcement's aired and scheduled plays, earliest first.
 pub fn Station.play_times(self) -> Map<Text, List<Moment>> {
   claim every id: Text { size_at(result, id) == total_plays(self, id) }
+  claim every _, starts in result { starts.is_sorted() }
 
   var times = Map<Text, List<Moment>>()
   for index, airing in @log.aired {
