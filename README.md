@@ -116,6 +116,7 @@ the revision that it was judged on (src/broadcast.stet).
 | If the file is accepted, every announcement is read as written, with its own community's dialects (src/requests.stet). | Which files are accepted is only tested. |
 | A run asks for every hour whose plays may still count (src/broadcast.stet). | Spelling the addresses, reading the replies, keeping the server's own fields and refusing contradictory replies are only tested. |
 | New plays are planned with no save since the server's clock was read (src/main.stet). | The saves that add them take time too, which comes out of the two minutes. |
+| By the time new plays are planned, each saved play of the file's announcements that's two minutes or more from air is a whole recording from the file, in a requested dialect, and ends by its expiry (src/main.stet). | That's for plays with an id. Refusing a schedule that has one without is only tested. |
 | Plays are counted as aired, scheduled or missed just as NOTES.md says (src/stations.stet, src/counting.stet). | That this count covers all that listeners hear rests on the server, and is tested against a fake. |
 | A play that's put into an hour lands at the chosen second, and taking plays out removes just the named ones. Both keep the hour's length, and leave the fixed items and the other plays unchanged at the same second (src/hours.stet). | That a play is accepted wherever there's filler, and that cut filler keeps its id and fields, are only tested. |
 | Each play that the planner writes into an hour is a whole recording in a requested dialect, and ends by the expiry (src/planner.stet). | That it books the plays that are owed, and no more, is only tested. One too many would stop at the check. |

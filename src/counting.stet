@@ -31,6 +31,8 @@ pub spec fn pending(index: Size, hour: Hour, now: Moment, log: AiredLog) -> [Slo
 }
 
 pub spec fn all_pending(schedule: [Hour], now: Moment, log: AiredLog) -> [Slot] {
+  claim every slot in result { slot.hour < schedule.size }
+
   index = Size.of(schedule.size - 1) else return []
   all_pending(schedule[..index], now, log) + pending(index, schedule[index], now, log)
 }

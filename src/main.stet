@@ -7,6 +7,7 @@ import ./promises
 import ./report
 import ./requests
 import ./rules
+import ./withdrawals
 
 // No hour is sent to the server unless that very change has just passed the check.
 claim before broadcast.Server.save(_, station, change) {
@@ -46,6 +47,11 @@ claim before broadcast.Server.save(_, station, _) inside patch.attempt {
 
 // New plays are planned straight after a read, so that no save has run down the clock since.
 claim before planner.changes(_, _) inside patch.attempt { broadcast.Server.save never called }
+
+// By then, no saved play that could still come out is late, unrequested or not a whole recording.
+claim before planner.changes(announcements, station) {
+  withdrawals.are_all_suitable(announcements, station)
+}
 
 claim never uses network except [broadcast.Server.read_station, broadcast.Server.save]
 

@@ -29,11 +29,22 @@ spec fn coming(station: Station) -> [Slot] {
     .filter(slot => slot.start >= station.now + 2m)
 }
 
-// A saved play is held to the same rule as a new one. Each in `slots` that breaks it is taken.
+// A saved play is held to the same rule as a new one.
+spec fn is_unsuitable(wanted: Announcement, slot: Slot) -> Bool {
+  slot.play.announcement == wanted.id
+    and not promises.suits(wanted, slot.play, (slot.end - slot.start).seconds(), slot.end)
+}
+
+// This is about saved plays, which have ids.
+pub spec fn are_all_suitable(announcements: [Announcement], station: Station) -> Bool {
+  every wanted in announcements {
+    every slot in coming(station) { slot.item is none or not is_unsuitable(wanted, slot) }
+  }
+}
+
 spec fn takes_unsuitable(taken: [Withdrawal], wanted: Announcement, slots: [Slot]) -> Bool {
   every slot in slots {
-    if slot.play.announcement == wanted.id
-        and not promises.suits(wanted, slot.play, (slot.end - slot.start).seconds(), slot.end) {
+    if is_unsuitable(wanted, slot) {
       any withdrawal in taken { withdrawal.slot == slot }
     }
   }
