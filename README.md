@@ -35,9 +35,9 @@ machine. announcements.json looks like this:
 `kind` is weather, travel or family. `plays` is the total for all dialects, and 0 cancels a message.
 Plays are counted by `id`, so give each new message a new one. If you withdraw a recording or change
 its length, its coming plays are taken out, and the same run books what's then owed. Those that have
-aired still count. Deleting an entry leaves its plays in the schedule, so cancel it first. Spell a
-dialect exactly as its community does, or that recording isn't used. With the server's answers shown
-below, it prints:
+aired still count. Deleting an entry leaves its plays in the schedule, so cancel it and run first.
+Spell a dialect exactly as its community does, or that recording isn't used. With the server's answers
+shown below, it prints:
 
     Aired
       2027-03-01T08:05:00Z  blizzard-0301 (weather, Igloolik) in North Baffin
@@ -124,8 +124,9 @@ the revision that it was judged on (src/broadcast.stet).
 | Of the plays two minutes or more from air, each that's past its expiry, in an unrequested dialect or not a whole recording from the file is picked to come out. So are enough to get down to the number, or else all of them. A picked play that has an id is gone from its new hour (src/withdrawals.stet). | That no others are picked, and that a run goes on to save those hours, are only tested. |
 
 **Only tested,** besides that last column: finding room, spreading repeats, and the order of kinds and
-dialects; planning again after a conflict; and the report. The tests include hosts' edits, a log that's
-behind, lost replies, kills, several runs at once, and generated days of missed, late and early plays.
+dialects; planning again after a conflict; asking again for a log that breaks off; and the report,
+including that it names every requested dialect. The tests include hosts' edits, a log that's behind,
+lost replies, kills, several runs at once, and generated days of missed, late and early plays.
 
 **Assumed of the server:** all that "The server's API" asks of it, and that an hour's plays air less
 than ten minutes after its end, or not at all. It's the server's 409 that protects a host's edit. A play
