@@ -1,11 +1,11 @@
 # Notes
 
 ## Open questions
-- **Does a repeat that goes ahead of every saved play count as the earliest, for its own interval?** It
-  doesn't, since it isn't scheduled yet. So with 3 plays due by 22:05 and a host's play at 13:05, one may
-  go at 10:05, though the interval is four hours from then on. Counting it would make that repeat wait.
-- **Should repeats wait for an hour that's missing between two published ones?** They don't. Only the
-  hours after the last published one count as still to come.
+- **When plays come out to air sooner, does their dialect keep one?** Not always, since what's owed is
+  booked afresh in the community's order. If a message's only play is in its second dialect, the new one
+  is in the first, wherever that recording fits, which could even be later.
+- **Does a dialect that's already heard, or booked early enough, use up a turn?** It doesn't. So a storm's
+  second dialect goes ahead of a new medevac's first, though filed together they'd go the other way round.
 
 ## Rules that must always hold
 1. A saved hour is exactly as long as it was, to the second.
@@ -21,6 +21,12 @@
    another of its plays.
 9. The report names every requested dialect of an unexpired, uncancelled announcement: as aired,
    scheduled or left out.
+10. After a finished run, each requested, recorded dialect of an urgent announcement has aired or is
+    scheduled, unless `plays` is used up, or it couldn't fit before expiry even with every play gone
+    that may give way.
+11. Only an ordinary play that an urgent one is planned to overlap comes out to make room. Urgent plays,
+    plays that aren't in the file and plays less than two minutes from air never give way.
+12. A second run, with nothing changed, saves nothing.
 
 ## Other rules
 - The server's API is the one in README.md. Rule 3 needs two things of it: one revision for the whole
@@ -40,19 +46,34 @@
   unrequested dialect, has no recording, isn't its recording's length or is over the number. "Taken out"
   gives the first of those reasons. Of the plays over the number, the latest go.
 - A play that a host deletes is scheduled again, perhaps in the same place.
-- A saved play isn't moved to make room. So a greeting can hold the only filler before a new blizzard
-  warning expires, and the warning is listed under "Couldn't fit".
+- A saved play isn't moved to make room for an ordinary announcement. So a greeting can hold the only
+  filler before a blizzard warning expires, unless the warning is marked urgent.
+- Opening plays are planned first, then urgent repeats, and then ordinary announcements.
+- An urgent announcement gets an opening play in each requested, recorded dialect with no aired or
+  scheduled play, in the community's order, as far as `plays` allows. It takes the earliest place, with
+  no spacing or interval. A dialect that fits nowhere is skipped. Urgent announcements take turns for one
+  opening play each: by kind, then earliest expiry, then the file's order.
+- To an opening play, the plays of the file's ordinary announcements count as filler, whoever placed
+  them, even if there's free filler later. To an urgent repeat, only those of announcements that expire
+  later than it do. An overlapped play comes out whole, in the save that adds the urgent one, and is
+  owed again. Its spare seconds become filler. "Taken out" names the earliest urgent play over it.
+- If a dialect hasn't aired, and in its turn an opening play could start ten minutes or more before its
+  first scheduled play, without running into it, all of the announcement's plays in that dialect come
+  out, and what's owed is booked afresh. The reasons for a play to become filler, above, rank before
+  this one and before making room.
 - A first play goes in the earliest place. While an announcement outlasts the published hours, a repeat
   takes the earliest place that's at least one interval, start to start, from each of its other plays.
-  Saved plays don't come out for being close.
+  Saved plays don't come out for being close. A repeat isn't the earliest play for its own interval, and
+  repeats don't wait for an hour that's missing between two published ones.
 - Once the published hours reach the expiry, repeats aim for even spacing over 24 hours, night included,
   or up to the expiry if that's sooner. They go closer, even back to back, rather than be left out.
 - A play goes at the start of a stretch of filler, or on one of the hour's ten-minute marks after at
   least five minutes of music. Filler may be cut at any second.
 - Each play uses the requested dialect that has had the fewest, unless that recording fits nowhere.
-- Every announcement has a turn for one play before any has a second, in the order weather, travel,
-  family, and then earliest expiry. Booking by expiry alone, or without the ten-minute marks, is used
-  instead if the whole plan then fits more and costs nobody a play. A person might find a tighter fit.
+- Every ordinary announcement has a turn for one play before any has a second, in the order weather,
+  travel, family, and then earliest expiry. Booking by expiry alone, or without the ten-minute marks, is
+  used instead if that fits more and costs none of them a play. Urgent repeats are planned in the same
+  way among themselves. A person might find a tighter fit.
   With room at 10:00 and 11:00, a storm's two plays can take both, and a notice due by 10:30 gets none.
 - A recording is 1 to 3,600 seconds long. A play that's added ends before the next hour is due, which
   is at most 60 minutes after its own begins. So filler that overruns isn't used.
