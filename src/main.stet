@@ -57,6 +57,7 @@ claim never uses network except [broadcast.Server.read_station, broadcast.Server
 
 const exit_unfinished: u8 = 1
 const exit_bad_input: u8 = 2
+const exit_urgent_left_out: u8 = 3
 
 // Fits the announcements in FILE into the schedule of the broadcast server at BROADCAST_URL. If the
 // server needs a token, put it in BROADCAST_TOKEN.
@@ -83,5 +84,5 @@ fn main() -> u8 {
     return io.report(exit_unfinished, "radio-patch: can't print the report: {e}")
   }
 
-  0
+  if report.leaves_out_urgent(announcements, outcome.station) { exit_urgent_left_out } else { 0 }
 }

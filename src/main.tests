@@ -375,15 +375,19 @@ fn with_two_hours(story: fn()) {
   })
 }
 
-// Runs the command on a file that has just this entry, and returns what it prints.
-fn report_for(entry: Str) -> Text {
+fn set_entries(entries: Str) {
   set_requests("""
     \{"communities": [
        \{"name": "Pond", "dialects": ["NB"]}, \{"name": "Igloolik", "dialects": ["NB", "Aivilik"]}],
-     "announcements": [{entry}]}
+     "announcements": [{entries}]}
     """)
+}
+
+// Runs the command on a file that has just these entries, and returns what it prints.
+fn report_for(entries: Str, exit_code: Int = 0) -> Text {
+  set_entries(entries)
   run = run_command("today.json")
-  expect run.exit_code == 0
+  expect run.exit_code == exit_code
   run.stdout
 }
 
@@ -528,5 +532,35 @@ test "a deleted entry's play is left alone, and reported until it has begun" {
     expect report_for("")
       == "Aired\n  none\nScheduled\n  none\nCouldn't fit before expiring\n  none\n{last_section}"
     expect Peers.save_calls == 1
+  })
+}
+
+fn marked_urgent(entry: Str) -> Text { entry.replace(`"kind"`, `"urgent": true, "kind"`) }
+
+test "an urgent announcement with a dialect left out is saved and reported, and exits with 3" {
+  (spelling, reason) =
+    each(("Aivilik", "no play has aired or is scheduled"), ("aivilik", "there is no recording"))
+  with_two_hours(() => {
+    expect report_for(marked_urgent(ice_in_both.replace("Aivilik", spelling)), exit_code: 3) == """
+      Aired
+        none
+      Scheduled
+        2027-03-01T08:28:00Z  ice (urgent weather, Igloolik) in NB
+      Couldn't fit before expiring
+        none
+      Dialects left out
+        ice (urgent weather, Igloolik) in Aivilik: {reason}
+
+      """
+    expect play_times() == "08:28:00"
+  })
+}
+
+test "an urgent announcement that's complete, canceled or expired exits with 0" {
+  (was, now) = each((`"plays": 1`, `"plays": 2`), (`"plays": 1`, `"plays": 0`), ("T10", "T08"))
+  with_two_hours(() => {
+    ordinary = flight.replace("Pond", "Igloolik")
+    expect report_for("{marked_urgent(ice_in_both.replace(was, now))}, {ordinary}")
+      .contains("Dialects left out\n  flight")
   })
 }

@@ -35,9 +35,8 @@ fn progress_so_far(announcements: [Announcement], station: Station) -> List<Prog
   claim every progress in result { announcements.has(progress.announcement) }
 
   times = station.play_times()
-  plays = station.log.aired.map(airing => airing.play) + station.scheduled().map(slot => slot.play)
   var counts = Map<Text, Map<Text, Int>>()
-  for play in plays {
+  for play in station.counted_plays() {
     counts.get_or_insert(play.announcement, Map()).increment(play.dialect)
   }
 

@@ -23,7 +23,8 @@ fn shortfall(announcement: Announcement, station: Station) -> Shortfall {
 fn timestamp(moment: Moment) -> Text { time.format(moment.round_down(1s)).replace(".000Z", "Z") }
 
 fn title(announcement: Announcement) -> Text {
-  "{announcement.id} ({announcement.kind.name}, {announcement.community})"
+  urgency = if announcement.urgent { "urgent " } else { "" }
+  "{announcement.id} ({urgency}{announcement.kind.name}, {announcement.community})"
 }
 
 type Row { at: Moment, play: Play, remark: Text = "" }
@@ -36,12 +37,11 @@ fn play_lines(announcements: [Announcement], rows: [Row]) -> List<Text> {
   })
 }
 
-// `played` is all that has aired or is scheduled.
-fn left_out_lines(announcements: [Announcement], now: Moment, played: [Row]) -> List<Text> {
-  var named = Set.of(played.map(row => (row.play.announcement, row.play.dialect)))
+fn left_out_lines(announcements: [Announcement], station: Station) -> List<Text> {
+  var named = Set.of(station.counted_plays().map(play => (play.announcement, play.dialect)))
   var lines = List<Text>()
   for announcement in announcements {
-    if announcement.plays == 0 or announcement.expires <= now { continue }
+    if announcement.plays == 0 or announcement.expires <= station.now { continue }
 
     for dialect in announcement.dialects {
       if not named.add((announcement.id, dialect)) { continue }
@@ -56,6 +56,11 @@ fn left_out_lines(announcements: [Announcement], now: Moment, played: [Row]) -> 
   }
 
   lines
+}
+
+// Whether the report has an urgent announcement under "Dialects left out".
+pub fn leaves_out_urgent(announcements: [Announcement], station: Station) -> Bool {
+  not left_out_lines(announcements.filter(announcement => announcement.urgent), station).is_empty()
 }
 
 fn unknown_lines(announcements: [Announcement], now: Moment, scheduled: [Row]) -> List<Text> {
@@ -107,7 +112,7 @@ pub fn text(announcements: [Announcement], station: Station, withdrawn: [Withdra
     report += section("Taken out", play_lines(announcements, taken_out))
   }
 
-  left_out = left_out_lines(announcements, station.now, aired + scheduled)
+  left_out = left_out_lines(announcements, station)
   if not left_out.is_empty() { report += section("Dialects left out", left_out) }
 
   unknown = unknown_lines(announcements, station.now, scheduled)

@@ -18,6 +18,7 @@ data Community { name: Name, dialects: List<Name> }
 data Entry {
   id: Name,
   kind: Kind,
+  urgent: Bool = false,
   community: Name,
   plays: Size,
   expires: Moment,
@@ -29,6 +30,7 @@ data File is Json { communities: List<Community>, announcements: List<Entry> }
 pub data Announcement {
   id: Text,
   kind: Kind,
+  urgent: Bool,
   community: Text,
   dialects: List<Text>,  // The community requested these.
   plays: Size,           // This is the total for all dialects.
@@ -71,6 +73,7 @@ spec fn are_dialects_of(dialects: [Text], name: Text, communities: [Community]) 
 spec fn is_as_written(announcement: Announcement, entry: Entry, communities: [Community]) -> Bool {
   announcement.id == entry.id
     and announcement.kind == entry.kind
+    and announcement.urgent == entry.urgent
     and announcement.community == entry.community
     and announcement.plays == entry.plays
     and announcement.expires == entry.expires
@@ -101,7 +104,7 @@ pub fn parse(contents: [u8]) -> List<Announcement> {
   for index, entry in file.announcements {
     invariant announcements.size == index
 
-    Entry { id, kind, community, plays, expires, recordings } = entry
+    Entry { id, kind, urgent, community, plays, expires, recordings } = entry
     if not ids.add(id) { fail Mistake.repeated_id(id) }
 
     var recorded = Set<Text>()
@@ -112,7 +115,16 @@ pub fn parse(contents: [u8]) -> List<Announcement> {
     }
 
     dialects = dialects_of.get(community) else fail Mistake.unknown_community(id, community)
-    announcements.push(Announcement { id, kind, community, dialects, plays, expires, recordings })
+    announcements.push(Announcement {
+      id,
+      kind,
+      urgent,
+      community,
+      dialects,
+      plays,
+      expires,
+      recordings,
+    })
   }
 
   announcements

@@ -28,6 +28,11 @@ test "a wrong value or a misspelled field is refused" {
   (right, wrong) = each(
     (`"plays": 3`, `"plays": -1`),
     (`"plays": 3`, `"plays": 3, "playz": 4`),
+    (`"plays": 3`, `"plays": 3, "urgent": "yes"`),
+    (`"plays": 3`, `"plays": 3, "urgent": "true"`),
+    (`"plays": 3`, `"plays": 3, "urgent": 1`),
+    (`"plays": 3`, `"plays": 3, "urgent": 0`),
+    (`"plays": 3`, `"plays": 3, "urgent": null`),
     ("45", "0"),
     ("45", "3601"),
     ("weather", "sport"),
@@ -35,6 +40,12 @@ test "a wrong value or a misspelled field is refused" {
     ("-05:00", ""),
   )
   expect parsed(igloolik, storm.replace(right, wrong)) fails json.Error { .. }
+}
+
+test "an announcement of any kind is urgent only if it says so" {
+  (field, is_urgent) = each((`, "urgent": true`, true), (`, "urgent": false`, false), ("", false))
+  entry = storm.replace(`"weather"`, "\"{each(Kind.all).name}\"{field}")
+  expect parsed(igloolik, entry)[0].urgent == is_urgent
 }
 
 test "each announcement gets its own community's dialects" {

@@ -54,12 +54,17 @@ pub fn wanted(id: Str, plays: Size, expires: Str) -> Announcement {
   Announcement {
     id,
     kind: :weather,
+    urgent: false,
     community: "Igloolik",
     dialects: ["north", "south"],
     plays,
     expires: at(expires),
     recordings: [Recording { dialect: "north", seconds: 40 }],
   }
+}
+
+pub fn urgent(id: Str, plays: Size, expires: Str) -> Announcement {
+  Announcement { ..wanted(id, plays, expires), urgent: true }
 }
 
 // Hours from 10:00 on, all with the same layout.

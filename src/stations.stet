@@ -136,6 +136,11 @@ pub fn Station.scheduled(self) -> List<Slot> {
   slots
 }
 
+// All that has aired or is scheduled.
+pub fn Station.counted_plays(self) -> List<Play> {
+  @log.aired.map(airing => airing.play) + @scheduled().map(slot => slot.play)
+}
+
 spec fn size_at(times: Map<Text, List<Moment>>, id: Text) -> Int { times.get(id)?.size else 0 }
 
 // Returns the starts of each announcement's aired and scheduled plays, earliest first.
