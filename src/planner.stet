@@ -4,6 +4,7 @@ import ./hours { Hour, Item, Play, seconds_after }
 import ./promises
 import ./requests { Announcement, Recording }
 import ./stations { Change, Station }
+import ./plans { Booking, are_requested }
 
 // Repeats are spread over this long, unless the announcement expires sooner.
 const day = 24h
@@ -27,8 +28,6 @@ type Progress {
   claim @starts.is_sorted()
 
 type Place { gap: Size, offset: Int, distance: Duration }
-
-type Booking { hour: Size, offset: Int, play: Play, seconds: Int }
 
 // Leaves out the announcements that are complete, or have no usable recording.
 fn progress_so_far(announcements: [Announcement], station: Station) -> List<Progress> {
@@ -165,35 +164,6 @@ fn Progress.turn(self, order: Order) -> (Int, Int, Int) {
   }
 }
 
-spec fn is_requested(
-  announcements: [Announcement],
-  hour_start: Moment,
-  offset: Int,
-  play: Play,
-  seconds: Int,
-) -> Bool {
-  any wanted in announcements {
-    promises.suits(wanted, play, seconds, seconds_after(hour_start, offset + seconds))
-  }
-}
-
-spec fn are_requested(
-  announcements: [Announcement],
-  station: Station,
-  bookings: [Booking],
-) -> Bool {
-  every booking in bookings {
-    booking.hour < station.hours.size
-      and is_requested(
-        announcements,
-        station.hours[booking.hour].start,
-        booking.offset,
-        booking.play,
-        booking.seconds,
-      )
-  }
-}
-
 fn book(
   announcements: [Announcement],
   station: Station,
@@ -235,7 +205,7 @@ fn book(
     // they have to keep. They're then booked afresh.
     if progress.interval() > old_interval and plays_booked(bookings, progress.announcement) > 1 {
       bookings.retain(other => other == booking or other.play.announcement != play.announcement)
-      booked = with_bookings(station, bookings)
+      booked = plans.with_bookings(station, bookings)
       free = gaps.find(booked)
       waiting = progress_so_far(announcements, booked)
     } else if progress.is_complete() {
@@ -273,66 +243,12 @@ fn best_bookings(announcements: [Announcement], station: Station) -> List<Bookin
   best
 }
 
-// Each play in `hour` either was in `original` at the same second, or is one that was requested.
-spec fn gains_only_requested(announcements: [Announcement], original: Hour, hour: Hour) -> Bool {
-  hour.start == original.start and every placed in hours.plays(hour.items) {
-    (any other in hours.plays(original.items) { identical(other, placed) })
-      or (placed.1.play is some(play)
-        and is_requested(announcements, hour.start, placed.0, play, placed.1.seconds))
-  }
-}
-
-fn changes_for(station: Station, bookings: [Booking]) -> List<Change> {
-  claim every change in result {
-    change.index < station.hours.size and change.hour.start == station.hours[change.index].start
-  }
-
-  claim every announcements: [Announcement] {
-    if are_requested(announcements, station, bookings) {
-      every change in result {
-        gains_only_requested(announcements, station.hours[change.index], change.hour)
-      }
-    }
-  }
-
-  var changed = List<Change>()
-  for index, original in station.hours {
-    in_hour = bookings.filter(booking => booking.hour == index)
-    if in_hour.is_empty() { continue }
-
-    var hour = original
-    for booking in in_hour {
-      invariant every announcements: [Announcement] {
-        if are_requested(announcements, station, bookings) {
-          gains_only_requested(announcements, original, hour)
-        }
-      }
-
-      hour = hour.with_play(booking.play, Size(booking.offset), u32(booking.seconds))
-        else panic("a play was booked outside the filler")
-    }
-
-    changed.push(Change { index, hour })
-  }
-
-  changed
-}
-
-fn with_bookings(station: Station, bookings: [Booking]) -> Station {
-  claim result.hours.size == station.hours.size
-  claim every index, hour in result.hours { hour.start == station.hours[index].start }
-
-  var booked = copy station
-  for change in changes_for(station, bookings) { booked.apply(change) }
-  booked
-}
-
 // Returns one change for each hour that gains a play, earliest first.
 pub fn changes(announcements: [Announcement], station: Station) -> List<Change> {
   // This doesn't rely on the check before a save.
   claim every change in result {
     change.index < station.hours.size
-      and gains_only_requested(announcements, station.hours[change.index], change.hour)
+      and plans.gains_only_requested(announcements, station.hours[change.index], change.hour)
   }
 
   // Each play opens a new place at its end, which may suit a repeat that had to wait.
@@ -340,8 +256,8 @@ pub fn changes(announcements: [Announcement], station: Station) -> List<Change> 
   loop {
     invariant are_requested(announcements, station, bookings)
 
-    more = best_bookings(announcements, with_bookings(station, bookings))
-    if more.is_empty() { return changes_for(station, bookings) }
+    more = best_bookings(announcements, plans.with_bookings(station, bookings))
+    if more.is_empty() { return plans.changes_for(station, bookings) }
     bookings.append(more)
   }
 }
