@@ -564,3 +564,71 @@ test "an urgent announcement that's complete, canceled or expired exits with 0" 
       .contains("Dialects left out\n  flight")
   })
 }
+
+fn with_four_hours(story: fn()) {
+  with_two_hours(() => {
+    publish_through(11)
+    story()
+  })
+}
+
+fn urgent_storm(plays: Int, expires: Moment) -> Text {
+  """
+    \{"id": "storm", "urgent": true, "kind": "weather", "community": "Igloolik",
+     "plays": {plays}, "expires": "{expires}",
+     "recordings": [\{"dialect": "NB", "seconds": 45}, \{"dialect": "Aivilik", "seconds": 45}]}
+    """
+}
+
+// An ordinary announcement with one play.
+fn for_pond(id: Str, kind: Str, seconds: Int, expires: Str) -> Text {
+  """
+    \{"id": "{id}", "kind": "{kind}", "community": "Pond", "plays": 1, "expires": "{at(expires)}",
+     "recordings": [\{"dialect": "NB", "seconds": {seconds}}]}
+    """
+}
+
+fn saved_plays() -> List<Text> {
+  Peers.plays().map(airing => {
+    time = "{airing.at}"
+    "{time[11..19]} {airing.play.announcement} {airing.play.dialect}"
+  })
+}
+
+test "an urgent announcement opens in both dialects back to back, and its repeats wait" {
+  with_four_hours(() => {
+    storm = urgent_storm(4, at("08:00") + 48h)
+    expect report_for(storm).ends_with("""
+      Waiting for later hours
+        storm (urgent weather, Igloolik), 2 of 4 plays due by 2027-03-03T08:00:00Z: it outlasts the published hours
+
+      """)
+    expect saved_plays() == ["08:28:00 storm NB", "08:28:45 storm Aivilik"]
+
+    publish_through(15)
+    _ = report_for(storm)
+    expect saved_plays() == ["08:28:00 storm NB", "08:28:45 storm Aivilik", "14:58:00 storm NB"]
+  })
+}
+
+test "text for urgent is a wrong file, and false is ordinary" {
+  with_four_hours(() => {
+    storm = urgent_storm(4, at("08:00") + 48h)
+    write_file("wrong.json", storm.replace("true", `"yes"`))
+    expect run_command("wrong.json").exit_code == 2 and Peers.save_calls == 0
+    expect not report_for(storm.replace("true", "false")).contains("urgent")
+    expect saved_plays() == ["08:28:00 storm NB"]
+  })
+}
+
+test "urgent announcements take turns for their opening plays" {
+  (plays, exit_code) = each((2, 0), (1, 3))
+  with_four_hours(() => {
+    medevac = marked_urgent(for_pond("medevac", "travel", 45, "10:00"))
+    printed = report_for("{medevac}, {urgent_storm(plays, at("10:00"))}", exit_code)
+    all: List<Text> = ["08:28:00 storm NB", "08:28:45 medevac NB", "08:58:00 storm Aivilik"]
+    expect saved_plays() == all[..plays + 1]
+    expect printed.contains("Dialects left out\n  storm (urgent weather, Igloolik) in Aivilik")
+      == (plays == 1)
+  })
+}

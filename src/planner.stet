@@ -1,10 +1,11 @@
 // Chooses a time and a dialect for each play that's still owed.
 import ./gaps { Gap }
-import ./hours { Hour, Item, Play, seconds_after }
+import ./hours { Play }
+import ./openings
+import ./plans { Booking, are_requested }
 import ./promises
 import ./requests { Announcement, Recording }
 import ./stations { Change, Station }
-import ./plans { Booking, are_requested }
 
 // Repeats are spread over this long, unless the announcement expires sooner.
 const day = 24h
@@ -251,12 +252,17 @@ pub fn changes(announcements: [Announcement], station: Station) -> List<Change> 
       and plans.gains_only_requested(announcements, station.hours[change.index], change.hour)
   }
 
+  urgent = announcements.filter(announcement => announcement.urgent)
+  ordinary = announcements.filter(announcement => not announcement.urgent)
+
   // Each play opens a new place at its end, which may suit a repeat that had to wait.
-  var bookings = List<Booking>()
+  var bookings = openings.book(urgent, station)
   loop {
     invariant are_requested(announcements, station, bookings)
 
-    more = best_bookings(announcements, plans.with_bookings(station, bookings))
+    booked = plans.with_bookings(station, bookings)
+    var more = best_bookings(urgent, booked)
+    if more.is_empty() { more = best_bookings(ordinary, booked) }
     if more.is_empty() { return plans.changes_for(station, bookings) }
     bookings.append(more)
   }

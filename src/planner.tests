@@ -1,5 +1,5 @@
 import ./rules
-import ./samples { airing, at, clock_of, hour_of, hours_from_ten, station_at, wanted }
+import ./samples { airing, at, clock_of, hour_of, hours_from_ten, station_at, urgent, wanted }
 
 const usual_hour = "news 300, filler 100, show 3200"
 
@@ -211,6 +211,19 @@ test "when a short recording goes ahead of a long one, the interval is measured 
   var storm = in_three_dialects(2, "16:05", 40)
   storm.recordings[0].seconds = 100
   expect planned([storm], station) == "10:05 storm/south, 13:05 storm/north"
+}
+
+test "urgent repeats go ahead of an ordinary announcement's first play" {
+  funeral = Announcement { ..urgent("funeral", 2, "12:00"), kind: :family }
+  station = station_at("09:00", hours_from_ten(2, "filler 40, show 3560"))
+  expect planned([wanted("storm", 1, "12:00"), funeral], station)
+    == "10:00 funeral/north, 11:00 funeral/north"
+}
+
+test "after its opening plays, an urgent announcement's repeats are spread and change dialect" {
+  storm = Announcement { ..in_three_dialects(4, "18:00", 45), urgent: true }
+  expect planned([storm], station_at("09:00", hours_from_ten(8, usual_hour)))
+    == "10:05 storm/north, 10:05 storm/south, 12:05 storm/north, 14:05 storm/south"
 }
 
 type Plays = Int where 2 <= it <= 12
