@@ -4,6 +4,7 @@ import ./broadcast { Conflict, Server }
 import ./planner
 import ./promises
 import ./requests { Announcement }
+import ./room
 import ./rules
 import ./stations { Airing, Change, Station }
 import ./withdrawals { Withdrawal }
@@ -12,17 +13,10 @@ const max_attempts = 10
 
 pub data Outcome { station: Station, withdrawn: List<Withdrawal> }
 
-fn save_all(
-  server: Server,
-  announcements: [Announcement],
-  edit station: Station,
-  changes: [Change],
-) {
-  for change in changes {
-    if not rules.allows(announcements, station, change) { panic("a planned hour breaks the rules") }
-    station.revision = server.save(station, change)
-    station.apply(change)
-  }
+fn save(server: Server, announcements: [Announcement], edit station: Station, change: Change) {
+  if not rules.allows(announcements, station, change) { panic("a planned hour breaks the rules") }
+  station.revision = server.save(station, change)
+  station.apply(change)
 }
 
 // The log may go back years, and a slow plan gives a host more time to edit first.
@@ -35,14 +29,21 @@ fn airings_of(announcements: [Announcement], aired: [Airing]) -> List<Airing> {
 }
 
 // Returns the patched station, or none if plays had to come out first. It adds those to
-// `withdrawn`, even if it then fails.
+// `withdrawn`, even if it then fails. If a save that makes room fails, the plays that were to give
+// way in it are left in `in_doubt`.
 fn attempt(
   server: Server,
   announcements: [Announcement],
   edit withdrawn: List<Withdrawal>,
+  edit in_doubt: List<Withdrawal>,
 ) -> Station? {
   var station = server.read_station()
   station.log.aired = airings_of(announcements, station.log.aired)
+
+  // A save whose reply is lost ends in a conflict too, though it went through.
+  scheduled = station.scheduled()
+  withdrawn.append(in_doubt.filter(withdrawal => room.was_taken(withdrawal, scheduled)))
+  in_doubt.clear()
 
   // An earlier attempt may not have got as far as these.
   remaining = Set.of(station.hours.flat_map(hour => hour.items.map(item => item.id)))
@@ -54,22 +55,27 @@ fn attempt(
   // That takes time, so the replacements wait for a new reading of the clock.
   removals = withdrawals.changes(station, needed)
   if not removals.is_empty() {
-    save_all(server, announcements, edit station, removals)
+    for change in removals { save(server, announcements, edit station, change) }
     return none
   }
 
-  additions = planner.changes(announcements, station)
-  save_all(server, announcements, edit station, additions)
+  // A play gives way in the save that adds the urgent one, so it never comes out for nothing.
+  already_out = withdrawn.size
+  for change in planner.changes(announcements, station) {
+    in_doubt = room.displaced(announcements, station, change)
+    save(server, announcements, edit station, change)
+    withdrawn.append(replace(edit in_doubt, []))
+  }
 
-  station
+  if withdrawn.size > already_out { none } else { station }
 }
 
 // After a conflict everything is read and counted again, because the edit may have added or removed
 // a play. The hours that were saved already stay as they are.
 pub fn run(server: Server, announcements: [Announcement]) -> Outcome {
-  var withdrawn = List<Withdrawal>()
+  var withdrawn = List<Withdrawal>(), in_doubt = List<Withdrawal>()
   for _ in 0..max_attempts {
-    patched = attempt(server, announcements, edit withdrawn) catch Conflict(_) {
+    patched = attempt(server, announcements, edit withdrawn, edit in_doubt) catch Conflict(_) {
       // The pause is random, so that two runs don't keep colliding.
       _ = tasks.sleep(1ms * (500 + Random.below(1000)))
       continue

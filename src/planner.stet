@@ -6,6 +6,7 @@ import ./plans { Booking, are_requested }
 import ./promises
 import ./requests { Announcement, Recording }
 import ./stations { Change, Station }
+import ./room
 
 // Repeats are spread over this long, unless the announcement expires sooner.
 const day = 24h
@@ -244,7 +245,8 @@ fn best_bookings(announcements: [Announcement], station: Station) -> List<Bookin
   best
 }
 
-// Returns one change for each hour that gains a play, earliest first.
+// Returns one change for each hour that gains a play, earliest first. If any saved play gives way,
+// they add only the urgent plays, and the ordinary ones are left for the next plan.
 pub fn changes(announcements: [Announcement], station: Station) -> List<Change> {
   // This doesn't rely on the check before a save.
   claim every change in result {
@@ -254,16 +256,32 @@ pub fn changes(announcements: [Announcement], station: Station) -> List<Change> 
 
   urgent = announcements.filter(announcement => announcement.urgent)
   ordinary = announcements.filter(announcement => not announcement.urgent)
+  movable = room.movable(announcements, station)
+  bare = room.without(station, movable)
 
   // Each play opens a new place at its end, which may suit a repeat that had to wait.
-  var bookings = openings.book(urgent, station)
+  var urgent_plays = openings.book(urgent, bare), ordinary_plays = List<Booking>()
   loop {
-    invariant are_requested(announcements, station, bookings)
+    invariant are_requested(announcements, station, urgent_plays)
+    invariant are_requested(announcements, station, ordinary_plays)
 
-    booked = plans.with_bookings(station, bookings)
-    var more = best_bookings(urgent, booked)
-    if more.is_empty() { more = best_bookings(ordinary, booked) }
-    if more.is_empty() { return plans.changes_for(station, bookings) }
-    bookings.append(more)
+    overlapped = movable.filter(play => urgent_plays.any(booking => play.is_under(booking)))
+    cleared = room.without(station, overlapped)
+    booked = plans.with_bookings(cleared, copy urgent_plays + copy ordinary_plays)
+
+    repeats = best_bookings(urgent, booked)
+    if not repeats.is_empty() {
+      urgent_plays.append(repeats)
+      continue
+    }
+
+    more = best_bookings(ordinary, booked)
+    if more.is_empty() {
+      // A play that gives way can't be booked again until it's out of its saved hour.
+      if not overlapped.is_empty() { ordinary_plays.clear() }
+      return plans.changes_for(cleared, urgent_plays + ordinary_plays)
+    }
+
+    ordinary_plays.append(more)
   }
 }

@@ -6,6 +6,12 @@ import ./stations { Change, Station }
 
 pub data Booking { hour: Size, offset: Int, play: Play, seconds: Int }
 
+pub fn Booking.end(self) -> Int { @offset + @seconds }
+
+pub fn Booking.overlaps(self, hour: Size, from: Int, to: Int) -> Bool {
+  @hour == hour and @offset < to and from < @end()
+}
+
 spec fn is_requested(
   announcements: [Announcement],
   hour_start: Moment,

@@ -87,7 +87,7 @@ pub fn text(announcements: [Announcement], station: Station, withdrawn: [Withdra
   taken_out = withdrawn.map(taken => Row {
     at: taken.slot.start,
     play: taken.slot.play,
-    remark: ": {taken.reason.text}",
+    remark: ": {taken.reason.text()}",
   })
 
   times = station.play_times()

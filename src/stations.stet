@@ -57,6 +57,8 @@ pub fn Station.ends_before(self, time: Moment) -> Bool {
 
 pub fn Station.apply(edit self, change: Change) { @hours[change.index] = change.hour }
 
+pub fn Slot.overlaps(self, other: Slot) -> Bool { @start < other.end and other.start < @end }
+
 // Returns every play in the hour at this index, whether or not it has aired.
 pub fn slots_in(index: Size, hour: Hour) -> List<Slot> {
   claim result == all_slots(index, hour.start, hour.items)

@@ -5,12 +5,17 @@ import ./promises
 import ./requests { Announcement }
 import ./stations { Change, Slot, Station }
 
-pub table Reason | text: Str {
-  expired        | "it would end after the announcement expires"
-  wrong_dialect  | "the community didn't request this dialect"
-  no_recording   | "it has no recording in this dialect"
-  wrong_length   | "it isn't the length of its recording"
-  excess         | "it's over the number requested"
+pub type Reason = expired | wrong_dialect | no_recording | wrong_length | excess | made_room(Text)
+
+pub fn Reason.text(self) -> Text {
+  match self {
+    :expired => "it would end after the announcement expires"
+    :wrong_dialect => "the community didn't request this dialect"
+    :no_recording => "it has no recording in this dialect"
+    :wrong_length => "it isn't the length of its recording"
+    :excess => "it's over the number requested"
+    :made_room(id) => "it made room for {id}"
+  }
 }
 
 pub data Withdrawal { slot: Slot, reason: Reason }

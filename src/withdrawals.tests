@@ -57,8 +57,10 @@ test "an announcement that isn't in the file is left alone" {
 test "each play that comes out has its own reason" {
   items = "storm/west 40, storm/north 40, storm/north 40, show 600, storm/north 40"
   taken = needed([wanted("storm", 1, "10:10")], station_at("09:00", [hour_of("10:00", items)]))
-  expect taken.map(withdrawal => "{withdrawal.slot.item else ""} {withdrawal.reason.name}").sorted()
-    == ["10:00#0 wrong_dialect", "10:00#2 excess", "10:00#4 expired"]
+  in_order = taken.sorted_by(withdrawal => withdrawal.slot.start)
+  expect in_order.filter_map(withdrawal => withdrawal.slot.item)
+    == ["10:00#0", "10:00#2", "10:00#4"]
+  expect in_order.map(withdrawal => withdrawal.reason) == [:wrong_dialect, :excess, :expired]
 }
 
 // Storm is canceled, so every play is over the number too.

@@ -1,0 +1,65 @@
+// Which plays give way to an urgent one.
+import ./plans { Booking }
+import ./requests { Announcement }
+import ./stations { Change, Slot, Station }
+import ./withdrawals { Withdrawal }
+
+// A play that may give way. It runs from `from` up to `to`, in seconds into the hour at that index,
+// and its announcement lasts until `expires`.
+pub data Movable { item: Text?, hour: Size, from: Int, to: Int, expires: Moment }
+
+pub fn Movable.is_under(self, booking: Booking) -> Bool { booking.overlaps(@hour, @from, @to) }
+
+// Returns the plays of the file's ordinary announcements that can still be changed, earliest first.
+pub fn movable(announcements: [Announcement], station: Station) -> List<Movable> {
+  ordinary = announcements.filter(announcement => not announcement.urgent)
+  expiries = Map.of(ordinary, announcement => (announcement.id, announcement.expires))
+  coming = station.scheduled().filter(slot => slot.start >= station.open_from())
+  coming.filter_map(slot => Movable {
+    item: slot.item,
+    hour: slot.hour,
+    from: (slot.start - station.hours[slot.hour].start).seconds(),
+    to: (slot.end - station.hours[slot.hour].start).seconds(),
+    expires: try expiries.get(slot.play.announcement),
+  })
+}
+
+// Returns the station with filler in place of these saved plays.
+pub fn without(station: Station, plays: [Movable]) -> Station {
+  ids = Set.of(plays.filter_map(play => play.item))
+  Station { ..station, hours: station.hours.map(hour => hour.without_plays(ids)) }
+}
+
+fn is_urgent(announcements: [Announcement], slot: Slot) -> Bool {
+  announcements.any(wanted => wanted.urgent and wanted.id == slot.play.announcement)
+}
+
+// Returns the plays that a planned hour takes out. It goes by the hour that's about to be saved,
+// and not by the planner's bookings, so that it's a check on the planner too.
+pub fn displaced(
+  announcements: [Announcement],
+  station: Station,
+  change: Change,
+) -> List<Withdrawal> {
+  old_plays = stations.slots_in(change.index, station.hours[change.index])
+  new_plays = stations.slots_in(change.index, change.hour)
+  added = new_plays.filter(slot => not old_plays.has(slot))
+  removed = old_plays.filter(slot => not new_plays.has(slot))
+
+  var taken = List<Withdrawal>()
+  for slot in removed {
+    if is_urgent(announcements, slot) { panic("an urgent play was planned to give way") }
+    earliest = added.first_where(play => play.overlaps(slot) and is_urgent(announcements, play))
+      else panic("a play was planned to give way for nothing")
+    taken.push(Withdrawal { slot, reason: :made_room(earliest.play.announcement) })
+  }
+
+  taken
+}
+
+// Whether the play's place has gone to the announcement that it was to make room for.
+pub fn was_taken(withdrawal: Withdrawal, scheduled: [Slot]) -> Bool {
+  scheduled.any(slot => {
+    slot.overlaps(withdrawal.slot) and withdrawal.reason == :made_room(slot.play.announcement)
+  })
+}
