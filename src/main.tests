@@ -750,3 +750,28 @@ test "a play that's urgent, or isn't in the file, never gives way" {
     expect saved_plays() == ["08:28:00 flight NB", "08:58:00 ice NB"]
   })
 }
+
+test "an urgent repeat displaces a greeting that has longer" {
+  with_greetings_booked(() => {
+    _ = settled_report("{greetings()}, {urgent_storm(3, at("09:00"))}")
+    expect saved_plays() == [
+      "08:28:00 storm NB",
+      "08:28:45 storm Aivilik",
+      "08:58:00 storm NB",
+      "08:59:00 g4 NB",
+      "09:28:00 g1 NB",
+      "09:29:00 g2 NB",
+      "09:58:00 g3 NB",
+    ]
+  })
+}
+
+test "an urgent repeat is left out, rather than displace a greeting that expires with it" {
+  with_greetings_booked(() => {
+    expect settled_report("{greetings("09:00")}, {urgent_storm(3, at("09:00"))}")
+      == storm_made_room.replace(
+        "expiring\n  none",
+        "expiring\n  storm (urgent weather, Igloolik), 1 of 3 plays due by 2027-03-01T09:00:00Z: no room was left in the filler",
+      )
+  })
+}

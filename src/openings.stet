@@ -1,6 +1,5 @@
 // An urgent announcement's first play in each dialect, which goes out as soon as it can.
 import ./gaps { Gap }
-import ./hours { Play }
 import ./plans { Booking }
 import ./requests { Announcement, Recording }
 import ./stations { Station }
@@ -43,8 +42,7 @@ pub fn book(urgent: [Announcement], station: Station) -> List<Booking> {
       recording = turn.untried.remove(0)
       index = earliest_gap(free, recording.seconds, turn.announcement.expires) else continue
       gap = free[index]
-      play = Play { announcement: turn.announcement.id, dialect: recording.dialect }
-      bookings.push(Booking { hour: gap.hour, offset: gap.from, play, seconds: recording.seconds })
+      bookings.push(Booking(turn.announcement, recording, gap.hour, gap.from))
       gaps.use_up(edit free, index, gap.from, recording.seconds)
 
       turn.owed -= 1

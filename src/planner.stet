@@ -1,12 +1,11 @@
 // Chooses a time and a dialect for each play that's still owed.
 import ./gaps { Gap }
-import ./hours { Play }
 import ./openings
 import ./plans { Booking, are_requested }
 import ./promises
 import ./requests { Announcement, Recording }
+import ./room { Movable }
 import ./stations { Change, Station }
-import ./room
 
 // Repeats are spread over this long, unless the announcement expires sooner.
 const day = 24h
@@ -24,6 +23,7 @@ type Progress {
   announcement: Announcement,
   shortest_seconds: Int,  // It needs a gap at least this long.
   can_wait: Bool,         // It outlasts the published hours.
+  opens: Moment,          // The first gap that it could use began then.
   starts: List<Moment>,
   by_dialect: Map<Text, Int>,
 }
@@ -31,8 +31,13 @@ type Progress {
 
 type Place { gap: Size, offset: Int, distance: Duration }
 
-// Leaves out the announcements that are complete, or have no usable recording.
-fn progress_so_far(announcements: [Announcement], station: Station) -> List<Progress> {
+// Leaves out the announcements that are complete, or have no usable recording or no gap.
+fn progress_so_far(
+  announcements: [Announcement],
+  station: Station,
+  free: [Gap],
+  movable: [Movable],
+) -> List<Progress> {
   claim every progress in result { announcements.has(progress.announcement) }
 
   times = station.play_times()
@@ -47,6 +52,9 @@ fn progress_so_far(announcements: [Announcement], station: Station) -> List<Prog
       .map(recording => recording.seconds)
       .min(),
     can_wait: station.ends_before(announcement.expires),
+    opens: try room.for_repeat(announcement.expires, free, movable)
+      .first()
+      .map(gap => gap.time_at(gap.from)),
     starts: times.get(announcement.id) else [],
     by_dialect: counts.get(announcement.id) else Map(),
   })
@@ -64,9 +72,9 @@ fn Progress.interval(self) -> Duration {
 }
 
 // Returns the time between plays that would spread them evenly.
-fn Progress.spacing(self, opens: Moment, closes: Moment) -> Duration {
+fn Progress.spacing(self, closes: Moment) -> Duration {
   if @can_wait { return @interval() }
-  first = min(@starts.first() else opens, opens)
+  first = min(@starts.first() else @opens, @opens)
   min(min(@announcement.expires, closes) - first, day) / @announcement.plays
 }
 
@@ -118,13 +126,7 @@ fn Progress.best_place(
 }
 
 // Prefers the dialect that has been heard least, among those that fit somewhere.
-fn Progress.next_play(
-  self,
-  free: [Gap],
-  opens: Moment,
-  closes: Moment,
-  places: Places,
-) -> (Recording, Place)? {
+fn Progress.next_play(self, free: [Gap], closes: Moment, places: Places) -> (Recording, Place)? {
   // Nobody is to hear a message that's out of date, or in a dialect that they didn't ask for.
   claim if result is some((recording, place)) {
     free[place.gap].time_at(place.offset + recording.seconds) <= @announcement.expires
@@ -142,7 +144,7 @@ fn Progress.next_play(
     promises.keeps_interval(@announcement, free[place.gap].time_at(place.offset), @starts)
   }
 
-  spacing = @spacing(opens, closes)
+  spacing = @spacing(closes)
   var recordings = @announcement.usable_recordings()
   recordings.sort_by(recording => @by_dialect.get(recording.dialect) else 0)
   for recording in recordings {
@@ -166,19 +168,23 @@ fn Progress.turn(self, order: Order) -> (Int, Int, Int) {
   }
 }
 
+// For urgent repeats, `station` has filler in place of the `movable` plays. Ordinary announcements
+// get the station as it is, and no such plays.
 fn book(
   announcements: [Announcement],
   station: Station,
+  movable: [Movable],
   order: Order,
   places: Places,
 ) -> List<Booking> {
   claim are_requested(announcements, station, result)
 
-  var free = gaps.find(station)
-  opens = free.first().map(gap => gap.time_at(gap.from)) else return []
-  closes = station.hours[station.hours.size - 1].end()
+  closes = station.hours.last().map(hour => hour.end()) else return []
+  all_free = gaps.find(station)
 
-  var waiting = progress_so_far(announcements, station), bookings = List<Booking>()
+  var free = copy all_free, standing = copy movable
+  var waiting = progress_so_far(announcements, station, all_free, movable)
+  var bookings = List<Booking>()
   while waiting.find_min_by(progress => progress.turn(order)) is some(next) {
     invariant gaps.are_in(free, station)
     invariant every other in waiting { announcements.has(other.announcement) }
@@ -187,16 +193,18 @@ fn book(
     invariant are_requested(announcements, station, bookings)
 
     edit progress = waiting[next]
-    (recording, place) = progress.next_play(free, opens, closes, places) else {
+    open = room.for_repeat(progress.announcement.expires, free, standing)
+    (recording, place) = progress.next_play(open, closes, places) else {
       _ = waiting.remove(next)
       continue
     }
 
-    gap = free[place.gap]
-    play = Play { announcement: progress.announcement.id, dialect: recording.dialect }
-    booking = Booking { hour: gap.hour, offset: place.offset, play, seconds: recording.seconds }
+    gap = open[place.gap]
+    booking = Booking(progress.announcement, recording, gap.hour, place.offset)
     bookings.push(booking)
-    gaps.use_up(edit free, place.gap, place.offset, recording.seconds)
+    around = free.partition_point(other => (other.hour, other.to) < (gap.hour, gap.to))
+    gaps.use_up(edit free, around, place.offset, recording.seconds)
+    standing.retain(play => not play.is_under(booking))
 
     start = gap.time_at(place.offset)
     old_interval = progress.interval()
@@ -206,10 +214,16 @@ fn book(
     // A shorter recording may go ahead of the plays just booked, and so lengthen the interval that
     // they have to keep. They're then booked afresh.
     if progress.interval() > old_interval and plays_booked(bookings, progress.announcement) > 1 {
-      bookings.retain(other => other == booking or other.play.announcement != play.announcement)
+      bookings.retain(
+        other => other == booking or other.play.announcement != booking.play.announcement
+      )
+
+      // What they'd displaced then stays, so a repeat in its spare seconds may have to go too.
+      standing = copy movable
+      bookings.retain(other => room.clear_for(other, edit standing))
       booked = plans.with_bookings(station, bookings)
       free = gaps.find(booked)
-      waiting = progress_so_far(announcements, booked)
+      waiting = progress_so_far(announcements, booked, all_free, movable)
     } else if progress.is_complete() {
       _ = waiting.remove(next)
     }
@@ -231,12 +245,16 @@ const other_ways: List<(Order, Places)> = [
 ]
 
 // Another way wins if it fits more plays, at nobody's expense.
-fn best_bookings(announcements: [Announcement], station: Station) -> List<Booking> {
+fn best_bookings(
+  announcements: [Announcement],
+  station: Station,
+  movable: [Movable],
+) -> List<Booking> {
   claim are_requested(announcements, station, result)
 
-  var best = book(announcements, station, :in_rounds, :starts_and_breaks)
+  var best = book(announcements, station, movable, :in_rounds, :starts_and_breaks)
   for (order, places) in other_ways {
-    other = book(announcements, station, order, places)
+    other = book(announcements, station, movable, order, places)
     is_better = other.size > best.size
       and announcements.all(wanted => plays_booked(other, wanted) >= plays_booked(best, wanted))
     if is_better { best = other }
@@ -269,13 +287,17 @@ pub fn changes(announcements: [Announcement], station: Station) -> List<Change> 
     cleared = room.without(station, overlapped)
     booked = plans.with_bookings(cleared, copy urgent_plays + copy ordinary_plays)
 
-    repeats = best_bookings(urgent, booked)
+    standing = room.movable(announcements, booked)
+    repeats = best_bookings(urgent, plans.with_bookings(bare, urgent_plays), standing)
     if not repeats.is_empty() {
+      ordinary_plays.retain(
+        play => not repeats.any(repeat => repeat.overlaps(play.hour, play.offset, play.end()))
+      )
       urgent_plays.append(repeats)
       continue
     }
 
-    more = best_bookings(ordinary, booked)
+    more = best_bookings(ordinary, booked, [])
     if more.is_empty() {
       // A play that gives way can't be booked again until it's out of its saved hour.
       if not overlapped.is_empty() { ordinary_plays.clear() }

@@ -1,5 +1,6 @@
 import ./rules
 import ./samples { airing, at, clock_of, hour_of, hours_from_ten, station_at, urgent, wanted }
+import ./hours
 
 const usual_hour = "news 300, filler 100, show 3200"
 

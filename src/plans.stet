@@ -1,10 +1,16 @@
 // The plays that have been chosen, and the hours that they make.
 import ./hours { Hour, Play, seconds_after }
 import ./promises
-import ./requests { Announcement }
+import ./requests { Announcement, Recording }
 import ./stations { Change, Station }
 
-pub data Booking { hour: Size, offset: Int, play: Play, seconds: Int }
+// `expires` is its announcement's expiry.
+pub data Booking { hour: Size, offset: Int, play: Play, seconds: Int, expires: Moment }
+
+pub fn Booking.new(wanted: Announcement, recording: Recording, hour: Size, offset: Int) -> Booking {
+  play = Play { announcement: wanted.id, dialect: recording.dialect }
+  Booking { hour, offset, play, seconds: recording.seconds, expires: wanted.expires }
+}
 
 pub fn Booking.end(self) -> Int { @offset + @seconds }
 

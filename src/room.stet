@@ -1,4 +1,5 @@
 // Which plays give way to an urgent one.
+import ./gaps { Gap }
 import ./plans { Booking }
 import ./requests { Announcement }
 import ./stations { Change, Slot, Station }
@@ -9,6 +10,8 @@ import ./withdrawals { Withdrawal }
 pub data Movable { item: Text?, hour: Size, from: Int, to: Int, expires: Moment }
 
 pub fn Movable.is_under(self, booking: Booking) -> Bool { booking.overlaps(@hour, @from, @to) }
+
+fn Movable.gives_way_to_repeat(self, expires: Moment) -> Bool { @expires > expires }
 
 // Returns the plays of the file's ordinary announcements that can still be changed, earliest first.
 pub fn movable(announcements: [Announcement], station: Station) -> List<Movable> {
@@ -28,6 +31,34 @@ pub fn movable(announcements: [Announcement], station: Station) -> List<Movable>
 pub fn without(station: Station, plays: [Movable]) -> Station {
   ids = Set.of(plays.filter_map(play => play.item))
   Station { ..station, hours: station.hours.map(hour => hour.without_plays(ids)) }
+}
+
+// Returns what counts as filler to a repeat with this expiry. `free` has all of the `standing`
+// plays as filler, so this cuts out the ones that don't give way. Both lists are earliest first.
+pub fn for_repeat(expires: Moment, free: [Gap], standing: [Movable]) -> List<Gap> {
+  var open = List<Gap>(), next = 0
+  for gap in free {
+    var from = gap.from
+    while standing.get(next) is some(play) and (play.hour, play.from) < (gap.hour, gap.to) {
+      next += 1
+      if play.hour < gap.hour or play.gives_way_to_repeat(expires) { continue }
+      if from < play.from { open.push(Gap { ..gap, from, to: play.from }) }
+      from = max(from, play.to)
+    }
+
+    if from < gap.to { open.push(Gap { ..gap, from }) }
+  }
+
+  open
+}
+
+// Takes out the plays under a repeat. Returns false, and leaves them, if one doesn't give way to
+// it.
+pub fn clear_for(repeat: Booking, edit standing: List<Movable>) -> Bool {
+  is_blocked =
+    standing.any(play => play.is_under(repeat) and not play.gives_way_to_repeat(repeat.expires))
+  if not is_blocked { standing.retain(play => not play.is_under(repeat)) }
+  not is_blocked
 }
 
 fn is_urgent(announcements: [Announcement], slot: Slot) -> Bool {
