@@ -775,3 +775,43 @@ test "an urgent repeat is left out, rather than displace a greeting that expires
       )
   })
 }
+
+test "when a booked announcement is marked urgent, its late dialect is brought forward" {
+  with_four_hours(() => {
+    storm = urgent_storm(2, at("12:00"))
+    _ = report_for(storm.replace("true", "false"))
+    expect saved_plays() == ["08:28:00 storm NB", "10:28:00 storm Aivilik"]
+
+    expect settled_report(storm).ends_with("""
+      Taken out
+        2027-03-01T10:28:00Z  storm (urgent weather, Igloolik) in Aivilik: it's urgent and can air sooner
+
+      """)
+    expect saved_plays() == ["08:28:00 storm NB", "08:28:45 storm Aivilik"]
+  })
+}
+
+test "a host's urgent play is moved only if it can start ten minutes sooner" {
+  (music, expected, saves) = each((600, "08:05:00", 2), (599, "08:14:59", 0))
+  with_four_hours(() => {
+    Peers.schedule[0] =
+      hour_of("08:00", "news 300, filler {music}, ice/NB 40, filler {3260 - music}")
+    _ = settled_report(marked_urgent(ice))
+    expect play_times() == expected and Peers.save_calls == saves
+  })
+}
+
+test "a play that has to come out anyway keeps that reason" {
+  with_four_hours(() => {
+    Peers.schedule[0] = hour_of("08:00", "news 300, g1/NB 50, show 3170, ice/NB 40, ice/NB 40")
+    entries = "{for_pond("g1", "family", 60, "12:00")}, {marked_urgent(ice)}"
+    expect settled_report(entries).ends_with("""
+      Taken out
+        2027-03-01T08:05:00Z  g1 (family, Pond) in NB: it isn't the length of its recording
+        2027-03-01T08:58:40Z  ice (urgent weather, Pond) in NB: it's urgent and can air sooner
+        2027-03-01T08:59:20Z  ice (urgent weather, Pond) in NB: it's over the number requested
+
+      """)
+    expect saved_plays() == ["08:05:00 ice NB", "08:58:40 g1 NB"]
+  })
+}

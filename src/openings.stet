@@ -1,21 +1,40 @@
 // An urgent announcement's first play in each dialect, which goes out as soon as it can.
 import ./gaps { Gap }
+import ./hours { Play }
 import ./plans { Booking }
 import ./requests { Announcement, Recording }
+import ./room
 import ./stations { Station }
+import ./withdrawals { Withdrawal }
 
-// An announcement that's waiting for its turn, with the recordings that it has yet to try.
-type Turn { announcement: Announcement, owed: Int, untried: List<Recording> }
+// A dialect's plays are booked afresh if it could open this much sooner.
+const worth_moving = 10m
 
-fn first_turns(urgent: [Announcement], station: Station) -> List<Turn> {
+// A dialect that hasn't aired, with the start of its first scheduled play.
+type Unheard { recording: Recording, first: Moment? }
+
+// An announcement that's waiting for its turn, with the dialects that it has yet to try.
+type Turn { announcement: Announcement, owed: Int, untried: List<Unheard> }
+
+fn first_turns(announcements: [Announcement], station: Station) -> List<Turn> {
   times = station.play_times()
-  var seen = Set.of(station.counted_plays().map(play => (play.announcement, play.dialect)))
+  var firsts = Map<(Text, Text), Moment>()
+  for slot in station.scheduled() {
+    edit first = firsts.get_or_insert((slot.play.announcement, slot.play.dialect), slot.start)
+    first = min(first, slot.start)
+  }
+
+  var seen =
+    Set.of(station.log.aired.map(airing => (airing.play.announcement, airing.play.dialect)))
   var turns = List<Turn>()
-  for announcement in urgent {
-    var untried = List<Recording>()
+  for announcement in announcements {
+    if not announcement.urgent { continue }
+
+    var untried = List<Unheard>()
     for dialect in announcement.dialects {
       recording = announcement.recording_in(dialect) else continue
-      if seen.add((announcement.id, dialect)) { untried.push(recording) }
+      key = (announcement.id, dialect)
+      if seen.add(key) { untried.push(Unheard { recording, first: firsts.get(key) }) }
     }
 
     owed = announcement.plays - (times.get(announcement.id)?.size else 0)
@@ -33,23 +52,55 @@ fn earliest_gap(free: [Gap], seconds: Int, expires: Moment) -> Size? {
   )
 }
 
-// Books the opening plays in the station's filler.
-pub fn book(urgent: [Announcement], station: Station) -> List<Booking> {
-  var free = gaps.find(station), turns = first_turns(urgent, station), bookings = List<Booking>()
+// `too_late` is the first scheduled dialect that could have opened much sooner in its turn.
+type Openings { bookings: List<Booking>, too_late: Play? }
+
+fn take_turns(announcements: [Announcement], station: Station) -> Openings {
+  var free = gaps.find(station), turns = first_turns(announcements, station)
+  var bookings = List<Booking>(), too_late: Play? = none
   while not turns.is_empty() {
     var turn = turns.remove(0)
-    while turn.owed > 0 and not turn.untried.is_empty() {
-      recording = turn.untried.remove(0)
+    while not turn.untried.is_empty() {
+      Unheard { recording, first } = turn.untried.remove(0)
       index = earliest_gap(free, recording.seconds, turn.announcement.expires) else continue
       gap = free[index]
-      bookings.push(Booking(turn.announcement, recording, gap.hour, gap.from))
-      gaps.use_up(edit free, index, gap.from, recording.seconds)
+      booking = Booking(turn.announcement, recording, gap.hour, gap.from)
 
-      turn.owed -= 1
-      turns.push(turn)
-      break
+      if first is some(start) {
+        is_late = start - gap.time_at(gap.from) >= worth_moving
+        if is_late and too_late is none { too_late = booking.play }
+      } else if turn.owed > 0 {
+        bookings.push(booking)
+        gaps.use_up(edit free, index, gap.from, recording.seconds)
+        turn.owed -= 1
+        turns.push(turn)
+        break
+      }
     }
   }
 
-  bookings
+  Openings { bookings, too_late }
+}
+
+// Books the opening plays. `station` has filler in place of every play that may give way.
+pub fn book(announcements: [Announcement], station: Station) -> List<Booking> {
+  take_turns(announcements, station).bookings
+}
+
+// Returns the plays that come out so that their dialect can open sooner. The turns start again
+// after each such dialect, since the places and the plays that it frees may be of use in an earlier
+// turn.
+pub fn too_late(announcements: [Announcement], station: Station) -> List<Withdrawal> {
+  var bare = room.without(station, room.movable(announcements, station)), taken = List<Withdrawal>()
+  while take_turns(announcements, bare).too_late is some(late) {
+    in_dialect = bare.scheduled()
+      .filter(
+        slot => slot.play.announcement == late.announcement and slot.play.dialect == late.dialect
+      )
+      .map(slot => Withdrawal { slot, reason: :can_air_sooner })
+    bare = withdrawals.after(bare, in_dialect)
+    taken.append(in_dialect)
+  }
+
+  taken
 }

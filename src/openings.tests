@@ -1,4 +1,4 @@
-import ./samples { airing, hour_of, layout, station_at, urgent }
+import ./samples { airing, hour_of, layout, station_at, urgent, wanted }
 
 // It's 40 seconds in north, which its community lists first.
 fn in_both(id: Str, plays: Size, south_seconds: requests.RecordingSeconds = 40) -> Announcement {
@@ -62,4 +62,41 @@ test "turns go by kind, then expiry, then the file's order, for one play each" {
   ]
   expect book(announcements, station_with("filler 900")).map(booking => booking.play.announcement)
     == ["ice", "storm", "fog", "medevac", "funeral", "storm"]
+}
+
+// Returns the positions in the hour of the plays that come out to air sooner.
+fn moved(announcements: [Announcement], station: Station) -> Text {
+  ids = too_late(announcements, station).filter_map(withdrawal => withdrawal.slot.item)
+  ids.join(" ").replace("10:00#", "")
+}
+
+test "all of a late dialect's plays come out, and none of another's" {
+  items = "storm/north 40, filler 600, storm/south 40, storm/north 40, storm/south 40"
+  expect moved([in_both("storm", 4)], station_with(items)) == "2 4"
+}
+
+test "a dialect that has aired, or may have, isn't moved" {
+  var aired = station_with("filler 1800, ice/north 40")
+  aired.log.aired = [airing("ice", "north", "08:00")]
+  unlogged = station_at("10:01", [hour_of("10:00", "ice/north 40, filler 1800, ice/north 40")])
+  expect moved([urgent("ice", 2, "11:00")], each(aired, unlogged)) == ""
+}
+
+test "a dialect can air sooner in an ordinary play's place, but not in an urgent one's" {
+  station = station_with("a/north 40, show 600, ice/north 40")
+  expect moved([urgent("ice", 1, "11:00"), wanted("a", 1, "10:30")], station) == "2"
+  expect moved([urgent("ice", 1, "11:00"), urgent("a", 1, "12:00")], station) == ""
+}
+
+test "a dialect stays if an earlier turn takes the sooner place" {
+  station = station_with("filler 40, show 600, ice/north 40")
+  expect moved([urgent("ice", 1, "11:00"), urgent("fog", 1, "10:59")], station) == ""
+  expect moved([urgent("ice", 1, "11:00"), urgent("fog", 1, "11:00")], station) == "2"
+}
+
+test "the place that one dialect leaves can bring forward another, whose turn came first" {
+  var fog = urgent("fog", 1, "11:00")
+  fog.recordings[0].seconds = 20
+  station = station_with("filler 20, show 600, fog/north 20, filler 20, show 600, ice/north 40")
+  expect moved([urgent("ice", 1, "11:00"), fog], station) == "2 5"
 }

@@ -1,6 +1,7 @@
 // Reads the station, plans its hours and saves them.
 import tasks
 import ./broadcast { Conflict, Server }
+import ./openings
 import ./planner
 import ./promises
 import ./requests { Announcement }
@@ -48,7 +49,9 @@ fn attempt(
   // An earlier attempt may not have got as far as these.
   remaining = Set.of(station.hours.flat_map(hour => hour.items.map(item => item.id)))
   withdrawn.retain(withdrawal => not remaining.has(withdrawal.slot.item))
-  needed = withdrawals.needed(announcements, station)
+  unwanted = withdrawals.needed(announcements, station)
+  late = openings.too_late(announcements, withdrawals.after(station, unwanted))
+  needed = unwanted + late
   withdrawn.extend(needed)
 
   // Plays come out before their replacements go in, so that no count is exceeded between two saves.

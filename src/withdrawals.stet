@@ -5,7 +5,14 @@ import ./promises
 import ./requests { Announcement }
 import ./stations { Change, Slot, Station }
 
-pub type Reason = expired | wrong_dialect | no_recording | wrong_length | excess | made_room(Text)
+pub type Reason =
+  | expired
+  | wrong_dialect
+  | no_recording
+  | wrong_length
+  | excess
+  | can_air_sooner
+  | made_room(Text)
 
 pub fn Reason.text(self) -> Text {
   match self {
@@ -14,6 +21,7 @@ pub fn Reason.text(self) -> Text {
     :no_recording => "it has no recording in this dialect"
     :wrong_length => "it isn't the length of its recording"
     :excess => "it's over the number requested"
+    :can_air_sooner => "it's urgent and can air sooner"
     :made_room(id) => "it made room for {id}"
   }
 }
@@ -143,4 +151,10 @@ pub fn changes(station: Station, withdrawals: [Withdrawal]) -> List<Change> {
   }
 
   changed
+}
+
+// Returns the station as it will be once these plays are out.
+pub fn after(take station: Station, withdrawals: [Withdrawal]) -> Station {
+  for change in changes(station, withdrawals) { station.apply(change) }
+  station
 }
