@@ -1,7 +1,7 @@
 // These run the real main against the fake server. Each begins on 2027-03-01 at 09:00 UTC.
 import tasks
 import server/scenarios {
-  CommandResult, Peers, peer_address, run_command, set_peer, wait, write_file,
+  CommandResult, Peers, peer_address, run_command, set_peer, start_command, wait, write_file,
 }
 import ./fake_server { FakeServer }
 import ./hours { Hour }
@@ -813,5 +813,80 @@ test "a play that has to come out anyway keeps that reason" {
 
       """)
     expect saved_plays() == ["08:05:00 ice NB", "08:58:40 g1 NB"]
+  })
+}
+
+test "plays that gave way are reported, though the save's reply comes too late" {
+  with_greetings_booked(() => {
+    Peers.save_reply_delay = 5m
+    (printed, _) = tasks.all(
+      () => report_for(greetings_and_storm()),
+      () => {
+        _ = tasks.sleep(1s)
+        Peers.save_reply_delay = 0s
+      },
+    )
+
+    expect printed == storm_made_room and Peers.save_calls == 4
+  })
+}
+
+test "plays that gave way are reported, though a host then takes the urgent ones out" {
+  with_greetings_booked(() => {
+    edited = hour_of("08:00", "news 300, show 3180, g3/NB 60, g4/NB 60")
+    Peers.host_edits[Peers.save_calls + 2] = edited
+    expect settled_report(greetings_and_storm()).count("it made room for storm") == 4
+    expect saved_plays() == [
+      "08:58:00 storm NB",
+      "08:58:45 storm Aivilik",
+      "09:28:00 g1 NB",
+      "09:29:00 g2 NB",
+      "09:58:00 g3 NB",
+      "09:59:00 g4 NB",
+    ]
+  })
+}
+
+// Storm is booked behind the greetings, and then marked urgent, so its plays come out, two
+// greetings give way, and those are booked again. Whatever happens in `story`, one more run
+// finishes that.
+fn check_finished_after(story: fn()) {
+  with_greetings_booked(() => {
+    entries = "{greetings()}, {urgent_storm(2, at("12:00"))}"
+    _ = report_for(entries.replace("true", "false"))
+    set_entries(entries)
+    story()
+
+    _ = settled_report(entries)
+    expect saved_plays() == [
+      "08:28:00 storm NB",
+      "08:28:45 storm Aivilik",
+      "08:58:00 g3 NB",
+      "08:59:00 g4 NB",
+      "09:28:00 g1 NB",
+      "09:29:00 g2 NB",
+    ]
+  })
+}
+
+test "if a run that makes room is killed after any save, the next finishes the job" {
+  check_finished_after(() => {
+    last_save = Peers.save_calls + each(1..=4)
+    Peers.save_reply_delay = 2s
+    run = start_command("today.json")
+    expect scenarios.becomes_true(20s, () => Peers.save_calls == last_save)
+    run.signal(:kill)
+  })
+}
+
+test "whatever fails while a run makes room, the next finishes the job" {
+  check_finished_after(() => { _ = simulate(() => run_command("today.json")) })
+}
+
+test "several runs at once, on a flaky server, make room just once" {
+  check_finished_after(() => {
+    set_peer("radio", :flaky(30))
+    _ = simulate(only: [], () => tasks.map_index(3, _ => run_command("today.json")))
+    set_peer("radio", :ok)
   })
 }
