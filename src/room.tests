@@ -1,6 +1,7 @@
+import ./openings
 import ./planner
 import ./rules
-import ./samples { hour_of, layout, station_at, urgent, wanted }
+import ./samples { airing, at, hour_of, layout, station_at, urgent, wanted }
 
 // Returns the 10:00 hour as it's planned, and then what gave way.
 fn planned(announcements: [Announcement], items: Str) -> List<Text> {
@@ -93,4 +94,169 @@ test "a play stays if the repeat that was to displace it is booked afresh elsewh
   var station = station_at("09:00", [hour_of("09:20", "show 2400, filler 20, {saved}")])
   [change] = planner.changes(announcements, station) else panic("there's one hour")
   expect layout(change.hour) == "show 2400, ice/south 20, {saved}"
+}
+
+type Id = a | b | c | d | bingo
+type Dialect = north | south
+type Plays = Int where 1 <= it <= 8
+type Tens = Int where 1 <= it <= 9
+type Minute = Int where 1 <= it <= 50
+type ItemSeed = filler(Tens) | show(Tens) | play(Id, Dialect)
+
+data EntrySeed {
+  urgent: Bool,
+  kind: requests.Kind,
+  plays: Plays,
+  expires: Minute,
+  lengths: [Tens; 2],
+  aired: Dialect?,
+}
+
+fn entry_of(id: Id, seed: EntrySeed) -> Announcement {
+  Announcement {
+    ..wanted(id.name, seed.plays, "10:{(51 - seed.expires).zero_pad(2)}"),
+    urgent: seed.urgent,
+    kind: seed.kind,
+    recordings: Dialect.all.map(dialect => requests.Recording {
+      dialect: dialect.name,
+      seconds: 10 * seed.lengths[Int(dialect)],
+    }),
+  }
+}
+
+fn item_text(seed: ItemSeed, entries: [EntrySeed]) -> Text {
+  match seed {
+    :filler(tens) => "filler {10 * tens}"
+    :show(tens) => "show {10 * tens}"
+    :play(id, dialect) => "{id.name}/{dialect.name} {10 * entries[Int(id)].lengths[Int(dialect)]}"
+  }
+}
+
+// Does what a run does after one read of the station, and returns the plays that came out.
+fn patch_once(announcements: [Announcement], edit station: Station) -> List<Withdrawal> {
+  var taken = withdrawals.needed(announcements, station)
+  taken.append(openings.too_late(announcements, withdrawals.after(station, taken)))
+  if not taken.is_empty() {
+    station = withdrawals.after(station, taken)
+    return taken
+  }
+
+  for change in planner.changes(announcements, station) {
+    expect rules.allows(announcements, station, change)
+    taken.append(displaced(announcements, station, change))
+    station.apply(change)
+    station.revision += "+"
+    for position, edit item in station.hours[change.index].items {
+      if item.id is none { item.id = "{station.revision}{position}" }
+    }
+  }
+
+  taken
+}
+
+// Goes through the hours ten seconds at a time, taking each ordinary play as music.
+fn soonest_start(announcements: [Announcement], station: Station, seconds: Int) -> Moment? {
+  for hour in station.hours {
+    var time = hour.start, since = hour.start
+    for item in hour.items {
+      is_ordinary =
+        announcements.any(entry => not entry.urgent and entry.id == item.play?.announcement)
+      is_music = item.kind == "filler" or (is_ordinary and time >= station.now + 2m)
+      for _ in 0..item.seconds / 10 {
+        if not is_music or time < station.now + 2m { since = time + 10s }
+        time += 10s
+        if time - since == 1s * seconds { return since }
+      }
+    }
+  }
+
+  none
+}
+
+fn first_start(station: Station, id: Str, dialect: Str) -> Moment? {
+  aired = station.log.aired.map(entry => (entry.play, entry.at))
+  (aired + station.scheduled().map(slot => (slot.play, slot.start)))
+    .filter(((play, _)) => play.announcement == id and play.dialect == dialect)
+    .map(((_, start)) => start)
+    .min()
+}
+
+fn check_urgent_are_heard(announcements: [Announcement], station: Station) {
+  for entry in announcements.filter(announcement => announcement.urgent) {
+    for recording in entry.recordings {
+      soonest = soonest_start(announcements, station, recording.seconds) else continue
+      if first_start(station, entry.id, recording.dialect) is some(first) {
+        expect first - soonest < 10m
+      } else {
+        expect soonest + 1s * recording.seconds > entry.expires
+          or station.counted_plays().count(play => play.announcement == entry.id) >= entry.plays
+      }
+    }
+  }
+}
+
+fn entry_for(announcements: [Announcement], slot: Slot) -> Announcement {
+  announcements.first_where(entry => entry.id == slot.play.announcement)
+    else panic("not in the file")
+}
+
+fn check_none_lost_for_nothing(
+  announcements: [Announcement],
+  before: Station,
+  after: Station,
+  taken: [Withdrawal],
+) {
+  kept = withdrawals.after(before, withdrawals.needed(announcements, before)).scheduled()
+  final = after.scheduled()
+  for lost in kept.filter(slot => not final.has(slot)) {
+    loser = entry_for(announcements, lost)
+    reasons =
+      taken.filter(withdrawal => withdrawal.slot == lost).map(withdrawal => withdrawal.reason)
+    if loser.urgent {
+      expect reasons == [:can_air_sooner]
+      continue
+    }
+
+    winners = final.filter(slot => {
+      slot.start < lost.end and slot.end > lost.start and entry_for(announcements, slot).urgent
+    })
+
+    expect reasons == [:made_room(winners[0].play.announcement)]
+    expect winners.any(slot => {
+      is_opening = first_start(after, slot.play.announcement, slot.play.dialect) == slot.start
+      is_opening or entry_for(announcements, slot).expires < loser.expires
+    })
+  }
+}
+
+test "in any schedule, urgent dialects are heard soon, nothing is lost for nothing, and it settles" (
+  layouts: [[ItemSeed; 6]; 4],
+  entries: [EntrySeed; 5],
+  is_on_air: Bool,
+) {
+  // These hours are ten minutes apart, to keep the model small. Bingo isn't in the file.
+  var station = station_at(if is_on_air { "10:00" } else { "09:58" }, [])
+  var announcements = List<Announcement>()
+  for index, id in Id.all[..4] {
+    items = layouts[index].map(seed => item_text(seed, entries)).join(", ")
+    station.hours.push(hour_of("10:{index}0", items))
+    announcements.push(entry_of(id, entries[index]))
+    if entries[index].aired is some(dialect) {
+      station.log.aired.push(airing(id.name, dialect.name, "09:50"))
+    }
+  }
+
+  before = copy station
+  var taken = List<Withdrawal>()
+  for _ in 0..4 {
+    more = patch_once(announcements, edit station)
+    if more.is_empty() { break }
+    taken.append(more)
+  }
+
+  check_urgent_are_heard(announcements, station)
+  check_none_lost_for_nothing(announcements, before, station, taken)
+
+  finished = copy station.revision
+  expect patch_once(announcements, edit station).is_empty() and station.revision == finished
 }
