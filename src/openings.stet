@@ -1,7 +1,7 @@
 // An urgent announcement's first play in each dialect, which goes out as soon as it can.
 import ./gaps { Gap }
 import ./hours { Play }
-import ./plans { Booking }
+import ./plans { Booking, are_requested }
 import ./requests { Announcement, Recording }
 import ./room
 import ./stations { Station }
@@ -16,7 +16,16 @@ type Unheard { recording: Recording, first: Moment? }
 // An announcement that's waiting for its turn, with the dialects that it has yet to try.
 type Turn { announcement: Announcement, owed: Int, untried: List<Unheard> }
 
+spec fn is_from(turn: Turn, announcements: [Announcement]) -> Bool {
+  announcements.has(turn.announcement) and every unheard in turn.untried {
+    turn.announcement.recordings.has(unheard.recording)
+      and turn.announcement.dialects.has(unheard.recording.dialect)
+  }
+}
+
 fn first_turns(announcements: [Announcement], station: Station) -> List<Turn> {
+  claim every turn in result { is_from(turn, announcements) }
+
   times = station.play_times()
   var firsts = Map<(Text, Text), Moment>()
   for slot in station.scheduled() {
@@ -56,11 +65,19 @@ fn earliest_gap(free: [Gap], seconds: Int, expires: Moment) -> Size? {
 type Openings { bookings: List<Booking>, too_late: Play? }
 
 fn take_turns(announcements: [Announcement], station: Station) -> Openings {
+  claim are_requested(announcements, station, result.bookings)
+
   var free = gaps.find(station), turns = first_turns(announcements, station)
   var bookings = List<Booking>(), too_late: Play? = none
   while not turns.is_empty() {
+    invariant gaps.are_in(free, station)
+    invariant every other in turns { is_from(other, announcements) }
+    invariant are_requested(announcements, station, bookings)
+
     var turn = turns.remove(0)
     while not turn.untried.is_empty() {
+      invariant is_from(turn, announcements)
+
       Unheard { recording, first } = turn.untried.remove(0)
       index = earliest_gap(free, recording.seconds, turn.announcement.expires) else continue
       gap = free[index]
@@ -84,6 +101,8 @@ fn take_turns(announcements: [Announcement], station: Station) -> Openings {
 
 // Books the opening plays. `station` has filler in place of every play that may give way.
 pub fn book(announcements: [Announcement], station: Station) -> List<Booking> {
+  claim are_requested(announcements, station, result)
+
   take_turns(announcements, station).bookings
 }
 

@@ -14,10 +14,23 @@ const max_attempts = 10
 
 pub data Outcome { station: Station, withdrawn: List<Withdrawal> }
 
-fn save(server: Server, announcements: [Announcement], edit station: Station, change: Change) {
-  if not rules.allows(announcements, station, change) { panic("a planned hour breaks the rules") }
-  station.revision = server.save(station, change)
-  station.apply(change)
+// A play gives way in the save that adds the urgent one, so it never comes out for nothing. It's
+// added to `withdrawn` after that save, or left in `in_doubt` if the save fails.
+fn save_all(
+  server: Server,
+  announcements: [Announcement],
+  edit station: Station,
+  changes: [Change],
+  edit withdrawn: List<Withdrawal>,
+  edit in_doubt: List<Withdrawal>,
+) {
+  for change in changes {
+    if not rules.allows(announcements, station, change) { panic("a planned hour breaks the rules") }
+    in_doubt = room.displaced(announcements, station, change)
+    station.revision = server.save(station, change)
+    station.apply(change)
+    withdrawn.append(replace(edit in_doubt, []))
+  }
 }
 
 // The log may go back years, and a slow plan gives a host more time to edit first.
@@ -30,8 +43,7 @@ fn airings_of(announcements: [Announcement], aired: [Airing]) -> List<Airing> {
 }
 
 // Returns the patched station, or none if plays had to come out first. It adds those to
-// `withdrawn`, even if it then fails. If a save that makes room fails, the plays that were to give
-// way in it are left in `in_doubt`.
+// `withdrawn`, even if it then fails.
 fn attempt(
   server: Server,
   announcements: [Announcement],
@@ -58,17 +70,13 @@ fn attempt(
   // That takes time, so the replacements wait for a new reading of the clock.
   removals = withdrawals.changes(station, needed)
   if not removals.is_empty() {
-    for change in removals { save(server, announcements, edit station, change) }
+    save_all(server, announcements, edit station, removals, edit withdrawn, edit in_doubt)
     return none
   }
 
-  // A play gives way in the save that adds the urgent one, so it never comes out for nothing.
   already_out = withdrawn.size
-  for change in planner.changes(announcements, station) {
-    in_doubt = room.displaced(announcements, station, change)
-    save(server, announcements, edit station, change)
-    withdrawn.append(replace(edit in_doubt, []))
-  }
+  additions = planner.changes(announcements, station)
+  save_all(server, announcements, edit station, additions, edit withdrawn, edit in_doubt)
 
   if withdrawn.size > already_out { none } else { station }
 }

@@ -278,7 +278,7 @@ pub fn changes(announcements: [Announcement], station: Station) -> List<Change> 
   bare = room.without(station, movable)
 
   // Each play opens a new place at its end, which may suit a repeat that had to wait.
-  var urgent_plays = openings.book(urgent, bare), ordinary_plays = List<Booking>()
+  var urgent_plays = openings.book(announcements, bare), ordinary_plays = List<Booking>()
   loop {
     invariant are_requested(announcements, station, urgent_plays)
     invariant are_requested(announcements, station, ordinary_plays)

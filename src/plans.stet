@@ -47,6 +47,12 @@ pub spec fn are_requested(
   }
 }
 
+pub spec fn gains_no_play(original: Hour, hour: Hour) -> Bool {
+  hour.start == original.start and every placed in hours.plays(hour.items) {
+    any other in hours.plays(original.items) { identical(other, placed) }
+  }
+}
+
 // Each play in `hour` either was in `original` at the same second, or is one that was requested.
 pub spec fn gains_only_requested(
   announcements: [Announcement],

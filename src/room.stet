@@ -29,6 +29,9 @@ pub fn movable(announcements: [Announcement], station: Station) -> List<Movable>
 
 // Returns the station with filler in place of these saved plays.
 pub fn without(station: Station, plays: [Movable]) -> Station {
+  claim result.hours.size == station.hours.size
+  claim every index, hour in result.hours { plans.gains_no_play(station.hours[index], hour) }
+
   ids = Set.of(plays.filter_map(play => play.item))
   Station { ..station, hours: station.hours.map(hour => hour.without_plays(ids)) }
 }
@@ -36,6 +39,12 @@ pub fn without(station: Station, plays: [Movable]) -> Station {
 // Returns what counts as filler to a repeat with this expiry. `free` has all of the `standing`
 // plays as filler, so this cuts out the ones that don't give way. Both lists are earliest first.
 pub fn for_repeat(expires: Moment, free: [Gap], standing: [Movable]) -> List<Gap> {
+  claim every station: Station {
+    if gaps.are_in(free, station) { gaps.are_in(result, station) }
+  }
+
+  if standing.is_empty() { return free }  // This is quicker, for the ordinary announcements.
+
   var open = List<Gap>(), next = 0
   for gap in free {
     var from = gap.from
@@ -65,8 +74,8 @@ fn is_urgent(announcements: [Announcement], slot: Slot) -> Bool {
   announcements.any(wanted => wanted.urgent and wanted.id == slot.play.announcement)
 }
 
-// Returns the plays that a planned hour takes out. It goes by the hour that's about to be saved,
-// and not by the planner's bookings, so that it's a check on the planner too.
+// Returns the plays that a change takes out for the ones that it adds. It goes by the hour that's
+// about to be saved, and not by the planner's bookings, so that it's a check on the planner too.
 pub fn displaced(
   announcements: [Announcement],
   station: Station,
@@ -76,6 +85,7 @@ pub fn displaced(
   new_plays = stations.slots_in(change.index, change.hour)
   added = new_plays.filter(slot => not old_plays.has(slot))
   removed = old_plays.filter(slot => not new_plays.has(slot))
+  if added.is_empty() { return [] }
 
   var taken = List<Withdrawal>()
   for slot in removed {
