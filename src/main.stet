@@ -19,6 +19,12 @@ claim before broadcast.Server.save(_, station, change) {
   last requests.parse returned announcements and promises.are_kept(announcements, station, change)
 }
 
+// No urgent play is lost to make room, and no ordinary one is lost for nothing.
+claim before broadcast.Server.save(_, station, change) {
+  last requests.parse returned announcements
+    and promises.only_makes_room(announcements, station, change)
+}
+
 claim before requests.parse(contents) { last io.read returned file and contents == file }
 
 // Those rules are judged by the server's clock, and by all that its log has on the announcements.

@@ -105,6 +105,29 @@ pub spec fn are_kept(announcements: [Announcement], station: Station, change: Ch
     and changes_only_ours(announcements, station, change)
 }
 
+pub spec fn is_urgent(announcements: [Announcement], slot: Slot) -> Bool {
+  any wanted in announcements { wanted.urgent and wanted.id == slot.play.announcement }
+}
+
+// `lost` is an ordinary play, and `winner` is an urgent one that takes some of its seconds.
+pub spec fn gives_way(announcements: [Announcement], lost: Slot, winner: Slot) -> Bool {
+  not is_urgent(announcements, lost)
+    and is_urgent(announcements, winner)
+    and winner.start < lost.end
+    and lost.start < winner.end
+}
+
+// A change that adds plays takes out only ordinary ones that an added urgent play overlaps.
+pub spec fn only_makes_room(
+  announcements: [Announcement],
+  station: Station,
+  change: Change,
+) -> Bool {
+  added(station, change).is_empty() or every lost in removed(station, change) {
+    any winner in added(station, change) { gives_way(announcements, lost, winner) }
+  }
+}
+
 // The part of a log that's about these announcements.
 pub spec fn entries_for(announcements: [Announcement], aired: [Airing]) -> [Airing] {
   aired.filter(airing => announcements.any(wanted => wanted.id == airing.play.announcement))

@@ -1,6 +1,7 @@
 // Which plays give way to an urgent one.
 import ./gaps { Gap }
 import ./plans { Booking }
+import ./promises
 import ./requests { Announcement }
 import ./stations { Change, Slot, Station }
 import ./withdrawals { Withdrawal }
@@ -81,10 +82,13 @@ pub fn displaced(
   station: Station,
   change: Change,
 ) -> List<Withdrawal> {
+  claim promises.only_makes_room(announcements, station, change)
+
   old_plays = stations.slots_in(change.index, station.hours[change.index])
   new_plays = stations.slots_in(change.index, change.hour)
   added = new_plays.filter(slot => not old_plays.has(slot))
   removed = old_plays.filter(slot => not new_plays.has(slot))
+  prove added == promises.added(station, change) and removed == promises.removed(station, change)
   if added.is_empty() { return [] }
 
   var taken = List<Withdrawal>()
