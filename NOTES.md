@@ -48,7 +48,8 @@
 - A play that a host deletes is scheduled again, perhaps in the same place.
 - A saved play isn't moved to make room for an ordinary announcement. So a greeting can hold the only
   filler before a blizzard warning expires, unless the warning is marked urgent.
-- Opening plays are planned first, then urgent repeats, and then ordinary announcements.
+- Opening plays are planned first, then urgent repeats, and then ordinary announcements. If the end of a
+  new ordinary play makes a place for a waiting urgent repeat, the same run takes it.
 - An urgent announcement gets an opening play in each requested, recorded dialect with no aired or
   scheduled play, in the community's order, as far as `plays` allows. It takes the earliest place, with
   no spacing or interval. A dialect that fits nowhere is skipped. Urgent announcements take turns for one

@@ -55,8 +55,37 @@ These sections follow, in this order, unless they're empty:
 | Dialects left out | Each requested dialect with no aired or scheduled play, and whether it lacks a recording. Expired and cancelled announcements are skipped. They're in the file's order, and then the community's. |
 | Not in the file | Each play that starts now or later, of an announcement that the file doesn't have. It's left alone. |
 
-It exits with 0 after a report, whatever that lists, and with 2 for a wrong file or setting.
-It exits with 1 if it couldn't finish. The hours that it saved then stay, and it's safe to run again.
+After a report it exits with 0, or with 3 if an urgent announcement is under "Dialects left out". It
+exits with 2 for a wrong file or setting, and with 1 if it couldn't finish. The hours that it saved then
+stay, and it's safe to run again.
+
+## Urgent messages
+
+An announcement of any kind can have `"urgent": true`. With `false`, or without the field, it's
+ordinary. Any other value makes the file wrong.
+
+```json
+{
+  "id": "whiteout-0301", "kind": "weather", "urgent": true, "community": "Igloolik",
+  "plays": 4, "expires": "2027-03-01T18:00:00Z",
+  "recordings": [{"dialect": "North Baffin", "seconds": 45}, {"dialect": "Aivilik", "seconds": 45}]
+}
+```
+
+It gets an opening play in each requested, recorded dialect, as far as `plays` allows. Each takes the
+earliest place, even back to back, and even if an ordinary play is there. Its repeats are spread as
+usual, and only displace the plays of ordinary announcements that expire later than it does. Urgent
+plays, plays that aren't in the file and plays less than two minutes from air never give way.
+
+The same run books a displaced play again if there's room. **There may be none, so an urgent message
+can cost an ordinary one its only play.**
+
+You can mark a message urgent after it's booked. If a dialect hasn't aired, and could start ten minutes
+or more sooner, its plays come out, and what's owed is booked afresh. The report shows both:
+
+    Taken out
+      2027-03-01T08:28:00Z  birthday-0301 (family, Igloolik) in Aivilik: it made room for whiteout-0301
+      2027-03-01T10:28:00Z  whiteout-0301 (urgent weather, Igloolik) in Aivilik: it's urgent and can air sooner
 
 ## The server's API
 
@@ -109,7 +138,11 @@ also proved that a save is judged by the file's announcements, and by the clock,
 were read, as earlier saves have left them (src/main.stet). The request then holds that very hour, and
 the revision that it was judged on (src/broadcast.stet).
 
-**Proved, without relying on that check:**
+A second check (src/room.stet) stops the run unless a save that adds plays takes out only ordinary
+ones, each overlapped by an urgent play that it adds. It's proved that no other such hour is sent. That
+the planner's hours always pass is only tested.
+
+**Proved, without relying on those checks:**
 
 | What's proved | Where the proof stops |
 |-|-|
@@ -119,14 +152,16 @@ the revision that it was judged on (src/broadcast.stet).
 | By the time new plays are planned, each saved play of the file's announcements that's two minutes or more from air is a whole recording from the file, in a requested dialect, and ends by its expiry (src/main.stet). | That's for plays with an id. Refusing a schedule that has one without is only tested. |
 | Plays are counted as aired, scheduled or missed just as NOTES.md says (src/stations.stet, src/counting.stet). | That this count covers all that listeners hear rests on the server, and is tested against a fake. |
 | A play that's put into an hour lands at the chosen second, and taking plays out removes just the named ones. Both keep the hour's length, and leave the fixed items and the other plays unchanged at the same second (src/hours.stet). | That a play is accepted wherever there's filler, and that cut filler keeps its id and fields, are only tested. |
-| Each play that the planner writes into an hour is a whole recording in a requested dialect, and ends by the expiry (src/planner.stet). | That it books the plays that are owed, and no more, is only tested. One too many would stop at the check. |
+| Each play that the planner writes into an hour, urgent or not, is a whole recording in a requested dialect, and ends by the expiry (src/planner.stet). | That it books the plays that are owed, and no more, is only tested. One too many would stop at the check. |
 | When a repeat can wait for later hours, the place that's chosen for it is at least one interval from each play that the planner knows of (src/planner.stet). | Which repeats can wait, that it knows all of their plays, that the place is the earliest, and that the finished plan keeps the interval, are only tested. |
 | Of the plays two minutes or more from air, each that's past its expiry, in an unrequested dialect or not a whole recording from the file is picked to come out. So are enough to get down to the number, or else all of them. A picked play that has an id is gone from its new hour (src/withdrawals.stet). | That no others are picked, and that a run goes on to save those hours, are only tested. |
 
 **Only tested,** besides that last column: finding room, spreading repeats, and the order of kinds and
-dialects; planning again after a conflict; asking again for a log that breaks off; and the report,
-including that it names every requested dialect. The tests include hosts' edits, a log that's behind,
-lost replies, kills, several runs at once, and generated days of missed, late and early plays.
+dialects; that each urgent dialect is booked as soon as it can be, and which plays an urgent repeat may
+displace; that a second run saves nothing; planning again after a conflict; asking again for a log that
+breaks off; the exit codes; and the report, including that it names every requested dialect. The tests
+include hosts' edits, a log that's behind, lost replies, kills, several runs at once, generated days of
+missed, late and early plays, and generated schedules of urgent and ordinary ones.
 
 **Assumed of the server:** all that "The server's API" asks of it, and that an hour's plays air less
 than ten minutes after its end, or not at all. It's the server's 409 that protects a host's edit. A play
