@@ -1,6 +1,7 @@
 #!/usr/bin/env python3
 # Runs the built command over a real socket on a large station: a week of hours, 500 announcements
-# and years of aired log. A host edits the first hour just before the first save.
+# and years of aired log. A host edits the first hour just before the first save. Then half of the
+# announcements are marked urgent.
 import collections
 import datetime
 import http.server
@@ -93,6 +94,10 @@ class Broadcast(http.server.BaseHTTPRequestHandler):
 
 
 def run():
+    with open("week.json", "w") as file:
+        communities = [{"name": "Igloolik", "dialects": ["north", "south"]}]
+        json.dump({"communities": communities, "announcements": list(announcements.values())}, file)
+
     began = time.monotonic()
     settings = {**os.environ, "BROADCAST_URL": f"http://127.0.0.1:{server.server_port}"}
     report = subprocess.check_output([os.environ["PROGRAM"], "week.json"], env=settings, timeout=120)
@@ -100,28 +105,54 @@ def run():
     return report.decode()
 
 
+# Checks each hour, and counts the plays of each announcement.
+def checked_plays():
+    scheduled = collections.Counter()
+    for n, (start, items) in enumerate(hours.items(), 1):
+        assert sum(each["seconds"] for each in items) == 3600, start
+        assert programs(items) == programs(originals[start]), start
+        for end, each in with_ends(items):
+            if each["kind"] == "announcement":
+                request = announcements[each["play"]["announcement"]]
+                assert stamp(n + end / 3600) <= request["expires"], each
+                assert each["play"]["dialect"] in ("north", "south"), each
+                scheduled[request["id"]] += 1
+    return scheduled
+
+
+def longest_music(until):
+    longest = 0
+    for n, items in enumerate(hours.values(), 1):
+        if stamp(n) < until:
+            for kind, stretch in itertools.groupby(items, lambda each: each["kind"]):
+                if kind == "filler":
+                    longest = max(longest, sum(each["seconds"] for each in stretch))
+    return longest
+
+
 server = http.server.HTTPServer(("127.0.0.1", int(os.environ["PORT"])), Broadcast)
 threading.Thread(target=server.serve_forever, daemon=True).start()
-with open("week.json", "w") as file:
-    communities = [{"name": "Igloolik", "dialects": ["north", "south"]}]
-    json.dump({"communities": communities, "announcements": list(announcements.values())}, file)
 
 report = run()
 assert report.endswith("Couldn't fit before expiring\n  none\n"), report[-500:]
 
-scheduled = collections.Counter()
-for n, (start, items) in enumerate(hours.items(), 1):
-    assert sum(each["seconds"] for each in items) == 3600, start
-    assert programs(items) == programs(originals[start]), start
-    for end, each in with_ends(items):
-        if each["kind"] == "announcement":
-            request = announcements[each["play"]["announcement"]]
-            assert stamp(n + end / 3600) <= request["expires"], each
-            assert each["play"]["dialect"] in ("north", "south"), each
-            scheduled[request["id"]] += 1
-
 # Each announcement has aired once, so eight of its nine plays were left.
-assert scheduled == dict.fromkeys(announcements, 8)
+assert checked_plays() == dict.fromkeys(announcements, 8)
 
 revision = Broadcast.revision
 assert run() == report and Broadcast.revision == revision
+
+for request in list(announcements.values())[::2]:
+    request["urgent"] = True
+report = run()
+assert "it made room for" in report and "it's urgent and can air sooner" in report
+
+# The urgent plays fill the first two days, so an ordinary announcement may run out of filler.
+scheduled = checked_plays()
+for name, request in announcements.items():
+    if scheduled[name] != 8:
+        assert scheduled[name] < 8 and "urgent" not in request, name
+        assert longest_music(request["expires"]) < request["recordings"][0]["seconds"], name
+
+revision = Broadcast.revision
+assert "Taken out" not in run() and Broadcast.revision == revision
