@@ -138,9 +138,9 @@ also proved that a save is judged by the file's announcements, and by the clock,
 were read, as earlier saves have left them (src/main.stet). The request then holds that very hour, and
 the revision that it was judged on (src/broadcast.stet).
 
-A second check (src/room.stet) stops the run unless a save that adds plays takes out only ordinary
-ones, each overlapped by an urgent play that it adds. It's proved that no other such hour is sent. That
-the planner's hours always pass is only tested.
+A second rule is checked on every save (src/room.stet): one that adds plays takes out only ordinary
+ones, each overlapped by an urgent play that it adds. It's proved that a run stops rather than break
+that rule. That the planner's hours always pass is only tested.
 
 **Proved, without relying on those checks:**
 
