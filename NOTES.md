@@ -1,11 +1,13 @@
 # Notes
 
 ## Open questions
-- **When plays come out to air sooner, does their dialect keep one?** Not always, since what's owed is
-  booked afresh in the community's order. If a message's only play is in its second dialect, the new one
-  is in the first, wherever that recording fits, which could even be later.
-- **Does a dialect that's already heard, or booked early enough, use up a turn?** It doesn't. So a storm's
-  second dialect goes ahead of a new medevac's first, though filed together they'd go the other way round.
+- **Does a swapped-in play have to keep the interval?** It doesn't. It's its dialect's first play, and
+  starts when a saved one did, so it isn't taken for an added repeat under rule 8.
+- **May an urgent swap cost an ordinary announcement its only play?** It may, since its opening play makes
+  room "as usual". Rule 14 is taken to be about the play that's swapped out.
+- **Must a dialect that comes out to air sooner really air sooner?** It keeps a play, but the community's
+  order still holds. If `plays` allows both, a dialect that had none can take the sooner place, and the
+  one that came out can end up where it was, or later.
 
 ## Rules that must always hold
 1. A saved hour is exactly as long as it was, to the second.
@@ -27,6 +29,10 @@
 11. Only an ordinary play that an urgent one is planned to overlap comes out to make room. Urgent plays,
     plays that aren't in the file and plays less than two minutes from air never give way.
 12. A second run, with nothing changed, saves nothing.
+13. After a finished run, no requested, recorded dialect is left out while its announcement has a spare
+    repeat that it could take. A spare repeat is a play two minutes or more from air, whoever placed it,
+    in a dialect in which the announcement has aired or has an earlier scheduled play.
+14. A swap never costs a dialect its only play.
 
 ## Other rules
 - The server's API is the one in README.md. Rule 3 needs two things of it: one revision for the whole
@@ -61,7 +67,15 @@
 - If a dialect hasn't aired, and in its turn an opening play could start ten minutes or more before its
   first scheduled play, without running into it, all of the announcement's plays in that dialect come
   out, and what's owed is booked afresh. The reasons for a play to become filler, above, rank before
-  this one and before making room.
+  this one and before making room, and all of those rank before a swap.
+- An ordinary announcement's swap takes one save. A longer recording needs filler straight after the spare
+  repeat, and a shorter one leaves filler, which the same run may book.
+- An urgent announcement's earliest spare repeat stays if the dialect would still fit nowhere. The earliest
+  whose own place is long enough comes out instead. If the opening play would take the only place of
+  another, that one is saved first.
+- When plays come out for a dialect's opening play, to air sooner or in a swap, that run reserves one of
+  `plays` for it. If the turns would leave it no place, it goes ahead of them. Another run knows nothing
+  of this, so after a kill between the two saves, what's owed is booked in the community's order.
 - A first play goes in the earliest place. While an announcement outlasts the published hours, a repeat
   takes the earliest place that's at least one interval, start to start, from each of its other plays.
   Saved plays don't come out for being close. A repeat isn't the earliest play for its own interval, and
@@ -80,8 +94,8 @@
   is at most 60 minutes after its own begins. So filler that overruns isn't used.
 - An announcement outlasts the published hours if it expires after the hour that follows the last of
   them is due. Its plays that don't fit are listed under "Waiting for later hours".
-- A run reads the station again after a conflict, and after taking plays out. It gives up if ten reads
-  aren't enough.
+- A run reads the station again after a conflict, after taking plays out, and after adding plays if a
+  swap may still be due. It gives up if ten reads aren't enough.
 - Each read takes the whole log, of any size, for as long as it keeps arriving. A reply that breaks off,
   or stalls for ten seconds, is asked for again, and the third ends the run. Nothing is planned from part
   of a log.
