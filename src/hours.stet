@@ -8,6 +8,11 @@ pub data Play { announcement: Text, dialect: Text, rest: json.Unknown = json.Unk
 
 pub Play is Json
 
+// An announcement's id, and one of its dialects.
+pub type Version = (Text, Text)
+
+pub fn Play.version(self) -> Version { (@announcement, @dialect) }
+
 // An item has no id until the server has saved it.
 pub data Item { id: Text?, kind: Text, seconds: u32, play: Play?, rest: json.Unknown }
   where (kind == "announcement") == (play is not none), "only an announcement has a play, and must"

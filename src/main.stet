@@ -52,10 +52,10 @@ claim before broadcast.Server.save(_, station, _) inside patch.attempt {
 }
 
 // New plays are planned straight after a read, so that no save has run down the clock since.
-claim before planner.changes(_, _) inside patch.attempt { broadcast.Server.save never called }
+claim before planner.changes(_, _, _) inside patch.attempt { broadcast.Server.save never called }
 
 // By then, no saved play that could still come out is late, unrequested or not a whole recording.
-claim before planner.changes(announcements, station) {
+claim before planner.changes(announcements, station, _) {
   withdrawals.are_all_suitable(announcements, station)
 }
 

@@ -890,3 +890,29 @@ test "several runs at once, on a flaky server, make room just once" {
     set_peer("radio", :ok)
   })
 }
+
+test "a dialect that comes out to air sooner keeps the only play, even across a conflict" {
+  with_four_hours(() => {
+    Peers.schedule[0] =
+      hour_of("08:00", "news 300, show 1380, filler 50, show 1750, ice/Aivilik 45, show 75")
+    conflict_at: Int? = each(none, 1, 2)
+    if conflict_at is some(call) { Peers.host_edits[call] = Peers.schedule[3] }
+
+    entry = urgent_storm(1, at("12:00"))
+      .replace("storm", "ice")
+      .replace(`"NB", "seconds": 45`, `"NB", "seconds": 60`)
+    expect settled_report(entry, exit_code: 3) == """
+      Aired
+        none
+      Scheduled
+        2027-03-01T08:28:00Z  ice (urgent weather, Igloolik) in Aivilik
+      Couldn't fit before expiring
+        none
+      Taken out
+        2027-03-01T08:58:00Z  ice (urgent weather, Igloolik) in Aivilik: it's urgent and can air sooner
+      Dialects left out
+        ice (urgent weather, Igloolik) in NB: no play has aired or is scheduled
+
+      """
+  })
+}

@@ -1,6 +1,6 @@
 // An urgent announcement's first play in each dialect, which goes out as soon as it can.
 import ./gaps { Gap }
-import ./hours { Play }
+import ./hours { Version }
 import ./plans { Booking, are_requested }
 import ./requests { Announcement, Recording }
 import ./room
@@ -10,8 +10,21 @@ import ./withdrawals { Withdrawal }
 // A dialect's plays are booked afresh if it could open this much sooner.
 const worth_moving = 10m
 
+// The dialects that plays have come out for, each with the start of the earliest such play.
+type Reserved = Map<Version, Moment>
+
+fn reserve(take reserved: Reserved, withdrawn: [Withdrawal]) -> Reserved {
+  for Withdrawal { slot, reason } in withdrawn {
+    if reason is not :can_air_sooner { continue }
+    edit start = reserved.get_or_insert(slot.play.version(), slot.start)
+    start = min(start, slot.start)
+  }
+
+  reserved
+}
+
 // A dialect that hasn't aired, with the start of its first scheduled play.
-type Unheard { recording: Recording, first: Moment? }
+type Unheard { recording: Recording, first: Moment?, is_reserved: Bool }
 
 // An announcement that's waiting for its turn, with the dialects that it has yet to try.
 type Turn { announcement: Announcement, owed: Int, untried: List<Unheard> }
@@ -23,18 +36,17 @@ spec fn is_from(turn: Turn, announcements: [Announcement]) -> Bool {
   }
 }
 
-fn first_turns(announcements: [Announcement], station: Station) -> List<Turn> {
+fn first_turns(announcements: [Announcement], station: Station, reserved: Reserved) -> List<Turn> {
   claim every turn in result { is_from(turn, announcements) }
 
   times = station.play_times()
-  var firsts = Map<(Text, Text), Moment>()
+  var firsts = Map<Version, Moment>()
   for slot in station.scheduled() {
-    edit first = firsts.get_or_insert((slot.play.announcement, slot.play.dialect), slot.start)
+    edit first = firsts.get_or_insert(slot.play.version(), slot.start)
     first = min(first, slot.start)
   }
 
-  var seen =
-    Set.of(station.log.aired.map(airing => (airing.play.announcement, airing.play.dialect)))
+  var seen = Set.of(station.log.aired.map(airing => airing.play.version()))
   var turns = List<Turn>()
   for announcement in announcements {
     if not announcement.urgent { continue }
@@ -43,7 +55,10 @@ fn first_turns(announcements: [Announcement], station: Station) -> List<Turn> {
     for dialect in announcement.dialects {
       recording = announcement.recording_in(dialect) else continue
       key = (announcement.id, dialect)
-      if seen.add(key) { untried.push(Unheard { recording, first: firsts.get(key) }) }
+      is_reserved = reserved.has(key) and not firsts.has(key)
+      if seen.add(key) {
+        untried.push(Unheard { recording, first: firsts.get(key), is_reserved })
+      }
     }
 
     owed = announcement.plays - (times.get(announcement.id)?.size else 0)
@@ -61,63 +76,124 @@ fn earliest_gap(free: [Gap], seconds: Int, expires: Moment) -> Size? {
   )
 }
 
-// `too_late` is the first scheduled dialect that could have opened much sooner in its turn.
-type Openings { bookings: List<Booking>, too_late: Play? }
+// Returns the position of the dialect to try next. One that has had no play waits while all that's
+// owed is reserved for others.
+fn Turn.next(self) -> Size {
+  if @owed > @untried.count(unheard => unheard.is_reserved) { return 0 }
+  @untried.find_where(unheard => unheard.is_reserved or unheard.first is not none) else 0
+}
 
-fn take_turns(announcements: [Announcement], station: Station) -> Openings {
+type Openings {
+  free: List<Gap>,
+  bookings: List<Booking> = [],
+  too_late: Version? = none,  // The first scheduled dialect that could have opened much sooner.
+  crowded_out: List<Version> = [],  // The reserved dialects that found no place.
+}
+
+// Tries the turn's dialect at this position, and returns whether it was booked.
+fn Openings.offer(edit self, edit turn: Turn, position: Size) -> Bool {
+  Unheard { recording, first, is_reserved } = turn.untried.remove(position)
+  index = earliest_gap(@free, recording.seconds, turn.announcement.expires) else {
+    if is_reserved { @crowded_out.push((turn.announcement.id, recording.dialect)) }
+    return false
+  }
+
+  gap = @free[index]
+  booking = Booking(turn.announcement, recording, gap.hour, gap.from)
+  if first is some(start) {
+    is_late = start - gap.time_at(gap.from) >= worth_moving
+    if is_late and @too_late is none { @too_late = booking.play.version() }
+    return false
+  }
+
+  if turn.owed <= 0 { return false }
+  @bookings.push(booking)
+  gaps.use_up(edit @free, index, gap.from, recording.seconds)
+  turn.owed -= 1
+  true
+}
+
+// The dialects in `ahead` are booked before the turns begin.
+fn take_turns(
+  announcements: [Announcement],
+  station: Station,
+  reserved: Reserved,
+  ahead: [Version],
+) -> Openings {
   claim are_requested(announcements, station, result.bookings)
 
-  var free = gaps.find(station), turns = first_turns(announcements, station)
-  var bookings = List<Booking>(), too_late: Play? = none
+  var openings = Openings { free: gaps.find(station) }
+  var turns = first_turns(announcements, station, reserved)
+  for (id, dialect) in ahead {
+    edit turn = turns.first_where(other => other.announcement.id == id)
+      else panic("only an announcement with a turn is crowded out")
+    position = turn.untried.find_where(unheard => unheard.recording.dialect == dialect)
+      else panic("only an unheard dialect is crowded out")
+    _ = openings.offer(edit turn, position)
+  }
+
   while not turns.is_empty() {
-    invariant gaps.are_in(free, station)
+    invariant gaps.are_in(openings.free, station)
     invariant every other in turns { is_from(other, announcements) }
-    invariant are_requested(announcements, station, bookings)
+    invariant are_requested(announcements, station, openings.bookings)
 
     var turn = turns.remove(0)
     while not turn.untried.is_empty() {
       invariant is_from(turn, announcements)
 
-      Unheard { recording, first } = turn.untried.remove(0)
-      index = earliest_gap(free, recording.seconds, turn.announcement.expires) else continue
-      gap = free[index]
-      booking = Booking(turn.announcement, recording, gap.hour, gap.from)
-
-      if first is some(start) {
-        is_late = start - gap.time_at(gap.from) >= worth_moving
-        if is_late and too_late is none { too_late = booking.play }
-      } else if turn.owed > 0 {
-        bookings.push(booking)
-        gaps.use_up(edit free, index, gap.from, recording.seconds)
-        turn.owed -= 1
+      if openings.offer(edit turn, turn.next()) {
         turns.push(turn)
         break
       }
     }
   }
 
-  Openings { bookings, too_late }
+  openings
 }
 
-// Books the opening plays. `station` has filler in place of every play that may give way.
-pub fn book(announcements: [Announcement], station: Station) -> List<Booking> {
+// A reserved dialect that the turns would leave with no place goes ahead of them. Several go in the
+// order of the plays that came out, so that none takes the place that a later one left.
+fn plan(announcements: [Announcement], station: Station, reserved: Reserved) -> Openings {
+  claim are_requested(announcements, station, result.bookings)
+
+  var ahead = List<Version>()
+  loop {
+    openings = take_turns(announcements, station, reserved, ahead)
+    more = openings.crowded_out.filter(version => not ahead.has(version))
+    if more.is_empty() { return openings }
+    ahead.append(more)
+    ahead.sort_by(version => reserved[version])
+  }
+}
+
+// Books the opening plays. `station` has filler in place of every play that may give way, and
+// `withdrawn` is what this run has taken out.
+pub fn book(
+  announcements: [Announcement],
+  station: Station,
+  withdrawn: [Withdrawal],
+) -> List<Booking> {
   claim are_requested(announcements, station, result)
 
-  take_turns(announcements, station).bookings
+  plan(announcements, station, reserve(Reserved(), withdrawn)).bookings
 }
 
 // Returns the plays that come out so that their dialect can open sooner. The turns start again
 // after each such dialect, since the places and the plays that it frees may be of use in an earlier
 // turn.
-pub fn too_late(announcements: [Announcement], station: Station) -> List<Withdrawal> {
+pub fn too_late(
+  announcements: [Announcement],
+  station: Station,
+  withdrawn: [Withdrawal],
+) -> List<Withdrawal> {
   var bare = room.without(station, room.movable(announcements, station)), taken = List<Withdrawal>()
-  while take_turns(announcements, bare).too_late is some(late) {
+  var reserved = reserve(Reserved(), withdrawn)
+  while plan(announcements, bare, reserved).too_late is some((id, dialect)) {
     in_dialect = bare.scheduled()
-      .filter(
-        slot => slot.play.announcement == late.announcement and slot.play.dialect == late.dialect
-      )
+      .filter(slot => slot.play.announcement == id and slot.play.dialect == dialect)
       .map(slot => Withdrawal { slot, reason: :can_air_sooner })
     bare = withdrawals.after(bare, in_dialect)
+    reserved = reserve(reserved, in_dialect)
     taken.append(in_dialect)
   }
 

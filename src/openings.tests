@@ -9,8 +9,8 @@ fn in_both(id: Str, plays: Size, south_seconds: requests.RecordingSeconds = 40) 
 
 fn station_with(items: Str) -> Station { station_at("09:00", [hour_of("10:00", items)]) }
 
-fn opened(announcements: [Announcement], station: Station) -> Text {
-  layout(plans.with_bookings(station, book(announcements, station)).hours[0])
+fn opened(announcements: [Announcement], station: Station, withdrawn: [Withdrawal] = []) -> Text {
+  layout(plans.with_bookings(station, book(announcements, station, withdrawn)).hours[0])
 }
 
 test "each requested dialect opens once, in the community's order, as far as the plays allow" {
@@ -60,13 +60,14 @@ test "turns go by kind, then expiry, then the file's order, for one play each" {
     urgent("fog", 1, "11:00"),
     urgent("ice", 1, "10:30"),
   ]
-  expect book(announcements, station_with("filler 900")).map(booking => booking.play.announcement)
+  expect book(announcements, station_with("filler 900"), [])
+      .map(booking => booking.play.announcement)
     == ["ice", "storm", "fog", "medevac", "funeral", "storm"]
 }
 
 // Returns the positions in the hour of the plays that come out to air sooner.
 fn moved(announcements: [Announcement], station: Station) -> Text {
-  ids = too_late(announcements, station).filter_map(withdrawal => withdrawal.slot.item)
+  ids = too_late(announcements, station, []).filter_map(withdrawal => withdrawal.slot.item)
   ids.join(" ").replace("10:00#", "")
 }
 
@@ -99,4 +100,32 @@ test "the place that one dialect leaves can bring forward another, whose turn ca
   fog.recordings[0].seconds = 20
   station = station_with("filler 20, show 600, fog/north 20, filler 20, show 600, ice/north 40")
   expect moved([urgent("ice", 1, "11:00"), fog], station) == "2 5"
+}
+
+// Returns the hour once plays have come out for the opening plays, and those have gone in.
+fn reopened(announcements: [Announcement], items: Str) -> Text {
+  station = station_with(items)
+  taken = too_late(announcements, station, [])
+  opened(announcements, withdrawals.after(station, taken), taken)
+}
+
+test "a dialect that comes out keeps a play, and the rest go in the community's order" {
+  expect reopened([in_both("storm", 1)], "filler 80, show 600, storm/south 40")
+    == "storm/south 40, filler 40, show 600, filler 40"
+  expect reopened([in_both("storm", 2)], "filler 80, show 600, storm/south 40, storm/south 40")
+    == "storm/north 40, storm/south 40, show 600, filler 40, filler 40"
+}
+
+test "a dialect that comes out goes ahead of the turns, if they'd leave it no place" {
+  var fog = urgent("fog", 1, "12:00")
+  fog.recordings[0].seconds = 80
+  expect reopened([in_both("storm", 2), fog], "filler 40, show 600, storm/south 40, storm/south 40")
+    == "storm/south 40, show 600, storm/north 40, filler 40"
+}
+
+test "a reserved play goes to another dialect, if a host's edit leaves its own no place" {
+  announcements = [in_both("storm", 1, 50)]
+  taken = too_late(announcements, station_with("filler 50, show 600, storm/south 50"), [])
+  expect taken.size == 1
+  expect opened(announcements, station_with("filler 40"), taken) == "storm/north 40"
 }

@@ -62,7 +62,7 @@ fn attempt(
   remaining = Set.of(station.hours.flat_map(hour => hour.items.map(item => item.id)))
   withdrawn.retain(withdrawal => not remaining.has(withdrawal.slot.item))
   unwanted = withdrawals.needed(announcements, station)
-  late = openings.too_late(announcements, withdrawals.after(station, unwanted))
+  late = openings.too_late(announcements, withdrawals.after(station, unwanted), withdrawn)
   needed = unwanted + late
   withdrawn.extend(needed)
 
@@ -75,7 +75,7 @@ fn attempt(
   }
 
   already_out = withdrawn.size
-  additions = planner.changes(announcements, station)
+  additions = planner.changes(announcements, station, withdrawn)
   save_all(server, announcements, edit station, additions, edit withdrawn, edit in_doubt)
 
   if withdrawn.size > already_out { none } else { station }

@@ -6,6 +6,7 @@ import ./promises
 import ./requests { Announcement, Recording }
 import ./room { Movable }
 import ./stations { Change, Station }
+import ./withdrawals { Withdrawal }
 
 // Repeats are spread over this long, unless the announcement expires sooner.
 const day = 24h
@@ -264,8 +265,13 @@ fn best_bookings(
 }
 
 // Returns one change for each hour that gains a play, earliest first. If any saved play gives way,
-// they add only the urgent plays, and the ordinary ones are left for the next plan.
-pub fn changes(announcements: [Announcement], station: Station) -> List<Change> {
+// they add only the urgent plays, and the ordinary ones are left for the next plan. `withdrawn`
+// is what this run has taken out.
+pub fn changes(
+  announcements: [Announcement],
+  station: Station,
+  withdrawn: [Withdrawal] = [],
+) -> List<Change> {
   // This doesn't rely on the check before a save.
   claim every change in result {
     change.index < station.hours.size
@@ -278,7 +284,8 @@ pub fn changes(announcements: [Announcement], station: Station) -> List<Change> 
   bare = room.without(station, movable)
 
   // Each play opens a new place at its end, which may suit a repeat that had to wait.
-  var urgent_plays = openings.book(announcements, bare), ordinary_plays = List<Booking>()
+  var urgent_plays = openings.book(announcements, bare, withdrawn)
+  var ordinary_plays = List<Booking>()
   loop {
     invariant are_requested(announcements, station, urgent_plays)
     invariant are_requested(announcements, station, ordinary_plays)

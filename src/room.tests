@@ -133,15 +133,19 @@ fn item_text(seed: ItemSeed, entries: [EntrySeed]) -> Text {
 }
 
 // Does what a run does after one read of the station, and returns the plays that came out.
-fn patch_once(announcements: [Announcement], edit station: Station) -> List<Withdrawal> {
+fn patch_once(
+  announcements: [Announcement],
+  edit station: Station,
+  withdrawn: [Withdrawal],
+) -> List<Withdrawal> {
   var taken = withdrawals.needed(announcements, station)
-  taken.append(openings.too_late(announcements, withdrawals.after(station, taken)))
+  taken.append(openings.too_late(announcements, withdrawals.after(station, taken), withdrawn))
   if not taken.is_empty() {
     station = withdrawals.after(station, taken)
     return taken
   }
 
-  for change in planner.changes(announcements, station) {
+  for change in planner.changes(announcements, station, withdrawn) {
     expect rules.allows(announcements, station, change)
     taken.append(displaced(announcements, station, change))
     station.apply(change)
@@ -249,7 +253,7 @@ test "in any schedule, urgent dialects are heard soon, nothing is lost for nothi
   before = copy station
   var taken = List<Withdrawal>()
   for _ in 0..4 {
-    more = patch_once(announcements, edit station)
+    more = patch_once(announcements, edit station, taken)
     if more.is_empty() { break }
     taken.append(more)
   }
@@ -258,5 +262,5 @@ test "in any schedule, urgent dialects are heard soon, nothing is lost for nothi
   check_none_lost_for_nothing(announcements, before, station, taken)
 
   finished = copy station.revision
-  expect patch_once(announcements, edit station).is_empty() and station.revision == finished
+  expect patch_once(announcements, edit station, []).is_empty() and station.revision == finished
 }
