@@ -1,5 +1,5 @@
 // The stretches of filler music that announcements may replace.
-import ./stations { Station }
+import ./stations { Slot, Station }
 
 // Filler from `from` up to `to`, in seconds after `hour_start`. `hour` is an index into the
 // station's hours.
@@ -15,14 +15,20 @@ pub spec fn are_in(gaps: [Gap], station: Station) -> Bool {
   }
 }
 
+// Returns the seconds of this hour between which a play may be added.
+fn window(station: Station, index: Size) -> (Int, Int) {
+  start = station.hours[index].start
+  opens = (station.open_from() - start).round_up(1s).seconds()
+  (opens, (station.next_hour_due(index) - start).seconds())
+}
+
 // Returns the gaps, earliest first. Filler items that follow one another make one gap.
 pub fn find(station: Station) -> List<Gap> {
   claim are_in(result, station)
 
   var gaps = List<Gap>()
   for index, hour in station.hours {
-    opens = (station.open_from() - hour.start).round_up(1s).seconds()
-    closes = (station.next_hour_due(index) - hour.start).seconds()
+    (opens, closes) = window(station, index)
 
     var start = 0, is_in_gap = false
     for item in hour.items {
@@ -43,6 +49,21 @@ pub fn find(station: Station) -> List<Gap> {
   }
 
   gaps
+}
+
+// Returns the gap that this play would leave, with the filler on each side of it.
+pub fn around(station: Station, slot: Slot) -> Gap {
+  hour = station.hours[slot.hour]
+  (opens, closes) = window(station, slot.hour)
+
+  var from = 0, to = 0
+  for item in hour.items {
+    if not item.is_filler() and hour.time_at(to) >= slot.end { break }
+    to += item.seconds
+    if not item.is_filler() and hour.time_at(to) <= slot.start { from = to }
+  }
+
+  Gap { hour: slot.hour, hour_start: hour.start, from: max(from, opens), to: min(to, closes) }
 }
 
 // Takes a play's seconds out of the gap at `index`, and keeps what's left on each side.

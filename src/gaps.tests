@@ -43,3 +43,12 @@ test left_after {
   0, 40  => "0: 40-100"
   30, 40 => "0: 0-30, 0: 70-100"
 }
+
+test "the gap around a play is the one that's found once it's out" {
+  ahead = each("news 3400", "filler 3400", "filler 3350, news 0, filler 50")
+  behind = each("show 9", "filler 9, filler 500", "filler 9, ice/north 40, filler 9")
+  taken_out = station_at("10:50", [hour_of("10:00", "{ahead}, filler 40, {behind}")])
+  station = station_at("10:50", [hour_of("10:00", "{ahead}, storm/north 40, {behind}")])
+  expect around(station, station.scheduled()[0])
+    == find(taken_out).first_where(gap => gap.to > 3400)
+}

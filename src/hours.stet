@@ -13,6 +13,10 @@ pub type Version = (Text, Text)
 
 pub fn Play.version(self) -> Version { (@announcement, @dialect) }
 
+pub fn Play.is_like(self, other: Play) -> Bool {
+  @announcement == other.announcement and @dialect == other.dialect
+}
+
 // An item has no id until the server has saved it.
 pub data Item { id: Text?, kind: Text, seconds: u32, play: Play?, rest: json.Unknown }
   where (kind == "announcement") == (play is not none), "only an announcement has a play, and must"

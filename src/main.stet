@@ -19,10 +19,11 @@ claim before broadcast.Server.save(_, station, change) {
   last requests.parse returned announcements and promises.are_kept(announcements, station, change)
 }
 
-// No urgent play is lost to make room, and no ordinary one is lost for nothing.
+// No urgent play is lost to make room, no ordinary one is lost for nothing, and none is swapped out
+// that's its dialect's only play.
 claim before broadcast.Server.save(_, station, change) {
   last requests.parse returned announcements
-    and promises.only_makes_room(announcements, station, change)
+    and promises.only_makes_room_or_swaps(announcements, station, change)
 }
 
 claim before requests.parse(contents) { last io.read returned file and contents == file }

@@ -916,3 +916,130 @@ test "a dialect that comes out to air sooner keeps the only play, even across a 
       """
   })
 }
+
+// Igloolik requests the first `requested` of NB, Aivilik and Natsilik.
+data Storm {
+  plays: Int = 4,
+  expires: Moment = at("12:00"),
+  urgent: Bool = false,
+  requested: Size = 2,
+}
+
+fn Storm.set_recorded(self, recorded: [Str]) {
+  dialects = [`"NB"`, `"Aivilik"`, `"Natsilik"`][..@requested].join(", ")
+  recordings = recorded.map(dialect => "\{\"dialect\": \"{dialect}\", \"seconds\": 45}").join(", ")
+  set_requests("""
+    \{"communities": [\{"name": "Igloolik", "dialects": [{dialects}]}],
+     "announcements": [\{
+       "id": "storm", "kind": "weather", "urgent": {@urgent}, "community": "Igloolik",
+       "plays": {@plays}, "expires": "{@expires}", "recordings": [{recordings}]}]}
+    """)
+}
+
+// Returns the report with these recordings, after checking that another run saves nothing.
+fn Storm.report(self, recorded: [Str], exit_code: Int = 0) -> Text {
+  @set_recorded(recorded)
+  run = run_command("today.json")
+  saves = Peers.save_calls
+  expect run.exit_code == exit_code
+  expect run_command("today.json").exit_code == exit_code and Peers.save_calls == saves
+  run.stdout
+}
+
+fn Storm.with_nb_booked(self, story: fn()) {
+  with_four_hours(() => {
+    _ = @report(["NB"], exit_code: if @urgent { 3 } else { 0 })
+    story()
+  })
+}
+
+fn storm_plays() -> Text { saved_plays().join(", ").replace(" storm", "") }
+
+const storm_was_swapped = """
+  Aired
+    none
+  Scheduled
+    2027-03-01T08:28:00Z  storm (weather, Igloolik) in NB
+    2027-03-01T09:28:00Z  storm (weather, Igloolik) in Aivilik
+    2027-03-01T10:28:00Z  storm (weather, Igloolik) in NB
+    2027-03-01T11:28:00Z  storm (weather, Igloolik) in NB
+  Couldn't fit before expiring
+    none
+  Taken out
+    2027-03-01T09:28:00Z  storm (weather, Igloolik) in NB: it was swapped for Aivilik
+
+  """
+
+test "a late recording takes the earliest spare repeat, in one save" {
+  storm = Storm {}
+  storm.with_nb_booked(() => {
+    expect storm.report(["NB", "Aivilik"]) == storm_was_swapped and Peers.save_calls == 5
+  })
+}
+
+test "a repeat that's less than two minutes from air isn't spare" {
+  (now, expected) = each(
+    ("09:26:01", "09:28:00 NB, 10:28:00 Aivilik"),
+    ("09:26:00", "09:28:00 Aivilik, 10:28:00 NB"),
+  )
+  storm = Storm {}
+  storm.with_nb_booked(() => {
+    Peers.stopped_clock = at(now)
+    _ = storm.report(["NB", "Aivilik"])
+    expect storm_plays() == "08:28:00 NB, {expected}, 11:28:00 NB"
+  })
+}
+
+test "late recordings go in the community's order, while there are spare repeats" {
+  (plays, expected, left_out) = each(
+    (4, "08:28:00 NB, 09:28:00 Aivilik, 10:28:00 Natsilik, 11:28:00 NB", ""),
+    (2, "08:28:00 NB, 10:28:00 Aivilik", "Natsilik"),
+    (1, "08:28:00 NB", "Aivilik Natsilik"),
+  )
+  storm = Storm { plays, requested: 3 }
+  storm.with_nb_booked(() => {
+    (_, listed) = storm.report(["NB", "Natsilik", "Aivilik"]).cut_text("Dialects left out\n")
+    lines = left_out.words().map(dialect => {
+      "  storm (weather, Igloolik) in {dialect}: no play has aired or is scheduled\n"
+    })
+
+    expect storm_plays() == expected and (listed else "") == lines.join("")
+    if plays == 1 { expect Peers.save_calls == 1 }
+  })
+}
+
+test "nothing is swapped if the late recording can be booked" {
+  Storm {}.with_nb_booked(() => {
+    expect not Storm { plays: 5 }.report(["NB", "Aivilik"]).contains("Taken out")
+    expect storm_plays() == "08:28:00 NB, 08:58:00 Aivilik, 09:28:00 NB, 10:28:00 NB, 11:28:00 NB"
+  })
+}
+
+test "one run books a late recording, and swaps for another that's over the number" {
+  Storm {}.with_nb_booked(() => {
+    _ = Storm { plays: 5, requested: 3 }.report(["NB", "Natsilik", "Aivilik"])
+    expect storm_plays()
+      == "08:28:00 NB, 08:58:00 Natsilik, 09:28:00 Aivilik, 10:28:00 NB, 11:28:00 NB"
+  })
+}
+
+test "a late recording doesn't wait for later hours" {
+  storm = Storm { plays: 12, expires: at("08:00") + 48h }
+  storm.with_nb_booked(() => {
+    expect storm.report(["NB", "Aivilik"])
+      .contains("Waiting for later hours\n  storm (weather, Igloolik), 10 of 12 plays")
+    expect storm_plays() == "08:28:00 NB, 10:28:00 Aivilik"
+  })
+}
+
+test "a play that's over the number keeps that reason, and its dialect takes a spare repeat" {
+  Storm {}.with_nb_booked(() => {
+    Peers.schedule[3] = hour_of("11:00", "show 3555, storm/Aivilik 45")
+    expect Storm { plays: 3 }.report(["NB", "Aivilik"]).ends_with("""
+      Taken out
+        2027-03-01T09:28:00Z  storm (weather, Igloolik) in NB: it was swapped for Aivilik
+        2027-03-01T11:59:15Z  storm (weather, Igloolik) in Aivilik: it's over the number requested
+
+      """)
+  })
+}

@@ -40,11 +40,7 @@ fn first_turns(announcements: [Announcement], station: Station, reserved: Reserv
   claim every turn in result { is_from(turn, announcements) }
 
   times = station.play_times()
-  var firsts = Map<Version, Moment>()
-  for slot in station.scheduled() {
-    edit first = firsts.get_or_insert(slot.play.version(), slot.start)
-    first = min(first, slot.start)
-  }
+  firsts = stations.first_starts(station.scheduled())
 
   var seen = Set.of(station.log.aired.map(airing => airing.play.version()))
   var turns = List<Turn>()

@@ -8,13 +8,14 @@ import ./requests { Announcement }
 import ./room
 import ./rules
 import ./stations { Airing, Change, Station }
+import ./swaps
 import ./withdrawals { Withdrawal }
 
 const max_attempts = 10
 
 pub data Outcome { station: Station, withdrawn: List<Withdrawal> }
 
-// A play gives way in the save that adds the urgent one, so it never comes out for nothing. It's
+// A play gives way in the save that adds the new one, so it never comes out for nothing. It's
 // added to `withdrawn` after that save, or left in `in_doubt` if the save fails.
 fn save_all(
   server: Server,
@@ -42,8 +43,8 @@ fn airings_of(announcements: [Announcement], aired: [Airing]) -> List<Airing> {
   aired.filter(airing => ids.has(airing.play.announcement))
 }
 
-// Returns the patched station, or none if plays had to come out first. It adds those to
-// `withdrawn`, even if it then fails.
+// Returns the patched station, or none if there may be more to do. It adds the plays that come out
+// to `withdrawn`, even if it then fails.
 fn attempt(
   server: Server,
   announcements: [Announcement],
@@ -75,10 +76,18 @@ fn attempt(
   }
 
   already_out = withdrawn.size
-  additions = planner.changes(announcements, station, withdrawn)
+
+  // An ordinary announcement's swaps wait until booking can do no more.
+  booked = planner.changes(announcements, station, withdrawn)
+  additions = if booked.is_empty() { swaps.changes(announcements, station) } else { booked }
   save_all(server, announcements, edit station, additions, edit withdrawn, edit in_doubt)
 
-  if withdrawn.size > already_out { none } else { station }
+  if additions.is_empty() { return station }
+  if withdrawn.size > already_out or swaps.may_be_due(announcements, station) {
+    none
+  } else {
+    station
+  }
 }
 
 // After a conflict everything is read and counted again, because the edit may have added or removed

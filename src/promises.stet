@@ -1,5 +1,5 @@
 // The rules of NOTES.md, as claims state them of a change to a station. None of this runs.
-import ./counting { all_slots, slot_count, total_plays }
+import ./counting { all_pending, all_slots, slot_count, total_plays }
 import ./hours { Play, length, programs }
 import ./requests { Announcement }
 import ./stations { Airing, Change, Slot, Station }
@@ -26,7 +26,7 @@ pub spec fn total_after(station: Station, change: Change, id: Text) -> Int {
   if change.index >= station.hours.size { return total_plays(station, id) }
   schedule = station.hours.with_item_at(change.index, change.hour)
   counting.aired_count(station.log.aired, id)
-    + slot_count(counting.all_pending(schedule, station.now, station.log), id)
+    + slot_count(all_pending(schedule, station.now, station.log), id)
 }
 
 // The hour keeps its start and its length, with the news and the other fixed items unmoved.
@@ -117,14 +117,47 @@ pub spec fn gives_way(announcements: [Announcement], lost: Slot, winner: Slot) -
     and lost.start < winner.end
 }
 
-// A change that adds plays takes out only ordinary ones that an added urgent play overlaps.
-pub spec fn only_makes_room(
+pub spec fn same_dialect(a: Play, b: Play) -> Bool {
+  a.announcement == b.announcement and a.dialect == b.dialect
+}
+
+// The play's announcement has aired or is scheduled in its dialect.
+pub spec fn has_play(station: Station, play: Play) -> Bool {
+  (any airing in station.log.aired { same_dialect(airing.play, play) })
+    or any slot in all_pending(station.hours, station.now, station.log) {
+      same_dialect(slot.play, play)
+    }
+}
+
+// Its announcement has aired in this dialect, or has an earlier play in it that isn't `leaving`.
+pub spec fn is_repeat(station: Station, leaving: [Slot], slot: Slot) -> Bool {
+  (any airing in station.log.aired { same_dialect(airing.play, slot.play) })
+    or any other in all_pending(station.hours, station.now, station.log) {
+      same_dialect(other.play, slot.play) and other.start < slot.start and not leaving.has(other)
+    }
+}
+
+// `lost` is a repeat, and at its second `winner` gives the announcement a dialect that had no play.
+pub spec fn is_swap(station: Station, leaving: [Slot], lost: Slot, winner: Slot) -> Bool {
+  winner.play.announcement == lost.play.announcement
+    and winner.start == lost.start
+    and is_repeat(station, leaving, lost)
+    and not has_play(station, winner.play)
+}
+
+// A change that adds plays takes out only ordinary ones, which an added urgent play overlaps or
+// which are swapped.
+pub spec fn only_makes_room_or_swaps(
   announcements: [Announcement],
   station: Station,
   change: Change,
 ) -> Bool {
-  added(station, change).is_empty() or every lost in removed(station, change) {
-    any winner in added(station, change) { gives_way(announcements, lost, winner) }
+  leaving = removed(station, change)
+  added(station, change).is_empty() or every lost in leaving {
+    any winner in added(station, change) {
+      gives_way(announcements, lost, winner)
+        or (not is_urgent(announcements, lost) and is_swap(station, leaving, lost, winner))
+    }
   }
 }
 

@@ -1,4 +1,4 @@
-// Which plays give way to an urgent one.
+// Which plays give way to an urgent one, and the check on what a save that adds plays takes out.
 import ./gaps { Gap }
 import ./plans { Booking }
 import ./promises
@@ -75,6 +75,23 @@ fn is_urgent(announcements: [Announcement], slot: Slot) -> Bool {
   announcements.any(wanted => wanted.urgent and wanted.id == slot.play.announcement)
 }
 
+fn is_swap(station: Station, removed: [Slot], lost: Slot, winner: Slot) -> Bool {
+  claim result == promises.is_swap(station, removed, lost, winner)
+
+  if winner.start != lost.start or winner.play.announcement != lost.play.announcement {
+    return false
+  }
+
+  scheduled = station.scheduled()
+  had_play = station.log.aired.any(airing => airing.play.is_like(winner.play))
+    or scheduled.any(slot => slot.play.is_like(winner.play))
+  keeps_play = station.log.aired.any(airing => airing.play.is_like(lost.play))
+    or scheduled.any(
+      slot => slot.play.is_like(lost.play) and slot.start < lost.start and not removed.has(slot)
+    )
+  keeps_play and not had_play
+}
+
 // Returns the plays that a change takes out for the ones that it adds. It goes by the hour that's
 // about to be saved, and not by the planner's bookings, so that it's a check on the planner too.
 pub fn displaced(
@@ -82,7 +99,7 @@ pub fn displaced(
   station: Station,
   change: Change,
 ) -> List<Withdrawal> {
-  claim promises.only_makes_room(announcements, station, change)
+  claim promises.only_makes_room_or_swaps(announcements, station, change)
 
   old_plays = stations.slots_in(change.index, station.hours[change.index])
   new_plays = stations.slots_in(change.index, change.hour)
@@ -94,6 +111,11 @@ pub fn displaced(
   var taken = List<Withdrawal>()
   for slot in removed {
     if is_urgent(announcements, slot) { panic("an urgent play was planned to give way") }
+    if added.first_where(play => is_swap(station, removed, slot, play)) is some(winner) {
+      taken.push(Withdrawal { slot, reason: :swapped(winner.play.dialect) })
+      continue
+    }
+
     earliest = added.first_where(play => play.overlaps(slot) and is_urgent(announcements, play))
       else panic("a play was planned to give way for nothing")
     taken.push(Withdrawal { slot, reason: :made_room(earliest.play.announcement) })
@@ -102,9 +124,13 @@ pub fn displaced(
   taken
 }
 
-// Whether the play's place has gone to the announcement that it was to make room for.
+// Whether the play's place has gone to the announcement or the dialect that it came out for.
 pub fn was_taken(withdrawal: Withdrawal, scheduled: [Slot]) -> Bool {
-  scheduled.any(slot => {
-    slot.overlaps(withdrawal.slot) and withdrawal.reason == :made_room(slot.play.announcement)
+  scheduled.filter(slot => slot.overlaps(withdrawal.slot)).any(slot => {
+    if slot.play.announcement == withdrawal.slot.play.announcement {
+      withdrawal.reason == :swapped(slot.play.dialect)
+    } else {
+      withdrawal.reason == :made_room(slot.play.announcement)
+    }
   })
 }

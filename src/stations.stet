@@ -3,7 +3,7 @@ import json { Json }
 import ./counting {
   aired_count, all_pending, all_slots, has_aired, pending, slot_count, total_plays,
 }
-import ./hours { Hour, Play }
+import ./hours { Hour, Play, Version }
 
 // Nothing this close to air is changed, since the host is already cueing it.
 const lead_time = 2m
@@ -77,6 +77,17 @@ pub fn slots_in(index: Size, hour: Hour) -> List<Slot> {
   }
 
   slots
+}
+
+// Returns the earliest start in each dialect of each announcement.
+pub fn first_starts(slots: [Slot]) -> Map<Version, Moment> {
+  var firsts = Map<Version, Moment>()
+  for slot in slots {
+    edit first = firsts.get_or_insert(slot.play.version(), slot.start)
+    first = min(first, slot.start)
+  }
+
+  firsts
 }
 
 // When each item last aired, by its id and its announcement.

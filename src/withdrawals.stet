@@ -13,6 +13,7 @@ pub type Reason =
   | excess
   | can_air_sooner
   | made_room(Text)
+  | swapped(Text)
 
 pub fn Reason.text(self) -> Text {
   match self {
@@ -23,6 +24,7 @@ pub fn Reason.text(self) -> Text {
     :excess => "it's over the number requested"
     :can_air_sooner => "it's urgent and can air sooner"
     :made_room(id) => "it made room for {id}"
+    :swapped(dialect) => "it was swapped for {dialect}"
   }
 }
 

@@ -1,0 +1,90 @@
+// Gives a dialect that would be left out one of its announcement's spare repeats.
+import ./gaps
+import ./plans { Booking }
+import ./requests { Announcement, Recording }
+import ./stations { Change, Slot, Station }
+import ./withdrawals { Withdrawal }
+
+// Returns the coming plays whose dialects have aired or are scheduled earlier, earliest first.
+fn spare_repeats(station: Station) -> List<Slot> {
+  aired = Set.of(station.log.aired.map(airing => airing.play.version()))
+  scheduled = station.scheduled()
+  firsts = stations.first_starts(scheduled)
+  scheduled
+    .filter(slot => slot.start >= station.open_from())
+    .filter(slot => aired.has(slot.play.version()) or firsts[slot.play.version()] < slot.start)
+    .sorted_by(slot => slot.start)
+}
+
+// An announcement's recordings that have no play, in the community's order, and its spare repeats.
+pub data Imbalance { announcement: Announcement, left_out: List<Recording>, spares: List<Slot> }
+
+// Leaves out the announcements that lack either.
+pub fn imbalances(announcements: [Announcement], station: Station) -> List<Imbalance> {
+  var seen = Set.of(station.counted_plays().map(play => play.version()))
+  spares_by_id = spare_repeats(station).group_by(slot => slot.play.announcement)
+  var found = List<Imbalance>()
+  for announcement in announcements {
+    spares = spares_by_id.get(announcement.id) else continue
+
+    var left_out = List<Recording>()
+    for dialect in announcement.dialects {
+      recording = announcement.recording_in(dialect) else continue
+      if seen.add((announcement.id, dialect)) { left_out.push(recording) }
+    }
+
+    if not left_out.is_empty() { found.push(Imbalance { announcement, left_out, spares }) }
+  }
+
+  found
+}
+
+// Returns a play that starts at the same second as the spare repeat, if the recording fits there.
+fn in_place_of(
+  spare: Slot,
+  wanted: Announcement,
+  recording: Recording,
+  station: Station,
+) -> Booking? {
+  gap = gaps.around(station, spare)
+  booking = Booking(wanted, recording, spare.hour, (spare.start - gap.hour_start).seconds())
+  if booking.end() > gap.to or gap.time_at(booking.end()) > wanted.expires { return none }
+  booking
+}
+
+type Swaps { taken: List<Withdrawal> = [], bookings: List<Booking> = [] }
+
+// No two of these can want the same filler, since each only uses what follows its own spare repeat.
+fn ordinary_swaps(announcements: [Announcement], station: Station) -> Swaps {
+  var swaps = Swaps {}
+  for Imbalance { announcement, left_out, spares } in imbalances(announcements, station) {
+    if announcement.urgent { continue }
+
+    var unused = copy spares
+    for recording in left_out {
+      for index in 0..unused.size {
+        booking = in_place_of(unused[index], announcement, recording, station) else continue
+        swaps.bookings.push(booking)
+        swaps.taken.push(Withdrawal {
+          slot: unused.remove(index),
+          reason: :swapped(recording.dialect),
+        })
+
+        break
+      }
+    }
+  }
+
+  swaps
+}
+
+// Returns one change for each hour in which an ordinary announcement has a swap.
+pub fn changes(announcements: [Announcement], station: Station) -> List<Change> {
+  swaps = ordinary_swaps(announcements, station)
+  plans.changes_for(withdrawals.after(station, swaps.taken), swaps.bookings)
+}
+
+// Whether it's worth reading the station again, now that what's owed has been booked.
+pub fn may_be_due(announcements: [Announcement], station: Station) -> Bool {
+  not ordinary_swaps(announcements, station).taken.is_empty()
+}
