@@ -1043,3 +1043,24 @@ test "a play that's over the number keeps that reason, and its dialect takes a s
       """)
   })
 }
+
+test "an urgent announcement's late recording gets an opening play" {
+  storm = Storm { urgent: true }
+  storm.with_nb_booked(() => {
+    expect storm.report(["NB", "Aivilik"]).ends_with("""
+      Taken out
+        2027-03-01T09:28:00Z  storm (urgent weather, Igloolik) in NB: it was swapped for Aivilik
+
+      """)
+    expect storm_plays() == "08:28:00 NB, 08:28:45 Aivilik, 10:28:00 NB, 11:28:00 NB"
+  })
+}
+
+test "a swap that has waited for another opening play is made by the same run" {
+  Storm { urgent: true }.with_nb_booked(() => {
+    medevac = marked_urgent(for_pond("medevac", "travel", 45, "08:30"))
+    _ = settled_report("{urgent_storm(4, at("12:00"))}, {medevac}")
+    expect storm_plays()
+      == "08:28:00 NB, 08:28:45 medevac NB, 08:58:00 Aivilik, 10:28:00 NB, 11:28:00 NB"
+  })
+}

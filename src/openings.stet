@@ -4,7 +4,8 @@ import ./hours { Version }
 import ./plans { Booking, are_requested }
 import ./requests { Announcement, Recording }
 import ./room
-import ./stations { Station }
+import ./stations { Slot, Station }
+import ./swaps
 import ./withdrawals { Withdrawal }
 
 // A dialect's plays are booked afresh if it could open this much sooner.
@@ -15,8 +16,13 @@ type Reserved = Map<Version, Moment>
 
 fn reserve(take reserved: Reserved, withdrawn: [Withdrawal]) -> Reserved {
   for Withdrawal { slot, reason } in withdrawn {
-    if reason is not :can_air_sooner { continue }
-    edit start = reserved.get_or_insert(slot.play.version(), slot.start)
+    dialect = match reason {
+      :can_air_sooner => slot.play.dialect
+      :swapped(late) => late
+      else => continue
+    }
+
+    edit start = reserved.get_or_insert((slot.play.announcement, dialect), slot.start)
     start = min(start, slot.start)
   }
 
@@ -34,6 +40,10 @@ spec fn is_from(turn: Turn, announcements: [Announcement]) -> Bool {
     turn.announcement.recordings.has(unheard.recording)
       and turn.announcement.dialects.has(unheard.recording.dialect)
   }
+}
+
+fn priority(announcement: Announcement) -> (Int, Moment) {
+  (announcement.kind.rank, announcement.expires)
 }
 
 fn first_turns(announcements: [Announcement], station: Station, reserved: Reserved) -> List<Turn> {
@@ -61,7 +71,7 @@ fn first_turns(announcements: [Announcement], station: Station, reserved: Reserv
     turns.push(Turn { announcement, owed, untried })
   }
 
-  turns.sort_by(turn => (turn.announcement.kind.rank, turn.announcement.expires))
+  turns.sort_by(turn => priority(turn.announcement))
   turns
 }
 
@@ -84,6 +94,10 @@ type Openings {
   bookings: List<Booking> = [],
   too_late: Version? = none,  // The first scheduled dialect that could have opened much sooner.
   crowded_out: List<Version> = [],  // The reserved dialects that found no place.
+}
+
+fn Openings.booked(self) -> Set<Version> {
+  Set.of(@bookings.map(booking => booking.play.version()))
 }
 
 // Tries the turn's dialect at this position, and returns whether it was booked.
@@ -174,24 +188,88 @@ pub fn book(
   plan(announcements, station, reserve(Reserved(), withdrawn)).bookings
 }
 
-// Returns the plays that come out so that their dialect can open sooner. The turns start again
-// after each such dialect, since the places and the plays that it frees may be of use in an earlier
-// turn.
-pub fn too_late(
+// `bare` has filler in place of the `taken` plays, and of every play that may give way.
+type Draft { bare: Station, reserved: Reserved, taken: List<Withdrawal> = [] }
+
+fn Draft.take_out(edit self, plays: [Withdrawal]) {
+  for change in withdrawals.changes(@bare, plays) { @bare.apply(change) }
+  @reserved = reserve(@reserved, plays)
+  @taken.extend(plays)
+}
+
+// Takes out the plays whose dialect can open sooner, and returns the opening plays that are then
+// due. The turns start again after each such dialect, since the places and the plays that it frees
+// may be of use in an earlier turn.
+fn Draft.bring_forward(edit self, announcements: [Announcement]) -> Openings {
+  loop {
+    openings = plan(announcements, @bare, @reserved)
+    (id, dialect) = openings.too_late else return openings
+    in_dialect = @bare.scheduled()
+      .filter(slot => slot.play.announcement == id and slot.play.dialect == dialect)
+    @take_out(in_dialect.map(slot => Withdrawal { slot, reason: :can_air_sooner }))
+  }
+}
+
+// Returns the spare repeats that are worth trying: the earliest, if there's a place already, and
+// the earliest that leaves one.
+fn worth_trying(spares: [Slot], bare: Station, seconds: Int, expires: Moment) -> List<Slot> {
+  var chosen = List<Slot>()
+  if earliest_gap(gaps.find(bare), seconds, expires) is not none { chosen.push(spares[0]) }
+
+  left = spares.map(spare => gaps.around(bare, spare))
+  if earliest_gap(left, seconds, expires) is some(index) { chosen.push_unique(spares[index]) }
+  chosen
+}
+
+// Takes out a spare repeat for the first of this announcement's left-out dialects that then opens,
+// at no other's expense. Returns the dialects that are to open, which were `booked` before.
+fn Draft.swap(
+  edit self,
+  announcements: [Announcement],
+  wanted: Announcement,
+  booked: Set<Version>,
+) -> Set<Version>? {
+  [imbalance] = swaps.imbalances([wanted], @bare) else return none
+  for recording in imbalance.left_out {
+    version = (wanted.id, Text(recording.dialect))
+    if booked.has(version) { continue }
+
+    spares = worth_trying(imbalance.spares, @bare, recording.seconds, wanted.expires)
+    for slot in spares {
+      var trial = copy self
+      trial.take_out([Withdrawal { slot, reason: :swapped(recording.dialect) }])
+      then_booked = trial.bring_forward(announcements).booked()
+      if then_booked.has(version) and then_booked.has_all(booked) {
+        self = trial
+        return then_booked
+      }
+    }
+
+    // It tries again once the other opening plays are saved, and the later dialects wait behind it.
+    if not spares.is_empty() { return none }
+  }
+
+  none
+}
+
+// Returns the urgent plays that come out for opening plays: first those whose dialect can air
+// sooner, and then spare repeats, for which the announcements take turns too.
+pub fn withdrawals_needed(
   announcements: [Announcement],
   station: Station,
   withdrawn: [Withdrawal],
 ) -> List<Withdrawal> {
-  var bare = room.without(station, room.movable(announcements, station)), taken = List<Withdrawal>()
-  var reserved = reserve(Reserved(), withdrawn)
-  while plan(announcements, bare, reserved).too_late is some((id, dialect)) {
-    in_dialect = bare.scheduled()
-      .filter(slot => slot.play.announcement == id and slot.play.dialect == dialect)
-      .map(slot => Withdrawal { slot, reason: :can_air_sooner })
-    bare = withdrawals.after(bare, in_dialect)
-    reserved = reserve(reserved, in_dialect)
-    taken.append(in_dialect)
-  }
+  bare = room.without(station, room.movable(announcements, station))
+  var draft = Draft { bare, reserved: reserve(Reserved(), withdrawn) }
+  var booked = draft.bring_forward(announcements).booked()
 
-  taken
+  urgent = announcements.filter(announcement => announcement.urgent).sorted_by(priority)
+  loop {
+    already_out = draft.taken.size
+    for imbalance in swaps.imbalances(urgent, draft.bare) {
+      booked = draft.swap(announcements, imbalance.announcement, booked) else continue
+    }
+
+    if draft.taken.size == already_out { return draft.taken }
+  }
 }

@@ -67,7 +67,8 @@ test "turns go by kind, then expiry, then the file's order, for one play each" {
 
 // Returns the positions in the hour of the plays that come out to air sooner.
 fn moved(announcements: [Announcement], station: Station) -> Text {
-  ids = too_late(announcements, station, []).filter_map(withdrawal => withdrawal.slot.item)
+  ids = withdrawals_needed(announcements, station, [])
+    .filter_map(withdrawal => withdrawal.slot.item)
   ids.join(" ").replace("10:00#", "")
 }
 
@@ -105,7 +106,7 @@ test "the place that one dialect leaves can bring forward another, whose turn ca
 // Returns the hour once plays have come out for the opening plays, and those have gone in.
 fn reopened(announcements: [Announcement], items: Str) -> Text {
   station = station_with(items)
-  taken = too_late(announcements, station, [])
+  taken = withdrawals_needed(announcements, station, [])
   opened(announcements, withdrawals.after(station, taken), taken)
 }
 
@@ -125,7 +126,56 @@ test "a dialect that comes out goes ahead of the turns, if they'd leave it no pl
 
 test "a reserved play goes to another dialect, if a host's edit leaves its own no place" {
   announcements = [in_both("storm", 1, 50)]
-  taken = too_late(announcements, station_with("filler 50, show 600, storm/south 50"), [])
+  taken = withdrawals_needed(announcements, station_with("filler 50, show 600, storm/south 50"), [])
   expect taken.size == 1
   expect opened(announcements, station_with("filler 40"), taken) == "storm/north 40"
+}
+
+const north = "storm/north 40"
+
+test "the earliest spare repeat comes out, wherever the opening play goes" {
+  expect reopened(
+    [in_both("storm", 3, 50)],
+    "{north}, {north}, {north}, filler 10, show 9, filler 50",
+  ) == "{north}, filler 40, {north}, filler 10, show 9, storm/south 50"
+}
+
+test "a spare repeat stays unless its going gives the dialect a place" {
+  items = "{north}, {north}, show 9, filler 5, {north}, filler 5"
+  expect reopened([in_both("storm", 3, 50)], items) == "{north}, {north}, show 9, storm/south 50"
+  expect reopened([in_both("storm", 3, 51)], items) == items
+}
+
+test "nothing is swapped for a dialect that gets an opening play anyway" {
+  expect reopened([in_both("storm", 3)], "{north}, {north}, filler 40")
+    == "{north}, {north}, storm/south 40"
+}
+
+test "a spare repeat's place isn't lost to an announcement whose turn is earlier" {
+  announcements = [urgent("fog", 1, "10:30"), in_both("storm", each(2, 3))]
+  expect reopened(announcements, "{north}, {north}") == "{north}, storm/south 40"
+}
+
+test "a swapped-in dialect opens in its turn, but waits rather than take another's only place" {
+  items = "{north}, filler 40, show 600, {north}"
+  (expires, expected) = each(
+    ("11:00", "storm/south 40, show 600, medevac/north 40"),
+    ("10:05", "medevac/north 40, show 600, {north}"),
+  )
+  medevac = Announcement { ..urgent("medevac", 1, expires), kind: :travel }
+  expect reopened([medevac, in_both("storm", 2)], items) == "{north}, {expected}"
+}
+
+test "plays that can air sooner come out for that reason, and not for a swap" {
+  station = station_with("filler 40, show 600, {north}, {north}")
+  expect withdrawals_needed([in_both("storm", 2)], station, []).map(taken => taken.reason)
+    == [:can_air_sooner, :can_air_sooner]
+}
+
+test "while a dialect waits for its swap, a later one doesn't take the spare repeat" {
+  var storm = Announcement { ..in_both("storm", 2), dialects: ["north", "south", "west"] }
+  storm.recordings.push(Recording { dialect: "west", seconds: 10 })
+  medevac = Announcement { ..urgent("medevac", 1, "10:05"), kind: :travel }
+  expect reopened([medevac, storm], "{north}, filler 50, show 600, {north}")
+    == "{north}, medevac/north 40, filler 10, show 600, {north}"
 }

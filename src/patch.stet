@@ -63,8 +63,9 @@ fn attempt(
   remaining = Set.of(station.hours.flat_map(hour => hour.items.map(item => item.id)))
   withdrawn.retain(withdrawal => not remaining.has(withdrawal.slot.item))
   unwanted = withdrawals.needed(announcements, station)
-  late = openings.too_late(announcements, withdrawals.after(station, unwanted), withdrawn)
-  needed = unwanted + late
+  for_openings =
+    openings.withdrawals_needed(announcements, withdrawals.after(station, unwanted), withdrawn)
+  needed = unwanted + for_openings
   withdrawn.extend(needed)
 
   // Plays come out before their replacements go in, so that no count is exceeded between two saves.

@@ -2,6 +2,7 @@ import ./openings
 import ./planner
 import ./rules
 import ./samples { airing, at, hour_of, layout, station_at, urgent, wanted }
+import ./swaps
 
 // Returns the 10:00 hour as it's planned, and then what gave way.
 fn planned(announcements: [Announcement], items: Str) -> List<Text> {
@@ -97,7 +98,7 @@ test "a play stays if the repeat that was to displace it is booked afresh elsewh
 }
 
 type Id = a | b | c | d | bingo
-type Dialect = north | south
+type Dialect = north | south | west
 type Plays = Int where 1 <= it <= 8
 type Tens = Int where 1 <= it <= 9
 type Minute = Int where 1 <= it <= 50
@@ -108,16 +109,19 @@ data EntrySeed {
   kind: requests.Kind,
   plays: Plays,
   expires: Minute,
-  lengths: [Tens; 2],
+  lengths: [Tens; 3],
   aired: Dialect?,
+  requests_west: Bool,
 }
 
 fn entry_of(id: Id, seed: EntrySeed) -> Announcement {
+  requested = Dialect.all.filter(dialect => dialect != :west or seed.requests_west)
   Announcement {
     ..wanted(id.name, seed.plays, "10:{(51 - seed.expires).zero_pad(2)}"),
     urgent: seed.urgent,
     kind: seed.kind,
-    recordings: Dialect.all.map(dialect => requests.Recording {
+    dialects: requested.map(dialect => Text(dialect.name)),
+    recordings: requested.map(dialect => requests.Recording {
       dialect: dialect.name,
       seconds: 10 * seed.lengths[Int(dialect)],
     }),
@@ -132,20 +136,25 @@ fn item_text(seed: ItemSeed, entries: [EntrySeed]) -> Text {
   }
 }
 
-// Does what a run does after one read of the station, and returns the plays that came out.
+// Does what a run does after one read of the station, and returns whether the run ends there.
 fn patch_once(
   announcements: [Announcement],
   edit station: Station,
-  withdrawn: [Withdrawal],
-) -> List<Withdrawal> {
+  edit withdrawn: List<Withdrawal>,
+) -> Bool {
   var taken = withdrawals.needed(announcements, station)
-  taken.append(openings.too_late(announcements, withdrawals.after(station, taken), withdrawn))
+  taken.append(
+    openings.withdrawals_needed(announcements, withdrawals.after(station, taken), withdrawn)
+  )
   if not taken.is_empty() {
     station = withdrawals.after(station, taken)
-    return taken
+    withdrawn.append(taken)
+    return false
   }
 
-  for change in planner.changes(announcements, station, withdrawn) {
+  var changes = planner.changes(announcements, station, withdrawn)
+  if changes.is_empty() { changes = swaps.changes(announcements, station) }
+  for change in changes {
     expect rules.allows(announcements, station, change)
     taken.append(displaced(announcements, station, change))
     station.apply(change)
@@ -155,7 +164,8 @@ fn patch_once(
     }
   }
 
-  taken
+  withdrawn.extend(taken)
+  changes.is_empty() or (taken.is_empty() and not swaps.may_be_due(announcements, station))
 }
 
 // Goes through the hours ten seconds at a time, taking each ordinary play as music.
@@ -204,6 +214,29 @@ fn entry_for(announcements: [Announcement], slot: Slot) -> Announcement {
     else panic("not in the file")
 }
 
+// Takes out each spare repeat in turn, and tries every dialect that's left out.
+fn check_no_swap_is_left(announcements: [Announcement], station: Station) {
+  for spare in station.scheduled().filter(slot => slot.start >= station.now + 2m) {
+    entry = announcements.first_where(other => other.id == spare.play.announcement) else continue
+    if first_start(station, entry.id, spare.play.dialect) == spare.start { continue }
+
+    cleared = withdrawals.after(station, [Withdrawal { slot: spare, reason: :excess }])
+    hour = cleared.hours[spare.hour]
+    offset = Size((spare.start - hour.start).seconds())
+    for recording in entry.recordings {
+      if first_start(station, entry.id, recording.dialect) is not none { continue }
+
+      place = if entry.urgent {
+        soonest_start(announcements, cleared, recording.seconds)
+      } else {
+        hour.with_play(spare.play, offset, u32(recording.seconds)).map(_ => spare.start)
+      }
+
+      if place is some(start) { expect start + 1s * recording.seconds > entry.expires }
+    }
+  }
+}
+
 fn check_none_lost_for_nothing(
   announcements: [Announcement],
   before: Station,
@@ -216,8 +249,16 @@ fn check_none_lost_for_nothing(
     loser = entry_for(announcements, lost)
     reasons =
       taken.filter(withdrawal => withdrawal.slot == lost).map(withdrawal => withdrawal.reason)
+    if reasons is [:swapped(dialect)] {
+      expect first_start(after, loser.id, lost.play.dialect) is not none
+      opens = first_start(after, loser.id, dialect)
+      expect if loser.urgent { opens is not none } else { opens == lost.start }
+      continue
+    }
+
     if loser.urgent {
       expect reasons == [:can_air_sooner]
+      expect first_start(after, loser.id, lost.play.dialect) is not none
       continue
     }
 
@@ -251,16 +292,19 @@ test "in any schedule, urgent dialects are heard soon, nothing is lost for nothi
   }
 
   before = copy station
-  var taken = List<Withdrawal>()
-  for _ in 0..4 {
-    more = patch_once(announcements, edit station, taken)
-    if more.is_empty() { break }
-    taken.append(more)
+  var taken = List<Withdrawal>(), reads = 1
+  while not patch_once(announcements, edit station, edit taken) {
+    reads += 1
+    expect reads <= 10
   }
 
+  expect reads <= 5 or taken.any(withdrawal => withdrawal.reason is :swapped(_))
+
   check_urgent_are_heard(announcements, station)
+  check_no_swap_is_left(announcements, station)
   check_none_lost_for_nothing(announcements, before, station, taken)
 
   finished = copy station.revision
-  expect patch_once(announcements, edit station, []).is_empty() and station.revision == finished
+  taken.clear()
+  expect patch_once(announcements, edit station, edit taken) and station.revision == finished
 }

@@ -1,4 +1,5 @@
-// Gives a dialect that would be left out one of its announcement's spare repeats.
+// Gives a dialect that would be left out one of its announcement's spare repeats. An urgent
+// announcement's swaps end in opening plays, so openings.stet chooses those.
 import ./gaps
 import ./plans { Booking }
 import ./requests { Announcement, Recording }
@@ -86,5 +87,6 @@ pub fn changes(announcements: [Announcement], station: Station) -> List<Change> 
 
 // Whether it's worth reading the station again, now that what's owed has been booked.
 pub fn may_be_due(announcements: [Announcement], station: Station) -> Bool {
-  not ordinary_swaps(announcements, station).taken.is_empty()
+  imbalances(announcements, station).any(imbalance => imbalance.announcement.urgent)
+    or not ordinary_swaps(announcements, station).taken.is_empty()
 }
