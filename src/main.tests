@@ -1064,3 +1064,73 @@ test "a swap that has waited for another opening play is made by the same run" {
       == "08:28:00 NB, 08:28:45 medevac NB, 08:58:00 Aivilik, 10:28:00 NB, 11:28:00 NB"
   })
 }
+
+test "the same run books the seconds that a shorter recording leaves" {
+  with_four_hours(() => {
+    Peers.schedule = [hour_of("08:00", "news 300, storm/NB 45, storm/NB 45, show 3210")]
+    storm = urgent_storm(2, at("12:00")).replace("true", "false").replace("45}]", "25}]")
+    _ = settled_report("{storm}, {for_pond("g1", "family", 20, "12:00")}")
+    expect storm_plays() == "08:05:00 NB, 08:05:45 Aivilik, 08:06:10 g1 NB"
+  })
+}
+
+test "nothing is swapped or reported, if a host gives the dialect a play first" {
+  storm = Storm { urgent: each(false, true) }
+  storm.with_nb_booked(() => {
+    Peers.host_edits[Peers.save_calls + 1] = hour_of("08:00", "show 3555, storm/Aivilik 45")
+    expect not storm.report(["NB", "Aivilik"]).contains("Taken out")
+    expect storm_plays() == "08:59:15 Aivilik, 09:28:00 NB, 10:28:00 NB, 11:28:00 NB"
+  })
+}
+
+test "a swap is reported once, though the save's reply comes too late" {
+  storm = Storm { urgent: each(false, true) }
+  storm.with_nb_booked(() => {
+    Peers.save_reply_delay = 5m
+    (printed, _) = tasks.all(
+      () => storm.report(["NB", "Aivilik"]),
+      () => {
+        _ = tasks.sleep(1s)
+        Peers.save_reply_delay = 0s
+      },
+    )
+
+    expect printed.count("it was swapped for Aivilik") == 1
+    expect Peers.save_calls == if storm.urgent { 7 } else { 6 }
+  })
+}
+
+// The Aivilik recording arrives late. Whatever happens in `story`, one more run gives it one play.
+fn check_swapped_after(urgent: Bool, story: fn()) {
+  storm = Storm { urgent }
+  storm.with_nb_booked(() => {
+    storm.set_recorded(["NB", "Aivilik"])
+    story()
+
+    _ = storm.report(["NB", "Aivilik"])
+    start = if urgent { "08:28:45" } else { "09:28:00" }
+    expect storm_plays() == "08:28:00 NB, {start} Aivilik, 10:28:00 NB, 11:28:00 NB"
+  })
+}
+
+test "if a run is killed once an urgent spare repeat is out, the next finishes the swap" {
+  check_swapped_after(true, () => {
+    last_save = Peers.save_calls + 1
+    Peers.save_reply_delay = 2s
+    run = start_command("today.json")
+    expect scenarios.becomes_true(20s, () => Peers.save_calls == last_save)
+    run.signal(:kill)
+  })
+}
+
+test "whatever fails during a swap, the next run finishes it" {
+  check_swapped_after(each(false, true), () => { _ = simulate(() => run_command("today.json")) })
+}
+
+test "several runs at once, on a flaky server, swap just once" {
+  check_swapped_after(each(false, true), () => {
+    set_peer("radio", :flaky(30))
+    _ = simulate(only: [], () => tasks.map_index(3, _ => run_command("today.json")))
+    set_peer("radio", :ok)
+  })
+}

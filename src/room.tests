@@ -245,14 +245,18 @@ fn check_none_lost_for_nothing(
 ) {
   kept = withdrawals.after(before, withdrawals.needed(announcements, before)).scheduled()
   final = after.scheduled()
+  ever_saved = final + taken.map(withdrawal => withdrawal.slot)
   for lost in kept.filter(slot => not final.has(slot)) {
     loser = entry_for(announcements, lost)
     reasons =
       taken.filter(withdrawal => withdrawal.slot == lost).map(withdrawal => withdrawal.reason)
     if reasons is [:swapped(dialect)] {
       expect first_start(after, loser.id, lost.play.dialect) is not none
-      opens = first_start(after, loser.id, dialect)
-      expect if loser.urgent { opens is not none } else { opens == lost.start }
+      expect first_start(after, loser.id, dialect) is not none
+      expect loser.urgent or ever_saved.any(slot => {
+        slot.start == lost.start and slot.play.version() == (loser.id, dialect)
+      })
+
       continue
     }
 
@@ -274,11 +278,7 @@ fn check_none_lost_for_nothing(
   }
 }
 
-test "in any schedule, urgent dialects are heard soon, nothing is lost for nothing, and it settles" (
-  layouts: [[ItemSeed; 6]; 4],
-  entries: [EntrySeed; 5],
-  is_on_air: Bool,
-) {
+fn check_run(layouts: [[ItemSeed; 6]; 4], entries: [EntrySeed; 5], is_on_air: Bool) {
   // These hours are ten minutes apart, to keep the model small. Bingo isn't in the file.
   var station = station_at(if is_on_air { "10:00" } else { "09:58" }, [])
   var announcements = List<Announcement>()
@@ -307,4 +307,43 @@ test "in any schedule, urgent dialects are heard soon, nothing is lost for nothi
   finished = copy station.revision
   taken.clear()
   expect patch_once(announcements, edit station, edit taken) and station.revision == finished
+}
+
+test "in any schedule, urgent dialects are heard soon, nothing is lost for nothing, and it settles" (
+  layouts: [[ItemSeed; 6]; 4],
+  entries: [EntrySeed; 5],
+  is_on_air: Bool,
+) {
+  check_run(layouts, entries, is_on_air)
+}
+
+test "the same holds when all that's saved is in one dialect, so that swaps are common" (
+  layouts: [[ItemSeed; 6]; 4],
+  entries: [EntrySeed; 5],
+  is_on_air: Bool,
+  arrived_first: Dialect,
+) {
+  var saved = layouts
+  for edit items in saved {
+    for edit item in items {
+      if item is :play(id, _) { item = :play(id, arrived_first) }
+    }
+  }
+
+  check_run(saved, entries, is_on_air)
+}
+
+test "one swap's spare seconds can take an owed play, ahead of another's swapped-in one" {
+  var announcements = [wanted("a", 2, "11:00"), wanted("b", 3, "11:00")]
+  for edit entry in announcements {
+    entry.recordings.push(requests.Recording { dialect: "south", seconds: 20 })
+  }
+
+  var station =
+    station_at("09:00", [hour_of("10:00", "a/north 40, a/north 40, b/north 40, b/north 40")])
+  var taken = List<Withdrawal>()
+  expect not patch_once(announcements, edit station, edit taken)
+  expect patch_once(announcements, edit station, edit taken)
+  expect layout(station.hours[0])
+    == "a/north 40, a/south 20, b/south 20, b/north 40, b/south 20, filler 20"
 }
