@@ -240,9 +240,14 @@ fn check_no_swap_is_left(announcements: [Announcement], station: Station) {
 fn check_none_lost_for_nothing(
   announcements: [Announcement],
   before: Station,
-  after: Station,
+  after_each_read: [Station],
   taken: [Withdrawal],
 ) {
+  after = after_each_read[after_each_read.size - 1]
+  has_urgent_swap = taken.any(withdrawal => {
+    withdrawal.reason is :swapped(_) and entry_for(announcements, withdrawal.slot).urgent
+  })
+
   kept = withdrawals.after(before, withdrawals.needed(announcements, before)).scheduled()
   final = after.scheduled()
   ever_saved = final + taken.map(withdrawal => withdrawal.slot)
@@ -266,13 +271,17 @@ fn check_none_lost_for_nothing(
       continue
     }
 
-    winners = final.filter(slot => {
+    // The place that a later swap frees may bring the urgent play forward again.
+    once_out = after_each_read.first_where(station => not station.scheduled().has(lost))
+      else panic("it never came out")
+    judged = if has_urgent_swap { once_out } else { after }
+    winners = judged.scheduled().filter(slot => {
       slot.start < lost.end and slot.end > lost.start and entry_for(announcements, slot).urgent
     })
 
     expect reasons == [:made_room(winners[0].play.announcement)]
     expect winners.any(slot => {
-      is_opening = first_start(after, slot.play.announcement, slot.play.dialect) == slot.start
+      is_opening = first_start(judged, slot.play.announcement, slot.play.dialect) == slot.start
       is_opening or entry_for(announcements, slot).expires < loser.expires
     })
   }
@@ -291,18 +300,23 @@ fn check_run(layouts: [[ItemSeed; 6]; 4], entries: [EntrySeed; 5], is_on_air: Bo
     }
   }
 
+  check_station(announcements, station)
+}
+
+fn check_station(announcements: [Announcement], take station: Station) {
   before = copy station
-  var taken = List<Withdrawal>(), reads = 1
+  var taken = List<Withdrawal>(), history = List<Station>()
   while not patch_once(announcements, edit station, edit taken) {
-    reads += 1
-    expect reads <= 10
+    history.push(station)
+    expect history.size < 10
   }
 
-  expect reads <= 5 or taken.any(withdrawal => withdrawal.reason is :swapped(_))
+  history.push(station)
+  expect history.size <= 5 or taken.any(withdrawal => withdrawal.reason is :swapped(_))
 
   check_urgent_are_heard(announcements, station)
   check_no_swap_is_left(announcements, station)
-  check_none_lost_for_nothing(announcements, before, station, taken)
+  check_none_lost_for_nothing(announcements, before, history, taken)
 
   finished = copy station.revision
   taken.clear()
@@ -346,4 +360,21 @@ test "one swap's spare seconds can take an owed play, ahead of another's swapped
   expect patch_once(announcements, edit station, edit taken)
   expect layout(station.hours[0])
     == "a/north 40, a/south 20, b/south 20, b/north 40, b/south 20, filler 20"
+}
+
+test "a swap that had to wait can bring forward an opening play that the same run added" {
+  var announcements: List<Announcement> = [
+    urgent("d", 2, "10:50"),
+    urgent("c", 2, "10:50"),
+    urgent("a", 1, "10:10"),
+  ]
+  announcements[0].recordings.push(requests.Recording { dialect: "south", seconds: 60 })
+  announcements[1].recordings.push(requests.Recording { dialect: "south", seconds: 40 })
+  announcements[2].kind = :family
+  announcements.push(wanted("b", 1, "10:50"))
+  check_station(announcements, station_at("09:58", [
+    hour_of("10:00", "c/north 40, d/north 40, filler 40"),
+    hour_of("10:10", "filler 20, c/north 40, show 10, d/north 40"),
+    hour_of("10:20", "filler 20, b/north 40"),
+  ]))
 }
