@@ -8,6 +8,7 @@ import ./report
 import ./requests
 import ./rules
 import ./withdrawals
+import ./swaps
 
 // No hour is sent to the server unless that very change has just passed the check.
 claim before broadcast.Server.save(_, station, change) {
@@ -54,6 +55,7 @@ claim before broadcast.Server.save(_, station, _) inside patch.attempt {
 
 // New plays are planned straight after a read, so that no save has run down the clock since.
 claim before planner.changes(_, _, _) inside patch.attempt { broadcast.Server.save never called }
+claim before swaps.changes(_, _) inside patch.attempt { broadcast.Server.save never called }
 
 // By then, no saved play that could still come out is late, unrequested or not a whole recording.
 claim before planner.changes(announcements, station, _) {

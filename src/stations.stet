@@ -81,6 +81,14 @@ pub fn slots_in(index: Size, hour: Hour) -> List<Slot> {
 
 // Returns the earliest start in each dialect of each announcement.
 pub fn first_starts(slots: [Slot]) -> Map<Version, Moment> {
+  claim every slot in slots {
+    result.get(slot.play.version()) is some(first) and first <= slot.start
+  }
+
+  claim every version, first in result {
+    any slot in slots { slot.play.version() == version and slot.start == first }
+  }
+
   var firsts = Map<Version, Moment>()
   for slot in slots {
     edit first = firsts.get_or_insert(slot.play.version(), slot.start)

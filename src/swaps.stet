@@ -1,27 +1,64 @@
 // Gives a dialect that would be left out one of its announcement's spare repeats. An urgent
 // announcement's swaps end in opening plays, so openings.stet chooses those.
+import ./counting { all_pending }
 import ./gaps
-import ./plans { Booking }
+import ./plans { Booking, are_requested }
+import ./promises
 import ./requests { Announcement, Recording }
 import ./stations { Change, Slot, Station }
 import ./withdrawals { Withdrawal }
 
 // Returns the coming plays whose dialects have aired or are scheduled earlier, earliest first.
 fn spare_repeats(station: Station) -> List<Slot> {
+  // With all of them gone, each one's dialect would still have a play.
+  claim every spare in result { promises.is_repeat(station, result, spare) }
+
+  claim every slot in all_pending(station.hours, station.now, station.log) {
+    result.has(slot) == (slot.start >= station.now + 2m and promises.is_repeat(station, [], slot))
+  }
+
   aired = Set.of(station.log.aired.map(airing => airing.play.version()))
   scheduled = station.scheduled()
   firsts = stations.first_starts(scheduled)
-  scheduled
-    .filter(slot => slot.start >= station.open_from())
-    .filter(slot => aired.has(slot.play.version()) or firsts[slot.play.version()] < slot.start)
-    .sorted_by(slot => slot.start)
+  prove every slot in scheduled {
+    aired.has(slot.play.version())
+      == any airing in station.log.aired { promises.same_dialect(airing.play, slot.play) }
+  }
+
+  prove every slot in scheduled {
+    any first in scheduled {
+      promises.same_dialect(first.play, slot.play)
+        and firsts.get(slot.play.version()) == first.start
+    }
+  }
+
+  spares = scheduled.filter(slot => {
+    slot.start >= station.open_from()
+      and (aired.has(slot.play.version()) or firsts[slot.play.version()] < slot.start)
+  })
+
+  prove every spare in spares { promises.is_repeat(station, spares, spare) }
+  prove every slot in scheduled {
+    spares.has(slot) == (slot.start >= station.now + 2m and promises.is_repeat(station, [], slot))
+  }
+
+  spares.sorted_by(slot => slot.start)
 }
 
 // An announcement's recordings that have no play, in the community's order, and its spare repeats.
 pub data Imbalance { announcement: Announcement, left_out: List<Recording>, spares: List<Slot> }
 
+spec fn is_from(imbalance: Imbalance, announcements: [Announcement]) -> Bool {
+  announcements.has(imbalance.announcement) and every recording in imbalance.left_out {
+    imbalance.announcement.recordings.has(recording)
+      and imbalance.announcement.dialects.has(recording.dialect)
+  }
+}
+
 // Leaves out the announcements that lack either.
 pub fn imbalances(announcements: [Announcement], station: Station) -> List<Imbalance> {
+  claim every imbalance in result { is_from(imbalance, announcements) }
+
   var seen = Set.of(station.counted_plays().map(play => play.version()))
   spares_by_id = spare_repeats(station).group_by(slot => slot.play.announcement)
   var found = List<Imbalance>()
@@ -47,8 +84,15 @@ fn in_place_of(
   recording: Recording,
   station: Station,
 ) -> Booking? {
+  claim if result is some(booking)
+      and wanted.recordings.has(recording)
+      and wanted.dialects.has(recording.dialect) {
+    are_requested([wanted], station, [booking])
+  }
+
   gap = gaps.around(station, spare)
-  booking = Booking(wanted, recording, spare.hour, (spare.start - gap.hour_start).seconds())
+  offset = Size((spare.start - gap.hour_start).seconds())
+  booking = Booking(wanted, recording, spare.hour, offset)
   if booking.end() > gap.to or gap.time_at(booking.end()) > wanted.expires { return none }
   booking
 }
@@ -57,8 +101,12 @@ type Swaps { taken: List<Withdrawal> = [], bookings: List<Booking> = [] }
 
 // No two of these can want the same filler, since each only uses what follows its own spare repeat.
 fn ordinary_swaps(announcements: [Announcement], station: Station) -> Swaps {
+  claim are_requested(announcements, station, result.bookings)
+
   var swaps = Swaps {}
   for Imbalance { announcement, left_out, spares } in imbalances(announcements, station) {
+    invariant are_requested(announcements, station, swaps.bookings)
+
     if announcement.urgent { continue }
 
     var unused = copy spares
@@ -81,6 +129,12 @@ fn ordinary_swaps(announcements: [Announcement], station: Station) -> Swaps {
 
 // Returns one change for each hour in which an ordinary announcement has a swap.
 pub fn changes(announcements: [Announcement], station: Station) -> List<Change> {
+  // This doesn't rely on the check before a save.
+  claim every change in result {
+    change.index < station.hours.size
+      and plans.gains_only_requested(announcements, station.hours[change.index], change.hour)
+  }
+
   swaps = ordinary_swaps(announcements, station)
   plans.changes_for(withdrawals.after(station, swaps.taken), swaps.bookings)
 }

@@ -1,6 +1,7 @@
 // Finds the scheduled plays that have to come out, as after a host's edit or a change to a request.
 import ./counting
 import ./hours
+import ./plans
 import ./promises
 import ./requests { Announcement }
 import ./stations { Change, Slot, Station }
@@ -141,6 +142,10 @@ spec fn are_carried_out(taken: [Withdrawal], changed: [Change], hour_count: Int)
 pub fn changes(station: Station, withdrawals: [Withdrawal]) -> List<Change> {
   // Each of these plays is gone from its hour, provided that it has an id.
   claim are_carried_out(withdrawals, result, station.hours.size)
+  claim every change in result {
+    change.index < station.hours.size
+      and plans.gains_no_play(station.hours[change.index], change.hour)
+  }
 
   var changed = List<Change>()
   for index, hour in station.hours {
@@ -157,6 +162,9 @@ pub fn changes(station: Station, withdrawals: [Withdrawal]) -> List<Change> {
 
 // Returns the station as it will be once these plays are out.
 pub fn after(take station: Station, withdrawals: [Withdrawal]) -> Station {
+  claim result.hours.size == (old station).hours.size
+  claim every index, hour in result.hours { plans.gains_no_play((old station).hours[index], hour) }
+
   for change in changes(station, withdrawals) { station.apply(change) }
   station
 }
