@@ -1,7 +1,7 @@
 #!/usr/bin/env python3
 # Runs the built command over a real socket on a large station: a week of hours, 500 announcements
 # and years of aired log. A host edits the first hour just before the first save. Then half of the
-# announcements are marked urgent.
+# announcements are marked urgent, and last they all gain a recording.
 import collections
 import datetime
 import http.server
@@ -46,6 +46,7 @@ aired = [
     for n in range(200_000)
 ]
 assert len(json.dumps(aired)) > 16 << 20  # This is the HTTP client's usual limit on a reply.
+dialects = ["north", "south"]
 announcements = {
     f"a{n}": {
         "id": f"a{n}",
@@ -95,7 +96,7 @@ class Broadcast(http.server.BaseHTTPRequestHandler):
 
 def run():
     with open("week.json", "w") as file:
-        communities = [{"name": "Igloolik", "dialects": ["north", "south"]}]
+        communities = [{"name": "Igloolik", "dialects": dialects}]
         json.dump({"communities": communities, "announcements": list(announcements.values())}, file)
 
     began = time.monotonic()
@@ -115,7 +116,7 @@ def checked_plays():
             if each["kind"] == "announcement":
                 request = announcements[each["play"]["announcement"]]
                 assert stamp(n + end / 3600) <= request["expires"], each
-                assert each["play"]["dialect"] in ("north", "south"), each
+                assert each["play"]["dialect"] in dialects, each
                 scheduled[request["id"]] += 1
     return scheduled
 
@@ -153,6 +154,24 @@ for name, request in announcements.items():
     if scheduled[name] != 8:
         assert scheduled[name] < 8 and "urgent" not in request, name
         assert longest_music(request["expires"]) < request["recordings"][0]["seconds"], name
+
+revision = Broadcast.revision
+assert "Taken out" not in run() and Broadcast.revision == revision
+
+dialects.append("east")
+for request in announcements.values():
+    request["recordings"].append({**request["recordings"][0], "dialect": "east"})
+report = run()
+checked_plays()
+assert report.count("it was swapped for east") > 400
+
+# It's as long as the others, so it could take any repeat. Each announcement has aired in north.
+heard_in = {name: ["north"] for name in announcements}
+for each in itertools.chain(*hours.values()):
+    if each["kind"] == "announcement":
+        heard_in[each["play"]["announcement"]].append(each["play"]["dialect"])
+for name, heard in heard_in.items():
+    assert "east" in heard or len(heard) == len(set(heard)), name
 
 revision = Broadcast.revision
 assert "Taken out" not in run() and Broadcast.revision == revision
