@@ -72,7 +72,7 @@
   repeat, and a shorter one leaves filler, which the same run may book.
 - An urgent announcement's earliest spare repeat stays if the dialect would still fit nowhere. The earliest
   whose own place is long enough comes out instead. If the opening play would take the only place of
-  another, that one is saved first.
+  another, that one is saved first. "Taken out" may then list plays that the same run added.
 - When plays come out for a dialect's opening play, to air sooner or in a swap, that run reserves one of
   `plays` for it. If the turns would leave it no place, it goes ahead of them. Another run knows nothing
   of this, so after a kill between the two saves, what's owed is booked in the community's order.

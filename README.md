@@ -81,11 +81,31 @@ The same run books a displaced play again if there's room. **There may be none, 
 can cost an ordinary one its only play.**
 
 You can mark a message urgent after it's booked. If a dialect hasn't aired, and could start ten minutes
-or more sooner, its plays come out, and what's owed is booked afresh. The report shows both:
+or more sooner, its plays come out. The same run gives it an opening play, even if `plays` leaves none for
+another dialect, and books the rest afresh. The report shows both kinds of change:
 
     Taken out
       2027-03-01T08:28:00Z  birthday-0301 (family, Igloolik) in Aivilik: it made room for whiteout-0301
       2027-03-01T10:28:00Z  whiteout-0301 (urgent weather, Igloolik) in Aivilik: it's urgent and can air sooner
+
+## When a recording arrives late
+
+Add it to the file, and run again. If the announcement is owed a play that can be booked now, the new
+dialect gets that. Otherwise it takes a *spare repeat*: a play two minutes or more from air, whoever
+placed it, in a dialect in which the announcement has aired or has an earlier scheduled play. So the
+dialect that gives up a play always has another.
+
+    Taken out
+      2027-03-01T09:28:00Z  blizzard-0301 (weather, Igloolik) in North Baffin: it was swapped for Aivilik
+
+This goes for any requested, recorded dialect that would be left out. They go in the community's order,
+and each takes one spare repeat, the earliest that it can. The new play starts at the same second, so a
+longer recording needs filler straight after it, and still has to end by the expiry. A dialect with
+nothing to take stays under "Dialects left out". If there's room, raising `plays` gives it one.
+
+For an urgent announcement, the earliest spare repeat comes out, and the dialect gets an opening play,
+which may displace an ordinary one. If it would only fit in a later repeat's place, that one comes out
+instead, and if it would fit nowhere, none does.
 
 ## The server's API
 
@@ -139,8 +159,10 @@ were read, as earlier saves have left them (src/main.stet). The request then hol
 the revision that it was judged on (src/broadcast.stet).
 
 A second rule is checked on every save (src/room.stet): one that adds plays takes out only ordinary
-ones, each overlapped by an urgent play that it adds. It's proved that a run stops rather than break
-that rule. That the planner's hours always pass is only tested.
+ones, each overlapped by an urgent play that it adds, or else swapped. A swapped play's dialect has aired
+or keeps an earlier play, and its second goes to a dialect of that announcement which had none. It's
+proved that a run stops rather than break that rule. That the planned hours always pass is only tested.
+An urgent spare repeat comes out in a save that adds nothing, so this check doesn't cover it.
 
 **Proved, without relying on those checks:**
 
@@ -152,16 +174,18 @@ that rule. That the planner's hours always pass is only tested.
 | By the time new plays are planned, each saved play of the file's announcements that's two minutes or more from air is a whole recording from the file, in a requested dialect, and ends by its expiry (src/main.stet). | That's for plays with an id. Refusing a schedule that has one without is only tested. |
 | Plays are counted as aired, scheduled or missed just as NOTES.md says (src/stations.stet, src/counting.stet). | That this count covers all that listeners hear rests on the server, and is tested against a fake. |
 | A play that's put into an hour lands at the chosen second, and taking plays out removes just the named ones. Both keep the hour's length, and leave the fixed items and the other plays unchanged at the same second (src/hours.stet). | That a play is accepted wherever there's filler, and that cut filler keeps its id and fields, are only tested. |
-| Each play that the planner writes into an hour, urgent or not, is a whole recording in a requested dialect, and ends by the expiry (src/planner.stet). | That it books the plays that are owed, and no more, is only tested. One too many would stop at the check. |
+| Each play that the planner or a swap writes into an hour, urgent or not, is a whole recording in a requested dialect, and ends by the expiry (src/planner.stet, src/swaps.stet). | That it books the plays that are owed, and no more, is only tested. One too many would stop at the check. |
+| The plays that are found to be spare repeats are just those described above. With all of them gone, each one's dialect would still have aired or be scheduled (src/swaps.stet). | That an urgent swap takes one of those, which one a swap takes, and that a run leaves no swap undone, are only tested. |
 | When a repeat can wait for later hours, the place that's chosen for it is at least one interval from each play that the planner knows of (src/planner.stet). | Which repeats can wait, that it knows all of their plays, that the place is the earliest, and that the finished plan keeps the interval, are only tested. |
 | Of the plays two minutes or more from air, each that's past its expiry, in an unrequested dialect or not a whole recording from the file is picked to come out. So are enough to get down to the number, or else all of them. A picked play that has an id is gone from its new hour (src/withdrawals.stet). | That no others are picked, and that a run goes on to save those hours, are only tested. |
 
 **Only tested,** besides that last column: finding room, spreading repeats, and the order of kinds and
 dialects; that each urgent dialect is booked as soon as it can be, and which plays an urgent repeat may
-displace; that a second run saves nothing; planning again after a conflict; asking again for a log that
-breaks off; the exit codes; and the report, including that it names every requested dialect. The tests
-include hosts' edits, a log that's behind, lost replies, kills, several runs at once, generated days of
-missed, late and early plays, and generated schedules of urgent and ordinary ones.
+displace; that a dialect whose plays come out to air sooner keeps one; that a second run saves nothing;
+planning again after a conflict; asking again for a log that breaks off; the exit codes; and the report,
+including that it names every requested dialect. The tests include hosts' edits, a log that's behind,
+lost replies, kills, several runs at once, generated days of missed, late and early plays, and generated
+schedules of urgent and ordinary ones.
 
 **Assumed of the server:** all that "The server's API" asks of it, and that an hour's plays air less
 than ten minutes after its end, or not at all. It's the server's 409 that protects a host's edit. A play
