@@ -20,6 +20,8 @@ fn spare_repeats(station: Station) -> List<Slot> {
   aired = Set.of(station.log.aired.map(airing => airing.play.version()))
   scheduled = station.scheduled()
   firsts = stations.first_starts(scheduled)
+
+  // These tie the two lookups to the terms that the claims use.
   prove every slot in scheduled {
     aired.has(slot.play.version())
       == any airing in station.log.aired { promises.same_dialect(airing.play, slot.play) }
