@@ -1,13 +1,7 @@
 # Notes
 
 ## Open questions
-- **Does a swapped-in play have to keep the interval?** It doesn't. It's its dialect's first play, and
-  starts when a saved one did, so it isn't taken for an added repeat under rule 8.
-- **May an urgent swap cost an ordinary announcement its only play?** It may, since its opening play makes
-  room "as usual". Rule 14 is taken to be about the play that's swapped out.
-- **Must a dialect that comes out to air sooner really air sooner?** It keeps a play, but the community's
-  order still holds. If `plays` allows both, a dialect that had none can take the sooner place, and the
-  one that came out can end up where it was, or later.
+None.
 
 ## Rules that must always hold
 1. A saved hour is exactly as long as it was, to the second.
@@ -76,6 +70,11 @@
 - When plays come out for a dialect's opening play, to air sooner or in a swap, that run reserves one of
   `plays` for it. If the turns would leave it no place, it goes ahead of them. Another run knows nothing
   of this, so after a kill between the two saves, what's owed is booked in the community's order.
+- A swapped-in play needn't keep the interval, since it's its dialect's first. An urgent one makes room
+  as any opening play does, so it can cost an ordinary announcement its only play.
+- A dialect that comes out to air sooner keeps a play, but the community's order still holds. If `plays`
+  allows both, a dialect that had none can take the sooner place, and the one that came out can end up
+  where it was, or later.
 - A first play goes in the earliest place. While an announcement outlasts the published hours, a repeat
   takes the earliest place that's at least one interval, start to start, from each of its other plays.
   Saved plays don't come out for being close. A repeat isn't the earliest play for its own interval, and
