@@ -19,6 +19,8 @@ pub shared data FakeServer {
   revision: Int = 0,
   save_calls: Int = 0,
   host_edits: Map<Int, Hour> = Map(),  // Each lands just before the save call with its number.
+  calls: Int = 0,
+  held_call: Int? = none,  // The reply to the call with this number takes eight seconds.
 }
 
 fn timed_items(hour: Hour) -> List<(Moment, Item)> {
@@ -70,55 +72,62 @@ fn check_save(
   }
 }
 
-pub FakeServer is Peers {
-  fn respond(edit self, request: PeerRequest) -> FakeResponse {
-    if request.header("authorization") != "Bearer placeholder" {
-      return FakeResponse { status: 401 }
+fn FakeServer.answer(edit self, request: PeerRequest) -> FakeResponse {
+  if request.header("authorization") != "Bearer placeholder" {
+    return FakeResponse { status: 401 }
+  }
+
+  now = @stopped_clock else request.at
+  match request.route {
+    ["GET", "aired"] => {
+      complete_until = now - @log_delay
+      aired =
+        airings(@schedule, @missed, @out_of_place).filter(airing => airing.at < complete_until)
+      FakeResponse { body: json.encode(AiredLog { complete_until, aired }) }
     }
-
-    now = @stopped_clock else request.at
-    match request.route {
-      ["GET", "aired"] => {
-        complete_until = now - @log_delay
-        aired =
-          airings(@schedule, @missed, @out_of_place).filter(airing => airing.at < complete_until)
-        FakeResponse { body: json.encode(AiredLog { complete_until, aired }) }
-      }
-      ["GET", "hours"] => {
-        from = time.parse(request.query["from"]) else panic("not a time")
-        coming = @schedule.filter(hour => hour.end() > from)
-        reply = Schedule { revision: "{@revision}", now: now, hours: coming }
-        FakeResponse { body: json.encode(reply) }
-      }
-      ["PUT", "hours", start] => {
-        sent = json.try_decode<SaveRequest>(request.body) else panic("not a save")
-        @save_calls += 1
-        if @host_edits.get(@save_calls) is some(edited) {
-          for edit hour in @schedule {
-            if hour.start == edited.start { hour = copy edited }
-          }
-
-          @revision += 1
+    ["GET", "hours"] => {
+      from = time.parse(request.query["from"]) else panic("not a time")
+      coming = @schedule.filter(hour => hour.end() > from)
+      reply = Schedule { revision: "{@revision}", now: now, hours: coming }
+      FakeResponse { body: json.encode(reply) }
+    }
+    ["PUT", "hours", start] => {
+      sent = json.try_decode<SaveRequest>(request.body) else panic("not a save")
+      @save_calls += 1
+      if @host_edits.get(@save_calls) is some(edited) {
+        for edit hour in @schedule {
+          if hour.start == edited.start { hour = copy edited }
         }
-
-        if sent.revision != "{@revision}" { return FakeResponse { status: 409 } }
-
-        index =
-          @schedule.find_where(hour => hour.start == time.parse(start)) else panic("no such hour")
-        var after = Hour { start: @schedule[index].start, items: sent.items }
-        if begun(after, now) != begun(@schedule[index], now) { return FakeResponse { status: 409 } }
 
         @revision += 1
-        for position, edit item in after.items {
-          if item.id is none { item.id = "r{@revision}#{position}" }
-        }
-
-        before = replace(edit @schedule[index], after)
-        check_save(@announcements, before, after, airings(@schedule, @missed, @out_of_place), now)
-        body = json.encode(SaveReply { revision: "{@revision}" })
-        FakeResponse { body, delay_ms: @save_reply_delay.ms() }
       }
-      else => FakeResponse { status: 404 }
+
+      if sent.revision != "{@revision}" { return FakeResponse { status: 409 } }
+
+      index =
+        @schedule.find_where(hour => hour.start == time.parse(start)) else panic("no such hour")
+      var after = Hour { start: @schedule[index].start, items: sent.items }
+      if begun(after, now) != begun(@schedule[index], now) { return FakeResponse { status: 409 } }
+
+      @revision += 1
+      for position, edit item in after.items {
+        if item.id is none { item.id = "r{@revision}#{position}" }
+      }
+
+      before = replace(edit @schedule[index], after)
+      check_save(@announcements, before, after, airings(@schedule, @missed, @out_of_place), now)
+      body = json.encode(SaveReply { revision: "{@revision}" })
+      FakeResponse { body, delay_ms: @save_reply_delay.ms() }
     }
+    else => FakeResponse { status: 404 }
+  }
+}
+
+pub FakeServer is Peers {
+  fn respond(edit self, request: PeerRequest) -> FakeResponse {
+    @calls += 1
+    var response = @answer(request)
+    if @calls == @held_call { response.delay_ms = 8000 }
+    response
   }
 }

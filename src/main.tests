@@ -1134,3 +1134,49 @@ test "several runs at once, on a flaky server, swap just once" {
     set_peer("radio", :ok)
   })
 }
+
+// Starts a timed run, and does `meanwhile` while it waits for the reply to one of its calls. The
+// first is for the log.
+fn timed_run(waits_at: Int, meanwhile: fn()) -> CommandResult {
+  held_call = Peers.calls + waits_at
+  Peers.held_call = held_call
+  run = start_command("today.json")
+  expect scenarios.becomes_true(20s, () => Peers.calls == held_call)
+  meanwhile()
+  exit_code = run.wait_for_exit(5m) else panic("the run never ended")
+  CommandResult { exit_code, stdout: run.stdout(), stderr: run.stderr() }
+}
+
+const empty_report = "Aired\n  none\nScheduled\n  none\nCouldn't fit before expiring\n  none\n"
+
+test "a run that's under way doesn't bring back a canceled warning" {
+  Storm {}.with_nb_booked(() => {
+    run = timed_run(1, () => {
+      _ = Storm { plays: 0 }.report(["NB"])
+      set_entries("")
+    })
+
+    expect run == CommandResult { stdout: empty_report } and Peers.save_calls == 8
+  })
+}
+
+test "a run that's under way doesn't undo a late recording" {
+  Storm {}.with_nb_booked(() => {
+    run = timed_run(1, () => { _ = Storm {}.report(["NB", "Aivilik"]) })
+    expect run == CommandResult { stdout: storm_was_swapped.cut_text("Taken out").0 }
+    expect Peers.save_calls == 5
+  })
+}
+
+test "if the file is emptied or removed while a run waits, it saves nothing and exits with 2" {
+  is_removed = each(false, true)
+  with_four_hours(() => {
+    Storm {}.set_recorded(["NB"])
+    run = timed_run(1, () => {
+      if is_removed { scenarios.remove_file("today.json") } else { write_file("today.json", "") }
+    })
+
+    expect run.exit_code == 2 and run.stdout == "" and Peers.save_calls == 0
+    expect run.stderr.contains("can't read the announcements")
+  })
+}
