@@ -21,6 +21,7 @@ pub shared data FakeServer {
   host_edits: Map<Int, Hour> = Map(),  // Each lands just before the save call with its number.
   calls: Int = 0,
   held_call: Int? = none,  // The reply to the call with this number takes eight seconds.
+  refuses_held_call: Bool = false,
 }
 
 fn timed_items(hour: Hour) -> List<(Moment, Item)> {
@@ -73,9 +74,7 @@ fn check_save(
 }
 
 fn FakeServer.answer(edit self, request: PeerRequest) -> FakeResponse {
-  if request.header("authorization") != "Bearer placeholder" {
-    return FakeResponse { status: 401 }
-  }
+  if request.header("authorization") != "Bearer placeholder" { return FakeResponse { status: 401 } }
 
   now = @stopped_clock else request.at
   match request.route {
@@ -126,8 +125,9 @@ fn FakeServer.answer(edit self, request: PeerRequest) -> FakeResponse {
 pub FakeServer is Peers {
   fn respond(edit self, request: PeerRequest) -> FakeResponse {
     @calls += 1
-    var response = @answer(request)
-    if @calls == @held_call { response.delay_ms = 8000 }
-    response
+    if @calls != @held_call { return @answer(request) }
+
+    response = if @refuses_held_call { FakeResponse { status: 503 } } else { @answer(request) }
+    FakeResponse { ..response, delay_ms: 8000 }
   }
 }

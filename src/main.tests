@@ -1141,7 +1141,7 @@ fn timed_run(waits_at: Int, meanwhile: fn()) -> CommandResult {
   held_call = Peers.calls + waits_at
   Peers.held_call = held_call
   run = start_command("today.json")
-  expect scenarios.becomes_true(20s, () => Peers.calls == held_call)
+  scenarios.wait_for(20s, () => Peers.calls == held_call or run.exit_code() is not none)
   meanwhile()
   exit_code = run.wait_for_exit(5m) else panic("the run never ended")
   CommandResult { exit_code, stdout: run.stdout(), stderr: run.stderr() }
@@ -1178,5 +1178,59 @@ test "if the file is emptied or removed while a run waits, it saves nothing and 
 
     expect run.exit_code == 2 and run.stdout == "" and Peers.save_calls == 0
     expect run.stderr.contains("can't read the announcements")
+  })
+}
+
+type FewPlays = Int where 0 <= it <= 4
+type CallNumber = Int where 1 <= it <= 10
+
+data StormFile { plays: FewPlays, is_urgent: Bool, has_aivilik: Bool, is_trimmed: Bool }
+
+fn StormFile.write(self) {
+  var entry = urgent_storm(@plays, at("12:00")).replace("true", "{@is_urgent}")
+  if not @has_aivilik { entry = entry.replace("Aivilik", "Natsilik") }
+  set_entries(if @is_trimmed { entry.replace("45}", "40}") } else { entry })
+}
+
+type Rewrite = run_by_hand(StormFile) | left_to_the_run(StormFile) | emptied
+
+fn first_three_sections(run: CommandResult) -> Text {
+  run.stdout.cut_text("Taken out").0.cut_text("Dialects left out").0
+}
+
+test "whenever the file changes during a run, all that the run then does follows the new file" (
+  booked: StormFile,
+  at_start: StormFile,
+  rewrite: Rewrite,
+  waits_at: CallNumber,
+  is_refused: Bool,
+) {
+  with_four_hours(() => {
+    booked.write()
+    _ = run_command("today.json")
+    at_start.write()
+
+    // The server holds each play that's added to the file as it is at that moment.
+    Peers.refuses_held_call = is_refused
+    var saves = 0, was_under_way = false
+    run = timed_run(waits_at, () => {
+      was_under_way = Peers.calls == Peers.held_call
+      Peers.held_call = none
+      match rewrite {
+        :run_by_hand(file) | :left_to_the_run(file) => file.write()
+        :emptied => write_file("today.json", "")
+      }
+
+      if rewrite is :run_by_hand(_) { _ = run_command("today.json") }
+      saves = Peers.save_calls
+    })
+
+    if not was_under_way { return }
+    if rewrite is :left_to_the_run(_) { saves = Peers.save_calls }
+
+    next = run_command("today.json")
+    expect Peers.save_calls == saves
+    expect run.exit_code == next.exit_code
+    expect first_three_sections(run) == first_three_sections(next)
   })
 }
