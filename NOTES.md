@@ -27,6 +27,7 @@ None.
     repeat that it could take. A spare repeat is a play two minutes or more from air, whoever placed it,
     in a dialect in which the announcement has aired or has an earlier scheduled play.
 14. A swap never costs a dialect its only play.
+15. A run never sends a save that it planned from a file that has since changed.
 
 ## Other rules
 - The server's API is the one in README.md. Rule 3 needs two things of it: one revision for the whole
@@ -93,8 +94,10 @@ None.
   is at most 60 minutes after its own begins. So filler that overruns isn't used.
 - An announcement outlasts the published hours if it expires after the hour that follows the last of
   them is due. Its plays that don't fit are listed under "Waiting for later hours".
-- A run reads the station again after a conflict, after taking plays out, and after adding plays if a
-  swap may still be due. It gives up if ten reads aren't enough.
+- A run reads the station again after a conflict or a change to the file, after taking plays out, and
+  after adding plays if a swap may still be due. It gives up if ten reads aren't enough.
+- Any change to the file's bytes counts, up to the moment of the report. If an entry is deleted after the
+  run took its play out, "Taken out" names it by its id alone.
 - Each read takes the whole log, of any size, for as long as it keeps arriving. A reply that breaks off,
   or stalls for ten seconds, is asked for again, and the third ends the run. Nothing is planned from part
   of a log.

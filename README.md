@@ -59,6 +59,12 @@ After a report it exits with 0, or with 3 if an urgent announcement is under "Di
 exits with 2 for a wrong file or setting, and with 1 if it couldn't finish. The hours that it saved then
 stay, and it's safe to run again.
 
+You can change the file during a run. It's read again before each save, and if it has changed, the run
+plans again and reports on the new one. If it's then wrong or gone, the run saves no more and exits with
+2. A piped-in file is read just once. **A save that's already on its way can't be stopped,** and may land
+after the change. So before you delete a cancelled entry, let any run that's under way finish, and then
+run once more.
+
 ## Urgent messages
 
 An announcement of any kind can have `"urgent": true`. With `false`, or without the field, it's
@@ -158,6 +164,10 @@ It's proved that the check passes exactly those hours (src/rules.stet), and that
 also proved that the check is given the file's announcements, and the clock, log and hours that were
 read, with this run's saves since (src/main.stet). What's sent is the hour that passed, with the
 revision that it was checked against (src/broadcast.stet).
+
+It's also proved that each time a save is sent, or sent again, the file has just been read, and still
+held what the save was checked against (src/main.stet, src/broadcast.stet). That leaves out a piped-in
+file. Telling a pipe from a file, and planning again after a change, are only tested.
 
 **Checked before every save that adds a play.** It's proved that a run stops rather than break these
 (src/room.stet):

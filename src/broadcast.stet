@@ -1,11 +1,13 @@
 // The broadcast server's API, which README.md describes.
 import backoff
 import error
+import io
 import json { Json }
 import settings
 import system
 import web
 import ./hours { Hour, Item }
+import ./request_file { RequestFile }
 import ./stations { AiredLog, Change, Station }
 
 const max_attempts = 3
@@ -73,19 +75,43 @@ pub fn Server.read_station(self) -> Station {
   station
 }
 
+// Sends a save once. Returns none in its place if the file has changed.
+fn Server.try_save(self, path: Url, put: web.Request, file: RequestFile) -> web.SendResult? {
+  claim before web.Client.send(_, _, _) {
+    file.is_piped
+      or (last io.read(from, _) returned latest and from == file.path and latest == file.contents)
+  }
+
+  if not file.is_unchanged() { return none }
+  web.Client { ..@api, retry: none }.send(path, put)
+}
+
 // Saves the hour if the schedule is still as it is in `station`, and returns the new revision. That
-// condition makes it harmless for the request to be repeated, or to arrive late.
-pub fn Server.save(self, station: Station, change: Change) -> Text {
+// condition makes it harmless for the request to be repeated, or to arrive late. The retries are
+// made here, and not by the client, since the file may change between two of them.
+pub fn Server.save(self, station: Station, change: Change, file: RequestFile) -> Text {
   // What's sent is this hour, with the revision that it was planned from.
-  claim before web.Client.request(_, path, call) {
+  claim before web.Client.send(_, path, call) {
     path == hour_at(change.hour.start)
       and call.body is :json(sent)
       and sent == json.encode(SaveRequest { revision: station.revision, items: change.hour.items })
   }
 
+  claim never uses network except [Server.try_save]
+  claim before Server.try_save(_, _, _, checked) { identical(checked, file) }
+
   body = json.encode(SaveRequest { revision: station.revision, items: change.hour.items })
   put = web.Request { method: "PUT", body: :json(body) }
-  response = @api.request(hour_at(change.hour.start), put) catch e {
+  var is_outdated = false
+  answer = web.with_retries(put, web.Retry { max_attempts, keep_last_response: true }, () => {
+    @try_save(hour_at(change.hour.start), put, file) else {
+      is_outdated = true
+      :invalid("the file has changed")
+    }
+  })
+
+  if is_outdated { fail request_file.Changed {} }
+  response = answer.require_success(put) catch e {
     if e.code == "409" { fail Conflict {} }
     fail e
   }

@@ -1,3 +1,4 @@
+import system { FakeDisk }
 import ./samples { airing, at, hour_of, layout, station_at }
 
 const log_json = `{"complete_until": "2027-03-01T09:00:00Z", "aired": [{"item": "a7", "at": "2027-03-01T08:05:00Z", "play": {"announcement": "storm", "dialect": "north"}}]}`
@@ -59,19 +60,31 @@ test "answers that contradict each other are refused" {
   }
 }
 
+fn disk_with_file() -> FakeDisk {
+  var disk = FakeDisk.new()
+  disk.files["today.json"] = copy `{"communities": [], "announcements": []}`.bytes
+  disk
+}
+
+with Fs, Disk, FileInfo, FileControl = disk_with_file()
+
+fn save_first_hour(station: Station) -> Text {
+  change = Change { index: 0, hour: station.hours[0] }
+  server().save(station, change, request_file.open("today.json"))
+}
+
 test "a save returns the new revision" {
   station = station_at("09:00", [hour_of("10:00", "filler 40")])
   with Http = web.FakeHttp { replies: [web.reply(200, `{"revision": "2"}`)] } {
-    expect server().save(station, Change { index: 0, hour: station.hours[0] }) == "2"
+    expect save_first_hour(station) == "2"
   }
 }
 
 test "only a 409 is a conflict" {
   station = station_at("09:00", [hour_of("10:00", "filler 40")])
-  change = Change { index: 0, hour: station.hours[0] }
   with Http = web.FakeHttp { replies: [web.reply(409), web.reply(each(400, 403, 404))] } {
-    expect server().save(station, change) fails Conflict {}
-    expect server().save(station, change) fails error.Error { .. }
+    expect save_first_hour(station) fails Conflict {}
+    expect save_first_hour(station) fails error.Error { .. }
   }
 }
 
@@ -93,7 +106,7 @@ test "an hour is sent back as it came, with a field of the server's added to any
 
     with Http = edit http {
       station = server().read_station()
-      _ = server().save(station, Change { index: 0, hour: station.hours[0] })
+      _ = save_first_hour(station)
     }
 
     expect http.sent[2].body.utf8() == "\{\"revision\":\"r1\",\"items\":{marked}}"

@@ -5,32 +5,40 @@ import ./patch
 import ./planner
 import ./promises
 import ./report
+import ./request_file
 import ./requests
 import ./rules
 import ./withdrawals
 import ./swaps
 
 // No hour is sent to the server unless that very change has just passed the check.
-claim before broadcast.Server.save(_, station, change) {
+claim before broadcast.Server.save(_, station, change, _) {
   last rules.allows(_, station, change) returned true
 }
 
 // Every hour that's sent keeps the rules for the announcements that were parsed from the file.
-claim before broadcast.Server.save(_, station, change) {
+claim before broadcast.Server.save(_, station, change, _) {
   last requests.parse returned announcements and promises.are_kept(announcements, station, change)
 }
 
 // No urgent play is lost to make room, no ordinary one is lost for nothing, and none is swapped out
 // that's its dialect's only play.
-claim before broadcast.Server.save(_, station, change) {
+claim before broadcast.Server.save(_, station, change, _) {
   last requests.parse returned announcements
     and promises.only_makes_room_or_swaps(announcements, station, change)
 }
 
-claim before requests.parse(contents) { last io.read returned file and contents == file }
+claim before requests.parse(contents) {
+  any io.read returned file { contents == file }
+}
+
+// A save is only sent while the file holds these contents, and they're what it was planned from.
+claim before broadcast.Server.save(_, _, _, file) {
+  last requests.parse(contents) returned _ and contents == file.contents
+}
 
 // Those rules are judged by the server's clock, and by all that its log has on the announcements.
-claim before broadcast.Server.save(_, station, _) {
+claim before broadcast.Server.save(_, station, _, _) {
   last broadcast.Server.read_station returned seen
     and last requests.parse returned announcements
     and station.now == seen.now
@@ -40,9 +48,9 @@ claim before broadcast.Server.save(_, station, _) {
 
 // They're judged on the hours that were read, as the saves since then have left them, and the
 // revision is the one for those hours. So the server can refuse a plan that's older than an edit.
-claim before broadcast.Server.save(_, station, _) inside patch.attempt {
+claim before broadcast.Server.save(_, station, _, _) inside patch.attempt {
   if broadcast.Server.save called {
-    last broadcast.Server.save(_, earlier, change) returned revision
+    last broadcast.Server.save(_, earlier, change, _) returned revision
       and station.revision == revision
       and change.index < earlier.hours.size
       and identical(station.hours, earlier.hours.with_item_at(change.index, change.hour))
@@ -76,22 +84,24 @@ Options is cli.Cli { file as "FILE" }
 
 fn main() -> u8 {
   options = cli.read<Options>("radio-patch") catch e { return cli.report(e) }
-  announcements = requests.parse(io.read(options.file.path())) catch e {
-    return io.report(exit_bad_input, "radio-patch: can't read the announcements: {e}")
+  file = request_file.open(options.file.path()) catch e {
+    return io.report(exit_bad_input, "radio-patch: {e}")
   }
 
   server = broadcast.configured_server() catch e {
     return io.report(exit_bad_input, "radio-patch: {e}")
   }
 
-  outcome = patch.run(server, announcements) catch e {
+  patch.Outcome { announcements, station, withdrawn } = patch.run(server, file) catch e {
+    if e is request_file.Unreadable(_) { return io.report(exit_bad_input, "radio-patch: {e}") }
+
     Log.line("radio-patch: {e}")
     return io.report(exit_unfinished, "radio-patch: didn't finish, and it's safe to run again")
   }
 
-  io.write_stdout(report.text(announcements, outcome.station, outcome.withdrawn)) catch e {
+  io.write_stdout(report.text(announcements, station, withdrawn)) catch e {
     return io.report(exit_unfinished, "radio-patch: can't print the report: {e}")
   }
 
-  if report.leaves_out_urgent(announcements, outcome.station) { exit_urgent_left_out } else { 0 }
+  if report.leaves_out_urgent(announcements, station) { exit_urgent_left_out } else { 0 }
 }

@@ -1234,3 +1234,29 @@ test "whenever the file changes during a run, all that the run then does follows
     expect first_three_sections(run) == first_three_sections(next)
   })
 }
+
+test "a save that the server was too busy for is sent again, unless the file has changed" {
+  (plays, saves) = each((4, 4), (0, 0))
+  with_four_hours(() => {
+    Storm {}.set_recorded(["NB"])
+    Peers.refuses_held_call = true
+    expect timed_run(3, () => Storm { plays }.set_recorded(["NB"])).exit_code == 0
+    expect Peers.save_calls == saves and Peers.plays().size == plays
+  })
+}
+
+test "when the file changes between two saves, the report has just what this run took out" {
+  Storm {}.with_nb_booked(() => {
+    Storm { plays: 0 }.set_recorded(["NB"])
+    run = timed_run(3, () => {
+      _ = Storm { plays: 0 }.report(["NB"])
+      set_entries("")
+    })
+
+    expect run.stdout == """
+      {empty_report}Taken out
+        2027-03-01T08:28:00Z  storm in NB: it's over the number requested
+
+      """
+  })
+}

@@ -4,6 +4,7 @@ import ./broadcast { Conflict, Server }
 import ./openings
 import ./planner
 import ./promises
+import ./request_file { RequestFile }
 import ./requests { Announcement }
 import ./room
 import ./rules
@@ -13,24 +14,49 @@ import ./withdrawals { Withdrawal }
 
 const max_attempts = 10
 
-pub data Outcome { station: Station, withdrawn: List<Withdrawal> }
+pub data Outcome {
+  announcements: List<Announcement>,
+  station: Station,
+  withdrawn: List<Withdrawal>,
+}
 
-// A play gives way in the save that adds the new one, so it never comes out for nothing. It's
-// added to `withdrawn` after that save, or left in `in_doubt` if the save fails.
+// What a run remembers from one read of the station to the next. `withdrawn` has the plays that it
+// has taken out, and `in_doubt` those that were to give way in a save that failed.
+type History { withdrawn: List<Withdrawal> = [], in_doubt: List<Withdrawal> = [] }
+
+// Settles which plays really came out, by a new read of the station.
+fn History.catch_up(edit self, station: Station) {
+  // A save whose reply is lost ends in a conflict too, though it went through.
+  scheduled = station.scheduled()
+  @withdrawn.append(@in_doubt.filter(withdrawal => room.was_taken(withdrawal, scheduled)))
+  @in_doubt.clear()
+
+  // The save that was to take these out may have been refused.
+  remaining = Set.of(station.hours.flat_map(hour => hour.items.map(item => item.id)))
+  @withdrawn.retain(withdrawal => not remaining.has(withdrawal.slot.item))
+}
+
+// A play gives way in the save that adds the new one, so it never comes out for nothing. `picked`
+// has the other plays that these changes take out.
 fn save_all(
   server: Server,
+  file: RequestFile,
   announcements: [Announcement],
   edit station: Station,
   changes: [Change],
-  edit withdrawn: List<Withdrawal>,
-  edit in_doubt: List<Withdrawal>,
+  picked: [Withdrawal],
+  edit history: History,
 ) {
   for change in changes {
     if not rules.allows(announcements, station, change) { panic("a planned hour breaks the rules") }
-    in_doubt = room.displaced(announcements, station, change)
-    station.revision = server.save(station, change)
+
+    // A save that's never sent mustn't be reported, even if another run takes the same plays out.
+    if not file.is_unchanged() { fail request_file.Changed {} }
+    history.withdrawn.append(picked.filter(withdrawal => withdrawal.slot.hour == change.index))
+    history.in_doubt = room.displaced(announcements, station, change)
+    station.revision = server.save(station, change, file)
     station.apply(change)
-    withdrawn.append(replace(edit in_doubt, []))
+    history.withdrawn.append(replace(edit history.in_doubt, []))
   }
 }
 
@@ -43,66 +69,63 @@ fn airings_of(announcements: [Announcement], aired: [Airing]) -> List<Airing> {
   aired.filter(airing => ids.has(airing.play.announcement))
 }
 
-// Returns the patched station, or none if there may be more to do. It adds the plays that come out
-// to `withdrawn`, even if it then fails.
-fn attempt(
-  server: Server,
-  announcements: [Announcement],
-  edit withdrawn: List<Withdrawal>,
-  edit in_doubt: List<Withdrawal>,
-) -> Station? {
+// Returns none if there may be more to do. It adds the plays that come out to `history`, even if it
+// then fails.
+fn attempt(server: Server, edit file: RequestFile, edit history: History) -> Outcome? {
+  announcements = file.read()
   var station = server.read_station()
   station.log.aired = airings_of(announcements, station.log.aired)
 
-  // A save whose reply is lost ends in a conflict too, though it went through.
-  scheduled = station.scheduled()
-  withdrawn.append(in_doubt.filter(withdrawal => room.was_taken(withdrawal, scheduled)))
-  in_doubt.clear()
-
-  // An earlier attempt may not have got as far as these.
-  remaining = Set.of(station.hours.flat_map(hour => hour.items.map(item => item.id)))
-  withdrawn.retain(withdrawal => not remaining.has(withdrawal.slot.item))
+  history.catch_up(station)
   unwanted = withdrawals.needed(announcements, station)
-  for_openings =
-    openings.withdrawals_needed(announcements, withdrawals.after(station, unwanted), withdrawn)
+  for_openings = openings.withdrawals_needed(
+    announcements,
+    withdrawals.after(station, unwanted),
+    history.withdrawn,
+  )
   needed = unwanted + for_openings
-  withdrawn.extend(needed)
 
   // Plays come out before their replacements go in, so that no count is exceeded between two saves.
   // That takes time, so the replacements wait for a new reading of the clock.
   removals = withdrawals.changes(station, needed)
   if not removals.is_empty() {
-    save_all(server, announcements, edit station, removals, edit withdrawn, edit in_doubt)
+    save_all(server, file, announcements, edit station, removals, needed, edit history)
     return none
   }
 
-  already_out = withdrawn.size
+  already_out = history.withdrawn.size
 
   // An ordinary announcement's swaps wait until booking can do no more.
-  booked = planner.changes(announcements, station, withdrawn)
+  booked = planner.changes(announcements, station, history.withdrawn)
   additions = if booked.is_empty() { swaps.changes(announcements, station) } else { booked }
-  save_all(server, announcements, edit station, additions, edit withdrawn, edit in_doubt)
+  save_all(server, file, announcements, edit station, additions, [], edit history)
 
-  if additions.is_empty() { return station }
-  if withdrawn.size > already_out or swaps.may_be_due(announcements, station) {
-    none
-  } else {
-    station
-  }
+  may_have_more = not additions.is_empty()
+    and (history.withdrawn.size > already_out or swaps.may_be_due(announcements, station))
+  if may_have_more { return none }
+  if not file.is_unchanged() { fail request_file.Changed {} }
+  Outcome { announcements, station, withdrawn: history.withdrawn }
 }
 
 // After a conflict everything is read and counted again, because the edit may have added or removed
-// a play. The hours that were saved already stay as they are.
-pub fn run(server: Server, announcements: [Announcement]) -> Outcome {
-  var withdrawn = List<Withdrawal>(), in_doubt = List<Withdrawal>()
-  for _ in 0..max_attempts {
-    patched = attempt(server, announcements, edit withdrawn, edit in_doubt) catch Conflict(_) {
-      // The pause is random, so that two runs don't keep colliding.
-      _ = tasks.sleep(1ms * (500 + Random.below(1000)))
+// a play. So it is after a change to the file. The hours that were saved already stay as they are.
+pub fn run(server: Server, take file: RequestFile) -> Outcome {
+  var history = History {}
+  for read in 1..=max_attempts {
+    invariant if file.is_piped { identical(file, old file) }
+
+    patched = attempt(server, edit file, edit history) catch e {
+      match e {
+        // The pause is random, so that two runs don't keep colliding.
+        Conflict(_) => _ = tasks.sleep(1ms * (500 + Random.below(1000)))
+        request_file.Changed(_) if read < max_attempts => {}
+        else => fail e
+      }
+
       continue
     }
 
-    if patched is some(station) { return Outcome { station, withdrawn } }
+    if patched is some(outcome) { return outcome }
   }
 
   fail Conflict {}

@@ -29,8 +29,8 @@ fn title(announcement: Announcement) -> Text {
 
 type Row { at: Moment, play: Play, remark: Text = "" }
 
-fn play_lines(announcements: [Announcement], rows: [Row]) -> List<Text> {
-  titles = Map.of(announcements, announcement => (announcement.id, title(announcement)))
+// Leaves out the plays that have no title.
+fn play_lines(titles: Map<Text, Text>, rows: [Row]) -> List<Text> {
   rows.sorted_by(row => row.at).filter_map(row => {
     name = try titles.get(row.play.announcement)
     "{timestamp(row.at)}  {name} in {row.play.dialect}{row.remark}"
@@ -104,12 +104,18 @@ pub fn text(announcements: [Announcement], station: Station, withdrawn: [Withdra
     )
   }
 
-  var report = section("Aired", play_lines(announcements, aired))
-  report += section("Scheduled", play_lines(announcements, scheduled))
+  var titles = Map.of(announcements, announcement => (announcement.id, title(announcement)))
+  var report = section("Aired", play_lines(titles, aired))
+  report += section("Scheduled", play_lines(titles, scheduled))
   report += section("Couldn't fit before expiring", unfitted)
   if not waiting.is_empty() { report += section("Waiting for later hours", waiting) }
   if not taken_out.is_empty() {
-    report += section("Taken out", play_lines(announcements, taken_out))
+    // An entry may have been deleted since this run took its play out.
+    for row in taken_out {
+      _ = titles.get_or_insert(row.play.announcement, row.play.announcement)
+    }
+
+    report += section("Taken out", play_lines(titles, taken_out))
   }
 
   left_out = left_out_lines(announcements, station)
