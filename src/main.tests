@@ -1260,3 +1260,49 @@ test "when the file changes between two saves, the report has just what this run
       """
   })
 }
+
+// The 08:28 play is in the log or was missed, and the clock stands at 08:40.
+fn pass_first_play(was_missed: Bool) {
+  if was_missed { Peers.missed = [at("08:28")] }
+  Peers.stopped_clock = at("08:40")
+}
+
+test "a play that isn't in the aired log yet doesn't make the last one spare" {
+  storm = Storm { plays: 2, expires: at("09:00"), urgent: each(false, true) }
+  is_log_behind = each(false, true)
+  storm.with_nb_booked(() => {
+    pass_first_play(was_missed: not is_log_behind)
+    if is_log_behind { Peers.log_delay = 15m }
+
+    printed = storm.report(["NB", "Aivilik"], exit_code: if storm.urgent { 3 } else { 0 })
+    expect Peers.save_calls == 1 and printed.replace("urgent ", "") == """
+      Aired
+        none
+      Scheduled
+        2027-03-01T08:28:00Z  storm (weather, Igloolik) in NB: not in the aired log yet
+        2027-03-01T08:58:00Z  storm (weather, Igloolik) in NB
+      Couldn't fit before expiring
+        none
+      Dialects left out
+        storm (weather, Igloolik) in Aivilik: no play has aired or is scheduled
+
+      """
+  })
+}
+
+test "once that play is in the log, the last one is spare" {
+  storm = Storm { plays: 2, expires: at("09:00") }
+  storm.with_nb_booked(() => {
+    pass_first_play(was_missed: false)
+    _ = storm.report(["NB", "Aivilik"])
+    expect storm_plays() == "08:28:00 NB, 08:58:00 Aivilik"
+  })
+}
+
+test "after a missed play, the next is kept, and a late recording takes the one after" {
+  Storm {}.with_nb_booked(() => {
+    pass_first_play(was_missed: true)
+    _ = Storm {}.report(["NB", "Aivilik"])
+    expect storm_plays() == "09:28:00 NB, 10:28:00 Aivilik, 11:28:00 NB"
+  })
+}
