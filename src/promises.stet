@@ -129,6 +129,14 @@ pub spec fn has_play(station: Station, play: Play) -> Bool {
     }
 }
 
+// Once the `leaving` plays are gone, listeners have still heard this dialect, or still can.
+pub spec fn can_be_heard(station: Station, leaving: [Slot], play: Play) -> Bool {
+  (any airing in station.log.aired { same_dialect(airing.play, play) })
+    or any slot in all_pending(station.hours, station.now, station.log) {
+      same_dialect(slot.play, play) and slot.start >= station.now and not leaving.has(slot)
+    }
+}
+
 // Its announcement has aired in this dialect, or has an earlier play in it that isn't `leaving`.
 pub spec fn is_repeat(station: Station, leaving: [Slot], slot: Slot) -> Bool {
   (any airing in station.log.aired { same_dialect(airing.play, slot.play) })

@@ -77,6 +77,7 @@ fn is_urgent(announcements: [Announcement], slot: Slot) -> Bool {
 
 fn is_swap(station: Station, removed: [Slot], lost: Slot, winner: Slot) -> Bool {
   claim result == promises.is_swap(station, removed, lost, winner)
+  claim if result { promises.can_be_heard(station, removed, lost.play) }
 
   if winner.start != lost.start or winner.play.announcement != lost.play.announcement {
     return false

@@ -11,6 +11,7 @@ import ./withdrawals { Withdrawal }
 // Returns the coming plays whose dialects have aired or are scheduled earlier, earliest first.
 fn spare_repeats(station: Station) -> List<Slot> {
   // With all of them gone, each one's dialect would still have a play.
+  claim every spare in result { promises.can_be_heard(station, result, spare.play) }
   claim every spare in result { promises.is_repeat(station, result, spare) }
 
   claim every slot in all_pending(station.hours, station.now, station.log) {
