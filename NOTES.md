@@ -25,8 +25,9 @@ None.
 12. A second run, with nothing changed, saves nothing.
 13. After a finished run, no requested, recorded dialect is left out while its announcement has a spare
     repeat that it could take. A spare repeat is a play two minutes or more from air, whoever placed it,
-    in a dialect in which the announcement has aired or has an earlier scheduled play.
-14. A swap never costs a dialect its only play.
+    in a dialect in which the announcement has aired, or has an earlier scheduled play that isn't marked
+    "not in the aired log yet".
+14. A swap leaves the old dialect with a play that has aired or is still to come.
 15. A run never sends a save that it planned from a file that has since changed.
 
 ## Other rules

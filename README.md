@@ -98,9 +98,9 @@ another dialect, and books the rest afresh. The report shows both kinds of chang
 
 Add it to the file, and run again. If the announcement is owed a play that can be booked now, the new
 dialect gets that. Otherwise it takes a *spare repeat*: a play two minutes or more from air, whoever
-placed it, in a dialect in which the announcement has aired or has an earlier scheduled play. So the
-dialect that gives up a play has another. **But that one may be "not in the aired log yet", and if it
-was missed, the dialect can go unheard.**
+placed it, in a dialect in which the announcement has aired or has an earlier play that's still to come.
+So the dialect that gives up a play has another. One that's "not in the aired log yet" may have been
+missed, so it makes no later play spare, even if the log is only behind.
 
     Taken out
       2027-03-01T09:28:00Z  blizzard-0301 (weather, Igloolik) in North Baffin: it was swapped for Aivilik
@@ -173,8 +173,8 @@ file. Telling a pipe from a file, and planning again after a change, are only te
 (src/room.stet):
 - No urgent play comes out in that save.
 - An ordinary play comes out only if a new urgent play overlaps it, or in a swap.
-- In a swap, the old play's dialect has aired or keeps an earlier scheduled play. The new play starts at
-  the same second, and is the same announcement in a dialect that had no play.
+- In a swap, the old play's dialect has aired, or keeps an earlier play that's still to come. The new play
+  starts at the same second, and is the same announcement in a dialect that had no play.
 
 An urgent play that moves sooner or is swapped comes out in one save, and is replaced in a later one.
 **That it's replaced isn't proved or checked.** If the run fails in between, an urgent message may have no
@@ -194,7 +194,7 @@ as scheduled until the log is complete to ten minutes past the end of its hour.
 | Plays are counted as aired, scheduled or missed just as NOTES.md says (src/stations.stet, src/counting.stet). | That this count covers all that listeners hear rests on the server, and is tested against a fake. |
 | A play that's put into an hour lands at the chosen second, and taking plays out removes just the named ones. Both keep the hour's length, and leave the fixed items and the other plays unchanged at the same second (src/hours.stet). | That a play is accepted wherever there's filler, and that cut filler keeps its id and fields, are only tested. |
 | Each play that the planner or a swap writes into an hour, urgent or not, is a whole recording in a requested dialect, and ends by the expiry (src/planner.stet, src/swaps.stet). | That it books the plays that are owed, and no more, is only tested. One too many would stop at the check. |
-| Spare repeats are found just as "When a recording arrives late" describes them. With all of them gone, each one's dialect would still have aired or be scheduled (src/swaps.stet). | That an urgent swap takes one of those, which one a swap takes, and that a run leaves no swap undone, are only tested. |
+| Spare repeats are found just as "When a recording arrives late" describes them. With all of them gone, each one's dialect would still have aired or have a play to come (src/swaps.stet). | That an urgent swap takes one of those, which one a swap takes, and that a run leaves no swap undone, are only tested. |
 | When a repeat can wait for later hours, the place that's chosen for it is at least one interval from each play that the planner knows of (src/planner.stet). | Which repeats can wait, that it knows all of their plays, that the place is the earliest, and that the finished plan keeps the interval, are only tested. |
 | A play two minutes or more from air is picked to come out if it's past its expiry, in an unrequested dialect or not a whole recording from the file. So are plays of an announcement that's over its number. A picked play that has an id is gone from its new hour (src/withdrawals.stet). | That this gets it back down to its number, that no others are picked, and that a run goes on to save those hours, are only tested. |
 

@@ -137,11 +137,14 @@ pub spec fn can_be_heard(station: Station, leaving: [Slot], play: Play) -> Bool 
     }
 }
 
-// Its announcement has aired in this dialect, or has an earlier play in it that isn't `leaving`.
+// Its announcement has aired in this dialect, or has an earlier play in it that's still to come and
+// isn't `leaving`.
 pub spec fn is_repeat(station: Station, leaving: [Slot], slot: Slot) -> Bool {
   (any airing in station.log.aired { same_dialect(airing.play, slot.play) })
     or any other in all_pending(station.hours, station.now, station.log) {
-      same_dialect(other.play, slot.play) and other.start < slot.start and not leaving.has(other)
+      same_dialect(other.play, slot.play)
+        and station.now <= other.start < slot.start
+        and not leaving.has(other)
     }
 }
 

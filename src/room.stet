@@ -88,7 +88,9 @@ fn is_swap(station: Station, removed: [Slot], lost: Slot, winner: Slot) -> Bool 
     or scheduled.any(slot => slot.play.is_like(winner.play))
   keeps_play = station.log.aired.any(airing => airing.play.is_like(lost.play))
     or scheduled.any(
-      slot => slot.play.is_like(lost.play) and slot.start < lost.start and not removed.has(slot)
+      slot => slot.play.is_like(lost.play)
+        and station.now <= slot.start < lost.start
+        and not removed.has(slot)
     )
   keeps_play and not had_play
 }

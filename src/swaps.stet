@@ -8,44 +8,53 @@ import ./requests { Announcement, Recording }
 import ./stations { Change, Slot, Station }
 import ./withdrawals { Withdrawal }
 
-// Returns the coming plays whose dialects have aired or are scheduled earlier, earliest first.
+// Returns the coming plays whose dialects have aired or are to come earlier, earliest first.
 fn spare_repeats(station: Station) -> List<Slot> {
   // With all of them gone, each one's dialect would still have a play.
-  claim every spare in result { promises.can_be_heard(station, result, spare.play) }
   claim every spare in result { promises.is_repeat(station, result, spare) }
+  claim every spare in result { promises.can_be_heard(station, result, spare.play) }
 
   claim every slot in all_pending(station.hours, station.now, station.log) {
     result.has(slot) == (slot.start >= station.now + 2m and promises.is_repeat(station, [], slot))
   }
 
   aired = Set.of(station.log.aired.map(airing => airing.play.version()))
-  scheduled = station.scheduled()
-  firsts = stations.first_starts(scheduled)
+
+  // A play that's overdue in the log may have been missed.
+  coming =
+    station.scheduled().filter(slot => slot.start >= station.now).sorted_by(slot => slot.start)
+  firsts = stations.first_starts(coming)
+
+  spec pending = all_pending(station.hours, station.now, station.log)
+  prove every slot in coming { pending.has(slot) and slot.start >= station.now }
+  prove every slot in pending {
+    if slot.start >= station.now { coming.has(slot) }
+  }
 
   // These tie the two lookups to the terms that the claims use.
-  prove every slot in scheduled {
+  prove every slot in coming {
     aired.has(slot.play.version())
       == any airing in station.log.aired { promises.same_dialect(airing.play, slot.play) }
   }
 
-  prove every slot in scheduled {
-    any first in scheduled {
+  prove every slot in coming {
+    any first in coming {
       promises.same_dialect(first.play, slot.play)
         and firsts.get(slot.play.version()) == first.start
     }
   }
 
-  spares = scheduled.filter(slot => {
+  spares = coming.filter(slot => {
     slot.start >= station.open_from()
       and (aired.has(slot.play.version()) or firsts[slot.play.version()] < slot.start)
   })
 
   prove every spare in spares { promises.is_repeat(station, spares, spare) }
-  prove every slot in scheduled {
+  prove every slot in coming {
     spares.has(slot) == (slot.start >= station.now + 2m and promises.is_repeat(station, [], slot))
   }
 
-  spares.sorted_by(slot => slot.start)
+  spares
 }
 
 // An announcement's recordings that have no play, in the community's order, and its spare repeats.

@@ -65,3 +65,9 @@ test "a dialect that fits nowhere is passed over, and one that's listed twice ta
   expect swapped(announcement, station_with("{north}, {north}, {north}"))
     == "{north}, storm/south 40, {north}"
 }
+
+test "a play makes a later one spare up to the moment that it's due" {
+  (now, expected) = each(("10:00:00", "storm/south 40"), ("10:00:01", north))
+  station = station_at(now, [hour_of("10:00", "{north}, show 600, {north}")])
+  expect swapped(storm(), station) == "{north}, show 600, {expected}"
+}
