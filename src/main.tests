@@ -1306,3 +1306,46 @@ test "after a missed play, the next is kept, and a late recording takes the one 
     expect storm_plays() == "09:28:00 NB, 10:28:00 Aivilik, 11:28:00 NB"
   })
 }
+
+fn medevac_and_ice(medevac_seconds: Int, medevac_expires: Str = "08:30") -> Text {
+  medevac = marked_urgent(for_pond("medevac", "travel", medevac_seconds, medevac_expires))
+  "{medevac}, {marked_urgent(for_pond("ice", "weather", 60, "12:00"))}"
+}
+
+fn with_medevac_and_ice_booked(story: fn()) {
+  with_four_hours(() => {
+    _ = report_for(marked_urgent(for_pond("medevac", "travel", 100, "08:30")))
+    _ = report_for(medevac_and_ice(100))
+    expect saved_plays() == ["08:28:00 medevac NB", "08:58:00 ice NB"]
+    story()
+  })
+}
+
+test "a trimmed urgent recording keeps the place that it needs, even across a conflict" {
+  conflict_at: Int? = each(none, 1, 2)
+  with_medevac_and_ice_booked(() => {
+    if conflict_at is some(call) {
+      Peers.host_edits[Peers.save_calls + call] = Peers.schedule[3]
+    }
+
+    expect settled_report(medevac_and_ice(95)) == """
+      Aired
+        none
+      Scheduled
+        2027-03-01T08:28:00Z  medevac (urgent travel, Pond) in NB
+        2027-03-01T08:58:00Z  ice (urgent weather, Pond) in NB
+      Couldn't fit before expiring
+        none
+      Taken out
+        2027-03-01T08:28:00Z  medevac (urgent travel, Pond) in NB: it isn't the length of its recording
+
+      """
+  })
+}
+
+test "another play can still air sooner, in a place that the trimmed one doesn't need" {
+  with_medevac_and_ice_booked(() => {
+    _ = settled_report(medevac_and_ice(95, medevac_expires: "12:00"))
+    expect saved_plays() == ["08:28:00 ice NB", "08:58:00 medevac NB"]
+  })
+}
