@@ -287,12 +287,49 @@ fn check_none_lost_for_nothing(
   }
 }
 
-fn check_run(layouts: [[ItemSeed; 6]; 4], entries: [EntrySeed; 5], is_on_air: Bool) {
+// Whether the recording could start when the play did, with just that play gone.
+fn fits_in_place(station: Station, slot: Slot, seconds: Int) -> Bool {
+  hour = withdrawals.after(station, [Withdrawal { slot, reason: :excess }]).hours[slot.hour]
+  hour.with_play(slot.play, Size((slot.start - hour.start).seconds()), u32(seconds)) is not none
+}
+
+fn check_corrected_are_kept(
+  announcements: [Announcement],
+  before: Station,
+  after: Station,
+  taken: [Withdrawal],
+) {
+  for Withdrawal { slot, reason } in taken {
+    entry = entry_for(announcements, slot)
+    if reason != :wrong_length or not entry.urgent { continue }
+    if first_start(after, entry.id, slot.play.dialect) is not none { continue }
+
+    recording = entry.recording_in(slot.play.dialect) else panic("it has a length")
+    if slot.start + 1s * recording.seconds > entry.expires { continue }
+    if not fits_in_place(before, slot, recording.seconds) { continue }
+
+    // Then `plays` doesn't allow it one, and hasn't gone on a dialect that had none.
+    plays = after.counted_plays().filter(play => play.announcement == entry.id)
+    expect plays.size >= entry.plays
+    expect plays.all(play => {
+      first_start(before, entry.id, play.dialect) is not none
+        or taken.any(withdrawal => withdrawal.reason == :swapped(play.dialect))
+    })
+  }
+}
+
+// The saved plays have the lengths in `as_saved`.
+fn check_run(
+  layouts: [[ItemSeed; 6]; 4],
+  entries: [EntrySeed; 5],
+  as_saved: [EntrySeed; 5],
+  is_on_air: Bool,
+) {
   // These hours are ten minutes apart, to keep the model small. Bingo isn't in the file.
   var station = station_at(if is_on_air { "10:00" } else { "09:58" }, [])
   var announcements = List<Announcement>()
   for index, id in Id.all[..4] {
-    items = layouts[index].map(seed => item_text(seed, entries)).join(", ")
+    items = layouts[index].map(seed => item_text(seed, as_saved)).join(", ")
     station.hours.push(hour_of("10:{index}0", items))
     announcements.push(entry_of(id, entries[index]))
     if entries[index].aired is some(dialect) {
@@ -317,6 +354,7 @@ fn check_station(announcements: [Announcement], take station: Station) {
   check_urgent_are_heard(announcements, station)
   check_no_swap_is_left(announcements, station)
   check_none_lost_for_nothing(announcements, before, history, taken)
+  check_corrected_are_kept(announcements, before, station, taken)
 
   finished = copy station.revision
   taken.clear()
@@ -328,7 +366,7 @@ test "in any schedule, urgent dialects are heard soon, nothing is lost for nothi
   entries: [EntrySeed; 5],
   is_on_air: Bool,
 ) {
-  check_run(layouts, entries, is_on_air)
+  check_run(layouts, entries, entries, is_on_air)
 }
 
 test "the same holds when all that's saved is in one dialect, so that swaps are common" (
@@ -344,7 +382,35 @@ test "the same holds when all that's saved is in one dialect, so that swaps are 
     }
   }
 
-  check_run(saved, entries, is_on_air)
+  check_run(saved, entries, entries, is_on_air)
+}
+
+type Correction = Int where -2 <= it <= 2
+type Minutes = Int where 1 <= it <= 10
+
+// Each announcement has one of the hours to itself, and is due soon after that begins.
+test "the same holds when urgent recordings are corrected, and those that still fit keep a play" (
+  layouts: [[ItemSeed; 6]; 4],
+  entries: [EntrySeed; 5],
+  corrections: [[Correction; 3]; 4],
+  due_in: [Minutes; 4],
+  is_on_air: Bool,
+) {
+  var saved = layouts, corrected = entries
+  for index, id in Id.all[..4] {
+    for edit item in saved[index] {
+      if item is :play(_, dialect) { item = :play(id, dialect) }
+    }
+
+    edit entry = corrected[index]
+    entry.urgent = entry.urgent or index < 3
+    entry.expires = 51 - 10 * index - due_in[index]
+    for position, edit tens in entry.lengths {
+      tens = Tens.of(tens + corrections[index][position]) else tens
+    }
+  }
+
+  check_run(saved, corrected, entries, is_on_air)
 }
 
 test "one swap's spare seconds can take an owed play, ahead of another's swapped-in one" {
