@@ -72,6 +72,12 @@ None.
 - When plays come out for a dialect's opening play, to air sooner or in a swap, that run reserves one of
   `plays` for it. If the turns would leave it no place, it goes ahead of them. Another run knows nothing
   of this, so after a kill between the two saves, what's owed is booked in the community's order.
+- An urgent dialect that hasn't aired, and loses its plays for their length, has a play reserved in the
+  same way if the new recording fits where one of them was. That's the whole stretch of filler around it,
+  with ordinary plays counted as filler. Of two that want the same seconds, one that can start when it did
+  wins. If other plays would leave it no place by airing sooner, it goes ahead of the turns, and they're
+  judged on what's left. If `plays` is short, a dialect that came out to air sooner, or is swapped in, has
+  it first.
 - A swapped-in play needn't keep the interval, since it's its dialect's first. An urgent one makes room
   as any opening play does, so it can cost an ordinary announcement its only play.
 - A dialect that comes out to air sooner keeps a play, but the community's order still holds. If `plays`

@@ -94,6 +94,10 @@ another dialect, and books the rest afresh. The report shows both kinds of chang
       2027-03-01T08:28:00Z  birthday-0301 (family, Igloolik) in Aivilik: it made room for whiteout-0301
       2027-03-01T10:28:00Z  whiteout-0301 (urgent weather, Igloolik) in Aivilik: it's urgent and can air sooner
 
+If you correct the length of an urgent recording that hasn't aired, and it still fits where one of its
+plays was, its dialect keeps a play, as far as `plays` allows. No other play comes out to air sooner in a
+place that it needs.
+
 ## When a recording arrives late
 
 Add it to the file, and run again. If the announcement is owed a play that can be booked now, the new
@@ -200,7 +204,7 @@ as scheduled until the log is complete to ten minutes past the end of its hour.
 
 **Only tested,** besides that last column: finding room, spreading repeats, and the order of kinds and
 dialects; that each urgent dialect is booked as soon as it can be, and which plays an urgent repeat may
-displace; that a dialect whose plays come out to air sooner keeps one; that a second run saves nothing;
+displace; that a dialect whose plays come out to air sooner, or for a corrected length, keeps one; that a second run saves nothing;
 planning again after a conflict; asking again for a log that breaks off; the exit codes; and the report,
 including that it names every requested dialect. The tests include hosts' edits, a log that's behind,
 lost replies, kills, several runs at once, generated days of missed, late and early plays, and generated

@@ -7,6 +7,15 @@ pub data Gap { hour: Size, hour_start: Moment, from: Int, to: Int }
 
 pub fn Gap.time_at(self, offset: Int) -> Moment { @hour_start + 1s * offset }
 
+pub fn Gap.overlaps(self, slot: Slot) -> Bool {
+  @hour == slot.hour and @time_at(@from) < slot.end and slot.start < @time_at(@to)
+}
+
+// Whether a play that starts at this offset would end within the gap, and by its expiry.
+pub fn Gap.can_take(self, offset: Int, seconds: Int, expires: Moment) -> Bool {
+  offset + seconds <= @to and @time_at(offset + seconds) <= expires
+}
+
 pub spec fn are_in(gaps: [Gap], station: Station) -> Bool {
   every gap in gaps {
     gap.from >= 0

@@ -1,5 +1,6 @@
 // An urgent announcement's first play in each dialect, which goes out as soon as it can.
 import ./gaps { Gap }
+import ./history { History }
 import ./hours { Version }
 import ./plans { Booking, are_requested }
 import ./requests { Announcement, Recording }
@@ -11,8 +12,17 @@ import ./withdrawals { Withdrawal }
 // A dialect's plays are booked afresh if it could open this much sooner.
 const worth_moving = 10m
 
-// The dialects that plays have come out for, each with the start of the earliest such play.
-type Reserved = Map<Version, Moment>
+// If `plays` can't cover every dialect, the higher ranks have it. A sound play came out for a
+// promised one, while a corrected one's would have had to go anyway.
+table Standing | rank: Int {
+  unreserved   | 0
+  corrected    | 1
+  promised     | 2
+}
+
+// A dialect that plays have come out for. `start` is that of the earliest place that they left it.
+type Reservation { start: Moment, standing: Standing }
+type Reserved = Map<Version, Reservation>
 
 fn reserve(take reserved: Reserved, withdrawn: [Withdrawal]) -> Reserved {
   for Withdrawal { slot, reason } in withdrawn {
@@ -22,15 +32,64 @@ fn reserve(take reserved: Reserved, withdrawn: [Withdrawal]) -> Reserved {
       else => continue
     }
 
-    edit start = reserved.get_or_insert((slot.play.announcement, dialect), slot.start)
-    start = min(start, slot.start)
+    version = (slot.play.announcement, dialect)
+    start = min(reserved.get(version)?.start else slot.start, slot.start)
+    reserved[version] = Reservation { start, standing: :promised }
   }
 
   reserved
 }
 
+fn reserved_by(history: History) -> Reserved {
+  var reserved = Reserved()
+  for version, start in history.corrected {
+    reserved[version] = Reservation { start, standing: :corrected }
+  }
+
+  reserve(reserved, history.withdrawn)
+}
+
+// Returns the recording that's to replace an urgent play of the wrong length, and when it's due.
+fn correction(announcements: [Announcement], withdrawal: Withdrawal) -> (Recording, Moment)? {
+  if withdrawal.reason != :wrong_length { return none }
+  wanted = try announcements.first_where(other => other.id == withdrawal.slot.play.announcement)
+  if not wanted.urgent or wanted.plays == 0 { return none }
+  (try wanted.recording_in(withdrawal.slot.play.dialect), wanted.expires)
+}
+
+// Returns a place for each dialect that's left with no play, and whose corrected recording fits
+// where one of its `unwanted` plays was. No two of the places overlap. They start at the same
+// second if they can, and the latest go first, so that a longer one can't take its neighbor's.
+fn corrected_places(
+  announcements: [Announcement],
+  bare: Station,
+  unwanted: [Withdrawal],
+) -> Map<Version, Moment> {
+  playing = Set.of(bare.counted_plays().map(play => play.version()))
+  in_order = unwanted.sorted_by(withdrawal => withdrawal.slot.start)
+
+  var free = gaps.find(bare), places = Map<Version, Moment>()
+  for may_start_earlier in [false, true] {
+    for withdrawal in reverse in_order {
+      slot = withdrawal.slot
+      if playing.has(slot.play.version()) or places.has(slot.play.version()) { continue }
+
+      (recording, expires) = correction(announcements, withdrawal) else continue
+      index = free.find_where(gap => gap.overlaps(slot)) else continue
+      gap = free[index]
+      from = if may_start_earlier { gap.from } else { (slot.start - gap.hour_start).seconds() }
+      if not gap.can_take(from, recording.seconds, expires) { continue }
+
+      places[slot.play.version()] = gap.time_at(from)
+      gaps.use_up(edit free, index, from, recording.seconds)
+    }
+  }
+
+  places
+}
+
 // A dialect that hasn't aired, with the start of its first scheduled play.
-type Unheard { recording: Recording, first: Moment?, is_reserved: Bool }
+type Unheard { recording: Recording, first: Moment?, standing: Standing }
 
 // An announcement that's waiting for its turn, with the dialects that it has yet to try.
 type Turn { announcement: Announcement, owed: Int, untried: List<Unheard> }
@@ -61,9 +120,14 @@ fn first_turns(announcements: [Announcement], station: Station, reserved: Reserv
     for dialect in announcement.dialects {
       recording = announcement.recording_in(dialect) else continue
       key = (announcement.id, dialect)
-      is_reserved = reserved.has(key) and not firsts.has(key)
+      standing = if not firsts.has(key) and reserved.get(key) is some(held) {
+        held.standing
+      } else {
+        Standing.unreserved
+      }
+
       if seen.add(key) {
-        untried.push(Unheard { recording, first: firsts.get(key), is_reserved })
+        untried.push(Unheard { recording, first: firsts.get(key), standing })
       }
     }
 
@@ -77,20 +141,22 @@ fn first_turns(announcements: [Announcement], station: Station, reserved: Reserv
 
 // Returns the first gap whose start can take a play of this length.
 fn earliest_gap(free: [Gap], seconds: Int, expires: Moment) -> Size? {
-  free.find_where(
-    gap => gap.from + seconds <= gap.to and gap.time_at(gap.from + seconds) <= expires
-  )
+  free.find_where(gap => gap.can_take(gap.from, seconds, expires))
 }
 
-// Returns the position of the dialect to try next. One that has had no play waits while all that's
-// owed is reserved for others.
+// A dialect waits while all that's owed is reserved for others of a higher standing.
+fn Turn.has_play_for(self, unheard: Unheard) -> Bool {
+  @owed > @untried.count(other => other.standing.rank > unheard.standing.rank)
+}
+
+// Returns the position of the dialect to try next.
 fn Turn.next(self) -> Size {
-  if @owed > @untried.count(unheard => unheard.is_reserved) { return 0 }
-  @untried.find_where(unheard => unheard.is_reserved or unheard.first is not none) else 0
+  @untried.find_where(unheard => unheard.first is not none or @has_play_for(unheard)) else 0
 }
 
 type Openings {
   free: List<Gap>,
+  ahead: List<Version>,
   bookings: List<Booking> = [],
   too_late: Version? = none,  // The first scheduled dialect that could have opened much sooner.
   crowded_out: List<Version> = [],  // The reserved dialects that found no place.
@@ -102,9 +168,9 @@ fn Openings.booked(self) -> Set<Version> {
 
 // Tries the turn's dialect at this position, and returns whether it was booked.
 fn Openings.offer(edit self, edit turn: Turn, position: Size) -> Bool {
-  Unheard { recording, first, is_reserved } = turn.untried.remove(position)
+  Unheard { recording, first, standing } = turn.untried.remove(position)
   index = earliest_gap(@free, recording.seconds, turn.announcement.expires) else {
-    if is_reserved { @crowded_out.push((turn.announcement.id, recording.dialect)) }
+    if standing != :unreserved { @crowded_out.push((turn.announcement.id, recording.dialect)) }
     return false
   }
 
@@ -132,14 +198,14 @@ fn take_turns(
 ) -> Openings {
   claim are_requested(announcements, station, result.bookings)
 
-  var openings = Openings { free: gaps.find(station) }
+  var openings = Openings { free: gaps.find(station), ahead }
   var turns = first_turns(announcements, station, reserved)
   for (id, dialect) in ahead {
     edit turn = turns.first_where(other => other.announcement.id == id)
       else panic("only an announcement with a turn is crowded out")
     position = turn.untried.find_where(unheard => unheard.recording.dialect == dialect)
       else panic("only an unheard dialect is crowded out")
-    _ = openings.offer(edit turn, position)
+    if turn.has_play_for(turn.untried[position]) { _ = openings.offer(edit turn, position) }
   }
 
   while not turns.is_empty() {
@@ -161,35 +227,45 @@ fn take_turns(
   openings
 }
 
-// A reserved dialect that the turns would leave with no place goes ahead of them. Several go in the
-// order of the plays that came out, so that none takes the place that a later one left.
-fn plan(announcements: [Announcement], station: Station, reserved: Reserved) -> Openings {
+// A reserved dialect that the turns would leave with no place goes ahead of them, as the `pinned`
+// ones do. Several go in the order of the plays that came out, so that none takes the place that a
+// later one left.
+fn plan(
+  announcements: [Announcement],
+  station: Station,
+  reserved: Reserved,
+  pinned: [Version],
+) -> Openings {
   claim are_requested(announcements, station, result.bookings)
 
-  var ahead = List<Version>()
+  var ahead = copy pinned
   loop {
+    ahead.sort_by(version => reserved[version].start)
     openings = take_turns(announcements, station, reserved, ahead)
     more = openings.crowded_out.filter(version => not ahead.has(version))
     if more.is_empty() { return openings }
     ahead.append(more)
-    ahead.sort_by(version => reserved[version])
   }
 }
 
-// Books the opening plays. `station` has filler in place of every play that may give way, and
-// `withdrawn` is what this run has taken out.
-pub fn book(
-  announcements: [Announcement],
-  station: Station,
-  withdrawn: [Withdrawal],
-) -> List<Booking> {
+// Books the opening plays. `station` has filler in place of every play that may give way.
+pub fn book(announcements: [Announcement], station: Station, history: History) -> List<Booking> {
   claim are_requested(announcements, station, result)
 
-  plan(announcements, station, reserve(Reserved(), withdrawn)).bookings
+  plan(announcements, station, reserved_by(history), history.pinned).bookings
 }
 
 // `bare` has filler in place of the `taken` plays, and of every play that may give way.
-type Draft { bare: Station, reserved: Reserved, taken: List<Withdrawal> = [] }
+type Draft {
+  bare: Station,
+  reserved: Reserved,
+  pinned: List<Version>,
+  taken: List<Withdrawal> = [],
+}
+
+fn Draft.openings(self, announcements: [Announcement]) -> Openings {
+  plan(announcements, @bare, @reserved, @pinned)
+}
 
 fn Draft.take_out(edit self, plays: [Withdrawal]) {
   for change in withdrawals.changes(@bare, plays) { @bare.apply(change) }
@@ -202,7 +278,7 @@ fn Draft.take_out(edit self, plays: [Withdrawal]) {
 // may be of use in an earlier turn.
 fn Draft.bring_forward(edit self, announcements: [Announcement]) -> Openings {
   loop {
-    openings = plan(announcements, @bare, @reserved)
+    openings = @openings(announcements)
     (id, dialect) = openings.too_late else return openings
     in_dialect = @bare.scheduled()
       .filter(slot => slot.play.announcement == id and slot.play.dialect == dialect)
@@ -252,24 +328,48 @@ fn Draft.swap(
   none
 }
 
-// Returns the urgent plays that come out for opening plays: first those whose dialect can air
+// Takes out the urgent plays that come out for opening plays: first those whose dialect can air
 // sooner, and then spare repeats, for which the announcements take turns too.
-pub fn withdrawals_needed(
-  announcements: [Announcement],
-  station: Station,
-  withdrawn: [Withdrawal],
-) -> List<Withdrawal> {
-  bare = room.without(station, room.movable(announcements, station))
-  var draft = Draft { bare, reserved: reserve(Reserved(), withdrawn) }
-  var booked = draft.bring_forward(announcements).booked()
+fn Draft.complete(edit self, announcements: [Announcement]) {
+  var booked = @bring_forward(announcements).booked()
 
   urgent = announcements.filter(announcement => announcement.urgent).sorted_by(priority)
   loop {
-    already_out = draft.taken.size
-    for imbalance in swaps.imbalances(urgent, draft.bare) {
-      booked = draft.swap(announcements, imbalance.announcement, booked) else continue
+    already_out = @taken.size
+    for imbalance in swaps.imbalances(urgent, @bare) {
+      booked = @swap(announcements, imbalance.announcement, booked) else continue
     }
 
-    if draft.taken.size == already_out { return draft.taken }
+    if @taken.size == already_out { return }
+  }
+}
+
+// Returns the urgent plays that come out for opening plays, besides the `unwanted` ones. If those
+// that air sooner would crowd out a corrected recording, it's pinned, and they're chosen afresh.
+pub fn withdrawals_needed(
+  announcements: [Announcement],
+  station: Station,
+  unwanted: [Withdrawal],
+  edit history: History,
+) -> List<Withdrawal> {
+  cleared = withdrawals.after(station, unwanted)
+  bare = room.without(cleared, room.movable(announcements, cleared))
+  for version, start in corrected_places(announcements, bare, unwanted) {
+    history.corrected[version] = start
+  }
+
+  reserved = reserved_by(history)
+  history.pinned.clear()
+  loop {
+    var draft = Draft { bare, reserved, pinned: history.pinned }
+    draft.complete(announcements)
+    if not draft.taken.any(withdrawal => withdrawal.reason is :can_air_sooner) {
+      return draft.taken
+    }
+
+    crowded_out = draft.openings(announcements).ahead
+      .filter(version => history.corrected.has(version) and not history.pinned.has(version))
+    if crowded_out.is_empty() { return draft.taken }
+    history.pinned.append(crowded_out)
   }
 }

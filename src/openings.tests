@@ -9,8 +9,8 @@ fn in_both(id: Str, plays: Size, south_seconds: requests.RecordingSeconds = 40) 
 
 fn station_with(items: Str) -> Station { station_at("09:00", [hour_of("10:00", items)]) }
 
-fn opened(announcements: [Announcement], station: Station, withdrawn: [Withdrawal] = []) -> Text {
-  layout(plans.with_bookings(station, book(announcements, station, withdrawn)).hours[0])
+fn opened(announcements: [Announcement], station: Station, history: History = History {}) -> Text {
+  layout(plans.with_bookings(station, book(announcements, station, history)).hours[0])
 }
 
 test "each requested dialect opens once, in the community's order, as far as the plays allow" {
@@ -60,15 +60,19 @@ test "turns go by kind, then expiry, then the file's order, for one play each" {
     urgent("fog", 1, "11:00"),
     urgent("ice", 1, "10:30"),
   ]
-  expect book(announcements, station_with("filler 900"), [])
+  expect book(announcements, station_with("filler 900"), History {})
       .map(booking => booking.play.announcement)
     == ["ice", "storm", "fog", "medevac", "funeral", "storm"]
 }
 
+fn taken_out(announcements: [Announcement], station: Station) -> List<Withdrawal> {
+  var history = History {}
+  withdrawals_needed(announcements, station, [], edit history)
+}
+
 // Returns the positions in the hour of the plays that come out to air sooner.
 fn moved(announcements: [Announcement], station: Station) -> Text {
-  ids = withdrawals_needed(announcements, station, [])
-    .filter_map(withdrawal => withdrawal.slot.item)
+  ids = taken_out(announcements, station).filter_map(withdrawal => withdrawal.slot.item)
   ids.join(" ").replace("10:00#", "")
 }
 
@@ -106,8 +110,11 @@ test "the place that one dialect leaves can bring forward another, whose turn ca
 // Returns the hour once plays have come out for the opening plays, and those have gone in.
 fn reopened(announcements: [Announcement], items: Str) -> Text {
   station = station_with(items)
-  taken = withdrawals_needed(announcements, station, [])
-  opened(announcements, withdrawals.after(station, taken), taken)
+  unwanted = withdrawals.needed(announcements, station)
+  var history = History {}
+  for_openings = withdrawals_needed(announcements, station, unwanted, edit history)
+  history.withdrawn = unwanted + for_openings
+  opened(announcements, withdrawals.after(station, history.withdrawn), history)
 }
 
 test "a dialect that comes out keeps a play, and the rest go in the community's order" {
@@ -126,9 +133,10 @@ test "a dialect that comes out goes ahead of the turns, if they'd leave it no pl
 
 test "a reserved play goes to another dialect, if a host's edit leaves its own no place" {
   announcements = [in_both("storm", 1, 50)]
-  taken = withdrawals_needed(announcements, station_with("filler 50, show 600, storm/south 50"), [])
+  taken = taken_out(announcements, station_with("filler 50, show 600, storm/south 50"))
   expect taken.size == 1
-  expect opened(announcements, station_with("filler 40"), taken) == "storm/north 40"
+  expect opened(announcements, station_with("filler 40"), History { withdrawn: taken })
+    == "storm/north 40"
 }
 
 const north = "storm/north 40"
@@ -168,7 +176,7 @@ test "a swapped-in dialect opens in its turn, but waits rather than take another
 
 test "plays that can air sooner come out for that reason, and not for a swap" {
   station = station_with("filler 40, show 600, {north}, {north}")
-  expect withdrawals_needed([in_both("storm", 2)], station, []).map(taken => taken.reason)
+  expect taken_out([in_both("storm", 2)], station).map(taken => taken.reason)
     == [:can_air_sooner, :can_air_sooner]
 }
 
@@ -178,4 +186,39 @@ test "while a dialect waits for its swap, a later one doesn't take the spare rep
   medevac = Announcement { ..urgent("medevac", 1, "10:05"), kind: :travel }
   expect reopened([medevac, storm], "{north}, filler 50, show 600, {north}")
     == "{north}, medevac/north 40, filler 10, show 600, {north}"
+}
+
+test "a corrected dialect keeps the only play, if it fits where a play was" {
+  (items, expected) = each(
+    ("storm/south 51", "storm/south 50, filler 1"),
+    ("storm/south 40, filler 10", "storm/south 50"),
+    ("filler 10, storm/south 40", "storm/south 50"),
+    ("storm/south 25, storm/south 25", "storm/south 50"),
+    ("storm/south 40, show 9, filler 50", "storm/north 40, show 9, filler 50"),
+  )
+  expect reopened([in_both("storm", 1, 50)], items) == expected
+}
+
+test "a lengthened recording doesn't take the place of its trimmed neighbor" {
+  announcements = [urgent("ice", 1, "10:30"), urgent("fog", 1, "11:00")]
+  expect reopened(announcements, "ice/north 20, fog/north 41") == "fog/north 40, filler 21"
+  expect reopened(announcements, "fog/north 41, ice/north 20")
+    == "fog/north 40, filler 1, filler 20"
+}
+
+test "no play comes out to air sooner, if together they'd leave a corrected one no place" {
+  announcements = [
+    Announcement { ..urgent("medevac", 1, "10:15"), kind: :travel },
+    urgent("ice", 1, "11:00"),
+    urgent("fog", 1, "11:00"),
+  ]
+  station = station_with("medevac/north 41, show 600, ice/north 40, show 600, fog/north 40")
+  var history = History {}
+  unwanted = withdrawals.needed(announcements, station)
+  expect withdrawals_needed(announcements, station, unwanted, edit history).is_empty()
+}
+
+test "if there's one play for two, a dialect that came out to air sooner has it, and not a corrected one" {
+  expect reopened([in_both("storm", 1)], "filler 40, show 600, storm/north 41, storm/south 40")
+    == "storm/south 40, show 600, filler 41, filler 40"
 }

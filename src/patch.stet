@@ -1,6 +1,7 @@
 // Reads the station, plans its hours and saves them.
 import tasks
 import ./broadcast { Conflict, Server }
+import ./history { History }
 import ./openings
 import ./planner
 import ./promises
@@ -18,22 +19,6 @@ pub data Outcome {
   announcements: List<Announcement>,
   station: Station,
   withdrawn: List<Withdrawal>,
-}
-
-// What a run remembers from one read of the station to the next. `withdrawn` has the plays that it
-// has taken out, and `in_doubt` those that were to give way in a save that failed.
-type History { withdrawn: List<Withdrawal> = [], in_doubt: List<Withdrawal> = [] }
-
-// Settles which plays really came out, by a new read of the station.
-fn History.catch_up(edit self, station: Station) {
-  // A save whose reply is lost ends in a conflict too, though it went through.
-  scheduled = station.scheduled()
-  @withdrawn.append(@in_doubt.filter(withdrawal => room.was_taken(withdrawal, scheduled)))
-  @in_doubt.clear()
-
-  // The save that was to take these out may have been refused.
-  remaining = Set.of(station.hours.flat_map(hour => hour.items.map(item => item.id)))
-  @withdrawn.retain(withdrawal => not remaining.has(withdrawal.slot.item))
 }
 
 // A play gives way in the save that adds the new one, so it never comes out for nothing. `picked`
@@ -78,12 +63,7 @@ fn attempt(server: Server, edit file: RequestFile, edit history: History) -> Out
 
   history.catch_up(station)
   unwanted = withdrawals.needed(announcements, station)
-  for_openings = openings.withdrawals_needed(
-    announcements,
-    withdrawals.after(station, unwanted),
-    history.withdrawn,
-  )
-  needed = unwanted + for_openings
+  needed = unwanted + openings.withdrawals_needed(announcements, station, unwanted, edit history)
 
   // Plays come out before their replacements go in, so that no count is exceeded between two saves.
   // That takes time, so the replacements wait for a new reading of the clock.
@@ -96,7 +76,7 @@ fn attempt(server: Server, edit file: RequestFile, edit history: History) -> Out
   already_out = history.withdrawn.size
 
   // An ordinary announcement's swaps wait until booking can do no more.
-  booked = planner.changes(announcements, station, history.withdrawn)
+  booked = planner.changes(announcements, station, history)
   additions = if booked.is_empty() { swaps.changes(announcements, station) } else { booked }
   save_all(server, file, announcements, edit station, additions, [], edit history)
 

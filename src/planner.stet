@@ -1,12 +1,12 @@
 // Chooses a time and a dialect for each play that's still owed.
 import ./gaps { Gap }
+import ./history { History }
 import ./openings
 import ./plans { Booking, are_requested }
 import ./promises
 import ./requests { Announcement, Recording }
 import ./room { Movable }
 import ./stations { Change, Station }
-import ./withdrawals { Withdrawal }
 
 // Repeats are spread over this long, unless the announcement expires sooner.
 const day = 24h
@@ -265,12 +265,11 @@ fn best_bookings(
 }
 
 // Returns one change for each hour that gains a play, earliest first. If any saved play gives way,
-// they add only the urgent plays, and the ordinary ones are left for the next plan. `withdrawn`
-// is what this run has taken out.
+// they add only the urgent plays, and the ordinary ones are left for the next plan.
 pub fn changes(
   announcements: [Announcement],
   station: Station,
-  withdrawn: [Withdrawal] = [],
+  history: History = History {},
 ) -> List<Change> {
   // This doesn't rely on the check before a save.
   claim every change in result {
@@ -284,7 +283,7 @@ pub fn changes(
   bare = room.without(station, movable)
 
   // Each play opens a new place at its end, which may suit a repeat that had to wait.
-  var urgent_plays = openings.book(announcements, bare, withdrawn)
+  var urgent_plays = openings.book(announcements, bare, history)
   var ordinary_plays = List<Booking>()
   loop {
     invariant are_requested(announcements, station, urgent_plays)

@@ -1,3 +1,4 @@
+import ./history { History }
 import ./openings
 import ./planner
 import ./rules
@@ -137,22 +138,16 @@ fn item_text(seed: ItemSeed, entries: [EntrySeed]) -> Text {
 }
 
 // Does what a run does after one read of the station, and returns whether the run ends there.
-fn patch_once(
-  announcements: [Announcement],
-  edit station: Station,
-  edit withdrawn: List<Withdrawal>,
-) -> Bool {
+fn patch_once(announcements: [Announcement], edit station: Station, edit history: History) -> Bool {
   var taken = withdrawals.needed(announcements, station)
-  taken.append(
-    openings.withdrawals_needed(announcements, withdrawals.after(station, taken), withdrawn)
-  )
+  taken.append(openings.withdrawals_needed(announcements, station, taken, edit history))
   if not taken.is_empty() {
     station = withdrawals.after(station, taken)
-    withdrawn.append(taken)
+    history.withdrawn.append(taken)
     return false
   }
 
-  var changes = planner.changes(announcements, station, withdrawn)
+  var changes = planner.changes(announcements, station, history)
   if changes.is_empty() { changes = swaps.changes(announcements, station) }
   for change in changes {
     expect rules.allows(announcements, station, change)
@@ -164,7 +159,7 @@ fn patch_once(
     }
   }
 
-  withdrawn.extend(taken)
+  history.withdrawn.extend(taken)
   changes.is_empty() or (taken.is_empty() and not swaps.may_be_due(announcements, station))
 }
 
@@ -342,23 +337,24 @@ fn check_run(
 
 fn check_station(announcements: [Announcement], take station: Station) {
   before = copy station
-  var taken = List<Withdrawal>(), history = List<Station>()
-  while not patch_once(announcements, edit station, edit taken) {
-    history.push(station)
-    expect history.size < 10
+  var history = History {}, after_each_read = List<Station>()
+  while not patch_once(announcements, edit station, edit history) {
+    after_each_read.push(station)
+    expect after_each_read.size < 10
   }
 
-  history.push(station)
-  expect history.size <= 5 or taken.any(withdrawal => withdrawal.reason is :swapped(_))
+  after_each_read.push(station)
+  taken = history.withdrawn
+  expect after_each_read.size <= 5 or taken.any(withdrawal => withdrawal.reason is :swapped(_))
 
   check_urgent_are_heard(announcements, station)
   check_no_swap_is_left(announcements, station)
-  check_none_lost_for_nothing(announcements, before, history, taken)
+  check_none_lost_for_nothing(announcements, before, after_each_read, taken)
   check_corrected_are_kept(announcements, before, station, taken)
 
   finished = copy station.revision
-  taken.clear()
-  expect patch_once(announcements, edit station, edit taken) and station.revision == finished
+  var next_run = History {}
+  expect patch_once(announcements, edit station, edit next_run) and station.revision == finished
 }
 
 test "in any schedule, urgent dialects are heard soon, nothing is lost for nothing, and it settles" (
@@ -421,9 +417,9 @@ test "one swap's spare seconds can take an owed play, ahead of another's swapped
 
   var station =
     station_at("09:00", [hour_of("10:00", "a/north 40, a/north 40, b/north 40, b/north 40")])
-  var taken = List<Withdrawal>()
-  expect not patch_once(announcements, edit station, edit taken)
-  expect patch_once(announcements, edit station, edit taken)
+  var history = History {}
+  expect not patch_once(announcements, edit station, edit history)
+  expect patch_once(announcements, edit station, edit history)
   expect layout(station.hours[0])
     == "a/north 40, a/south 20, b/south 20, b/north 40, b/south 20, filler 20"
 }
