@@ -14,6 +14,8 @@ pub shared data FakeServer {
   missed: List<Moment> = [],
   out_of_place: List<Airing> = [],  // These air too, as when a host plays an item early or late.
   stopped_clock: Moment? = none,
+  save_duration: Duration = 0s,  // Each save moves the stopped clock on by this much.
+  last_revision: Int? = none,    // Once it's reached, every call gets a 503.
   log_delay: Duration = 0s,
   save_reply_delay: Duration = 0s,
   revision: Int = 0,
@@ -76,6 +78,8 @@ fn check_save(
 fn FakeServer.answer(edit self, request: PeerRequest) -> FakeResponse {
   if request.header("authorization") != "Bearer placeholder" { return FakeResponse { status: 401 } }
 
+  if @revision == @last_revision { return FakeResponse { status: 503 } }
+
   now = @stopped_clock else request.at
   match request.route {
     ["GET", "aired"] => {
@@ -115,6 +119,7 @@ fn FakeServer.answer(edit self, request: PeerRequest) -> FakeResponse {
 
       before = replace(edit @schedule[index], after)
       check_save(@announcements, before, after, airings(@schedule, @missed, @out_of_place), now)
+      @stopped_clock = @stopped_clock.map(time => time + @save_duration)
       body = json.encode(SaveReply { revision: "{@revision}" })
       FakeResponse { body, delay_ms: @save_reply_delay.ms() }
     }

@@ -891,16 +891,22 @@ test "several runs at once, on a flaky server, make room just once" {
   })
 }
 
+// Its only play is at 08:58, in Aivilik, which is the only recording that fits at 08:28. Returns
+// its entry.
+fn put_ice_at_end_of_hour() -> Text {
+  Peers.schedule[0] =
+    hour_of("08:00", "news 300, show 1380, filler 50, show 1750, ice/Aivilik 45, show 75")
+  urgent_storm(1, at("12:00"))
+    .replace("storm", "ice")
+    .replace(`"NB", "seconds": 45`, `"NB", "seconds": 60`)
+}
+
 test "a dialect that comes out to air sooner keeps the only play, even across a conflict" {
   with_four_hours(() => {
-    Peers.schedule[0] =
-      hour_of("08:00", "news 300, show 1380, filler 50, show 1750, ice/Aivilik 45, show 75")
+    entry = put_ice_at_end_of_hour()
     conflict_at: Int? = each(none, 1, 2)
     if conflict_at is some(call) { Peers.host_edits[call] = Peers.schedule[3] }
 
-    entry = urgent_storm(1, at("12:00"))
-      .replace("storm", "ice")
-      .replace(`"NB", "seconds": 45`, `"NB", "seconds": 60`)
     expect settled_report(entry, exit_code: 3) == """
       Aired
         none
@@ -1347,5 +1353,65 @@ test "another play can still air sooner, in a place that the trimmed one doesn't
   with_medevac_and_ice_booked(() => {
     _ = settled_report(medevac_and_ice(95, medevac_expires: "12:00"))
     expect saved_plays() == ["08:28:00 ice NB", "08:58:00 medevac NB"]
+  })
+}
+
+test "a swap within an hour is made, though the clock moves on during the run" {
+  with_four_hours(() => {
+    storm = urgent_storm(2, at("09:00")).replace("45}", "120}")
+    _ = report_for(storm.replace("Aivilik", "Natsilik"), exit_code: 3)
+    Peers.stopped_clock = at("08:56:00")
+    Peers.save_duration = 1s
+    expect settled_report(storm).ends_with("""
+      Taken out
+        2027-03-01T08:58:00Z  storm (urgent weather, Igloolik) in NB: it was swapped for Aivilik
+
+      """)
+    expect storm_plays() == "08:28:00 NB, 08:58:00 Aivilik"
+  })
+}
+
+test "a play that moves within its hour survives a server that fails after one save" {
+  with_four_hours(() => {
+    entry = put_ice_at_end_of_hour()
+    set_entries(entry)
+    Peers.last_revision = 1
+    _ = run_command("today.json")
+    expect saved_plays() == ["08:28:00 ice Aivilik"]
+
+    Peers.last_revision = none
+    _ = report_for(entry, exit_code: 3)
+    expect Peers.save_calls == 1
+  })
+}
+
+test "a corrected play is replaced in its place, whatever happens after the first save" {
+  with_medevac_and_ice_booked(() => {
+    Peers.stopped_clock = at("08:26:00")
+    Peers.save_duration = 1s
+    Peers.last_revision = each(none, Peers.revision + 1)
+    set_entries(medevac_and_ice(95))
+    _ = run_command("today.json")
+    expect layout(Peers.schedule[0]).starts_with("news 300, show 1380, medevac/NB 95, filler 5,")
+  })
+}
+
+test "a swap across hours that the clock overtakes is reported as fallen through" {
+  with_four_hours(() => {
+    Peers.schedule[0] =
+      hour_of("08:00", "news 300, show 1380, storm/NB 45, filler 75, show 1680, filler 120")
+    Peers.schedule[1] =
+      hour_of("09:00", "news 300, show 1380, storm/NB 45, filler 75, show 1680, filler 120")
+    Peers.stopped_clock = at("08:56:00")
+    Peers.save_duration = 1s
+    storm = urgent_storm(2, at("09:29")).replace("45}]", "120}]")
+    expect settled_report(storm, exit_code: 3).ends_with("""
+      Taken out
+        2027-03-01T09:28:00Z  storm (urgent weather, Igloolik) in NB: a swap for Aivilik fell through
+      Dialects left out
+        storm (urgent weather, Igloolik) in Aivilik: no play has aired or is scheduled
+
+      """)
+    expect storm_plays() == "08:28:00 NB, 09:28:00 NB"
   })
 }
