@@ -313,6 +313,40 @@ fn check_corrected_are_kept(
   }
 }
 
+// Returns the urgent plays that `station` has and `other` doesn't.
+fn urgent_only_in(announcements: [Announcement], station: Station, other: Station) -> List<Slot> {
+  others = other.scheduled()
+  station.scheduled().filter(slot => not others.has(slot) and entry_for(announcements, slot).urgent)
+}
+
+fn is_beside(slot: Slot, other: Slot) -> Bool {
+  slot.hour == other.hour and slot.play.announcement == other.play.announcement
+}
+
+// A run may stop after any save, and saves an hour at most once for each read. So a play that's
+// gone after one read mustn't have been waiting for the next to bring its replacement.
+fn check_replaced_at_once(announcements: [Announcement], stations: [Station], taken: [Withdrawal]) {
+  for index in 2..stations.size {
+    [before, between, after] = stations[index - 2..index + 1] else panic("that's three")
+    for lost in urgent_only_in(announcements, before, between) {
+      entry = entry_for(announcements, lost)
+      if urgent_only_in(announcements, between, before).any(slot => is_beside(slot, lost)) {
+        continue
+      }
+
+      opens_later = urgent_only_in(announcements, after, between).any(slot => {
+        is_beside(slot, lost) and first_start(between, entry.id, slot.play.dialect) is none
+      })
+
+      // One that's over its number can't gain a play, so it loses all but those that are replaced.
+      was_over = before.counted_plays().count(play => play.announcement == entry.id) > entry.plays
+      kept_one = urgent_only_in(announcements, between, after).any(slot => is_beside(slot, lost))
+      was_excess = taken.has(Withdrawal { slot: lost, reason: :excess })
+      expect not opens_later or (was_over and kept_one) or was_excess
+    }
+  }
+}
+
 // The saved plays have the lengths in `as_saved`.
 fn check_run(
   layouts: [[ItemSeed; 6]; 4],
@@ -351,6 +385,7 @@ fn check_station(announcements: [Announcement], take station: Station) {
   check_no_swap_is_left(announcements, station)
   check_none_lost_for_nothing(announcements, before, after_each_read, taken)
   check_corrected_are_kept(announcements, before, station, taken)
+  check_replaced_at_once(announcements, [before] + after_each_read, taken)
 
   finished = copy station.revision
   var next_run = History {}
