@@ -1,7 +1,8 @@
 # Notes
 
 ## Open questions
-None.
+- **Does rule 16 cover a repeat?** It doesn't. It's taken to be about opening plays, as the ticket's fourth
+  fault is. If a corrected dialect has aired, its coming plays still come out before they're booked again.
 
 ## Rules that must always hold
 1. A saved hour is exactly as long as it was, to the second.
@@ -29,6 +30,8 @@ None.
     "not in the aired log yet".
 14. A swap leaves the old dialect with a play that has aired or is still to come.
 15. A run never sends a save that it planned from a file that has since changed.
+16. An urgent play that's replaced by an opening play within its own hour is never gone before that one
+    is there.
 
 ## Other rules
 - The server's API is the one in README.md. Rule 3 needs two things of it: one revision for the whole
@@ -59,7 +62,8 @@ None.
 - To an opening play, the plays of the file's ordinary announcements count as filler, whoever placed
   them, even if there's free filler later. To an urgent repeat, only those of announcements that expire
   later than it do. An overlapped play comes out whole, in the save that adds the urgent one, and is
-  owed again. Its spare seconds become filler. "Taken out" names the earliest urgent play over it.
+  owed again. Its spare seconds become filler. "Taken out" names the earliest urgent play over it
+  in that save.
 - If a dialect hasn't aired, and in its turn an opening play could start ten minutes or more before its
   first scheduled play, without running into it, all of the announcement's plays in that dialect come
   out, and what's owed is booked afresh. The reasons for a play to become filler, above, rank before
@@ -78,6 +82,9 @@ None.
   wins. If other plays would leave it no place by airing sooner, it goes ahead of the turns, and they're
   judged on what's left. If `plays` is short, a dialect that came out to air sooner, or is swapped in, has
   it first.
+- If an urgent announcement loses a play in an hour in which it's to have an opening play, in any dialect,
+  one save does both, along with that hour's other opening plays as far as `plays` allows. If it's over its
+  number, rule 3 comes first: it's brought down, and keeps one old play for each replacement meanwhile.
 - A swapped-in play needn't keep the interval, since it's its dialect's first. An urgent one makes room
   as any opening play does, so it can cost an ordinary announcement its only play.
 - A dialect that comes out to air sooner keeps a play, but the community's order still holds. If `plays`

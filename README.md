@@ -118,6 +118,17 @@ For an urgent announcement, the earliest spare repeat comes out, and the dialect
 which may displace an ordinary one. If it would only fit in a later repeat's place, that one comes out
 instead, and if it would fit nowhere, none does.
 
+## When an urgent play is replaced
+
+An urgent play may come out for an opening play of its own announcement: in a swap, to air sooner, or
+because its length was corrected. If both are in the same hour, one save does both, so the server always
+has one or the other.
+
+**Across hours, that can't be promised.** The old play comes out first, and the new one goes in after the
+station has been read again. If the run fails in between, the message may have no play until the next
+run. If the new place comes within two minutes of air meanwhile, the play is booked elsewhere, perhaps
+back in the hour that it left, or is lost.
+
 ## The server's API
 
 A time in an address is in UTC, with a fraction of a second, and percent-encoded, as in
@@ -175,14 +186,11 @@ file. Telling a pipe from a file, and planning again after a change, are only te
 
 **Checked before every save that adds a play.** It's proved that a run stops rather than break these
 (src/room.stet):
-- No urgent play comes out in that save.
-- An ordinary play comes out only if a new urgent play overlaps it, or in a swap.
-- In a swap, the old play's dialect has aired, or keeps an earlier play that's still to come. The new play
-  starts at the same second, and is the same announcement in a dialect that had no play.
-
-An urgent play that moves sooner or is swapped comes out in one save, and is replaced in a later one.
-**That it's replaced isn't proved or checked.** If the run fails in between, an urgent message may have no
-play until the next run. If the new place comes within two minutes of air meanwhile, the play can be lost.
+- No urgent play comes out in that save, and an ordinary one only if a new urgent play overlaps it, or
+  in a swap. But a save in which an urgent announcement both loses and gains a play may also take out the
+  plays that were picked for one of the other reasons under "Taken out".
+- In an ordinary swap, the old play's dialect has aired, or keeps an earlier play that's still to come. The
+  new play starts at the same second, and is the same announcement in a dialect that had no play.
 
 That the planned hours pass both checks is only tested. In all of this section, a missed play still counts
 as scheduled until the log is complete to ten minutes past the end of its hour.
@@ -204,7 +212,7 @@ as scheduled until the log is complete to ten minutes past the end of its hour.
 
 **Only tested,** besides that last column: finding room, spreading repeats, and the order of kinds and
 dialects; that each urgent dialect is booked as soon as it can be, and which plays an urgent repeat may
-displace; that a dialect whose plays come out to air sooner, or for a corrected length, keeps one; that a second run saves nothing;
+displace; that a dialect whose plays come out to air sooner, or for a corrected length, keeps one; that an urgent play and its replacement in the same hour share a save; that a second run saves nothing;
 planning again after a conflict; asking again for a log that breaks off; the exit codes; and the report,
 including that it names every requested dialect. The tests include hosts' edits, a log that's behind,
 lost replies, kills, several runs at once, generated days of missed, late and early plays, and generated

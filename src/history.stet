@@ -11,6 +11,9 @@ pub data History {
   // The urgent dialects whose corrected recordings fit where a play was, each with its start there.
   corrected: Map<Version, Moment> = Map(),
   pinned: List<Version> = [],  // Those of them that go ahead of the turns, in the latest plan.
+
+  // The order of the opening plays, if some have been saved and the rest wait for the next read.
+  due: List<Version> = [],
 }
 
 // Settles which plays really came out, by a new read of the station.

@@ -5,8 +5,10 @@ import ./patch
 import ./planner
 import ./promises
 import ./report
+import ./replacements
 import ./request_file
 import ./requests
+import ./room
 import ./rules
 import ./withdrawals
 import ./swaps
@@ -25,7 +27,8 @@ claim before broadcast.Server.save(_, station, change, _) {
 // that's its dialect's only play.
 claim before broadcast.Server.save(_, station, change, _) {
   last requests.parse returned announcements
-    and promises.only_makes_room_or_swaps(announcements, station, change)
+    and last room.displaced(_, _, _, picked) returned _
+    and promises.only_makes_room_or_swaps(announcements, station, change, picked)
 }
 
 claim before requests.parse(contents) {
@@ -63,6 +66,11 @@ claim before broadcast.Server.save(_, station, _, _) inside patch.attempt {
 
 // New plays are planned straight after a read, so that no save has run down the clock since.
 claim before planner.changes(_, _, _) inside patch.attempt { broadcast.Server.save never called }
+
+claim before replacements.changes(_, _, _, _) inside patch.attempt {
+  broadcast.Server.save never called
+}
+
 claim before swaps.changes(_, _) inside patch.attempt { broadcast.Server.save never called }
 
 // By then, no saved play that could still come out is late, unrequested or not a whole recording.

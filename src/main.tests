@@ -792,7 +792,7 @@ test "when a booked announcement is marked urgent, its late dialect is brought f
 }
 
 test "a host's urgent play is moved only if it can start ten minutes sooner" {
-  (music, expected, saves) = each((600, "08:05:00", 2), (599, "08:14:59", 0))
+  (music, expected, saves) = each((600, "08:05:00", 1), (599, "08:14:59", 0))
   with_four_hours(() => {
     Peers.schedule[0] =
       hour_of("08:00", "news 300, filler {music}, ice/NB 40, filler {3260 - music}")
@@ -1413,5 +1413,30 @@ test "a swap across hours that the clock overtakes is reported as fallen through
 
       """)
     expect storm_plays() == "08:28:00 NB, 09:28:00 NB"
+  })
+}
+
+test "an announcement that's over its number is brought down first, and keeps the play to be replaced" {
+  storm = Storm { urgent: true }
+  storm.with_nb_booked(() => {
+    entry = urgent_storm(2, at("12:00")).replace("45}", "40}")
+    set_entries(entry)
+    Peers.last_revision = Peers.revision + each(1..=4)
+    _ = run_command("today.json")
+    expect saved_plays().has("08:28:00 storm NB")
+
+    Peers.last_revision = none
+    _ = settled_report(entry)
+    expect storm_plays() == "08:28:00 NB, 08:28:40 Aivilik"
+  })
+}
+
+test "a replacement that's saved first still uses up its announcement's turn" {
+  Storm { urgent: true }.with_nb_booked(() => {
+    // Medevac can't have its new play until the old one, in a later hour, is out.
+    Peers.schedule[1] = hour_of("09:00", "show 3555, medevac/NB 45")
+    medevac = marked_urgent(for_pond("medevac", "travel", 45, "08:30"))
+    _ = settled_report("{urgent_storm(4, at("12:00")).replace("45}", "40}")}, {medevac}")
+    expect storm_plays().starts_with("08:28:00 NB, 08:28:40 medevac NB, 08:58:00 Aivilik")
   })
 }

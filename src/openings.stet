@@ -24,7 +24,20 @@ table Standing | rank: Int {
 type Reservation { start: Moment, standing: Standing }
 type Reserved = Map<Version, Reservation>
 
-fn reserve(take reserved: Reserved, withdrawn: [Withdrawal]) -> Reserved {
+// Which dialects come before others. History describes `pinned` and `due`.
+type Precedence { reserved: Reserved, pinned: List<Version>, due: List<Version> }
+
+fn Precedence.new(history: History) -> Precedence {
+  var precedence = Precedence { reserved: Reserved(), pinned: history.pinned, due: history.due }
+  for version, start in history.corrected {
+    precedence.reserved[version] = Reservation { start, standing: :corrected }
+  }
+
+  precedence.reserve(history.withdrawn)
+  precedence
+}
+
+fn Precedence.reserve(edit self, withdrawn: [Withdrawal]) {
   for Withdrawal { slot, reason } in withdrawn {
     dialect = match reason {
       :can_air_sooner => slot.play.dialect
@@ -33,20 +46,9 @@ fn reserve(take reserved: Reserved, withdrawn: [Withdrawal]) -> Reserved {
     }
 
     version = (slot.play.announcement, dialect)
-    start = min(reserved.get(version)?.start else slot.start, slot.start)
-    reserved[version] = Reservation { start, standing: :promised }
+    start = min(@reserved.get(version)?.start else slot.start, slot.start)
+    @reserved[version] = Reservation { start, standing: :promised }
   }
-
-  reserved
-}
-
-fn reserved_by(history: History) -> Reserved {
-  var reserved = Reserved()
-  for version, start in history.corrected {
-    reserved[version] = Reservation { start, standing: :corrected }
-  }
-
-  reserve(reserved, history.withdrawn)
 }
 
 // Returns the recording that's to replace an urgent play of the wrong length, and when it's due.
@@ -156,10 +158,10 @@ fn Turn.next(self) -> Size {
 
 type Openings {
   free: List<Gap>,
-  ahead: List<Version>,
   bookings: List<Booking> = [],
   too_late: Version? = none,  // The first scheduled dialect that could have opened much sooner.
   crowded_out: List<Version> = [],  // The reserved dialects that found no place.
+  ahead: List<Version> = [],  // Those that went ahead of the turns, since they would have.
 }
 
 fn Openings.booked(self) -> Set<Version> {
@@ -170,7 +172,10 @@ fn Openings.booked(self) -> Set<Version> {
 fn Openings.offer(edit self, edit turn: Turn, position: Size) -> Bool {
   Unheard { recording, first, standing } = turn.untried.remove(position)
   index = earliest_gap(@free, recording.seconds, turn.announcement.expires) else {
-    if standing != :unreserved { @crowded_out.push((turn.announcement.id, recording.dialect)) }
+    if standing != :unreserved and turn.owed > 0 {
+      @crowded_out.push((turn.announcement.id, recording.dialect))
+    }
+
     return false
   }
 
@@ -189,7 +194,7 @@ fn Openings.offer(edit self, edit turn: Turn, position: Size) -> Bool {
   true
 }
 
-// The dialects in `ahead` are booked before the turns begin.
+// The dialects in `ahead` are booked before the turns begin, unless they have a play already.
 fn take_turns(
   announcements: [Announcement],
   station: Station,
@@ -198,13 +203,14 @@ fn take_turns(
 ) -> Openings {
   claim are_requested(announcements, station, result.bookings)
 
-  var openings = Openings { free: gaps.find(station), ahead }
+  var openings = Openings { free: gaps.find(station) }
   var turns = first_turns(announcements, station, reserved)
   for (id, dialect) in ahead {
     edit turn = turns.first_where(other => other.announcement.id == id)
-      else panic("only an announcement with a turn is crowded out")
-    position = turn.untried.find_where(unheard => unheard.recording.dialect == dialect)
-      else panic("only an unheard dialect is crowded out")
+      else panic("only an announcement with a turn goes ahead")
+    position = turn.untried.find_where(
+      unheard => unheard.recording.dialect == dialect and unheard.first is none
+    ) else continue
     if turn.has_play_for(turn.untried[position]) { _ = openings.offer(edit turn, position) }
   }
 
@@ -227,23 +233,19 @@ fn take_turns(
   openings
 }
 
-// A reserved dialect that the turns would leave with no place goes ahead of them, as the `pinned`
+// A reserved dialect that the turns would leave with no place goes ahead of them, as the pinned
 // ones do. Several go in the order of the plays that came out, so that none takes the place that a
-// later one left.
-fn plan(
-  announcements: [Announcement],
-  station: Station,
-  reserved: Reserved,
-  pinned: [Version],
-) -> Openings {
+// later one left. Those that are due come next.
+fn plan(announcements: [Announcement], station: Station, precedence: Precedence) -> Openings {
   claim are_requested(announcements, station, result.bookings)
 
-  var ahead = copy pinned
+  var ahead = copy precedence.pinned
   loop {
-    ahead.sort_by(version => reserved[version].start)
-    openings = take_turns(announcements, station, reserved, ahead)
+    ahead.sort_by(version => precedence.reserved[version].start)
+    openings =
+      take_turns(announcements, station, precedence.reserved, copy ahead + copy precedence.due)
     more = openings.crowded_out.filter(version => not ahead.has(version))
-    if more.is_empty() { return openings }
+    if more.is_empty() { return Openings { ..openings, ahead } }
     ahead.append(more)
   }
 }
@@ -252,24 +254,15 @@ fn plan(
 pub fn book(announcements: [Announcement], station: Station, history: History) -> List<Booking> {
   claim are_requested(announcements, station, result)
 
-  plan(announcements, station, reserved_by(history), history.pinned).bookings
+  plan(announcements, station, Precedence(history)).bookings
 }
 
 // `bare` has filler in place of the `taken` plays, and of every play that may give way.
-type Draft {
-  bare: Station,
-  reserved: Reserved,
-  pinned: List<Version>,
-  taken: List<Withdrawal> = [],
-}
-
-fn Draft.openings(self, announcements: [Announcement]) -> Openings {
-  plan(announcements, @bare, @reserved, @pinned)
-}
+type Draft { bare: Station, precedence: Precedence, taken: List<Withdrawal> = [] }
 
 fn Draft.take_out(edit self, plays: [Withdrawal]) {
   for change in withdrawals.changes(@bare, plays) { @bare.apply(change) }
-  @reserved = reserve(@reserved, plays)
+  @precedence.reserve(plays)
   @taken.extend(plays)
 }
 
@@ -278,7 +271,7 @@ fn Draft.take_out(edit self, plays: [Withdrawal]) {
 // may be of use in an earlier turn.
 fn Draft.bring_forward(edit self, announcements: [Announcement]) -> Openings {
   loop {
-    openings = @openings(announcements)
+    openings = plan(announcements, @bare, @precedence)
     (id, dialect) = openings.too_late else return openings
     in_dialect = @bare.scheduled()
       .filter(slot => slot.play.announcement == id and slot.play.dialect == dialect)
@@ -333,6 +326,9 @@ fn Draft.swap(
 fn Draft.complete(edit self, announcements: [Announcement]) {
   var booked = @bring_forward(announcements).booked()
 
+  // A swap could move the opening plays that are due, so it waits until they're saved.
+  if @precedence.due.any(version => booked.has(version)) { return }
+
   urgent = announcements.filter(announcement => announcement.urgent).sorted_by(priority)
   loop {
     already_out = @taken.size
@@ -358,16 +354,15 @@ pub fn withdrawals_needed(
     history.corrected[version] = start
   }
 
-  reserved = reserved_by(history)
   history.pinned.clear()
   loop {
-    var draft = Draft { bare, reserved, pinned: history.pinned }
+    var draft = Draft { bare, precedence: Precedence(history) }
     draft.complete(announcements)
     if not draft.taken.any(withdrawal => withdrawal.reason is :can_air_sooner) {
       return draft.taken
     }
 
-    crowded_out = draft.openings(announcements).ahead
+    crowded_out = plan(announcements, draft.bare, draft.precedence).ahead
       .filter(version => history.corrected.has(version) and not history.pinned.has(version))
     if crowded_out.is_empty() { return draft.taken }
     history.pinned.append(crowded_out)

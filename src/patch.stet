@@ -5,6 +5,7 @@ import ./history { History }
 import ./openings
 import ./planner
 import ./promises
+import ./replacements
 import ./request_file { RequestFile }
 import ./requests { Announcement }
 import ./room
@@ -38,7 +39,7 @@ fn save_all(
     // A save that's never sent mustn't be reported, even if another run takes the same plays out.
     if not file.is_unchanged() { fail request_file.Changed {} }
     history.withdrawn.append(picked.filter(withdrawal => withdrawal.slot.hour == change.index))
-    history.in_doubt = room.displaced(announcements, station, change)
+    history.in_doubt = room.displaced(announcements, station, change, picked)
     station.revision = server.save(station, change, file)
     station.apply(change)
     history.withdrawn.append(replace(edit history.in_doubt, []))
@@ -65,10 +66,10 @@ fn attempt(server: Server, edit file: RequestFile, edit history: History) -> Out
   unwanted = withdrawals.needed(announcements, station)
   needed = unwanted + openings.withdrawals_needed(announcements, station, unwanted, edit history)
 
-  // Plays come out before their replacements go in, so that no count is exceeded between two saves.
-  // That takes time, so the replacements wait for a new reading of the clock.
-  removals = withdrawals.changes(station, needed)
-  if not removals.is_empty() {
+  // Plays come out before others go in, so that no count is exceeded between two saves. That takes
+  // time, so all but the replacements within an hour wait for a new reading of the clock.
+  if not needed.is_empty() {
+    removals = replacements.changes(announcements, station, needed, edit history)
     save_all(server, file, announcements, edit station, removals, needed, edit history)
     return none
   }
@@ -77,6 +78,7 @@ fn attempt(server: Server, edit file: RequestFile, edit history: History) -> Out
 
   // An ordinary announcement's swaps wait until booking can do no more.
   booked = planner.changes(announcements, station, history)
+  history.due.clear()
   additions = if booked.is_empty() { swaps.changes(announcements, station) } else { booked }
   save_all(server, file, announcements, edit station, additions, [], edit history)
 
@@ -102,6 +104,7 @@ pub fn run(server: Server, take file: RequestFile) -> Outcome {
         else => fail e
       }
 
+      history.due.clear()
       continue
     }
 

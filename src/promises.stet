@@ -3,6 +3,7 @@ import ./counting { all_pending, all_slots, slot_count, total_plays }
 import ./hours { Play, length, programs }
 import ./requests { Announcement }
 import ./stations { Airing, Change, Slot, Station }
+import ./withdrawals { Withdrawal }
 
 pub spec fn old_slots(station: Station, change: Change) -> [Slot] {
   hour = station.hours.get(change.index) else return []
@@ -156,19 +157,35 @@ pub spec fn is_swap(station: Station, leaving: [Slot], lost: Slot, winner: Slot)
     and not has_play(station, winner.play)
 }
 
-// A change that adds plays takes out only ordinary ones, which an added urgent play overlaps or
-// which are swapped.
-pub spec fn only_makes_room_or_swaps(
+// An urgent announcement both loses a play and gains one.
+pub spec fn replaces_urgent(
   announcements: [Announcement],
   station: Station,
   change: Change,
 ) -> Bool {
+  any lost in removed(station, change) {
+    is_urgent(announcements, lost) and any winner in added(station, change) {
+      winner.play.announcement == lost.play.announcement
+    }
+  }
+}
+
+// A change that adds plays takes out only ordinary ones, which an added urgent play overlaps or
+// which are swapped. One that replaces an urgent play may take out the `picked` ones too.
+pub spec fn only_makes_room_or_swaps(
+  announcements: [Announcement],
+  station: Station,
+  change: Change,
+  picked: [Withdrawal],
+) -> Bool {
   leaving = removed(station, change)
   added(station, change).is_empty() or every lost in leaving {
-    any winner in added(station, change) {
-      gives_way(announcements, lost, winner)
-        or (not is_urgent(announcements, lost) and is_swap(station, leaving, lost, winner))
-    }
+    (replaces_urgent(announcements, station, change)
+        and any withdrawal in picked { withdrawal.slot == lost })
+      or any winner in added(station, change) {
+        gives_way(announcements, lost, winner)
+          or (not is_urgent(announcements, lost) and is_swap(station, leaving, lost, winner))
+      }
   }
 }
 

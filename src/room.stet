@@ -97,12 +97,15 @@ fn is_swap(station: Station, removed: [Slot], lost: Slot, winner: Slot) -> Bool 
 
 // Returns the plays that a change takes out for the ones that it adds. It goes by the hour that's
 // about to be saved, and not by the planner's bookings, so that it's a check on the planner too.
+// If the change replaces an urgent play, it may also take out the `picked` ones, which aren't
+// returned.
 pub fn displaced(
   announcements: [Announcement],
   station: Station,
   change: Change,
+  picked: [Withdrawal] = [],
 ) -> List<Withdrawal> {
-  claim promises.only_makes_room_or_swaps(announcements, station, change)
+  claim promises.only_makes_room_or_swaps(announcements, station, change, picked)
 
   old_plays = stations.slots_in(change.index, station.hours[change.index])
   new_plays = stations.slots_in(change.index, change.hour)
@@ -111,8 +114,14 @@ pub fn displaced(
   prove added == promises.added(station, change) and removed == promises.removed(station, change)
   if added.is_empty() { return [] }
 
+  replaces_urgent = removed.any(lost => {
+    is_urgent(announcements, lost)
+      and added.any(winner => winner.play.announcement == lost.play.announcement)
+  })
+
   var taken = List<Withdrawal>()
   for slot in removed {
+    if replaces_urgent and picked.any(withdrawal => withdrawal.slot == slot) { continue }
     if is_urgent(announcements, slot) { panic("an urgent play was planned to give way") }
     if added.first_where(play => is_swap(station, removed, slot, play)) is some(winner) {
       taken.push(Withdrawal { slot, reason: :swapped(winner.play.dialect) })

@@ -1,6 +1,7 @@
 import ./history { History }
 import ./openings
 import ./planner
+import ./replacements
 import ./rules
 import ./samples { airing, at, hour_of, layout, station_at, urgent, wanted }
 import ./swaps
@@ -137,21 +138,17 @@ fn item_text(seed: ItemSeed, entries: [EntrySeed]) -> Text {
   }
 }
 
-// Does what a run does after one read of the station, and returns whether the run ends there.
-fn patch_once(announcements: [Announcement], edit station: Station, edit history: History) -> Bool {
-  var taken = withdrawals.needed(announcements, station)
-  taken.append(openings.withdrawals_needed(announcements, station, taken, edit history))
-  if not taken.is_empty() {
-    station = withdrawals.after(station, taken)
-    history.withdrawn.append(taken)
-    return false
-  }
-
-  var changes = planner.changes(announcements, station, history)
-  if changes.is_empty() { changes = swaps.changes(announcements, station) }
+// Saves the changes, and returns the plays that came out.
+fn save_all(
+  announcements: [Announcement],
+  edit station: Station,
+  changes: [Change],
+  picked: [Withdrawal],
+) -> List<Withdrawal> {
+  var taken = List<Withdrawal>()
   for change in changes {
     expect rules.allows(announcements, station, change)
-    taken.append(displaced(announcements, station, change))
+    taken.append(displaced(announcements, station, change, picked))
     station.apply(change)
     station.revision += "+"
     for position, edit item in station.hours[change.index].items {
@@ -159,6 +156,24 @@ fn patch_once(announcements: [Announcement], edit station: Station, edit history
     }
   }
 
+  remaining = station.scheduled()
+  picked.filter(withdrawal => not remaining.has(withdrawal.slot)) + taken
+}
+
+// Does what a run does after one read of the station, and returns whether the run ends there.
+fn patch_once(announcements: [Announcement], edit station: Station, edit history: History) -> Bool {
+  unwanted = withdrawals.needed(announcements, station)
+  needed = unwanted + openings.withdrawals_needed(announcements, station, unwanted, edit history)
+  if not needed.is_empty() {
+    removals = replacements.changes(announcements, station, needed, edit history)
+    history.withdrawn.append(save_all(announcements, edit station, removals, needed))
+    return false
+  }
+
+  var changes = planner.changes(announcements, station, history)
+  history.due.clear()
+  if changes.is_empty() { changes = swaps.changes(announcements, station) }
+  taken = save_all(announcements, edit station, changes, [])
   history.withdrawn.extend(taken)
   changes.is_empty() or (taken.is_empty() and not swaps.may_be_due(announcements, station))
 }
@@ -269,7 +284,15 @@ fn check_none_lost_for_nothing(
     // The place that a later swap frees may bring the urgent play forward again.
     once_out = after_each_read.first_where(station => not station.scheduled().has(lost))
       else panic("it never came out")
-    judged = if has_urgent_swap { once_out } else { after }
+
+    // An opening play that has to wait for another hour's save may go in ahead of a replacement.
+    with_replacement = taken.any(other => {
+      other.slot.hour == lost.hour
+        and entry_for(announcements, other.slot).urgent
+        and once_out.hours[lost.hour].items.all(item => item.id != other.slot.item)
+    })
+
+    judged = if has_urgent_swap or with_replacement { once_out } else { after }
     winners = judged.scheduled().filter(slot => {
       slot.start < lost.end and slot.end > lost.start and entry_for(announcements, slot).urgent
     })
@@ -328,6 +351,11 @@ fn is_beside(slot: Slot, other: Slot) -> Bool {
 fn check_replaced_at_once(announcements: [Announcement], stations: [Station], taken: [Withdrawal]) {
   for index in 2..stations.size {
     [before, between, after] = stations[index - 2..index + 1] else panic("that's three")
+
+    // A swap that had to wait makes new opening plays possible, which nothing had come out for.
+    next_out = urgent_only_in(announcements, between, after)
+    if taken.any(other => other.reason is :swapped(_) and next_out.has(other.slot)) { continue }
+
     for lost in urgent_only_in(announcements, before, between) {
       entry = entry_for(announcements, lost)
       if urgent_only_in(announcements, between, before).any(slot => is_beside(slot, lost)) {
@@ -335,12 +363,14 @@ fn check_replaced_at_once(announcements: [Announcement], stations: [Station], ta
       }
 
       opens_later = urgent_only_in(announcements, after, between).any(slot => {
-        is_beside(slot, lost) and first_start(between, entry.id, slot.play.dialect) is none
+        is_beside(slot, lost)
+          and first_start(between, entry.id, slot.play.dialect) is none
+          and first_start(after, entry.id, slot.play.dialect) == slot.start
       })
 
       // One that's over its number can't gain a play, so it loses all but those that are replaced.
       was_over = before.counted_plays().count(play => play.announcement == entry.id) > entry.plays
-      kept_one = urgent_only_in(announcements, between, after).any(slot => is_beside(slot, lost))
+      kept_one = next_out.any(slot => is_beside(slot, lost))
       was_excess = taken.has(Withdrawal { slot: lost, reason: :excess })
       expect not opens_later or (was_over and kept_one) or was_excess
     }
@@ -473,5 +503,45 @@ test "a swap that had to wait can bring forward an opening play that the same ru
     hour_of("10:00", "c/north 40, d/north 40, filler 40"),
     hour_of("10:10", "filler 20, c/north 40, show 10, d/north 40"),
     hour_of("10:20", "filler 20, b/north 40"),
+  ]))
+}
+
+test "a swap that had to wait doesn't push an opening play that's due into the hour that it left" {
+  // Each is recorded in north, south and west, or in the first two.
+  requested: List<(Text, Size, List<Int>)> = [
+    ("a", 2, [10, 40]),
+    ("b", 4, [10, 40, 30]),
+    ("c", 3, [20, 40, 10]),
+    ("d", 4, [20, 40, 20]),
+  ]
+  announcements = requested.map(((id, plays, lengths)) => Announcement {
+    ..urgent(id, plays, "10:50"),
+    dialects: Dialect.all[..lengths.size].map(dialect => Text(dialect.name)),
+    recordings: List.filled_by(lengths.size, index => requests.Recording {
+      dialect: Dialect.all[index].name,
+      seconds: lengths[index],
+    }),
+  })
+
+  check_station(announcements, station_at("09:58", [
+    hour_of("10:00", "show 30, d/west 20, filler 60, b/west 30"),
+    hour_of("10:10", "d/west 20, filler 10, show 10, filler 40, c/west 10, d/west 20"),
+    hour_of("10:20", "show 20, filler 10, show 10, filler 10"),
+    hour_of("10:30", "b/west 30, filler 50, b/west 30, d/west 20"),
+  ]))
+}
+
+test "a corrected dialect that has no play owed doesn't take one from a dialect that's due" {
+  var announcements = [urgent("a", 2, "10:01"), urgent("b", 1, "10:11"), urgent("c", 2, "10:21")]
+  for edit entry in announcements {
+    entry.recordings =
+      Dialect.all[..2].map(dialect => requests.Recording { dialect: dialect.name, seconds: 20 })
+  }
+
+  announcements[1].recordings[1].seconds = 30
+  check_station(announcements, station_at("09:58", [
+    hour_of("10:00", "a/north 20, filler 20, a/south 10, filler 10"),
+    hour_of("10:10", "b/south 10, filler 30, b/north 10, filler 20"),
+    hour_of("10:20", "show 30, c/north 20"),
   ]))
 }

@@ -1,0 +1,106 @@
+// Takes plays out. If an urgent one's announcement is to open in the same hour, that's done in the
+// same save, so that the server always has one or the other.
+import ./history { History }
+import ./openings
+import ./plans { Booking }
+import ./requests { Announcement }
+import ./room
+import ./stations { Change, Station }
+import ./withdrawals { Withdrawal }
+
+// A play that's over the number has no replacement.
+fn replaces(opening: Booking, withdrawal: Withdrawal) -> Bool {
+  opening.hour == withdrawal.slot.hour
+    and opening.play.announcement == withdrawal.slot.play.announcement
+    and withdrawal.reason != :excess
+}
+
+// Whether the opening play is also in the very dialect that the play comes out for.
+fn is_own_replacement(opening: Booking, withdrawal: Withdrawal) -> Bool {
+  dialect = if withdrawal.reason is :swapped(late) { late } else { withdrawal.slot.play.dialect }
+  replaces(opening, withdrawal) and opening.play.dialect == dialect
+}
+
+// By id, how many more plays each announcement may have. It's below 0 if it's over its number.
+type Allowances = Map<Text, Int>
+
+fn allowances(announcements: [Announcement], station: Station) -> Allowances {
+  times = station.play_times()
+  Map.of(announcements, wanted => (wanted.id, wanted.plays - (times.get(wanted.id)?.size else 0)))
+}
+
+// An announcement that's over its number can't gain a play. So this returns just enough to bring it
+// down before its replacements go in, and leaves a play for each of those.
+fn surplus(needed: [Withdrawal], planned: [Booking], allowed: Allowances) -> List<Withdrawal> {
+  blocked = planned.filter(opening => {
+    allowed[opening.play.announcement] < 0 and needed.any(taken => replaces(opening, taken))
+  })
+
+  var others = copy needed
+  for opening in blocked {
+    own = others.find_where(taken => is_own_replacement(opening, taken))
+    if (own else others.find_where(taken => replaces(opening, taken))) is some(index) {
+      _ = others.remove(index)
+    }
+  }
+
+  ids = Set.of(blocked.map(opening => opening.play.announcement))
+  ids.keys().flat_map(id => {
+    copy others.filter(taken => taken.slot.play.announcement == id).first_items(-allowed[id])
+  })
+}
+
+// Returns the opening plays for the hours that have a replacement. The hours are saved in order,
+// and no save may take an announcement past its number, so some may be left for the next read.
+fn added_at_once(
+  needed: [Withdrawal],
+  planned: [Booking],
+  take allowed: Allowances,
+  hour_count: Size,
+) -> List<Booking> {
+  var added = List<Booking>()
+  for hour in 0..hour_count {
+    leaving = needed.filter(taken => taken.slot.hour == hour)
+    for taken in leaving { allowed[taken.slot.play.announcement] += 1 }
+
+    in_hour = planned.filter(opening => opening.hour == hour)
+    if not in_hour.any(opening => leaving.any(taken => replaces(opening, taken))) { continue }
+
+    own_first =
+      in_hour.sorted_by(opening => not leaving.any(taken => is_own_replacement(opening, taken)))
+    for opening in own_first {
+      edit allowance = allowed[opening.play.announcement]
+      if allowance <= 0 { continue }
+      allowance -= 1
+      added.push(opening)
+    }
+  }
+
+  added
+}
+
+// Returns one change for each hour that loses a play, earliest first. If they add some of the
+// opening plays, `history` is given the order of them all, so that the next plan keeps to it.
+pub fn changes(
+  announcements: [Announcement],
+  station: Station,
+  needed: [Withdrawal],
+  edit history: History,
+) -> List<Change> {
+  cleared = withdrawals.after(station, needed)
+  movable = room.movable(announcements, cleared)
+  once_out = History { ..history, withdrawn: history.withdrawn + needed }
+  planned = openings.book(announcements, room.without(cleared, movable), once_out)
+
+  allowed = allowances(announcements, station)
+  first_out = surplus(needed, planned, allowed)
+  if not first_out.is_empty() { return withdrawals.changes(station, first_out) }
+
+  added = added_at_once(needed, planned, allowed, station.hours.size)
+  if not added.is_empty() { history.due = planned.map(opening => opening.play.version()) }
+
+  overlapped = movable.filter(play => added.any(opening => play.is_under(opening)))
+  replaced = plans.changes_for(room.without(cleared, overlapped), added)
+  withdrawals.changes(station, needed)
+    .map(removal => replaced.first_where(change => change.index == removal.index) else removal)
+}
