@@ -127,7 +127,10 @@ has one or the other.
 **Across hours, that can't be promised.** The old play comes out first, and the new one goes in after the
 station has been read again. If the run fails in between, the message may have no play until the next
 run. If the new place comes within two minutes of air meanwhile, the play is booked elsewhere, perhaps
-back in the hour that it left, or is lost.
+back in the hour that it left, or is lost. If a late dialect ends up with no play, the report says so:
+
+    Taken out
+      2027-03-01T09:28:00Z  whiteout-0301 (urgent weather, Igloolik) in North Baffin: a swap for Aivilik fell through
 
 ## The server's API
 

@@ -1,7 +1,7 @@
 // What the command prints.
 import printf
 import time
-import ./hours { Play }
+import ./hours { Play, Version }
 import ./requests { Announcement }
 import ./stations { Station }
 import ./withdrawals { Withdrawal }
@@ -71,6 +71,15 @@ fn unknown_lines(announcements: [Announcement], now: Moment, scheduled: [Row]) -
     .map(row => "{timestamp(row.at)}  {row.play.announcement} in {row.play.dialect}")
 }
 
+// `playing` has the dialects that have aired or are scheduled.
+fn explanation(taken: Withdrawal, playing: Set<Version>) -> Text {
+  if taken.reason is :swapped(late) and not playing.has((taken.slot.play.announcement, late)) {
+    return "a swap for {late} fell through"
+  }
+
+  taken.reason.text()
+}
+
 fn section(heading: Str, lines: [Text]) -> Text {
   if lines.is_empty() { return "{heading}\n  none\n" }
   "{heading}\n" + lines.map(line => "  {printf.replace_control_chars(line)}\n").join("")
@@ -84,10 +93,11 @@ pub fn text(announcements: [Announcement], station: Station, withdrawn: [Withdra
     remark: if slot.start < station.now { ": not in the aired log yet" } else { "" },
   })
 
+  playing = Set.of(station.counted_plays().map(play => play.version()))
   taken_out = withdrawn.map(taken => Row {
     at: taken.slot.start,
     play: taken.slot.play,
-    remark: ": {taken.reason.text()}",
+    remark: ": {explanation(taken, playing)}",
   })
 
   times = station.play_times()
