@@ -66,6 +66,9 @@ pub fn Server.read_station(self) -> Station {
     }
   }
 
+  // Any reply may be long, so none is read in a way that limits its whole time.
+  claim never uses network except [Server.read_log]
+
   log = @read_log() catch e { fail error.other("can't read the aired log: {e}") }
   get = web.Request { max_body: system.no_limit }
   schedule = @api.request(hours_from(log.settled_until()), get).parse_json<Schedule>()

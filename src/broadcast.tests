@@ -30,14 +30,19 @@ test "a log that's missing or damaged isn't taken for an empty one" {
   }
 }
 
-type Cut = Int where 0 <= it < log_json.size
+type Cut = Size
 type Cuts = List<Cut> where it.size <= 4
 
-test "wherever replies break off, the log is read whole within three tries, or not at all" (
-  cuts: Cuts,
+fn cut_then_whole(body: Str, cuts: [Cut]) -> List<Text> {
+  cuts.map(cut => Text(body[..cut % body.size])) + [body]
+}
+
+test "wherever replies break off, each is read whole within three tries, or not at all" (
+  log_cuts: Cuts,
+  schedule_cuts: Cuts,
 ) {
   // With no declared length, only the JSON can show that a reply was cut short.
-  bodies = cuts.map(cut => Text(log_json[..cut])) + [log_json, schedule_json]
+  bodies = cut_then_whole(log_json, log_cuts) + cut_then_whole(schedule_json, schedule_cuts)
   replies = bodies.map(body => web.SendResult.response(web.Response {
     status: 200,
     body: copy body.bytes,
@@ -45,8 +50,10 @@ test "wherever replies break off, the log is read whole within three tries, or n
   }))
 
   with Http = web.FakeHttp { replies } {
-    if cuts.size < 3 {
-      expect server().read_station().log.aired == [airing("storm", "north", "08:05", "a7")]
+    if log_cuts.size < 3 and schedule_cuts.size < 3 {
+      station = server().read_station()
+      expect station.log.aired == [airing("storm", "north", "08:05", "a7")]
+      expect station.hours.map(layout) == ["news 300"]
     } else {
       expect server().read_station() fails error.Error { .. }
     }
