@@ -112,6 +112,6 @@
   after adding plays if a swap may still be due. It gives up if ten reads aren't enough.
 - Any change to the file's bytes counts, up to the moment of the report. If an entry is deleted after the
   run took its play out, "Taken out" names it by its id alone.
-- Each read takes the whole log, of any size, for as long as it keeps arriving. A reply that breaks off,
-  or stalls for ten seconds, is asked for again, and the third ends the run. Nothing is planned from part
-  of a log.
+- Each read takes the whole log and then the hours, of any size, for as long as they keep arriving. A reply
+  that breaks off, or stalls for ten seconds, is asked for again, and the third ends the run. Nothing is
+  planned from part of one. The time that the hours take to arrive comes out of the two minutes before air.

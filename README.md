@@ -204,7 +204,7 @@ as scheduled until the log is complete to ten minutes past the end of its hour.
 |-|-|
 | If the file is accepted, every announcement is read as written, with its own community's dialects (src/requests.stet). | Which files are accepted is only tested. |
 | A run asks for every hour whose plays may still count (src/broadcast.stet). | Spelling the addresses, reading the replies, keeping the server's own fields and refusing contradictory replies are only tested. |
-| New plays are planned with no save since the server's clock was read (src/main.stet). | The saves that add them take time too, which comes out of the two minutes. |
+| New plays are planned with no save since the server's clock was read (src/main.stet). | Reading the hours and saving them take time too, which comes out of the two minutes. |
 | By the time new plays are planned, each saved play of the file's announcements that's two minutes or more from air is a whole recording from the file, in a requested dialect, and ends by its expiry (src/main.stet). | That's for plays with an id. Refusing a schedule that has one without is only tested. |
 | Plays are counted as aired, scheduled or missed just as NOTES.md says (src/stations.stet, src/counting.stet). | That this count covers all that listeners hear rests on the server, and is tested against a fake. |
 | A play that's put into an hour lands at the chosen second, and taking plays out removes just the named ones. Both keep the hour's length, and leave the fixed items and the other plays unchanged at the same second (src/hours.stet). | That a play is accepted wherever there's filler, and that cut filler keeps its id and fields, are only tested. |
@@ -216,7 +216,7 @@ as scheduled until the log is complete to ten minutes past the end of its hour.
 **Only tested,** besides that last column: finding room, spreading repeats, and the order of kinds and
 dialects; that each urgent dialect is booked as soon as it can be, and which plays an urgent repeat may
 displace; that a dialect whose plays come out to air sooner, or for a corrected length, keeps one; that an urgent play and its replacement in the same hour share a save; that a second run saves nothing;
-planning again after a conflict; asking again for a log that breaks off; the exit codes; and the report,
+planning again after a conflict; reading slow replies, and asking again for one that breaks off; the exit codes; and the report,
 including that it names every requested dialect. The tests include hosts' edits, a log that's behind,
 lost replies, kills, several runs at once, generated days of missed, late and early plays, and generated
 schedules of urgent and ordinary ones.

@@ -36,19 +36,23 @@ fn hours_from(time: Moment) -> Url { "/hours?from={time}" }
 
 fn hour_at(start: Moment) -> Url { "/hours/{start}" }
 
-fn whole_log(edit call: web.Call) -> AiredLog {
+fn whole_reply<T: Json + Owned>(edit call: web.Call) -> T {
   var body = List<u8>(), piece = List<u8>()
   while call.next(edit piece) { body.extend(piece) }
-  json.decode<AiredLog>(body)
+  json.decode<T>(body)
 }
 
-// The log only grows, so the time limit is on each wait for more of it, and not on the whole. The
-// client doesn't retry such a reply once it has begun.
-fn Server.read_log(self) -> AiredLog {
+// A long reply may come over a slow link, so the time limit is on each wait for more of it, and not
+// on the whole. The client doesn't retry such a reply once it has begun.
+fn Server.read_whole<T: Json + Owned>(self, path: Url) -> T {
+  claim if succeeds {
+    any web.Client.open(_, asked, _, _) returned _ { asked == path }
+  }
+
   var retries = backoff.Backoff.new(max_attempts)
   loop {
-    var call = @api.open("/aired", web.Request { max_body: system.no_limit })
-    return whole_log(edit call) catch e {
+    var call = @api.open(path, web.Request { max_body: system.no_limit })
+    return whole_reply<T>(edit call) catch e {
       may_have_broken_off = call.response.truncated or call.response.maybe_truncated
       if may_have_broken_off and retries.wait() { continue }
       fail e
@@ -61,17 +65,21 @@ fn Server.read_log(self) -> AiredLog {
 pub fn Server.read_station(self) -> Station {
   // It asks for every hour whose plays may still count.
   claim if succeeds {
-    any web.Client.request(_, path, _) returned _ {
+    any web.Client.open(_, path, _, _) returned _ {
       path == hours_from(result.log.complete_until - 10m)
     }
   }
 
   // Any reply may be long, so none is read in a way that limits its whole time.
-  claim never uses network except [Server.read_log]
+  claim never uses network except [Server.read_whole, web.Http.close]
 
-  log = @read_log() catch e { fail error.other("can't read the aired log: {e}") }
-  get = web.Request { max_body: system.no_limit }
-  schedule = @api.request(hours_from(log.settled_until()), get).parse_json<Schedule>()
+  log = @read_whole<AiredLog>("/aired") catch e {
+    fail error.other("can't read the aired log: {e}")
+  }
+
+  schedule = @read_whole<Schedule>(hours_from(log.settled_until())) catch e {
+    fail error.other("can't read the schedule: {e}")
+  }
 
   station = Station { revision: schedule.revision, now: schedule.now, log, hours: schedule.hours }
   if station.contradiction() is some(contradiction) { fail contradiction }

@@ -1,6 +1,7 @@
 #!/usr/bin/env python3
-# Over a real socket, a reply to GET /aired sends 20 bytes and closes, with or without a declared length.
+# Over a real socket, a reply to GET /aired or GET /hours stops halfway, with or without a declared length.
 import http.server
+import itertools
 import json
 import os
 import subprocess
@@ -24,11 +25,13 @@ ice = {
 
 class Broadcast(http.server.BaseHTTPRequestHandler):
     def do_GET(self):
-        if self.path == "/aired":
-            server.log_reads += 1
-            self.reply({"complete_until": now, "aired": []}, is_cut=server.log_reads <= server.breaks)
+        path = self.path.partition("?")[0]
+        server.reads += path == server.broken_path
+        is_cut = path == server.broken_path and server.reads <= server.breaks
+        if path == "/aired":
+            self.reply({"complete_until": now, "aired": []}, is_cut)
         else:
-            self.reply({"revision": "1", "now": now, "hours": hours})
+            self.reply({"revision": "1", "now": now, "hours": hours}, is_cut)
 
     def do_PUT(self):
         self.rfile.read(int(self.headers["Content-Length"]))
@@ -41,15 +44,15 @@ class Broadcast(http.server.BaseHTTPRequestHandler):
         if server.declares_length:
             self.send_header("Content-Length", str(len(body)))
         self.end_headers()
-        self.wfile.write(body[:20] if is_cut else body)
+        self.wfile.write(body[: len(body) // 2] if is_cut else body)
 
     def log_message(self, *_):
         pass
 
 
-def run(breaks, declares_length):
-    server.breaks, server.declares_length = breaks, declares_length
-    server.log_reads = server.saves = 0
+def run(path, breaks, declares_length):
+    server.broken_path, server.breaks, server.declares_length = path, breaks, declares_length
+    server.reads = server.saves = 0
     settings = {**os.environ, "BROADCAST_URL": f"http://127.0.0.1:{server.server_port}"}
     return subprocess.run([os.environ["PROGRAM"], "ice.json"], env=settings, capture_output=True, timeout=120)
 
@@ -59,10 +62,10 @@ threading.Thread(target=server.serve_forever, daemon=True).start()
 with open("ice.json", "w") as file:
     json.dump({"communities": [{"name": "Pond", "dialects": ["NB"]}], "announcements": [ice]}, file)
 
-for declares_length in (True, False):
-    once = run(1, declares_length)
-    assert (once.returncode, server.log_reads, server.saves) == (0, 2, 1), once
+for path, declares_length in itertools.product(("/aired", "/hours"), (True, False)):
+    once = run(path, 1, declares_length)
+    assert (once.returncode, server.reads, server.saves) == (0, 2, 1), once
     assert b"Scheduled\n  2027-03-01T08:28:00Z  ice (weather, Pond) in NB\n" in once.stdout, once
 
-    always = run(float("inf"), declares_length)
-    assert (always.returncode, always.stdout, server.log_reads, server.saves) == (1, b"", 3, 0), always
+    always = run(path, float("inf"), declares_length)
+    assert (always.returncode, always.stdout, server.reads, server.saves) == (1, b"", 3, 0), always
