@@ -1,7 +1,7 @@
 #!/usr/bin/env python3
 # Runs the built command over a real socket on a large station: a week of hours, 500 announcements
 # and years of aired log. A host edits the first hour just before the first save. Then half of the
-# announcements are marked urgent, and last they all gain a recording.
+# announcements are marked urgent, they all gain a recording, and last every recording is trimmed.
 import collections
 import datetime
 import http.server
@@ -172,6 +172,24 @@ for each in itertools.chain(*hours.values()):
         heard_in[each["play"]["announcement"]].append(each["play"]["dialect"])
 for name, heard in heard_in.items():
     assert "east" in heard or len(heard) == len(set(heard)), name
+
+revision = Broadcast.revision
+assert "Taken out" not in run() and Broadcast.revision == revision
+
+for request in announcements.values():
+    for recording in request["recordings"]:
+        recording["seconds"] -= 5
+run()
+checked_plays()
+
+# Each corrected recording fits where it was, so no urgent dialect is lost.
+still_heard = {(name, "north") for name in announcements}
+for each in itertools.chain(*hours.values()):
+    if each["kind"] == "announcement":
+        assert each["seconds"] == announcements[each["play"]["announcement"]]["recordings"][0]["seconds"], each
+        still_heard.add((each["play"]["announcement"], each["play"]["dialect"]))
+for name, heard in heard_in.items():
+    assert "urgent" not in announcements[name] or all((name, dialect) in still_heard for dialect in heard), name
 
 revision = Broadcast.revision
 assert "Taken out" not in run() and Broadcast.revision == revision
