@@ -1440,3 +1440,12 @@ test "a replacement that's saved first still uses up its announcement's turn" {
     expect storm_plays().starts_with("08:28:00 NB, 08:28:40 medevac NB, 08:58:00 Aivilik")
   })
 }
+
+test "an entry can be deleted while its replacement is being saved" {
+  with_four_hours(() => {
+    set_entries(put_ice_at_end_of_hour())
+    run = timed_run(3, () => set_entries(""))
+    expect run.exit_code == 0
+    expect run.stdout.ends_with("Not in the file\n  2027-03-01T08:28:00Z  ice in Aivilik\n")
+  })
+}

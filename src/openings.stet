@@ -194,7 +194,7 @@ fn Openings.offer(edit self, edit turn: Turn, position: Size) -> Bool {
   true
 }
 
-// The dialects in `ahead` are booked before the turns begin, unless they have a play already.
+// The dialects in `ahead` are booked before the turns begin, if they still want a play.
 fn take_turns(
   announcements: [Announcement],
   station: Station,
@@ -206,8 +206,7 @@ fn take_turns(
   var openings = Openings { free: gaps.find(station) }
   var turns = first_turns(announcements, station, reserved)
   for (id, dialect) in ahead {
-    edit turn = turns.first_where(other => other.announcement.id == id)
-      else panic("only an announcement with a turn goes ahead")
+    edit turn = turns.first_where(other => other.announcement.id == id) else continue
     position = turn.untried.find_where(
       unheard => unheard.recording.dialect == dialect and unheard.first is none
     ) else continue

@@ -44,6 +44,9 @@ fn save_all(
     station.apply(change)
     history.withdrawn.append(replace(edit history.in_doubt, []))
   }
+
+  // Nor is a plan reported or carried on with, if the file has changed since.
+  if not file.is_unchanged() { fail request_file.Changed {} }
 }
 
 // The log may go back years, and a slow plan gives a host more time to edit first.
@@ -85,7 +88,6 @@ fn attempt(server: Server, edit file: RequestFile, edit history: History) -> Out
   may_have_more = not additions.is_empty()
     and (history.withdrawn.size > already_out or swaps.may_be_due(announcements, station))
   if may_have_more { return none }
-  if not file.is_unchanged() { fail request_file.Changed {} }
   Outcome { announcements, station, withdrawn: history.withdrawn }
 }
 
