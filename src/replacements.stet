@@ -58,6 +58,8 @@ fn added_at_once(
   take allowed: Allowances,
   hour_count: Size,
 ) -> List<Booking> {
+  claim every opening in result { planned.has(opening) }
+
   var added = List<Booking>()
   for hour in 0..hour_count {
     leaving = needed.filter(taken => taken.slot.hour == hour)
@@ -87,6 +89,12 @@ pub fn changes(
   needed: [Withdrawal],
   edit history: History,
 ) -> List<Change> {
+  // This doesn't rely on the check before a save.
+  claim every change in result {
+    change.index < station.hours.size
+      and plans.gains_only_requested(announcements, station.hours[change.index], change.hour)
+  }
+
   cleared = withdrawals.after(station, needed)
   movable = room.movable(announcements, cleared)
   once_out = History { ..history, withdrawn: history.withdrawn + needed }
