@@ -85,6 +85,7 @@
 - If an urgent announcement loses a play in an hour in which it's to have an opening play, in any dialect,
   one save does both, along with that hour's other opening plays as far as `plays` allows. If it's over its
   number, rule 3 comes first: it's brought down, and keeps one old play for each replacement meanwhile.
+  If a conflict or a failure follows that save, the dialect's plays in later hours may stay as repeats.
 - A swapped-in play needn't keep the interval, since it's its dialect's first. An urgent one makes room
   as any opening play does, so it can cost an ordinary announcement its only play.
 - A dialect that comes out to air sooner keeps a play, but the community's order still holds. If `plays`

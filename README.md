@@ -11,6 +11,9 @@ such place yet are listed under "Waiting for later hours", for a later run to bo
 lost if later hours never come, or have no room.** Once the published hours reach the expiry, repeats go
 closer rather than be left out.
 
+Nothing within two minutes of air is changed, by the clock that the server sends with the hours. A slow
+reply is read for as long as it keeps arriving, and that time comes out of the two minutes.
+
 ## Running it
 
     stet release -o out/radio-patch
@@ -190,8 +193,8 @@ file. Telling a pipe from a file, and planning again after a change, are only te
 **Checked before every save that adds a play.** It's proved that a run stops rather than break these
 (src/room.stet):
 - No urgent play comes out in that save, and an ordinary one only if a new urgent play overlaps it, or
-  in a swap. But a save in which an urgent announcement both loses and gains a play may also take out the
-  plays that were picked for one of the other reasons under "Taken out".
+  in a swap. The exception is a save in which an urgent announcement both loses and gains a play. It may
+  also take out the plays that the run picked to come out, and that it picks rightly is only tested.
 - In an ordinary swap, the old play's dialect has aired, or keeps an earlier play that's still to come. The
   new play starts at the same second, and is the same announcement in a dialect that had no play.
 
@@ -205,21 +208,22 @@ as scheduled until the log is complete to ten minutes past the end of its hour.
 | If the file is accepted, every announcement is read as written, with its own community's dialects (src/requests.stet). | Which files are accepted is only tested. |
 | A run asks for every hour whose plays may still count (src/broadcast.stet). | Spelling the addresses, reading the replies, keeping the server's own fields and refusing contradictory replies are only tested. |
 | New plays are planned with no save since the server's clock was read (src/main.stet). | Reading the hours and saving them take time too, which comes out of the two minutes. |
-| By the time new plays are planned, each saved play of the file's announcements that's two minutes or more from air is a whole recording from the file, in a requested dialect, and ends by its expiry (src/main.stet). | That's for plays with an id. Refusing a schedule that has one without is only tested. |
+| By the time new plays are planned, other than an urgent play's replacement in its own hour, each saved play of the file's announcements that's two minutes or more from air is a whole recording from the file, in a requested dialect, and ends by its expiry (src/main.stet). | That's for plays with an id. Refusing a schedule that has one without is only tested. |
 | Plays are counted as aired, scheduled or missed just as NOTES.md says (src/stations.stet, src/counting.stet). | That this count covers all that listeners hear rests on the server, and is tested against a fake. |
 | A play that's put into an hour lands at the chosen second, and taking plays out removes just the named ones. Both keep the hour's length, and leave the fixed items and the other plays unchanged at the same second (src/hours.stet). | That a play is accepted wherever there's filler, and that cut filler keeps its id and fields, are only tested. |
-| Each play that the planner or a swap writes into an hour, urgent or not, is a whole recording in a requested dialect, and ends by the expiry (src/planner.stet, src/swaps.stet). | That it books the plays that are owed, and no more, is only tested. One too many would stop at the check. |
+| Each play that the planner, a swap or a replacement writes into an hour, urgent or not, is a whole recording in a requested dialect, and ends by the expiry (src/planner.stet, src/swaps.stet, src/replacements.stet). | That it books the plays that are owed, and no more, is only tested. One too many would stop at the check. |
 | Spare repeats are found just as "When a recording arrives late" describes them. With all of them gone, each one's dialect would still have aired or have a play to come (src/swaps.stet). | That an urgent swap takes one of those, which one a swap takes, and that a run leaves no swap undone, are only tested. |
 | When a repeat can wait for later hours, the place that's chosen for it is at least one interval from each play that the planner knows of (src/planner.stet). | Which repeats can wait, that it knows all of their plays, that the place is the earliest, and that the finished plan keeps the interval, are only tested. |
 | A play two minutes or more from air is picked to come out if it's past its expiry, in an unrequested dialect or not a whole recording from the file. So are plays of an announcement that's over its number. A picked play that has an id is gone from its new hour (src/withdrawals.stet). | That this gets it back down to its number, that no others are picked, and that a run goes on to save those hours, are only tested. |
 
 **Only tested,** besides that last column: finding room, spreading repeats, and the order of kinds and
 dialects; that each urgent dialect is booked as soon as it can be, and which plays an urgent repeat may
-displace; that a dialect whose plays come out to air sooner, or for a corrected length, keeps one; that an urgent play and its replacement in the same hour share a save; that a second run saves nothing;
-planning again after a conflict; reading slow replies, and asking again for one that breaks off; the exit codes; and the report,
-including that it names every requested dialect. The tests include hosts' edits, a log that's behind,
-lost replies, kills, several runs at once, generated days of missed, late and early plays, and generated
-schedules of urgent and ordinary ones.
+displace; that a dialect whose plays come out to air sooner, or for a corrected length, keeps one; that
+an urgent play and its replacement in the same hour share a save; that a second run saves nothing;
+planning again after a conflict; reading slow replies, and asking again for one that breaks off; the exit
+codes; and the report, including that it names every requested dialect. The tests include hosts' edits,
+changes to the file during a run, a log that's behind, lost replies, kills, several runs at once,
+generated days of missed, late and early plays, and generated schedules of urgent and ordinary ones.
 
 **Assumed of the server:** all that "The server's API" asks of it, and that an hour's plays air less
 than ten minutes after its end, or not at all. It's the server's 409 that protects a host's edit. A play

@@ -23,8 +23,8 @@ claim before broadcast.Server.save(_, station, change, _) {
   last requests.parse returned announcements and promises.are_kept(announcements, station, change)
 }
 
-// No urgent play is lost to make room, no ordinary one is lost for nothing, and none is swapped out
-// that's its dialect's only play.
+// Apart from the plays that were picked to come out, no urgent play is lost to make room, no
+// ordinary one is lost for nothing, and none is swapped out that's its dialect's only play.
 claim before broadcast.Server.save(_, station, change, _) {
   last requests.parse returned announcements
     and last room.displaced(_, _, _, picked) returned _
@@ -73,7 +73,8 @@ claim before replacements.changes(_, _, _, _) inside patch.attempt {
 
 claim before swaps.changes(_, _) inside patch.attempt { broadcast.Server.save never called }
 
-// By then, no saved play that could still come out is late, unrequested or not a whole recording.
+// By the time the planner runs, no saved play that could still come out is late, unrequested or not
+// a whole recording.
 claim before planner.changes(announcements, station, _) {
   withdrawals.are_all_suitable(announcements, station)
 }
