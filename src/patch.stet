@@ -34,6 +34,15 @@ fn save_all(
   edit history: History,
 ) {
   for change in changes {
+    invariant if Server.save called {
+      last Server.save(_, earlier, saved, _) returned revision
+        and station.revision == revision
+        and saved.index < earlier.hours.size
+        and identical(station.hours, earlier.hours.with_item_at(saved.index, saved.hour))
+    } else {
+      identical(station, old station)
+    }
+
     if not rules.allows(announcements, station, change) { panic("a planned hour breaks the rules") }
 
     // A save that's never sent mustn't be reported, even if another run takes the same plays out.
