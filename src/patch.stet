@@ -34,6 +34,7 @@ fn save_all(
   edit history: History,
 ) {
   for change in changes {
+    // `station` is as the saves have left it. Without this, main's claim takes a long search.
     invariant if Server.save called {
       last Server.save(_, earlier, saved, _) returned revision
         and station.revision == revision
@@ -105,6 +106,7 @@ fn attempt(server: Server, edit file: RequestFile, edit history: History) -> Out
 pub fn run(server: Server, take file: RequestFile) -> Outcome {
   var history = History {}
   for read in 1..=max_attempts {
+    // So what's parsed is still what came through the pipe.
     invariant if file.is_piped { identical(file, old file) }
 
     patched = attempt(server, edit file, edit history) catch e {

@@ -111,6 +111,8 @@ pub fn displaced(
   new_plays = stations.slots_in(change.index, change.hour)
   added = new_plays.filter(slot => not old_plays.has(slot))
   removed = old_plays.filter(slot => not new_plays.has(slot))
+
+  // This ties the two lists to the terms that the claim uses.
   prove added == promises.added(station, change) and removed == promises.removed(station, change)
   if added.is_empty() { return [] }
 
