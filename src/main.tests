@@ -1218,7 +1218,7 @@ test "whenever the file changes during a run, all that the run then does follows
 
     // The server holds each play that's added to the file as it is at that moment.
     Peers.refuses_held_call = is_refused
-    var saves = 0, was_under_way = false
+    var saves = 0, revision = 0, was_under_way = false
     run = timed_run(waits_at, () => {
       was_under_way = Peers.calls == Peers.held_call
       Peers.held_call = none
@@ -1228,14 +1228,16 @@ test "whenever the file changes during a run, all that the run then does follows
       }
 
       if rewrite is :run_by_hand(_) { _ = run_command("today.json") }
-      saves = Peers.save_calls
+      (saves, revision) = (Peers.save_calls, Peers.revision)
     })
 
     if not was_under_way { return }
-    if rewrite is :left_to_the_run(_) { saves = Peers.save_calls }
+    if rewrite is :left_to_the_run(_) { (saves, revision) = (Peers.save_calls, Peers.revision) }
 
+    // If the file is the same as before, a save may still be sent, and meets a conflict.
     next = run_command("today.json")
-    expect Peers.save_calls == saves
+    expect Peers.revision == revision
+    expect Peers.save_calls == saves or rewrite == :run_by_hand(at_start)
     expect run.exit_code == next.exit_code
     expect first_three_sections(run) == first_three_sections(next)
   })
