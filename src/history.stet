@@ -10,10 +10,16 @@ pub data History {
 
   // The urgent dialects whose corrected recordings fit where a play was, each with its start there.
   corrected: Map<Version, Moment> = Map(),
-  pinned: List<Version> = [],  // Those of them that go ahead of the turns, in the latest plan.
+  pinned: List<Version> = [],  // Those of them that go ahead of the turns.
 
   // The order of the opening plays, if some have been saved and the rest wait for the next read.
   due: List<Version> = [],
+}
+
+// The order of the opening plays holds until they've been planned for saving, or something changes.
+pub fn History.end_plan(edit self) {
+  @pinned.clear()
+  @due.clear()
 }
 
 // Settles which plays really came out, by a new read of the station.

@@ -353,7 +353,6 @@ pub fn withdrawals_needed(
     history.corrected[version] = start
   }
 
-  history.pinned.clear()
   loop {
     var draft = Draft { bare, precedence: Precedence(history) }
     draft.complete(announcements)

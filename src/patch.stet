@@ -91,7 +91,7 @@ fn attempt(server: Server, edit file: RequestFile, edit history: History) -> Out
 
   // An ordinary announcement's swaps wait until booking can do no more.
   booked = planner.changes(announcements, station, history)
-  history.due.clear()
+  history.end_plan()
   additions = if booked.is_empty() { swaps.changes(announcements, station) } else { booked }
   save_all(server, file, announcements, edit station, additions, [], edit history)
 
@@ -117,7 +117,7 @@ pub fn run(server: Server, take file: RequestFile) -> Outcome {
         else => fail e
       }
 
-      history.due.clear()
+      history.end_plan()
       continue
     }
 

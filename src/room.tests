@@ -171,7 +171,7 @@ fn patch_once(announcements: [Announcement], edit station: Station, edit history
   }
 
   var changes = planner.changes(announcements, station, history)
-  history.due.clear()
+  history.end_plan()
   if changes.is_empty() { changes = swaps.changes(announcements, station) }
   taken = save_all(announcements, edit station, changes, [])
   history.withdrawn.extend(taken)
@@ -506,22 +506,25 @@ test "a swap that had to wait can bring forward an opening play that the same ru
   ]))
 }
 
-test "a swap that had to wait doesn't push an opening play that's due into the hour that it left" {
-  // Each is recorded in north, south and west, or in the first two.
-  requested: List<(Text, Size, List<Int>)> = [
-    ("a", 2, [10, 40]),
-    ("b", 4, [10, 40, 30]),
-    ("c", 3, [20, 40, 10]),
-    ("d", 4, [20, 40, 20]),
-  ]
-  announcements = requested.map(((id, plays, lengths)) => Announcement {
-    ..urgent(id, plays, "10:50"),
+// An urgent announcement whose recordings have these lengths, in north, south and perhaps west.
+fn recorded(id: Str, plays: Size, expires: Str, lengths: [Int]) -> Announcement {
+  Announcement {
+    ..urgent(id, plays, expires),
     dialects: Dialect.all[..lengths.size].map(dialect => Text(dialect.name)),
     recordings: List.filled_by(lengths.size, index => requests.Recording {
       dialect: Dialect.all[index].name,
       seconds: lengths[index],
     }),
-  })
+  }
+}
+
+test "a swap that had to wait doesn't push an opening play that's due into the hour that it left" {
+  announcements = [
+    recorded("a", 2, "10:50", [10, 40]),
+    recorded("b", 4, "10:50", [10, 40, 30]),
+    recorded("c", 3, "10:50", [20, 40, 10]),
+    recorded("d", 4, "10:50", [20, 40, 20]),
+  ]
 
   check_station(announcements, station_at("09:58", [
     hour_of("10:00", "show 30, d/west 20, filler 60, b/west 30"),
@@ -532,16 +535,33 @@ test "a swap that had to wait doesn't push an opening play that's due into the h
 }
 
 test "a corrected dialect that has no play owed doesn't take one from a dialect that's due" {
-  var announcements = [urgent("a", 2, "10:01"), urgent("b", 1, "10:11"), urgent("c", 2, "10:21")]
-  for edit entry in announcements {
-    entry.recordings =
-      Dialect.all[..2].map(dialect => requests.Recording { dialect: dialect.name, seconds: 20 })
-  }
+  announcements = [
+    recorded("a", 2, "10:01", [20, 20]),
+    recorded("b", 1, "10:11", [20, 30]),
+    recorded("c", 2, "10:21", [20, 20]),
+  ]
 
-  announcements[1].recordings[1].seconds = 30
   check_station(announcements, station_at("09:58", [
     hour_of("10:00", "a/north 20, filler 20, a/south 10, filler 10"),
     hour_of("10:10", "b/south 10, filler 30, b/north 10, filler 20"),
     hour_of("10:20", "show 30, c/north 20"),
   ]))
+}
+
+test "a corrected dialect that went ahead of the turns still does after the next read" {
+  announcements = [
+    Announcement { ..recorded("a", 1, "10:01", [10, 10]), kind: :family },
+    recorded("b", 2, "10:11", [30, 30]),
+    Announcement { ..recorded("c", 2, "10:22", [80, 50]), kind: :family },
+    Announcement { ..recorded("d", 2, "10:32", [50, 10, 50]), kind: :travel },
+  ]
+
+  station = station_at("09:58", [
+    hour_of("10:00", "filler 80, show 10, filler 10"),
+    hour_of("10:10", "b/south 20, b/south 20, b/south 20, filler 60"),
+    hour_of("10:20", "show 50, c/south 50, show 10, filler 20"),
+    hour_of("10:30", "d/north 70, d/west 40, filler 100"),
+  ])
+
+  check_station(announcements, station)
 }
