@@ -1,9 +1,5 @@
 # Notes
 
-## Open questions
-- **Does rule 16 cover a repeat?** It doesn't. It's taken to be about opening plays, as the ticket's fourth
-  fault is. If a corrected dialect has aired, its coming plays still come out before they're booked again.
-
 ## Rules that must always hold
 1. A saved hour is exactly as long as it was, to the second.
 2. The news stays where it was, and so does all else that isn't filler or one of our announcements.
@@ -31,7 +27,8 @@
 14. A swap leaves the old dialect with a play that has aired or is still to come.
 15. A run never sends a save that it planned from a file that has since changed.
 16. An urgent play that's replaced by an opening play within its own hour is never gone before that one
-    is there.
+    is there. This doesn't cover a repeat: if a corrected dialect has aired, its coming plays come out
+    before they're booked again.
 
 ## Other rules
 - The server's API is the one in README.md. Rule 3 needs two things of it: one revision for the whole
