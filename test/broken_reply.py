@@ -1,71 +1,36 @@
 #!/usr/bin/env python3
 # Over a real socket, a reply to GET /aired or GET /hours stops halfway, with or without a declared length.
-import http.server
 import itertools
-import json
-import os
-import subprocess
-import threading
+from pathlib import Path
 
-now = "2027-03-01T08:00:00Z"
+from harness import Broadcast, entry, file_text, items, run, stamp
+
 layout = [("news", 300), ("show", 1380), ("filler", 120), ("show", 1680), ("filler", 120)]
-hours = [
-    {"start": start, "items": [{"kind": kind, "seconds": seconds} for kind, seconds in layout]}
-    for start in (now, "2027-03-01T09:00:00Z")
-]
-ice = {
-    "id": "ice",
-    "kind": "weather",
-    "community": "Pond",
-    "plays": 1,
-    "expires": "2027-03-01T10:00:00Z",
-    "recordings": [{"dialect": "NB", "seconds": 40}],
-}
 
 
-class Broadcast(http.server.BaseHTTPRequestHandler):
-    def do_GET(self):
-        path = self.path.partition("?")[0]
-        server.reads += path == server.broken_path
-        is_cut = path == server.broken_path and server.reads <= server.breaks
-        if path == "/aired":
-            self.reply({"complete_until": now, "aired": []}, is_cut)
-        else:
-            self.reply({"revision": "1", "now": now, "hours": hours}, is_cut)
+class Breaking(Broadcast):
+    def __init__(self, broken_path, breaks, has_length):
+        super().__init__(stamp(8), {stamp(n): items(*layout) for n in (8, 9)})
+        self.broken_path, self.breaks, self.has_length = broken_path, breaks, has_length
+        self.reads = 0
 
-    def do_PUT(self):
-        self.rfile.read(int(self.headers["Content-Length"]))
-        server.saves += 1
-        self.reply({"revision": "2"})
+    def declares_length(self):
+        return self.has_length
 
-    def reply(self, value, is_cut=False):
-        body = json.dumps(value).encode()
-        self.send_response(200)
-        if server.declares_length:
-            self.send_header("Content-Length", str(len(body)))
-        self.end_headers()
-        self.wfile.write(body[: len(body) // 2] if is_cut else body)
-
-    def log_message(self, *_):
-        pass
+    def send(self, path, body, socket):
+        self.reads += path == self.broken_path
+        is_cut = path == self.broken_path and self.reads <= self.breaks
+        socket.write(body[: len(body) // 2] if is_cut else body)
 
 
-def run(path, breaks, declares_length):
-    server.broken_path, server.breaks, server.declares_length = path, breaks, declares_length
-    server.reads = server.saves = 0
-    settings = {**os.environ, "BROADCAST_URL": f"http://127.0.0.1:{server.server_port}"}
-    return subprocess.run([os.environ["PROGRAM"], "ice.json"], env=settings, capture_output=True, timeout=120)
+Path("ice.json").write_text(file_text(["NB"], [entry("ice", 1, stamp(10), {"NB": 40})]))
 
-
-server = http.server.HTTPServer(("127.0.0.1", int(os.environ["PORT"])), Broadcast)
-threading.Thread(target=server.serve_forever, daemon=True).start()
-with open("ice.json", "w") as file:
-    json.dump({"communities": [{"name": "Pond", "dialects": ["NB"]}], "announcements": [ice]}, file)
-
-for path, declares_length in itertools.product(("/aired", "/hours"), (True, False)):
-    once = run(path, 1, declares_length)
+for path, has_length in itertools.product(("/aired", "/hours"), (True, False)):
+    server = Breaking(path, 1, has_length)
+    once = run(server, "ice.json")
     assert (once.returncode, server.reads, server.saves) == (0, 2, 1), once
-    assert b"Scheduled\n  2027-03-01T08:28:00Z  ice (weather, Pond) in NB\n" in once.stdout, once
+    assert "Scheduled\n  2027-03-01T08:28:00Z  ice (weather, Igloolik) in NB\n" in once.stdout, once
 
-    always = run(path, float("inf"), declares_length)
-    assert (always.returncode, always.stdout, server.reads, server.saves) == (1, b"", 3, 0), always
+    server = Breaking(path, float("inf"), has_length)
+    always = run(server, "ice.json")
+    assert (always.returncode, always.stdout, server.reads, server.saves) == (1, "", 3, 0), always
