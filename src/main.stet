@@ -91,7 +91,7 @@ data Options { file: cli.File }
 
 Options is cli.Cli { file as "FILE" }
 
-fn main() -> u8 {
+pub fn main() -> u8 {
   options = cli.read<Options>("radio-patch") catch e { return cli.report(e) }
   file = request_file.open(options.file.path()) catch e {
     return io.report(exit_bad_input, "radio-patch: {e}")

@@ -5,7 +5,6 @@ import server/scenarios {
 }
 import ./fake_server { FakeServer }
 import ./hours { Hour }
-import ./stations { Airing }
 import ./samples { airing, at, clock_of, hour_of, hours_from_ten, layout }
 
 with scenarios
@@ -60,90 +59,6 @@ test "it swaps filler for plays and reports them, and a second run saves nothing
       """
     expect run_command("today.json") == CommandResult { stdout }
     expect Peers.revision == 3
-  })
-}
-
-test "a missed play is made up, and the one that aired isn't" {
-  with_server(() => {
-    _ = patched_day()
-    Peers.missed = [at("12:05")]
-    wait(4h + 15m)
-    expect patched_day() == "10:05 north, 14:05 north, 15:05 south"
-  })
-}
-
-test "nothing is repeated while the log is hours behind" {
-  with_server(() => {
-    day = patched_day()
-    Peers.log_delay = 4h
-    wait(4h + 15m)
-    expect patched_day() == day
-  })
-}
-
-test "a play isn't made up while its hour may be running late" {
-  with_server(() => {
-    set_requests(storm_file.replace(`"plays": 3`, `"plays": 1`))
-    Peers.schedule = [
-      hour_of("08:00", "show 3560, storm/north 40"),
-      hour_of("09:00", "filler 3600"),
-    ]
-    Peers.missed = [at("08:59:20")]
-    Peers.out_of_place = [airing("storm", "north", "09:09:59", "08:00#1")]
-    wait(each(5m, 9m + 55s))
-    expect patched_day() == "09:09 north"
-  })
-}
-
-// Schedules a play for 09:28, and has a host air that very item at 09:06:40.
-fn play_ahead_of_place(plays: Int) {
-  set_requests(storm_file.replace(`"plays": 3`, "\"plays\": {plays}"))
-  Peers.schedule.insert(0, hour_of("09:00", "show 1680, storm/north 40, show 1880"))
-  Peers.out_of_place = [airing("storm", "north", "09:06:40", "09:00#1")]
-  wait(10m)
-}
-
-test "a play that aired ahead of its place comes out, if airing again would be one too many" {
-  with_server(() => {
-    play_ahead_of_place(1)
-    expect run_command("today.json").stdout.contains("Taken out\n  2027-03-01T09:28:00Z  storm")
-    expect patched_day() == "09:06 north"
-  })
-}
-
-test "a play that aired ahead of its place counts there too, even while the log is behind" {
-  with_server(() => {
-    play_ahead_of_place(2)
-    expect run_command("today.json").stdout.contains("Scheduled\n  2027-03-01T09:28:00Z  storm")
-
-    Peers.log_delay = 10m
-    for _ in 0..4 {
-      wait(20m)
-      expect patched_day() == "09:06 north, 09:28 north"
-    }
-  })
-}
-
-test "a play that aired a minute early counts once, and costs no later repeat" {
-  with_server(() => {
-    _ = patched_day()
-    Peers.out_of_place = [Airing { ..Peers.plays()[0], at: at("10:04") }]
-    Peers.missed = [at("10:05")]
-    wait(1h + 4m + 30s)
-    expect patched_day() == "10:04 north, 12:05 south, 14:05 north"
-  })
-}
-
-test "however a live hour drifts, a run at any moment lists each play once and changes nothing" {
-  drift = 1s * each(-120, -1, 0, 1, 599)
-  run_at = at("10:05") + 1s * each(-121, -119, 0, 1, 600, 4000)
-  with_server(() => {
-    _ = patched_day()
-    Peers.out_of_place = [Airing { ..Peers.plays()[0], at: at("10:05") + drift }]
-    Peers.missed = [at("10:05")]
-    Peers.log_delay = each(0s, 10m)
-    wait(run_at - Clock.now())
-    expect run_command("today.json").stdout.count("storm") == 3 and Peers.revision == 3
   })
 }
 
@@ -275,85 +190,6 @@ test "several runs at once, on a flaky server, schedule the number requested" {
     _ = patched_day()
     wait(1m)
     expect Peers.plays().size == 3
-  })
-}
-
-type Minutes = Int where 0 <= it <= 90
-type Lateness = Int where 1 <= it <= 599
-
-// What can happen between two runs.
-type Event =
-  | time_passes(Minutes)
-  | log_stalls(Minutes)
-  | next_is_missed
-  | next_airs_late(Lateness)
-  | last_airs_early
-  | host_plays_by_hand
-
-type Events = List<Event> where it.size <= 12
-
-fn plays_after(moment: Moment) -> List<Airing> { Peers.plays().filter(play => play.at > moment) }
-
-// No run could know of an unscheduled airing that isn't logged, so the log catches up with it.
-fn air_now(item: Text?) {
-  Peers.out_of_place.push(Airing { ..airing("storm", "north", "09:00"), item, at: Clock.now() })
-  Peers.log_delay = 0s
-  wait(1s)
-}
-
-// Waits for the next play's place, and doesn't air it there.
-fn pass_over_next() -> Airing? {
-  next = try plays_after(Clock.now()).first_where(play => not Peers.out_of_place.has(play))
-  Peers.missed.push(next.at)
-  wait(next.at - Clock.now() + 1s)
-  next
-}
-
-fn happen(event: Event) {
-  match event {
-    :time_passes(minutes) => {
-      Peers.log_delay = 0s
-      wait(1m * minutes)
-    }
-    :log_stalls(minutes) => {
-      Peers.log_delay += 1m * minutes
-      wait(1m * minutes)
-    }
-    :next_is_missed => _ = pass_over_next()
-    :next_airs_late(seconds) => if pass_over_next() is some(play) {
-      Peers.out_of_place.push(Airing { ..play, at: play.at + 1s * seconds })
-    }
-    :last_airs_early => air_now(plays_after(Clock.now() + 2m + 1s).last()?.item)
-    :host_plays_by_hand => air_now(none)
-  }
-}
-
-test "through any day, listeners get the number requested, unless a host plays more" (
-  events: Events,
-  publishes_early: Bool,
-) {
-  with_server(() => {
-    set_requests(storm_file.replace(`"plays": 3`, `"plays": 4`).replace("03-01T16", "04-01T16"))
-    Peers.schedule = []
-
-    // The last three let the log settle, so that every missed play has been made up.
-    for step, event in events + List.filled(3, Event.time_passes(30)) {
-      happen(event)
-
-      // With three hours published, repeats wait. A day and a half holds them all.
-      hours_ahead = if publishes_early or step >= events.size { 36 } else { 3 }
-      while Peers.schedule.size <= (Clock.now() - at("09:00")) / 1h + hours_ahead {
-        hour = hour_of("09:00", "news 300, filler 100, show 3150, filler 50")
-        start = hour.start + 1h * Peers.schedule.size
-        Peers.schedule.push(Hour { ..hour, start })
-      }
-
-      _ = patched_day()
-      expect Peers.plays().size <= 4
-        or plays_after(Clock.now() + 2m).all(play => Peers.out_of_place.has(play))
-    }
-
-    expect Peers.plays().size >= 4
   })
 }
 

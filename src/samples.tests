@@ -67,6 +67,14 @@ pub fn urgent(id: Str, plays: Size, expires: Str) -> Announcement {
   Announcement { ..wanted(id, plays, expires), urgent: true }
 }
 
+// Reads a list such as "NB 45, Aivilik 120", which has each dialect with its seconds.
+pub fn recordings_of(lengths: Str) -> List<Recording> {
+  lengths.split(',').map(part => {
+    (dialect, some(digits)) = part.trim().cut(' ') else panic("a recording needs a length")
+    Recording { dialect, seconds: digits.to_int() else panic("not a length") }
+  })
+}
+
 // Hours from 10:00 on, all with the same layout.
 pub fn hours_from_ten(count: Int, items: Str) -> List<Hour> {
   List.filled_by(count, index => hour_of("{10 + index}:00", items))

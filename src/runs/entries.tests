@@ -1,0 +1,53 @@
+// The entries that these tests begin with, and the file that holds them. A test varies one by its
+// fields, as in `Announcement { ..storm, plays: 2 }`.
+import json { Json }
+import ../requests { Announcement, Kind, Recording }
+import ../samples { at, recordings_of }
+
+pub const storm = Announcement {
+  id: "storm",
+  kind: :weather,
+  urgent: false,
+  community: "Igloolik",
+  dialects: ["NB", "Aivilik"],
+  plays: 4,
+  expires: at("12:00"),
+  recordings: recordings_of("NB 45, Aivilik 45"),
+}
+
+// This one goes with the running clock. Nobody requested its recording in west.
+pub const afternoon_storm = Announcement {
+  ..storm,
+  dialects: ["north", "south"],
+  plays: 3,
+  expires: at("16:00"),
+  recordings: recordings_of("west 30, north 40, south 45"),
+}
+
+// These are apart from the types that read the file, so that a slip there can't change both.
+data Community { name: Text, dialects: List<Text> }
+
+data Entry {
+  id: Text,
+  kind: Kind,
+  urgent: Bool?,
+  community: Text,
+  plays: Int,
+  expires: Moment,
+  recordings: List<Recording>,
+}
+
+data File is Json { communities: List<Community> = [], announcements: List<Entry> = [] }
+
+// An ordinary entry is written without `urgent`.
+pub fn file_text(announcements: [Announcement]) -> Text {
+  var file = File {}
+  for announcement in announcements {
+    Announcement { id, kind, community, dialects, plays, expires, recordings, .. } = announcement
+    urgent: Bool? = if announcement.urgent { true } else { none }
+    file.communities.push_unique(Community { name: community, dialects })
+    file.announcements.push(Entry { id, kind, urgent, community, plays, expires, recordings })
+  }
+
+  json.encode(file)
+}

@@ -1,0 +1,46 @@
+// Runs the real main against the fake server, on 2027-03-01. All times are in UTC.
+import server/scenarios { Peers, peer_address, run_command, write_file }
+import ../fake_server { FakeServer }
+import ../main
+import ../requests { Announcement }
+import ../samples { hours_from_ten }
+import ./entries { afternoon_storm, file_text }
+
+with scenarios
+with Peers = FakeServer {}
+
+// Writes the announcements file, and has the server hold each save to it.
+pub fn set_file(announcements: [Announcement]) {
+  write_file("today.json", file_text(announcements))
+  Peers.announcements = announcements
+}
+
+fn with_server(story: fn()) {
+  variables: [Str] = ["BROADCAST_URL={peer_address("radio")}", "BROADCAST_TOKEN=placeholder"]
+  scenarios.run(main.main, autostart: false, settings: variables, story)
+}
+
+// The server's clock runs from 09:00, and the file has `afternoon_storm`. The hours from 10:00 to
+// 15:00 are published, and their filler starts at :05.
+pub fn with_running_clock(story: fn()) {
+  with_server(() => {
+    Peers.schedule = hours_from_ten(6, "news 300, filler 100, show 3200")
+    set_file([afternoon_storm])
+    story()
+  })
+}
+
+// Runs the command on the file as it is, and returns what it prints.
+pub fn next_report(exit_code: Int = 0) -> Text {
+  run = run_command("today.json")
+  expect run.exit_code == exit_code
+  run.stdout
+}
+
+// All that listeners have heard or will hear.
+pub fn all_plays() -> List<Text> {
+  Peers.plays().map(airing => {
+    time = "{airing.at}"
+    "{time[11..19]} {airing.play.announcement} {airing.play.dialect}"
+  })
+}
