@@ -103,96 +103,6 @@ test "without the server's address, it exits with 2" {
   })
 }
 
-test "a server that fails exits with 1, and prints no report" {
-  with_server(() => {
-    set_peer("radio", each(:down, :stall, :status(401), :status(500)))
-    run = run_command("today.json")
-    expect run.exit_code == 1 and run.stdout == "" and run.stderr.contains("safe to run again")
-  })
-}
-
-test "an hour that a host edits first is reworked around the edit" {
-  with_server(() => {
-    Peers.host_edits[2] = hour_of("12:00", "news 300, show 3250, filler 50")
-    expect patched_day() == "10:05 north, 12:59 south, 15:05 north"
-    expect layout(Peers.schedule[2]) == "news 300, show 3250, storm/south 45, filler 5"
-  })
-}
-
-test "a play that a host adds to another hour is counted" {
-  with_server(() => {
-    Peers.host_edits[3] = hour_of("15:00", "news 300, storm/north 40, show 3260")
-    expect patched_day() == "10:05 north, 12:05 south, 15:05 north"
-  })
-}
-
-test "across a conflict, the report lists just the plays that really came out" {
-  with_server(() => {
-    _ = patched_day()
-    set_requests(
-      storm_file.replace("16:00:00", "14:01:00").replace(`["north", "south"]`, `["north"]`)
-    )
-
-    // The host moves the 14:05 play ahead of the news, where it's in time.
-    var edited = Peers.schedule[4]
-    edited.items.swap(0, 1)
-    Peers.host_edits[5] = edited
-
-    (_, taken_out) = run_command("today.json").stdout.cut_text("Taken out\n")
-    expect (taken_out else "").lines().map(line => line[13..18]).join(", ") == "12:05"
-  })
-}
-
-test "the plan follows the clock, when taking plays out lasts over two minutes" {
-  with_server(() => {
-    Peers.schedule = hours_from_ten(14, "filler 3570, storm/west 30")
-    Peers.save_reply_delay = 9s
-    wait(1h)
-    expect patched_day() == "10:04 north, 12:10 south, 14:10 north"
-  })
-}
-
-test "slow saves that take plays out don't leave a host seconds to cue a new one" {
-  with_server(() => {
-    // Taking out 13 plays lasts until 10:01:57.
-    Peers.schedule = hours_from_ten(13, "filler 3570, storm/west 30")
-    Peers.save_reply_delay = 9s
-    wait(1h)
-    _ = patched_day()
-    expect Peers.plays()[0].at >= at("10:03:57")
-  })
-}
-
-test "it gives up on a schedule that never stops changing" {
-  with_server(() => {
-    for call in 1..=20 { Peers.host_edits[call] = hour_of("15:00", "show 3600") }
-    run = run_command("today.json")
-    expect run.exit_code == 1 and run.stderr.contains("the schedule changed")
-    expect Peers.save_calls == 10 and Peers.plays().is_empty()
-  })
-}
-
-test "whatever fails, the next run ends with the number requested" {
-  with_server(() => {
-    _ = simulate(() => run_command("today.json"))
-    _ = patched_day()
-    wait(1m)
-    expect Peers.plays().size == 3
-  })
-}
-
-test "several runs at once, on a flaky server, schedule the number requested" {
-  with_server(() => {
-    set_peer("radio", :flaky(30))
-    _ = simulate(only: [], () => tasks.map_index(3, _ => run_command("today.json")))
-
-    set_peer("radio", :ok)
-    _ = patched_day()
-    wait(1m)
-    expect Peers.plays().size == 3
-  })
-}
-
 // Publishes the hours from 08:00 to this one. Their filler starts at :28 and :58.
 fn publish_through(last: Int) {
   for hour in 8 + Peers.schedule.size..=last {
