@@ -62,24 +62,6 @@ test "it swaps filler for plays and reports them, and a second run saves nothing
   })
 }
 
-test "when the expiry moves up, a late play comes out before its replacement goes in" {
-  with_server(() => {
-    _ = patched_day()
-    set_requests(storm_file.replace("16:00", "13:00"))
-    expect run_command("today.json").stdout.contains("Taken out\n  2027-03-01T14:05:00Z  storm")
-    expect patched_day() == "10:05 north, 11:05 north, 12:05 south"
-  })
-}
-
-test "asking for no plays cancels those that are still to come" {
-  with_server(() => {
-    _ = patched_day()
-    wait(90m)
-    set_requests(storm_file.replace(`"plays": 3`, `"plays": 0`))
-    expect patched_day() == "10:05 north"
-  })
-}
-
 test "filler that overruns the last published hour isn't used" {
   with_server(() => {
     Peers.schedule = [hour_of("10:00", "show 3550, filler 300")]
@@ -142,55 +124,6 @@ const ice = """
    "plays": 1, "expires": "2027-03-01T10:00:00Z", "recordings": [\{"dialect": "NB", "seconds": 40}]}
   """
 
-test "a play is booked again when its recording changes length, or reported if it no longer fits" {
-  with_two_hours(() => {
-    taken_out = """
-      Taken out
-        2027-03-01T08:28:00Z  ice (weather, Pond) in NB: it isn't the length of its recording
-      """
-    _ = report_for(ice)
-    expect report_for(ice.replace("40", "70")).contains(taken_out)
-    expect layout(Peers.schedule[0]).starts_with("news 300, show 1380, ice/NB 70, filler 50, show")
-
-    saves = Peers.save_calls
-    _ = report_for(ice.replace("40", "70"))
-    expect Peers.save_calls == saves
-
-    expect report_for(ice.replace("40", "130")) == """
-      Aired
-        none
-      Scheduled
-        none
-      Couldn't fit before expiring
-        ice (weather, Pond), 1 of 1 play due by 2027-03-01T10:00:00Z: no room was left in the filler
-      {taken_out}
-      Dialects left out
-        ice (weather, Pond) in NB: no play has aired or is scheduled
-
-      """
-  })
-}
-
-test "a play whose recording is withdrawn makes way for one in another dialect" {
-  with_two_hours(() => {
-    in_igloolik = ice.replace("Pond", "Igloolik")
-    _ = report_for(in_igloolik.replace("NB", "Aivilik"))
-    expect report_for(in_igloolik) == """
-      Aired
-        none
-      Scheduled
-        2027-03-01T08:28:00Z  ice (weather, Igloolik) in NB
-      Couldn't fit before expiring
-        none
-      Taken out
-        2027-03-01T08:28:00Z  ice (weather, Igloolik) in Aivilik: it has no recording in this dialect
-      Dialects left out
-        ice (weather, Igloolik) in Aivilik: there is no recording
-
-      """
-  })
-}
-
 const flight = """
   \{"id": "flight", "kind": "travel", "community": "Pond",
    "plays": 6, "expires": "2027-03-03T08:00:00Z", "recordings": [\{"dialect": "NB", "seconds": 45}]}
@@ -198,47 +131,6 @@ const flight = """
 
 fn play_times() -> Text {
   Peers.plays().map(airing => Text("{airing.at}"[11..19])).join(", ")
-}
-
-test "repeats wait for later hours, and are booked as those are published" {
-  with_two_hours(() => {
-    waiting = """
-      Waiting for later hours
-        flight (travel, Pond), 5 of 6 plays due by 2027-03-03T08:00:00Z: it outlasts the published hours
-
-      """
-    expect report_for(flight).ends_with(waiting)
-    expect play_times() == "08:28:00"
-
-    publish_through(17)
-    expect report_for(flight).ends_with(waiting.replace("5 of", "3 of"))
-    expect play_times() == "08:28:00, 12:28:00, 16:28:00"
-  })
-}
-
-test "the interval is measured from the first play, and a repeat may be exactly that far" {
-  (expires, expected) = each(("12:28", "08:28:00, 09:28:00"), ("12:32", "08:28:00, 09:58:00"))
-  with_two_hours(() => {
-    entry = flight.replace(`"plays": 6`, `"plays": 4`).replace("03T08:00", "01T{expires}")
-    expect report_for(entry).contains("Waiting for later hours\n  flight (travel, Pond), 2 of 4")
-    expect play_times() == expected
-  })
-}
-
-test "once the published hours reach the expiry, repeats go closer rather than be left out" {
-  with_two_hours(() => {
-    _ = report_for(flight.replace("03T08:00", "01T10:00"))
-    expect play_times() == "08:28:00, 08:28:45, 08:58:00, 08:58:45, 09:28:00, 09:58:00"
-  })
-}
-
-test "saved plays don't come out for being close" {
-  with_two_hours(() => {
-    _ = report_for(flight.replace("03T08:00", "01T10:00"))
-    saves = Peers.save_calls
-    _ = report_for(flight)
-    expect Peers.save_calls == saves and Peers.plays().size == 6
-  })
 }
 
 const ice_in_both =
@@ -266,18 +158,6 @@ test "no dialect is left out if each has a play, or the announcement is canceled
   (was, now) = each((`"plays": 1`, `"plays": 2`), (`"plays": 1`, `"plays": 0`), ("T10", "T08"))
   with_two_hours(() => {
     expect not report_for(ice_in_both.replace(was, now)).contains("Dialects left out")
-  })
-}
-
-test "a deleted entry's play is left alone, and reported until it has begun" {
-  listed = "Not in the file\n  2027-03-01T08:28:00Z  ice in NB\n"
-  (now, last_section) = each(("08:00", listed), ("08:28:00", listed), ("08:28:01", ""))
-  with_two_hours(() => {
-    _ = report_for(ice)
-    Peers.stopped_clock = at(now)
-    expect report_for("")
-      == "Aired\n  none\nScheduled\n  none\nCouldn't fit before expiring\n  none\n{last_section}"
-    expect Peers.save_calls == 1
   })
 }
 

@@ -24,6 +24,26 @@ pub const afternoon_storm = Announcement {
   recordings: recordings_of("west 30, north 40, south 45"),
 }
 
+pub const ice = Announcement {
+  id: "ice",
+  kind: :weather,
+  urgent: false,
+  community: "Pond",
+  dialects: ["NB"],
+  plays: 1,
+  expires: at("10:00"),
+  recordings: recordings_of("NB 40"),
+}
+
+pub const flight = Announcement {
+  ..ice,
+  id: "flight",
+  kind: :travel,
+  plays: 6,
+  expires: at("08:00") + 48h,
+  recordings: recordings_of("NB 45"),
+}
+
 // These are apart from the types that read the file, so that a slip there can't change both.
 data Community { name: Text, dialects: List<Text> }
 

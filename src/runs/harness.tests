@@ -3,7 +3,7 @@ import server/scenarios { Peers, peer_address, run_command, write_file }
 import ../fake_server { FakeServer }
 import ../main
 import ../requests { Announcement }
-import ../samples { hours_from_ten }
+import ../samples { at, hour_of, hours_from_ten }
 import ./entries { afternoon_storm, file_text }
 
 with scenarios
@@ -30,12 +30,45 @@ pub fn with_running_clock(story: fn()) {
   })
 }
 
+// Publishes the hours from 08:00 to this one. Their filler starts at :28 and :58.
+pub fn publish_through(last: Int) {
+  for hour in 8 + Peers.schedule.size..=last {
+    items = "news 300, show 1380, filler 120, show 1680, filler 120"
+    Peers.schedule.push(hour_of("{hour.zero_pad(2)}:00", items))
+  }
+}
+
+// The server's clock stands at 08:00, and the hours from 08:00 to 11:00 are published.
+pub fn with_four_hours(story: fn()) {
+  with_two_hours(() => {
+    publish_through(11)
+    story()
+  })
+}
+
+// The server's clock stands at 08:00, and just that hour and the next are published.
+pub fn with_two_hours(story: fn()) {
+  with_server(() => {
+    Peers.stopped_clock = at("08:00")
+    publish_through(9)
+    story()
+  })
+}
+
 // Runs the command on the file as it is, and returns what it prints.
 pub fn next_report(exit_code: Int = 0) -> Text {
   run = run_command("today.json")
   expect run.exit_code == exit_code
   run.stdout
 }
+
+// Runs the command on a file that has just these entries, and returns what it prints.
+pub fn report_for(announcements: [Announcement], exit_code: Int = 0) -> Text {
+  set_file(announcements)
+  next_report(exit_code)
+}
+
+pub const empty_report = "Aired\n  none\nScheduled\n  none\nCouldn't fit before expiring\n  none\n"
 
 // All that listeners have heard or will hear.
 pub fn all_plays() -> List<Text> {
