@@ -133,63 +133,7 @@ fn play_times() -> Text {
   Peers.plays().map(airing => Text("{airing.at}"[11..19])).join(", ")
 }
 
-const ice_in_both =
-  ice.replace("Pond", "Igloolik").replace("}]", `}, {"dialect": "Aivilik", "seconds": 40}]`)
-
-test "a dialect is reported when there are too few plays, or its recording is misspelled" {
-  (spelling, reason) =
-    each(("Aivilik", "no play has aired or is scheduled"), ("aivilik", "there is no recording"))
-  with_two_hours(() => {
-    expect report_for(ice_in_both.replace("Aivilik", spelling)) == """
-      Aired
-        none
-      Scheduled
-        2027-03-01T08:28:00Z  ice (weather, Igloolik) in NB
-      Couldn't fit before expiring
-        none
-      Dialects left out
-        ice (weather, Igloolik) in Aivilik: {reason}
-
-      """
-  })
-}
-
-test "no dialect is left out if each has a play, or the announcement is canceled or has expired" {
-  (was, now) = each((`"plays": 1`, `"plays": 2`), (`"plays": 1`, `"plays": 0`), ("T10", "T08"))
-  with_two_hours(() => {
-    expect not report_for(ice_in_both.replace(was, now)).contains("Dialects left out")
-  })
-}
-
 fn marked_urgent(entry: Str) -> Text { entry.replace(`"kind"`, `"urgent": true, "kind"`) }
-
-test "an urgent announcement with a dialect left out is saved and reported, and exits with 3" {
-  (spelling, reason) =
-    each(("Aivilik", "no play has aired or is scheduled"), ("aivilik", "there is no recording"))
-  with_two_hours(() => {
-    expect report_for(marked_urgent(ice_in_both.replace("Aivilik", spelling)), exit_code: 3) == """
-      Aired
-        none
-      Scheduled
-        2027-03-01T08:28:00Z  ice (urgent weather, Igloolik) in NB
-      Couldn't fit before expiring
-        none
-      Dialects left out
-        ice (urgent weather, Igloolik) in Aivilik: {reason}
-
-      """
-    expect play_times() == "08:28:00"
-  })
-}
-
-test "an urgent announcement that's complete, canceled or expired exits with 0" {
-  (was, now) = each((`"plays": 1`, `"plays": 2`), (`"plays": 1`, `"plays": 0`), ("T10", "T08"))
-  with_two_hours(() => {
-    ordinary = flight.replace("Pond", "Igloolik")
-    expect report_for("{marked_urgent(ice_in_both.replace(was, now))}, {ordinary}")
-      .contains("Dialects left out\n  flight")
-  })
-}
 
 fn with_four_hours(story: fn()) {
   with_two_hours(() => {
@@ -221,22 +165,6 @@ fn saved_plays() -> List<Text> {
   })
 }
 
-test "an urgent announcement opens in both dialects back to back, and its repeats wait" {
-  with_four_hours(() => {
-    storm = urgent_storm(4, at("08:00") + 48h)
-    expect report_for(storm).ends_with("""
-      Waiting for later hours
-        storm (urgent weather, Igloolik), 2 of 4 plays due by 2027-03-03T08:00:00Z: it outlasts the published hours
-
-      """)
-    expect saved_plays() == ["08:28:00 storm NB", "08:28:45 storm Aivilik"]
-
-    publish_through(15)
-    _ = report_for(storm)
-    expect saved_plays() == ["08:28:00 storm NB", "08:28:45 storm Aivilik", "14:58:00 storm NB"]
-  })
-}
-
 test "text for urgent is a wrong file, and false is ordinary" {
   with_four_hours(() => {
     storm = urgent_storm(4, at("08:00") + 48h)
@@ -244,18 +172,6 @@ test "text for urgent is a wrong file, and false is ordinary" {
     expect run_command("wrong.json").exit_code == 2 and Peers.save_calls == 0
     expect not report_for(storm.replace("true", "false")).contains("urgent")
     expect saved_plays() == ["08:28:00 storm NB"]
-  })
-}
-
-test "urgent announcements take turns for their opening plays" {
-  (plays, exit_code) = each((2, 0), (1, 3))
-  with_four_hours(() => {
-    medevac = marked_urgent(for_pond("medevac", "travel", 45, "10:00"))
-    printed = report_for("{medevac}, {urgent_storm(plays, at("10:00"))}", exit_code)
-    all: List<Text> = ["08:28:00 storm NB", "08:28:45 medevac NB", "08:58:00 storm Aivilik"]
-    expect saved_plays() == all[..plays + 1]
-    expect printed.contains("Dialects left out\n  storm (urgent weather, Igloolik) in Aivilik")
-      == (plays == 1)
   })
 }
 
@@ -399,46 +315,6 @@ test "an urgent repeat is left out, rather than displace a greeting that expires
         "expiring\n  none",
         "expiring\n  storm (urgent weather, Igloolik), 1 of 3 plays due by 2027-03-01T09:00:00Z: no room was left in the filler",
       )
-  })
-}
-
-test "when a booked announcement is marked urgent, its late dialect is brought forward" {
-  with_four_hours(() => {
-    storm = urgent_storm(2, at("12:00"))
-    _ = report_for(storm.replace("true", "false"))
-    expect saved_plays() == ["08:28:00 storm NB", "10:28:00 storm Aivilik"]
-
-    expect settled_report(storm).ends_with("""
-      Taken out
-        2027-03-01T10:28:00Z  storm (urgent weather, Igloolik) in Aivilik: it's urgent and can air sooner
-
-      """)
-    expect saved_plays() == ["08:28:00 storm NB", "08:28:45 storm Aivilik"]
-  })
-}
-
-test "a host's urgent play is moved only if it can start ten minutes sooner" {
-  (music, expected, saves) = each((600, "08:05:00", 1), (599, "08:14:59", 0))
-  with_four_hours(() => {
-    Peers.schedule[0] =
-      hour_of("08:00", "news 300, filler {music}, ice/NB 40, filler {3260 - music}")
-    _ = settled_report(marked_urgent(ice))
-    expect play_times() == expected and Peers.save_calls == saves
-  })
-}
-
-test "a play that has to come out anyway keeps that reason" {
-  with_four_hours(() => {
-    Peers.schedule[0] = hour_of("08:00", "news 300, g1/NB 50, show 3170, ice/NB 40, ice/NB 40")
-    entries = "{for_pond("g1", "family", 60, "12:00")}, {marked_urgent(ice)}"
-    expect settled_report(entries).ends_with("""
-      Taken out
-        2027-03-01T08:05:00Z  g1 (family, Pond) in NB: it isn't the length of its recording
-        2027-03-01T08:58:40Z  ice (urgent weather, Pond) in NB: it's urgent and can air sooner
-        2027-03-01T08:59:20Z  ice (urgent weather, Pond) in NB: it's over the number requested
-
-      """)
-    expect saved_plays() == ["08:05:00 ice NB", "08:58:40 g1 NB"]
   })
 }
 

@@ -15,6 +15,8 @@ pub const storm = Announcement {
   recordings: recordings_of("NB 45, Aivilik 45"),
 }
 
+pub const urgent_storm = marked_urgent(storm)
+
 // This one goes with the running clock. Nobody requested its recording in west.
 pub const afternoon_storm = Announcement {
   ..storm,
@@ -42,6 +44,27 @@ pub const flight = Announcement {
   plays: 6,
   expires: at("08:00") + 48h,
   recordings: recordings_of("NB 45"),
+}
+
+pub const medevac = Announcement {
+  ..ice,
+  id: "medevac",
+  kind: :travel,
+  urgent: true,
+  expires: at("08:30"),
+  recordings: recordings_of("NB 45"),
+}
+
+pub const greeting = Announcement {
+  ..ice,
+  id: "g1",
+  kind: :family,
+  expires: at("12:00"),
+  recordings: recordings_of("NB 60"),
+}
+
+pub fn marked_urgent(announcement: Announcement) -> Announcement {
+  Announcement { ..announcement, urgent: true }
 }
 
 // These are apart from the types that read the file, so that a slip there can't change both.

@@ -68,6 +68,14 @@ pub fn report_for(announcements: [Announcement], exit_code: Int = 0) -> Text {
   next_report(exit_code)
 }
 
+// Returns the report, after checking that a second run saves nothing.
+pub fn settled_report(announcements: [Announcement], exit_code: Int = 0) -> Text {
+  printed = report_for(announcements, exit_code)
+  saves = Peers.save_calls
+  expect not next_report(exit_code).contains("Taken out") and Peers.save_calls == saves
+  printed
+}
+
 pub const empty_report = "Aired\n  none\nScheduled\n  none\nCouldn't fit before expiring\n  none\n"
 
 // All that listeners have heard or will hear.
