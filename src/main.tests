@@ -258,171 +258,6 @@ const storm_was_swapped = """
 
   """
 
-test "a late recording takes the earliest spare repeat, in one save" {
-  storm = Storm {}
-  storm.with_nb_booked(() => {
-    expect storm.report(["NB", "Aivilik"]) == storm_was_swapped and Peers.save_calls == 5
-  })
-}
-
-test "a repeat that's less than two minutes from air isn't spare" {
-  (now, expected) = each(
-    ("09:26:01", "09:28:00 NB, 10:28:00 Aivilik"),
-    ("09:26:00", "09:28:00 Aivilik, 10:28:00 NB"),
-  )
-  storm = Storm {}
-  storm.with_nb_booked(() => {
-    Peers.stopped_clock = at(now)
-    _ = storm.report(["NB", "Aivilik"])
-    expect storm_plays() == "08:28:00 NB, {expected}, 11:28:00 NB"
-  })
-}
-
-test "late recordings go in the community's order, while there are spare repeats" {
-  (plays, expected, left_out) = each(
-    (4, "08:28:00 NB, 09:28:00 Aivilik, 10:28:00 Natsilik, 11:28:00 NB", ""),
-    (2, "08:28:00 NB, 10:28:00 Aivilik", "Natsilik"),
-    (1, "08:28:00 NB", "Aivilik Natsilik"),
-  )
-  storm = Storm { plays, requested: 3 }
-  storm.with_nb_booked(() => {
-    (_, listed) = storm.report(["NB", "Natsilik", "Aivilik"]).cut_text("Dialects left out\n")
-    lines = left_out.words().map(dialect => {
-      "  storm (weather, Igloolik) in {dialect}: no play has aired or is scheduled\n"
-    })
-
-    expect storm_plays() == expected and (listed else "") == lines.join("")
-    if plays == 1 { expect Peers.save_calls == 1 }
-  })
-}
-
-test "nothing is swapped if the late recording can be booked" {
-  Storm {}.with_nb_booked(() => {
-    expect not Storm { plays: 5 }.report(["NB", "Aivilik"]).contains("Taken out")
-    expect storm_plays() == "08:28:00 NB, 08:58:00 Aivilik, 09:28:00 NB, 10:28:00 NB, 11:28:00 NB"
-  })
-}
-
-test "one run books a late recording, and swaps for another that's over the number" {
-  Storm {}.with_nb_booked(() => {
-    _ = Storm { plays: 5, requested: 3 }.report(["NB", "Natsilik", "Aivilik"])
-    expect storm_plays()
-      == "08:28:00 NB, 08:58:00 Natsilik, 09:28:00 Aivilik, 10:28:00 NB, 11:28:00 NB"
-  })
-}
-
-test "a late recording doesn't wait for later hours" {
-  storm = Storm { plays: 12, expires: at("08:00") + 48h }
-  storm.with_nb_booked(() => {
-    expect storm.report(["NB", "Aivilik"])
-      .contains("Waiting for later hours\n  storm (weather, Igloolik), 10 of 12 plays")
-    expect storm_plays() == "08:28:00 NB, 10:28:00 Aivilik"
-  })
-}
-
-test "a play that's over the number keeps that reason, and its dialect takes a spare repeat" {
-  Storm {}.with_nb_booked(() => {
-    Peers.schedule[3] = hour_of("11:00", "show 3555, storm/Aivilik 45")
-    expect Storm { plays: 3 }.report(["NB", "Aivilik"]).ends_with("""
-      Taken out
-        2027-03-01T09:28:00Z  storm (weather, Igloolik) in NB: it was swapped for Aivilik
-        2027-03-01T11:59:15Z  storm (weather, Igloolik) in Aivilik: it's over the number requested
-
-      """)
-  })
-}
-
-test "an urgent announcement's late recording gets an opening play" {
-  storm = Storm { urgent: true }
-  storm.with_nb_booked(() => {
-    expect storm.report(["NB", "Aivilik"]).ends_with("""
-      Taken out
-        2027-03-01T09:28:00Z  storm (urgent weather, Igloolik) in NB: it was swapped for Aivilik
-
-      """)
-    expect storm_plays() == "08:28:00 NB, 08:28:45 Aivilik, 10:28:00 NB, 11:28:00 NB"
-  })
-}
-
-test "a swap that has waited for another opening play is made by the same run" {
-  Storm { urgent: true }.with_nb_booked(() => {
-    medevac = marked_urgent(for_pond("medevac", "travel", 45, "08:30"))
-    _ = settled_report("{urgent_storm(4, at("12:00"))}, {medevac}")
-    expect storm_plays()
-      == "08:28:00 NB, 08:28:45 medevac NB, 08:58:00 Aivilik, 10:28:00 NB, 11:28:00 NB"
-  })
-}
-
-test "the same run books the seconds that a shorter recording leaves" {
-  with_four_hours(() => {
-    Peers.schedule = [hour_of("08:00", "news 300, storm/NB 45, storm/NB 45, show 3210")]
-    storm = urgent_storm(2, at("12:00")).replace("true", "false").replace("45}]", "25}]")
-    _ = settled_report("{storm}, {for_pond("g1", "family", 20, "12:00")}")
-    expect storm_plays() == "08:05:00 NB, 08:05:45 Aivilik, 08:06:10 g1 NB"
-  })
-}
-
-test "nothing is swapped or reported, if a host gives the dialect a play first" {
-  storm = Storm { urgent: each(false, true) }
-  storm.with_nb_booked(() => {
-    Peers.host_edits[Peers.save_calls + 1] = hour_of("08:00", "show 3555, storm/Aivilik 45")
-    expect not storm.report(["NB", "Aivilik"]).contains("Taken out")
-    expect storm_plays() == "08:59:15 Aivilik, 09:28:00 NB, 10:28:00 NB, 11:28:00 NB"
-  })
-}
-
-test "a swap is reported once, though the save's reply comes too late" {
-  storm = Storm { urgent: each(false, true) }
-  storm.with_nb_booked(() => {
-    Peers.save_reply_delay = 5m
-    (printed, _) = tasks.all(
-      () => storm.report(["NB", "Aivilik"]),
-      () => {
-        _ = tasks.sleep(1s)
-        Peers.save_reply_delay = 0s
-      },
-    )
-
-    expect printed.count("it was swapped for Aivilik") == 1
-    expect Peers.save_calls == if storm.urgent { 7 } else { 6 }
-  })
-}
-
-// The Aivilik recording arrives late. Whatever happens in `story`, one more run gives it one play.
-fn check_swapped_after(urgent: Bool, story: fn()) {
-  storm = Storm { urgent }
-  storm.with_nb_booked(() => {
-    storm.set_recorded(["NB", "Aivilik"])
-    story()
-
-    _ = storm.report(["NB", "Aivilik"])
-    start = if urgent { "08:28:45" } else { "09:28:00" }
-    expect storm_plays() == "08:28:00 NB, {start} Aivilik, 10:28:00 NB, 11:28:00 NB"
-  })
-}
-
-test "if a run is killed once an urgent spare repeat is out, the next finishes the swap" {
-  check_swapped_after(true, () => {
-    last_save = Peers.save_calls + 1
-    Peers.save_reply_delay = 2s
-    run = start_command("today.json")
-    expect scenarios.becomes_true(20s, () => Peers.save_calls == last_save)
-    run.signal(:kill)
-  })
-}
-
-test "whatever fails during a swap, the next run finishes it" {
-  check_swapped_after(each(false, true), () => { _ = simulate(() => run_command("today.json")) })
-}
-
-test "several runs at once, on a flaky server, swap just once" {
-  check_swapped_after(each(false, true), () => {
-    set_peer("radio", :flaky(30))
-    _ = simulate(only: [], () => tasks.map_index(3, _ => run_command("today.json")))
-    set_peer("radio", :ok)
-  })
-}
-
 // Starts a timed run, and does `meanwhile` while it waits for the reply to one of its calls. The
 // first is for the log.
 fn timed_run(waits_at: Int, meanwhile: fn()) -> CommandResult {
@@ -548,52 +383,6 @@ test "when the file changes between two saves, the report has just what this run
         2027-03-01T08:28:00Z  storm in NB: it's over the number requested
 
       """
-  })
-}
-
-// The 08:28 play is in the log or was missed, and the clock stands at 08:40.
-fn pass_first_play(was_missed: Bool) {
-  if was_missed { Peers.missed = [at("08:28")] }
-  Peers.stopped_clock = at("08:40")
-}
-
-test "a play that isn't in the aired log yet doesn't make the last one spare" {
-  storm = Storm { plays: 2, expires: at("09:00"), urgent: each(false, true) }
-  is_log_behind = each(false, true)
-  storm.with_nb_booked(() => {
-    pass_first_play(was_missed: not is_log_behind)
-    if is_log_behind { Peers.log_delay = 15m }
-
-    printed = storm.report(["NB", "Aivilik"], exit_code: if storm.urgent { 3 } else { 0 })
-    expect Peers.save_calls == 1 and printed.replace("urgent ", "") == """
-      Aired
-        none
-      Scheduled
-        2027-03-01T08:28:00Z  storm (weather, Igloolik) in NB: not in the aired log yet
-        2027-03-01T08:58:00Z  storm (weather, Igloolik) in NB
-      Couldn't fit before expiring
-        none
-      Dialects left out
-        storm (weather, Igloolik) in Aivilik: no play has aired or is scheduled
-
-      """
-  })
-}
-
-test "once that play is in the log, the last one is spare" {
-  storm = Storm { plays: 2, expires: at("09:00") }
-  storm.with_nb_booked(() => {
-    pass_first_play(was_missed: false)
-    _ = storm.report(["NB", "Aivilik"])
-    expect storm_plays() == "08:28:00 NB, 08:58:00 Aivilik"
-  })
-}
-
-test "after a missed play, the next is kept, and a late recording takes the one after" {
-  Storm {}.with_nb_booked(() => {
-    pass_first_play(was_missed: true)
-    _ = Storm {}.report(["NB", "Aivilik"])
-    expect storm_plays() == "09:28:00 NB, 10:28:00 Aivilik, 11:28:00 NB"
   })
 }
 

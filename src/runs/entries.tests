@@ -67,6 +67,12 @@ pub fn marked_urgent(announcement: Announcement) -> Announcement {
   Announcement { ..announcement, urgent: true }
 }
 
+// The entry as it is before its other recordings arrive.
+pub fn only_in_nb(announcement: Announcement) -> Announcement {
+  recordings = announcement.recordings.filter(recording => recording.dialect == "NB")
+  Announcement { ..announcement, recordings }
+}
+
 // These are apart from the types that read the file, so that a slip there can't change both.
 data Community { name: Text, dialects: List<Text> }
 

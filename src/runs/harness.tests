@@ -4,7 +4,7 @@ import ../fake_server { FakeServer }
 import ../main
 import ../requests { Announcement }
 import ../samples { at, hour_of, hours_from_ten }
-import ./entries { afternoon_storm, file_text }
+import ./entries { afternoon_storm, file_text, only_in_nb }
 
 with scenarios
 with Peers = FakeServer {}
@@ -51,6 +51,14 @@ pub fn with_two_hours(story: fn()) {
   with_server(() => {
     Peers.stopped_clock = at("08:00")
     publish_through(9)
+    story()
+  })
+}
+
+// As `with_four_hours`, once a run has booked this entry with just its recording in NB.
+pub fn with_nb_booked(entry: Announcement, story: fn()) {
+  with_four_hours(() => {
+    _ = settled_report([only_in_nb(entry)], exit_code: if entry.urgent { 3 } else { 0 })
     story()
   })
 }
