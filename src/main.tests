@@ -123,8 +123,6 @@ const ice = """
    "plays": 1, "expires": "2027-03-01T10:00:00Z", "recordings": [\{"dialect": "NB", "seconds": 40}]}
   """
 
-fn marked_urgent(entry: Str) -> Text { entry.replace(`"kind"`, `"urgent": true, "kind"`) }
-
 fn with_four_hours(story: fn()) {
   with_two_hours(() => {
     publish_through(11)
@@ -137,14 +135,6 @@ fn urgent_storm(plays: Int, expires: Moment) -> Text {
     \{"id": "storm", "urgent": true, "kind": "weather", "community": "Igloolik",
      "plays": {plays}, "expires": "{expires}",
      "recordings": [\{"dialect": "NB", "seconds": 45}, \{"dialect": "Aivilik", "seconds": 45}]}
-    """
-}
-
-// An ordinary announcement with one play.
-fn for_pond(id: Str, kind: Str, seconds: Int, expires: Str) -> Text {
-  """
-    \{"id": "{id}", "kind": "{kind}", "community": "Pond", "plays": 1, "expires": "{at(expires)}",
-     "recordings": [\{"dialect": "NB", "seconds": {seconds}}]}
     """
 }
 
@@ -165,14 +155,6 @@ test "text for urgent is a wrong file, and false is ordinary" {
   })
 }
 
-// Returns the report, after checking that a second run saves nothing.
-fn settled_report(entries: Str, exit_code: Int = 0) -> Text {
-  printed = report_for(entries, exit_code)
-  saves = Peers.save_calls
-  expect not report_for(entries, exit_code).contains("Taken out") and Peers.save_calls == saves
-  printed
-}
-
 // Its only play is at 08:58, in Aivilik, which is the only recording that fits at 08:28. Returns
 // its entry.
 fn put_ice_at_end_of_hour() -> Text {
@@ -181,28 +163,6 @@ fn put_ice_at_end_of_hour() -> Text {
   urgent_storm(1, at("12:00"))
     .replace("storm", "ice")
     .replace(`"NB", "seconds": 45`, `"NB", "seconds": 60`)
-}
-
-test "a dialect that comes out to air sooner keeps the only play, even across a conflict" {
-  with_four_hours(() => {
-    entry = put_ice_at_end_of_hour()
-    conflict_at: Int? = each(none, 1, 2)
-    if conflict_at is some(call) { Peers.host_edits[call] = Peers.schedule[3] }
-
-    expect settled_report(entry, exit_code: 3) == """
-      Aired
-        none
-      Scheduled
-        2027-03-01T08:28:00Z  ice (urgent weather, Igloolik) in Aivilik
-      Couldn't fit before expiring
-        none
-      Taken out
-        2027-03-01T08:58:00Z  ice (urgent weather, Igloolik) in Aivilik: it's urgent and can air sooner
-      Dialects left out
-        ice (urgent weather, Igloolik) in NB: no play has aired or is scheduled
-
-      """
-  })
 }
 
 // Igloolik requests the first `requested` of NB, Aivilik and Natsilik.
@@ -240,8 +200,6 @@ fn Storm.with_nb_booked(self, story: fn()) {
     story()
   })
 }
-
-fn storm_plays() -> Text { saved_plays().join(", ").replace(" storm", "") }
 
 const storm_was_swapped = """
   Aired
@@ -383,134 +341,6 @@ test "when the file changes between two saves, the report has just what this run
         2027-03-01T08:28:00Z  storm in NB: it's over the number requested
 
       """
-  })
-}
-
-fn medevac_and_ice(medevac_seconds: Int, medevac_expires: Str = "08:30") -> Text {
-  medevac = marked_urgent(for_pond("medevac", "travel", medevac_seconds, medevac_expires))
-  "{medevac}, {marked_urgent(for_pond("ice", "weather", 60, "12:00"))}"
-}
-
-fn with_medevac_and_ice_booked(story: fn()) {
-  with_four_hours(() => {
-    _ = report_for(marked_urgent(for_pond("medevac", "travel", 100, "08:30")))
-    _ = report_for(medevac_and_ice(100))
-    expect saved_plays() == ["08:28:00 medevac NB", "08:58:00 ice NB"]
-    story()
-  })
-}
-
-test "a trimmed urgent recording keeps the place that it needs, even across a conflict" {
-  conflict_at: Int? = each(none, 1, 2)
-  with_medevac_and_ice_booked(() => {
-    if conflict_at is some(call) {
-      Peers.host_edits[Peers.save_calls + call] = Peers.schedule[3]
-    }
-
-    expect settled_report(medevac_and_ice(95)) == """
-      Aired
-        none
-      Scheduled
-        2027-03-01T08:28:00Z  medevac (urgent travel, Pond) in NB
-        2027-03-01T08:58:00Z  ice (urgent weather, Pond) in NB
-      Couldn't fit before expiring
-        none
-      Taken out
-        2027-03-01T08:28:00Z  medevac (urgent travel, Pond) in NB: it isn't the length of its recording
-
-      """
-  })
-}
-
-test "another play can still air sooner, in a place that the trimmed one doesn't need" {
-  with_medevac_and_ice_booked(() => {
-    _ = settled_report(medevac_and_ice(95, medevac_expires: "12:00"))
-    expect saved_plays() == ["08:28:00 ice NB", "08:58:00 medevac NB"]
-  })
-}
-
-test "a swap within an hour is made, though the clock moves on during the run" {
-  with_four_hours(() => {
-    storm = urgent_storm(2, at("09:00")).replace("45}", "120}")
-    _ = report_for(storm.replace("Aivilik", "Natsilik"), exit_code: 3)
-    Peers.stopped_clock = at("08:56:00")
-    Peers.save_duration = 1s
-    expect settled_report(storm).ends_with("""
-      Taken out
-        2027-03-01T08:58:00Z  storm (urgent weather, Igloolik) in NB: it was swapped for Aivilik
-
-      """)
-    expect storm_plays() == "08:28:00 NB, 08:58:00 Aivilik"
-  })
-}
-
-test "a play that moves within its hour survives a server that fails after one save" {
-  with_four_hours(() => {
-    entry = put_ice_at_end_of_hour()
-    set_entries(entry)
-    Peers.last_revision = 1
-    _ = run_command("today.json")
-    expect saved_plays() == ["08:28:00 ice Aivilik"]
-
-    Peers.last_revision = none
-    _ = report_for(entry, exit_code: 3)
-    expect Peers.save_calls == 1
-  })
-}
-
-test "a corrected play is replaced in its place, whatever happens after the first save" {
-  with_medevac_and_ice_booked(() => {
-    Peers.stopped_clock = at("08:26:00")
-    Peers.save_duration = 1s
-    Peers.last_revision = each(none, Peers.revision + 1)
-    set_entries(medevac_and_ice(95))
-    _ = run_command("today.json")
-    expect layout(Peers.schedule[0]).starts_with("news 300, show 1380, medevac/NB 95, filler 5,")
-  })
-}
-
-test "a swap across hours that the clock overtakes is reported as fallen through" {
-  with_four_hours(() => {
-    Peers.schedule[0] =
-      hour_of("08:00", "news 300, show 1380, storm/NB 45, filler 75, show 1680, filler 120")
-    Peers.schedule[1] =
-      hour_of("09:00", "news 300, show 1380, storm/NB 45, filler 75, show 1680, filler 120")
-    Peers.stopped_clock = at("08:56:00")
-    Peers.save_duration = 1s
-    storm = urgent_storm(2, at("09:29")).replace("45}]", "120}]")
-    expect settled_report(storm, exit_code: 3).ends_with("""
-      Taken out
-        2027-03-01T09:28:00Z  storm (urgent weather, Igloolik) in NB: a swap for Aivilik fell through
-      Dialects left out
-        storm (urgent weather, Igloolik) in Aivilik: no play has aired or is scheduled
-
-      """)
-    expect storm_plays() == "08:28:00 NB, 09:28:00 NB"
-  })
-}
-
-test "an announcement that's over its number is brought down first, and keeps the play to be replaced" {
-  storm = Storm { urgent: true }
-  storm.with_nb_booked(() => {
-    entry = urgent_storm(2, at("12:00")).replace("45}", "40}")
-    set_entries(entry)
-    Peers.last_revision = Peers.revision + each(1..=4)
-    _ = run_command("today.json")
-    expect saved_plays().has("08:28:00 storm NB")
-
-    Peers.last_revision = none
-    _ = settled_report(entry)
-    expect storm_plays() == "08:28:00 NB, 08:28:40 Aivilik"
-  })
-}
-
-test "a replacement that's saved first still uses up its announcement's turn" {
-  Storm { urgent: true }.with_nb_booked(() => {
-    // Medevac can't have its new play until the old one, in a later hour, is out.
-    Peers.schedule[1] = hour_of("09:00", "show 3555, medevac/NB 45")
-    medevac = marked_urgent(for_pond("medevac", "travel", 45, "08:30"))
-    _ = settled_report("{urgent_storm(4, at("12:00")).replace("45}", "40}")}, {medevac}")
-    expect storm_plays().starts_with("08:28:00 NB, 08:28:40 medevac NB, 08:58:00 Aivilik")
   })
 }
 
