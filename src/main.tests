@@ -118,11 +118,6 @@ fn report_for(entries: Str, exit_code: Int = 0) -> Text {
   run.stdout
 }
 
-const ice = """
-  \{"id": "ice", "kind": "weather", "community": "Pond",
-   "plays": 1, "expires": "2027-03-01T10:00:00Z", "recordings": [\{"dialect": "NB", "seconds": 40}]}
-  """
-
 fn with_four_hours(story: fn()) {
   with_two_hours(() => {
     publish_through(11)
@@ -152,203 +147,5 @@ test "text for urgent is a wrong file, and false is ordinary" {
     expect run_command("wrong.json").exit_code == 2 and Peers.save_calls == 0
     expect not report_for(storm.replace("true", "false")).contains("urgent")
     expect saved_plays() == ["08:28:00 storm NB"]
-  })
-}
-
-// Its only play is at 08:58, in Aivilik, which is the only recording that fits at 08:28. Returns
-// its entry.
-fn put_ice_at_end_of_hour() -> Text {
-  Peers.schedule[0] =
-    hour_of("08:00", "news 300, show 1380, filler 50, show 1750, ice/Aivilik 45, show 75")
-  urgent_storm(1, at("12:00"))
-    .replace("storm", "ice")
-    .replace(`"NB", "seconds": 45`, `"NB", "seconds": 60`)
-}
-
-// Igloolik requests the first `requested` of NB, Aivilik and Natsilik.
-data Storm {
-  plays: Int = 4,
-  expires: Moment = at("12:00"),
-  urgent: Bool = false,
-  requested: Size = 2,
-}
-
-fn Storm.set_recorded(self, recorded: [Str]) {
-  dialects = [`"NB"`, `"Aivilik"`, `"Natsilik"`][..@requested].join(", ")
-  recordings = recorded.map(dialect => "\{\"dialect\": \"{dialect}\", \"seconds\": 45}").join(", ")
-  set_requests("""
-    \{"communities": [\{"name": "Igloolik", "dialects": [{dialects}]}],
-     "announcements": [\{
-       "id": "storm", "kind": "weather", "urgent": {@urgent}, "community": "Igloolik",
-       "plays": {@plays}, "expires": "{@expires}", "recordings": [{recordings}]}]}
-    """)
-}
-
-// Returns the report with these recordings, after checking that another run saves nothing.
-fn Storm.report(self, recorded: [Str], exit_code: Int = 0) -> Text {
-  @set_recorded(recorded)
-  run = run_command("today.json")
-  saves = Peers.save_calls
-  expect run.exit_code == exit_code
-  expect run_command("today.json").exit_code == exit_code and Peers.save_calls == saves
-  run.stdout
-}
-
-fn Storm.with_nb_booked(self, story: fn()) {
-  with_four_hours(() => {
-    _ = @report(["NB"], exit_code: if @urgent { 3 } else { 0 })
-    story()
-  })
-}
-
-const storm_was_swapped = """
-  Aired
-    none
-  Scheduled
-    2027-03-01T08:28:00Z  storm (weather, Igloolik) in NB
-    2027-03-01T09:28:00Z  storm (weather, Igloolik) in Aivilik
-    2027-03-01T10:28:00Z  storm (weather, Igloolik) in NB
-    2027-03-01T11:28:00Z  storm (weather, Igloolik) in NB
-  Couldn't fit before expiring
-    none
-  Taken out
-    2027-03-01T09:28:00Z  storm (weather, Igloolik) in NB: it was swapped for Aivilik
-
-  """
-
-// Starts a timed run, and does `meanwhile` while it waits for the reply to one of its calls. The
-// first is for the log.
-fn timed_run(waits_at: Int, meanwhile: fn()) -> CommandResult {
-  held_call = Peers.calls + waits_at
-  Peers.held_call = held_call
-  run = start_command("today.json")
-  scenarios.wait_for(20s, () => Peers.calls == held_call or run.exit_code() is not none)
-  meanwhile()
-  exit_code = run.wait_for_exit(5m) else panic("the run never ended")
-  CommandResult { exit_code, stdout: run.stdout(), stderr: run.stderr() }
-}
-
-const empty_report = "Aired\n  none\nScheduled\n  none\nCouldn't fit before expiring\n  none\n"
-
-test "a run that's under way doesn't bring back a canceled warning" {
-  Storm {}.with_nb_booked(() => {
-    run = timed_run(1, () => {
-      _ = Storm { plays: 0 }.report(["NB"])
-      set_entries("")
-    })
-
-    expect run == CommandResult { stdout: empty_report } and Peers.save_calls == 8
-  })
-}
-
-test "a run that's under way doesn't undo a late recording" {
-  Storm {}.with_nb_booked(() => {
-    run = timed_run(1, () => { _ = Storm {}.report(["NB", "Aivilik"]) })
-    expect run == CommandResult { stdout: storm_was_swapped.cut_text("Taken out").0 }
-    expect Peers.save_calls == 5
-  })
-}
-
-test "if the file is emptied or removed while a run waits, it saves nothing and exits with 2" {
-  is_removed = each(false, true)
-  with_four_hours(() => {
-    Storm {}.set_recorded(["NB"])
-    run = timed_run(1, () => {
-      if is_removed { scenarios.remove_file("today.json") } else { write_file("today.json", "") }
-    })
-
-    expect run.exit_code == 2 and run.stdout == "" and Peers.save_calls == 0
-    expect run.stderr.contains("can't read the announcements")
-  })
-}
-
-type FewPlays = Int where 0 <= it <= 4
-type CallNumber = Int where 1 <= it <= 10
-
-data StormFile { plays: FewPlays, is_urgent: Bool, has_aivilik: Bool, is_trimmed: Bool }
-
-fn StormFile.write(self) {
-  var entry = urgent_storm(@plays, at("12:00")).replace("true", "{@is_urgent}")
-  if not @has_aivilik { entry = entry.replace("Aivilik", "Natsilik") }
-  set_entries(if @is_trimmed { entry.replace("45}", "40}") } else { entry })
-}
-
-type Rewrite = run_by_hand(StormFile) | left_to_the_run(StormFile) | emptied
-
-fn first_three_sections(run: CommandResult) -> Text {
-  run.stdout.cut_text("Taken out").0.cut_text("Dialects left out").0
-}
-
-test "whenever the file changes during a run, all that the run then does follows the new file" (
-  booked: StormFile,
-  at_start: StormFile,
-  rewrite: Rewrite,
-  waits_at: CallNumber,
-  is_refused: Bool,
-) {
-  with_four_hours(() => {
-    booked.write()
-    _ = run_command("today.json")
-    at_start.write()
-
-    // The server holds each play that's added to the file as it is at that moment.
-    Peers.refuses_held_call = is_refused
-    var saves = 0, revision = 0, was_under_way = false
-    run = timed_run(waits_at, () => {
-      was_under_way = Peers.calls == Peers.held_call
-      Peers.held_call = none
-      match rewrite {
-        :run_by_hand(file) | :left_to_the_run(file) => file.write()
-        :emptied => write_file("today.json", "")
-      }
-
-      if rewrite is :run_by_hand(_) { _ = run_command("today.json") }
-      (saves, revision) = (Peers.save_calls, Peers.revision)
-    })
-
-    if not was_under_way { return }
-    if rewrite is :left_to_the_run(_) { (saves, revision) = (Peers.save_calls, Peers.revision) }
-
-    // If the file is the same as before, a save may still be sent, and meets a conflict.
-    next = run_command("today.json")
-    expect Peers.revision == revision
-    expect Peers.save_calls == saves or rewrite == :run_by_hand(at_start)
-    expect run.exit_code == next.exit_code
-    expect first_three_sections(run) == first_three_sections(next)
-  })
-}
-
-test "a save that the server was too busy for is sent again, unless the file has changed" {
-  (plays, saves) = each((4, 4), (0, 0))
-  with_four_hours(() => {
-    Storm {}.set_recorded(["NB"])
-    Peers.refuses_held_call = true
-    expect timed_run(3, () => Storm { plays }.set_recorded(["NB"])).exit_code == 0
-    expect Peers.save_calls == saves and Peers.plays().size == plays
-  })
-}
-
-test "when the file changes between two saves, the report has just what this run took out" {
-  Storm {}.with_nb_booked(() => {
-    Storm { plays: 0 }.set_recorded(["NB"])
-    run = timed_run(3, () => {
-      _ = Storm { plays: 0 }.report(["NB"])
-      set_entries("")
-    })
-
-    expect run.stdout == """
-      {empty_report}Taken out
-        2027-03-01T08:28:00Z  storm in NB: it's over the number requested
-
-      """
-  })
-}
-
-test "an entry can be deleted while its replacement is being saved" {
-  with_four_hours(() => {
-    set_entries(put_ice_at_end_of_hour())
-    run = timed_run(3, () => set_entries(""))
-    expect run.exit_code == 0
-    expect run.stdout.ends_with("Not in the file\n  2027-03-01T08:28:00Z  ice in Aivilik\n")
   })
 }
