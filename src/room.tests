@@ -3,7 +3,7 @@ import ./openings
 import ./planner
 import ./replacements
 import ./rules
-import ./samples { airing, at, hour_of, layout, station_at, urgent, wanted }
+import ./samples { airing, hour_of, layout, station_at, urgent, wanted }
 import ./swaps
 
 // Returns the 10:00 hour as it's planned, and then what gave way.

@@ -1,20 +1,12 @@
 // The announcements file changes while a run is under way.
 import tasks
-import server/scenarios {
-  CommandResult, Peers, run_command, set_peer, start_command, wait, write_file,
-}
+import server/scenarios { CommandResult, Peers, run_command, start_command, write_file }
 import ../fake_server { FakeServer }
 import ../hours
 import ../requests { Announcement }
-import ../samples { at, hour_of, hours_from_ten, layout, recordings_of }
-import ./entries {
-  afternoon_storm, file_text, flight, greeting, ice, marked_urgent, medevac, only_in_nb, storm,
-  urgent_storm,
-}
-import ./harness {
-  all_plays, empty_report, next_report, publish_through, report_for, set_file, settled_report,
-  with_four_hours, with_nb_booked, with_running_clock, with_two_hours,
-}
+import ../samples { recordings_of }
+import ./entries { only_in_nb, storm }
+import ./harness { empty_report, set_file, settled_report, with_four_hours, with_nb_booked }
 import ./late_recordings { storm_was_swapped }
 import ./replacements { put_ice_at_end_of_hour }
 

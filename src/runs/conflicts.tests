@@ -1,13 +1,11 @@
 // Hosts' edits, slow or failing servers, and several runs at once.
 import tasks
-import server/scenarios {
-  CommandResult, Peers, run_command, set_peer, start_command, wait, write_file,
-}
+import server/scenarios { Peers, run_command, set_peer, wait }
 import ../fake_server { FakeServer }
 import ../hours
 import ../requests { Announcement }
-import ../samples { at, hour_of, hours_from_ten, layout, recordings_of }
-import ./entries { afternoon_storm, file_text, storm }
+import ../samples { at, hour_of, hours_from_ten, layout }
+import ./entries { afternoon_storm }
 import ./harness { all_plays, next_report, set_file, with_running_clock }
 
 with scenarios

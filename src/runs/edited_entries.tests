@@ -1,16 +1,13 @@
 // An entry is changed, canceled or deleted between two runs.
 import tasks
-import server/scenarios {
-  CommandResult, Peers, run_command, set_peer, start_command, wait, write_file,
-}
+import server/scenarios { Peers, wait }
 import ../fake_server { FakeServer }
 import ../hours
 import ../requests { Announcement }
-import ../samples { at, hour_of, hours_from_ten, layout, recordings_of }
-import ./entries { afternoon_storm, file_text, flight, ice, storm }
+import ../samples { at, layout, recordings_of }
+import ./entries { afternoon_storm, ice }
 import ./harness {
-  all_plays, empty_report, next_report, publish_through, report_for, set_file, with_four_hours,
-  with_running_clock, with_two_hours,
+  all_plays, empty_report, next_report, report_for, set_file, with_running_clock, with_two_hours,
 }
 
 with scenarios

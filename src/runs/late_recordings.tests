@@ -1,20 +1,12 @@
 // A dialect whose recording arrives after the plays are booked takes a spare repeat.
 import tasks
-import server/scenarios {
-  CommandResult, Peers, run_command, set_peer, start_command, wait, write_file,
-}
+import server/scenarios { Peers, run_command, set_peer, start_command }
 import ../fake_server { FakeServer }
 import ../hours
 import ../requests { Announcement }
-import ../samples { at, hour_of, hours_from_ten, layout, recordings_of }
-import ./entries {
-  afternoon_storm, file_text, flight, greeting, ice, marked_urgent, medevac, only_in_nb, storm,
-  urgent_storm,
-}
-import ./harness {
-  all_plays, empty_report, next_report, publish_through, report_for, set_file, settled_report,
-  with_four_hours, with_nb_booked, with_running_clock, with_two_hours,
-}
+import ../samples { at, hour_of, recordings_of }
+import ./entries { greeting, medevac, storm, urgent_storm }
+import ./harness { all_plays, set_file, settled_report, with_four_hours, with_nb_booked }
 
 with scenarios
 with Peers = FakeServer {}
@@ -61,14 +53,19 @@ test "a repeat that's less than two minutes from air isn't spare" {
 }
 
 test "late recordings go in the community's order, while there are spare repeats" {
-  (plays, expected, left_out) = each(
+  (plays, expected, left_out): (Size, List<Text>, Str) = each(
     (
       4,
-      "08:28:00 storm NB, 09:28:00 storm Aivilik, 10:28:00 storm Natsilik, 11:28:00 storm NB",
+      [
+        "08:28:00 storm NB",
+        "09:28:00 storm Aivilik",
+        "10:28:00 storm Natsilik",
+        "11:28:00 storm NB",
+      ],
       "",
     ),
-    (2, "08:28:00 storm NB, 10:28:00 storm Aivilik", "Natsilik"),
-    (1, "08:28:00 storm NB", "Aivilik Natsilik"),
+    (2, ["08:28:00 storm NB", "10:28:00 storm Aivilik"], "Natsilik"),
+    (1, ["08:28:00 storm NB"], "Aivilik Natsilik"),
   )
   entry = Announcement { ..in_three_dialects, plays }
   with_nb_booked(entry, () => {
@@ -77,7 +74,7 @@ test "late recordings go in the community's order, while there are spare repeats
       "  storm (weather, Igloolik) in {dialect}: no play has aired or is scheduled\n"
     })
 
-    expect all_plays().join(", ") == expected and (listed else "") == lines.join("")
+    expect all_plays() == expected and (listed else "") == lines.join("")
     if plays == 1 { expect Peers.save_calls == 1 }
   })
 }

@@ -1,19 +1,12 @@
 // An urgent announcement's first play in each dialect, and plays that come out to air sooner.
 import tasks
-import server/scenarios {
-  CommandResult, Peers, run_command, set_peer, start_command, wait, write_file,
-}
+import server/scenarios { Peers }
 import ../fake_server { FakeServer }
 import ../hours
 import ../requests { Announcement }
-import ../samples { at, hour_of, hours_from_ten, layout, recordings_of }
-import ./entries {
-  afternoon_storm, file_text, flight, greeting, ice, marked_urgent, medevac, storm, urgent_storm,
-}
-import ./harness {
-  all_plays, empty_report, next_report, publish_through, report_for, set_file, settled_report,
-  with_four_hours, with_running_clock, with_two_hours,
-}
+import ../samples { at, hour_of }
+import ./entries { greeting, ice, marked_urgent, medevac, storm, urgent_storm }
+import ./harness { all_plays, publish_through, report_for, settled_report, with_four_hours }
 
 with scenarios
 with Peers = FakeServer {}

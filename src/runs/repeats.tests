@@ -1,17 +1,12 @@
 // How repeats are spread, and when they wait for later hours.
 import tasks
-import server/scenarios {
-  CommandResult, Peers, run_command, set_peer, start_command, wait, write_file,
-}
+import server/scenarios { Peers }
 import ../fake_server { FakeServer }
 import ../hours
 import ../requests { Announcement }
-import ../samples { at, hour_of, hours_from_ten, layout, recordings_of }
-import ./entries { afternoon_storm, file_text, flight, ice, storm }
-import ./harness {
-  all_plays, empty_report, next_report, publish_through, report_for, set_file, with_four_hours,
-  with_running_clock, with_two_hours,
-}
+import ../samples { at }
+import ./entries { flight }
+import ./harness { all_plays, publish_through, report_for, with_two_hours }
 
 with scenarios
 with Peers = FakeServer {}

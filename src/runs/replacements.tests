@@ -1,20 +1,14 @@
 // An urgent play that comes out for another of its own announcement: to air sooner, in a swap, or
 // because its length was corrected.
 import tasks
-import server/scenarios {
-  CommandResult, Peers, run_command, set_peer, start_command, wait, write_file,
-}
+import server/scenarios { Peers, run_command }
 import ../fake_server { FakeServer }
 import ../hours
 import ../requests { Announcement }
-import ../samples { at, hour_of, hours_from_ten, layout, recordings_of }
-import ./entries {
-  afternoon_storm, file_text, flight, greeting, ice, marked_urgent, medevac, only_in_nb, storm,
-  urgent_storm,
-}
+import ../samples { at, hour_of, layout, recordings_of }
+import ./entries { ice, medevac, urgent_storm }
 import ./harness {
-  all_plays, empty_report, next_report, publish_through, report_for, set_file, settled_report,
-  with_four_hours, with_nb_booked, with_running_clock, with_two_hours,
+  all_plays, next_report, report_for, set_file, settled_report, with_four_hours, with_nb_booked,
 }
 
 with scenarios
