@@ -21,6 +21,8 @@ pub shared data FakeServer {
   revision: Int = 0,
   save_calls: Int = 0,
   host_edits: Map<Int, Hour> = Map(),  // Each lands just before the save call with its number.
+  rejected_save: Int? = none,          // The save call with this number gets a 422.
+  log_calls: Int = 0,
   calls: Int = 0,
   held_call: Int? = none,  // The reply to the call with this number takes eight seconds.
   refuses_held_call: Bool = false,
@@ -83,6 +85,7 @@ fn FakeServer.answer(edit self, request: PeerRequest) -> FakeResponse {
   now = @stopped_clock else request.at
   match request.route {
     ["GET", "aired"] => {
+      @log_calls += 1
       complete_until = now - @log_delay
       aired =
         airings(@schedule, @missed, @out_of_place).filter(airing => airing.at < complete_until)
@@ -97,6 +100,7 @@ fn FakeServer.answer(edit self, request: PeerRequest) -> FakeResponse {
     ["PUT", "hours", start] => {
       sent = json.try_decode<SaveRequest>(request.body) else panic("not a save")
       @save_calls += 1
+      if @save_calls == @rejected_save { return FakeResponse { status: 422 } }
       if @host_edits.get(@save_calls) is some(edited) {
         for edit hour in @schedule {
           if hour.start == edited.start { hour = copy edited }

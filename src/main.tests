@@ -2,9 +2,10 @@
 // a file for each topic.
 import server/scenarios { CommandResult, Peers, run_command, wait, write_file }
 import ./fake_server { FakeServer }
+import ./requests { Announcement }
 import ./runs/entries { storm }
 import ./runs/harness { all_plays, next_report, set_file, with_four_hours, with_running_clock }
-import ./samples { hour_of, layout }
+import ./samples { hour_of, layout, recordings_of }
 
 with scenarios
 with Peers = FakeServer {}
@@ -47,7 +48,7 @@ fn write_storm_with(fields: Str) {
     """
       \{"communities": [\{"name": "Igloolik", "dialects": ["NB", "Aivilik"]}],
        "announcements": [\{
-         "id": "storm", {fields}, "community": "Igloolik", "plays": 4, "expires": "2027-03-03T08:00:00Z",
+         "id": "storm", {fields}, "plays": 4, "expires": "2027-03-03T08:00:00Z",
          "recordings": [\{"dialect": "NB", "seconds": 45}, \{"dialect": "Aivilik", "seconds": 45}]}]}
       """,
   )
@@ -63,20 +64,56 @@ fn refusal(arguments: Str = "today.json") -> Text {
 test "a missing or wrong file exits with 2, and saves nothing" {
   (arguments, fault) = each(("", "FILE"), ("missing.json", "missing.json"), ("today.json", "kind"))
   with_four_hours(() => {
-    write_storm_with(`"kind": "sport"`)
+    write_storm_with(`"kind": "sport", "community": "Igloolik"`)
     expect refusal(arguments).contains(fault)
   })
 }
 
 test "text for urgent is a wrong file, and false is ordinary" {
   with_four_hours(() => {
-    write_storm_with(`"kind": "weather", "urgent": "yes"`)
+    write_storm_with(`"kind": "weather", "community": "Igloolik", "urgent": "yes"`)
     expect refusal().contains(`"announcements[0].urgent": must be true or false`)
 
-    write_storm_with(`"kind": "weather", "urgent": false`)
+    write_storm_with(`"kind": "weather", "community": "Igloolik", "urgent": false`)
     Peers.announcements = [storm]
     expect not next_report().contains("urgent")
     expect all_plays() == ["08:28:00 storm NB"]
+  })
+}
+
+test "a community can't be listed twice, even with no announcements" {
+  with_four_hours(() => {
+    write_file(
+      "today.json",
+      """
+        \{"communities": [\{"name": "Igloolik", "dialects": ["NB", "Aivilik"]},
+                         \{"name": "Igloolik", "dialects": ["Natsilik"]}],
+         "announcements": []}
+        """,
+    )
+    expect refusal().contains("the community Igloolik is listed twice")
+  })
+}
+
+test "two entries can't share an id, even if one is canceled" {
+  with_four_hours(() => {
+    set_file([Announcement { ..storm, plays: 0 }, storm])
+    expect refusal().contains("two announcements have the id storm")
+  })
+}
+
+test "a dialect can't have two recordings, even if nobody requested it" {
+  recordings = recordings_of("NB 45, Natsilik 40, Natsilik 50")
+  with_four_hours(() => {
+    set_file([Announcement { ..storm, recordings }])
+    expect refusal().contains("has two recordings in Natsilik")
+  })
+}
+
+test "a community's name has to be spelled as it's listed" {
+  with_four_hours(() => {
+    write_storm_with(`"kind": "weather", "community": "igloolik"`)
+    expect refusal().contains("is for igloolik, which isn't a listed community")
   })
 }
 

@@ -5,8 +5,10 @@ import ../hours { Hour }
 import ../requests { Announcement }
 import ../samples { airing, at, hour_of }
 import ../stations { Airing }
-import ./entries { afternoon_storm }
-import ./harness { all_plays, next_report, set_file, with_running_clock }
+import ./entries { afternoon_storm, urgent_storm }
+import ./harness {
+  all_plays, next_report, report_for, set_file, with_four_hours, with_running_clock,
+}
 
 with scenarios
 with Peers = FakeServer {}
@@ -18,6 +20,21 @@ test "a missed play is made up, and the one that aired isn't" {
     wait(4h + 15m)
     _ = next_report()
     expect all_plays() == ["10:05:00 storm north", "14:05:00 storm north", "15:05:00 storm south"]
+  })
+}
+
+test "even an urgent missed play isn't made up until ten minutes past its hour" {
+  with_four_hours(() => {
+    _ = report_for([Announcement { ..urgent_storm, plays: 2 }])
+    expect all_plays() == ["08:28:00 storm NB", "08:28:45 storm Aivilik"]
+    Peers.missed = [at("08:28"), at("08:28:45")]
+
+    Peers.stopped_clock = at("09:09:59")
+    expect next_report().count("not in the aired log yet") == 2 and Peers.save_calls == 1
+
+    Peers.stopped_clock = at("09:10:00")
+    expect not next_report().contains("Taken out") and Peers.save_calls == 2
+    expect all_plays() == ["09:28:00 storm NB", "09:28:45 storm Aivilik"]
   })
 }
 

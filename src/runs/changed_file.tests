@@ -5,7 +5,7 @@ import ../fake_server { FakeServer }
 import ../hours
 import ../requests { Announcement }
 import ../samples { recordings_of }
-import ./entries { only_in_nb, storm }
+import ./entries { file_text, only_in_nb, storm }
 import ./harness { empty_report, set_file, settled_report, with_four_hours, with_nb_booked }
 import ./late_recordings { storm_was_swapped }
 import ./replacements { put_ice_at_end_of_hour }
@@ -90,6 +90,27 @@ test "an entry can be deleted while its replacement is being saved" {
     run = timed_run(3, () => set_file([]))
     expect run.exit_code == 0
     expect run.stdout.ends_with("Not in the file\n  2027-03-01T08:28:00Z  ice in Aivilik\n")
+  })
+}
+
+test "it gives up on a file that changes during each of ten reads" {
+  with_four_hours(() => {
+    set_file([storm])
+    Peers.held_call = 1
+    run = start_command("today.json")
+    for read in 1..=10 {
+      scenarios.wait_for(20s, () => Peers.log_calls == read)
+      write_file("today.json", file_text([storm]) + " ".repeat(read))
+      Peers.held_call = Peers.calls + 2  // The hours come between two calls for the log.
+    }
+
+    expect run.wait_for_exit(5m) == 1 and run.stdout() == ""
+    expect Peers.log_calls == 10 and Peers.save_calls == 0
+    expect run.stderr() == """
+      radio-patch: the announcements file changed during the run
+      radio-patch: didn't finish, and it's safe to run again
+
+      """
   })
 }
 

@@ -5,8 +5,10 @@ import ../fake_server { FakeServer }
 import ../hours
 import ../requests { Announcement }
 import ../samples { at, hour_of, hours_from_ten, layout }
-import ./entries { afternoon_storm }
-import ./harness { all_plays, next_report, set_file, with_running_clock }
+import ./entries { afternoon_storm, storm }
+import ./harness {
+  all_plays, next_report, report_for, set_file, with_four_hours, with_running_clock,
+}
 
 with scenarios
 with Peers = FakeServer {}
@@ -78,6 +80,23 @@ test "a server that fails exits with 1, and prints no report" {
     set_peer("radio", each(:down, :stall, :status(401), :status(500)))
     run = run_command("today.json")
     expect run.exit_code == 1 and run.stdout == "" and run.stderr.contains("safe to run again")
+  })
+}
+
+test "a save that the server rejects isn't sent again, and the next run finishes the job" {
+  with_four_hours(() => {
+    Peers.rejected_save = 2
+    expect report_for([storm], exit_code: 1) == "" and Peers.save_calls == 2
+    expect all_plays() == ["08:28:00 storm NB"]
+
+    _ = next_report()
+    expect Peers.save_calls == 5
+    expect all_plays() == [
+      "08:28:00 storm NB",
+      "09:28:00 storm Aivilik",
+      "10:28:00 storm NB",
+      "11:28:00 storm Aivilik",
+    ]
   })
 }
 

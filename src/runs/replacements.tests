@@ -172,6 +172,25 @@ test "a corrected play is replaced in its place, whatever happens after the firs
   })
 }
 
+test "a corrected repeat comes out in one save, and is booked again in the next" {
+  entry = Announcement { ..urgent_storm, plays: 3, expires: at("09:00") }
+  with_four_hours(() => {
+    _ = report_for([entry])
+    expect all_plays() == ["08:28:00 storm NB", "08:28:45 storm Aivilik", "08:58:00 storm NB"]
+
+    Peers.stopped_clock = at("08:40")
+    saves = Peers.save_calls
+    trimmed = Announcement { ..entry, recordings: recordings_of("NB 40, Aivilik 45") }
+    expect settled_report([trimmed]).ends_with("""
+      Taken out
+        2027-03-01T08:58:00Z  storm (urgent weather, Igloolik) in NB: it isn't the length of its recording
+
+      """)
+    expect Peers.save_calls == saves + 2
+    expect layout(Peers.schedule[0]).ends_with("show 1680, storm/NB 40, filler 5, filler 75")
+  })
+}
+
 const trimmed_storm = Announcement {
   ..urgent_storm,
   recordings: recordings_of("NB 40, Aivilik 40"),
