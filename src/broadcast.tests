@@ -5,7 +5,7 @@ const log_json = `{"complete_until": "2027-03-01T09:00:00Z", "aired": [{"item": 
 
 const schedule_json = `{"revision": "r1", "now": "2027-03-01T09:00:02Z", "hours": [{"start": "2027-03-01T10:00:00Z", "items": [{"id": "n", "kind": "news", "seconds": 300}]}]}`
 
-fn server() -> Server {
+pub fn server() -> Server {
   Server { api: web.Client { site: web.site("https://radio.example") } }
 }
 

@@ -22,7 +22,7 @@ pub shared data FakeServer {
   save_calls: Int = 0,
   host_edits: Map<Int, Hour> = Map(),  // Each lands just before the save call with its number.
   rejected_save: Int? = none,          // The save call with this number gets a 422.
-  log_calls: Int = 0,
+  schedule_at_each_read: List<List<Hour>> = [],
   calls: Int = 0,
   held_call: Int? = none,  // The reply to the call with this number takes eight seconds.
   refuses_held_call: Bool = false,
@@ -33,6 +33,8 @@ fn timed_items(hour: Hour) -> List<(Moment, Item)> {
     (hour.start + 1s * hour.items[..index].sum(item => Int(item.seconds)), hour.items[index])
   })
 }
+
+pub fn FakeServer.log_calls(self) -> Int { @schedule_at_each_read.size }
 
 // All that listeners have heard or will hear.
 pub fn FakeServer.plays(self) -> List<Airing> { airings(@schedule, @missed, @out_of_place) }
@@ -85,7 +87,7 @@ fn FakeServer.answer(edit self, request: PeerRequest) -> FakeResponse {
   now = @stopped_clock else request.at
   match request.route {
     ["GET", "aired"] => {
-      @log_calls += 1
+      @schedule_at_each_read.push(@schedule)
       complete_until = now - @log_delay
       aired =
         airings(@schedule, @missed, @out_of_place).filter(airing => airing.at < complete_until)

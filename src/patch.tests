@@ -1,6 +1,7 @@
-// Plans generated schedules, and judges each by what's on air in every second.
+// Patches generated schedules, and judges each by what's on air in every second.
 import ./hours { Item }
 import ./requests { Recording }
+import ./runs/traces { trace_settled_run }
 import ./samples { airing, at, hour_of, station_at, wanted }
 
 type Pick = Int where 0 <= it <= 2
@@ -74,29 +75,14 @@ test "a plan keeps every rule, and is only short where nothing more fits" (
   heard: [Pick; 3],
 ) {
   // These hours are ten minutes apart, to keep the model small.
-  var station = station_at("09:58", []), announcements = List<Announcement>()
+  var before = station_at("09:58", []), announcements = List<Announcement>()
   for i in 0..3 {
-    station.hours.push(
-      hour_of("10:{i}0", layouts[i].map(seed => item_text(seed, seeds)).join(", "))
-    )
+    before.hours.push(hour_of("10:{i}0", layouts[i].map(seed => item_text(seed, seeds)).join(", ")))
     announcements.push(request_of("a{i}", seeds[i]))
-    for _ in 0..heard[i] { station.log.aired.push(airing("a{i}", "north", "09:00")) }
+    for _ in 0..heard[i] { before.log.aired.push(airing("a{i}", "north", "09:00")) }
   }
 
-  before = copy station
-  for is_removal in [true, false] {
-    changes = if is_removal {
-      withdrawals.changes(station, withdrawals.needed(announcements, station))
-    } else {
-      planner.changes(announcements, station)
-    }
-
-    for change in changes {
-      expect rules.allows(announcements, station, change)
-      station.apply(change)
-    }
-  }
-
+  station = trace_settled_run(announcements, before).finished()
   expect station.hours.map(hour => hour.end()) == before.hours.map(hour => hour.end())
   expect news_seconds(station) == news_seconds(before)
   for i, request in announcements {
@@ -112,7 +98,4 @@ test "a plan keeps every rule, and is only short where nothing more fits" (
       expect longest_music(station, at("10:00"), request.expires) < shortest
     }
   }
-
-  expect withdrawals.needed(announcements, station).is_empty()
-  expect planner.changes(announcements, station).is_empty()
 }

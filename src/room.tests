@@ -1,10 +1,7 @@
-import ./history { History }
-import ./openings
 import ./planner
-import ./replacements
 import ./rules
+import ./runs/traces { Trace, trace_settled_run }
 import ./samples { airing, hour_of, layout, station_at, urgent, wanted }
-import ./swaps
 
 // Returns the 10:00 hour as it's planned, and then what gave way.
 fn planned(announcements: [Announcement], items: Str) -> List<Text> {
@@ -136,46 +133,6 @@ fn item_text(seed: ItemSeed, entries: [EntrySeed]) -> Text {
     :show(tens) => "show {10 * tens}"
     :play(id, dialect) => "{id.name}/{dialect.name} {10 * entries[Int(id)].lengths[Int(dialect)]}"
   }
-}
-
-// Saves the changes, and returns the plays that came out.
-fn save_all(
-  announcements: [Announcement],
-  edit station: Station,
-  changes: [Change],
-  picked: [Withdrawal],
-) -> List<Withdrawal> {
-  var taken = List<Withdrawal>()
-  for change in changes {
-    expect rules.allows(announcements, station, change)
-    taken.append(displaced(announcements, station, change, picked))
-    station.apply(change)
-    station.revision += "+"
-    for position, edit item in station.hours[change.index].items {
-      if item.id is none { item.id = "{station.revision}{position}" }
-    }
-  }
-
-  remaining = station.scheduled()
-  picked.filter(withdrawal => not remaining.has(withdrawal.slot)) + taken
-}
-
-// Does what a run does after one read of the station, and returns whether the run ends there.
-fn patch_once(announcements: [Announcement], edit station: Station, edit history: History) -> Bool {
-  unwanted = withdrawals.needed(announcements, station)
-  needed = unwanted + openings.withdrawals_needed(announcements, station, unwanted, edit history)
-  if not needed.is_empty() {
-    removals = replacements.changes(announcements, station, needed, edit history)
-    history.withdrawn.append(save_all(announcements, edit station, removals, needed))
-    return false
-  }
-
-  var changes = planner.changes(announcements, station, history)
-  history.end_plan()
-  if changes.is_empty() { changes = swaps.changes(announcements, station) }
-  taken = save_all(announcements, edit station, changes, [])
-  history.withdrawn.extend(taken)
-  changes.is_empty() or (taken.is_empty() and not swaps.may_be_due(announcements, station))
 }
 
 // Goes through the hours ten seconds at a time, taking each ordinary play as music.
@@ -399,27 +356,17 @@ fn check_run(
   check_station(announcements, station)
 }
 
-fn check_station(announcements: [Announcement], take station: Station) {
-  before = copy station
-  var history = History {}, after_each_read = List<Station>()
-  while not patch_once(announcements, edit station, edit history) {
-    after_each_read.push(station)
-    expect after_each_read.size < 10
-  }
-
-  after_each_read.push(station)
-  taken = history.withdrawn
+fn check_station(announcements: [Announcement], before: Station) {
+  run = trace_settled_run(announcements, before)
+  Trace { after_each_read, withdrawn: taken, .. } = run
   expect after_each_read.size <= 5 or taken.any(withdrawal => withdrawal.reason is :swapped(_))
 
-  check_urgent_are_heard(announcements, station)
-  check_no_swap_is_left(announcements, station)
+  after = run.finished()
+  check_urgent_are_heard(announcements, after)
+  check_no_swap_is_left(announcements, after)
   check_none_lost_for_nothing(announcements, before, after_each_read, taken)
-  check_corrected_are_kept(announcements, before, station, taken)
+  check_corrected_are_kept(announcements, before, after, taken)
   check_replaced_at_once(announcements, [before] + after_each_read, taken)
-
-  finished = copy station.revision
-  var next_run = History {}
-  expect patch_once(announcements, edit station, edit next_run) and station.revision == finished
 }
 
 test "in any schedule, urgent dialects are heard soon, nothing is lost for nothing, and it settles" (
@@ -480,12 +427,11 @@ test "one swap's spare seconds can take an owed play, ahead of another's swapped
     entry.recordings.push(requests.Recording { dialect: "south", seconds: 20 })
   }
 
-  var station =
+  station =
     station_at("09:00", [hour_of("10:00", "a/north 40, a/north 40, b/north 40, b/north 40")])
-  var history = History {}
-  expect not patch_once(announcements, edit station, edit history)
-  expect patch_once(announcements, edit station, edit history)
-  expect layout(station.hours[0])
+  run = trace_settled_run(announcements, station)
+  expect run.after_each_read.size == 2
+  expect layout(run.finished().hours[0])
     == "a/north 40, a/south 20, b/south 20, b/north 40, b/south 20, filler 20"
 }
 

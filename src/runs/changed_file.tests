@@ -99,13 +99,13 @@ test "it gives up on a file that changes during each of ten reads" {
     Peers.held_call = 1
     run = start_command("today.json")
     for read in 1..=10 {
-      scenarios.wait_for(20s, () => Peers.log_calls == read)
+      scenarios.wait_for(20s, () => Peers.log_calls() == read)
       write_file("today.json", file_text([storm]) + " ".repeat(read))
       Peers.held_call = Peers.calls + 2  // The hours come between two calls for the log.
     }
 
     expect run.wait_for_exit(5m) == 1 and run.stdout() == ""
-    expect Peers.log_calls == 10 and Peers.save_calls == 0
+    expect Peers.log_calls() == 10 and Peers.save_calls == 0
     expect run.stderr() == """
       radio-patch: the announcements file changed during the run
       radio-patch: didn't finish, and it's safe to run again
