@@ -1,8 +1,10 @@
-// Patches generated schedules, and judges each by what's on air in every second.
-import ./hours { Item }
-import ./requests { Recording }
-import ./runs/traces { trace_settled_run }
-import ./samples { airing, at, hour_of, station_at, wanted }
+// Generated schedules of ordinary announcements. Each run is judged by what's on air in every
+// second.
+import ../hours { Item }
+import ../requests { Announcement, Recording }
+import ../samples { airing, at, hour_of, station_at, wanted }
+import ../stations { Station }
+import ./traces { trace_settled_run }
 
 type Pick = Int where 0 <= it <= 2
 type Plays = Int where 0 <= it <= 5
