@@ -8,14 +8,10 @@ pub data Play { announcement: Text, dialect: Text, rest: json.Unknown = json.Unk
 
 pub Play is Json
 
-// An announcement's id, and one of its dialects.
-pub type Version = (Text, Text)
+// An announcement in one of its dialects. Two plays of the same version are repeats of each other.
+pub data Version { announcement: Text, dialect: Text }
 
-pub fn Play.version(self) -> Version { (@announcement, @dialect) }
-
-pub fn Play.is_like(self, other: Play) -> Bool {
-  @announcement == other.announcement and @dialect == other.dialect
-}
+pub fn Play.version(self) -> Version { Version { announcement: @announcement, dialect: @dialect } }
 
 // An item has no id until the server has saved it.
 pub data Item { id: Text?, kind: Text, seconds: u32, play: Play?, rest: json.Unknown }

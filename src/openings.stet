@@ -38,15 +38,11 @@ fn Precedence.new(history: History) -> Precedence {
 }
 
 fn Precedence.reserve(edit self, withdrawn: [Withdrawal]) {
-  for Withdrawal { slot, reason } in withdrawn {
-    dialect = match reason {
-      :can_air_sooner => slot.play.dialect
-      :swapped(late) => late
-      else => continue
-    }
+  for withdrawal in withdrawn {
+    if withdrawal.reason is not :can_air_sooner | :swapped(_) { continue }
 
-    version = (slot.play.announcement, dialect)
-    start = min(@reserved.get(version)?.start else slot.start, slot.start)
+    version = withdrawal.successor()
+    start = min(@reserved.get(version)?.start else withdrawal.slot.start, withdrawal.slot.start)
     @reserved[version] = Reservation { start, standing: :promised }
   }
 }
@@ -121,15 +117,15 @@ fn first_turns(announcements: [Announcement], station: Station, reserved: Reserv
     var untried = List<Unheard>()
     for dialect in announcement.dialects {
       recording = announcement.recording_in(dialect) else continue
-      key = (announcement.id, dialect)
-      standing = if not firsts.has(key) and reserved.get(key) is some(held) {
+      version = announcement.version(dialect)
+      standing = if not firsts.has(version) and reserved.get(version) is some(held) {
         held.standing
       } else {
         Standing.unreserved
       }
 
-      if seen.add(key) {
-        untried.push(Unheard { recording, first: firsts.get(key), standing })
+      if seen.add(version) {
+        untried.push(Unheard { recording, first: firsts.get(version), standing })
       }
     }
 
@@ -173,7 +169,7 @@ fn Openings.offer(edit self, edit turn: Turn, position: Size) -> Bool {
   Unheard { recording, first, standing } = turn.untried.remove(position)
   index = earliest_gap(@free, recording.seconds, turn.announcement.expires) else {
     if standing != :unreserved and turn.owed > 0 {
-      @crowded_out.push((turn.announcement.id, recording.dialect))
+      @crowded_out.push(turn.announcement.version(recording.dialect))
     }
 
     return false
@@ -205,7 +201,7 @@ fn take_turns(
 
   var openings = Openings { free: gaps.find(station) }
   var turns = first_turns(announcements, station, reserved)
-  for (id, dialect) in ahead {
+  for Version { announcement: id, dialect } in ahead {
     edit turn = turns.first_where(other => other.announcement.id == id) else continue
     position = turn.untried.find_where(
       unheard => unheard.recording.dialect == dialect and unheard.first is none
@@ -271,9 +267,8 @@ fn Draft.take_out(edit self, plays: [Withdrawal]) {
 fn Draft.bring_forward(edit self, announcements: [Announcement]) -> Openings {
   loop {
     openings = plan(announcements, @bare, @precedence)
-    (id, dialect) = openings.too_late else return openings
-    in_dialect = @bare.scheduled()
-      .filter(slot => slot.play.announcement == id and slot.play.dialect == dialect)
+    late = openings.too_late else return openings
+    in_dialect = @bare.scheduled().filter(slot => slot.play.version() == late)
     @take_out(in_dialect.map(slot => Withdrawal { slot, reason: :can_air_sooner }))
   }
 }
@@ -299,7 +294,7 @@ fn Draft.swap(
 ) -> Set<Version>? {
   [imbalance] = swaps.imbalances([wanted], @bare) else return none
   for recording in imbalance.left_out {
-    version = (wanted.id, Text(recording.dialect))
+    version = wanted.version(recording.dialect)
     if booked.has(version) { continue }
 
     spares = worth_trying(imbalance.spares, @bare, recording.seconds, wanted.expires)

@@ -17,8 +17,7 @@ fn replaces(opening: Booking, withdrawal: Withdrawal) -> Bool {
 
 // Whether the opening play is also in the very dialect that the play comes out for.
 fn is_own_replacement(opening: Booking, withdrawal: Withdrawal) -> Bool {
-  dialect = if withdrawal.reason is :swapped(late) { late } else { withdrawal.slot.play.dialect }
-  replaces(opening, withdrawal) and opening.play.dialect == dialect
+  replaces(opening, withdrawal) and opening.play.version() == withdrawal.successor()
 }
 
 // By id, how many more plays each announcement may have. It's below 0 if it's over its number.

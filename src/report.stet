@@ -38,13 +38,13 @@ fn play_lines(titles: Map<Text, Text>, rows: [Row]) -> List<Text> {
 }
 
 fn left_out_lines(announcements: [Announcement], station: Station) -> List<Text> {
-  var named = Set.of(station.counted_plays().map(play => (play.announcement, play.dialect)))
+  var named = Set.of(station.counted_plays().map(play => play.version()))
   var lines = List<Text>()
   for announcement in announcements {
     if announcement.plays == 0 or announcement.expires <= station.now { continue }
 
     for dialect in announcement.dialects {
-      if not named.add((announcement.id, dialect)) { continue }
+      if not named.add(announcement.version(dialect)) { continue }
 
       reason = match announcement.recording_in(dialect) {
         none => "there is no recording"
@@ -73,7 +73,7 @@ fn unknown_lines(announcements: [Announcement], now: Moment, scheduled: [Row]) -
 
 // `playing` has the dialects that have aired or are scheduled.
 fn explanation(taken: Withdrawal, playing: Set<Version>) -> Text {
-  if taken.reason is :swapped(late) and not playing.has((taken.slot.play.announcement, late)) {
+  if taken.reason is :swapped(late) and not playing.has(taken.successor()) {
     return "a swap for {late} fell through"
   }
 

@@ -1,5 +1,6 @@
 // What the communities have asked for, as it's written in the announcements file.
 import json { Json }
+import ./hours { Version }
 
 // When time is short, the kind with the lower rank goes first.
 pub table Kind | rank: Int {
@@ -53,6 +54,10 @@ pub Mistake is Shown {
       :unknown_community(id, community) => "{id} is for {community}, which isn't a listed community"
     }
   }
+}
+
+pub fn Announcement.version(self, dialect: Str) -> Version {
+  Version { announcement: @id, dialect }
 }
 
 pub fn Announcement.usable_recordings(self) -> List<Recording> {

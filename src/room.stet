@@ -83,12 +83,13 @@ fn is_swap(station: Station, removed: [Slot], lost: Slot, winner: Slot) -> Bool 
     return false
   }
 
+  (given_up, gained) = (lost.play.version(), winner.play.version())
   scheduled = station.scheduled()
-  had_play = station.log.aired.any(airing => airing.play.is_like(winner.play))
-    or scheduled.any(slot => slot.play.is_like(winner.play))
-  keeps_play = station.log.aired.any(airing => airing.play.is_like(lost.play))
+  had_play = station.log.aired.any(airing => airing.play.version() == gained)
+    or scheduled.any(slot => slot.play.version() == gained)
+  keeps_play = station.log.aired.any(airing => airing.play.version() == given_up)
     or scheduled.any(
-      slot => slot.play.is_like(lost.play)
+      slot => slot.play.version() == given_up
         and station.now <= slot.start < lost.start
         and not removed.has(slot)
     )

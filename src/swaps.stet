@@ -80,7 +80,7 @@ pub fn imbalances(announcements: [Announcement], station: Station) -> List<Imbal
     var left_out = List<Recording>()
     for dialect in announcement.dialects {
       recording = announcement.recording_in(dialect) else continue
-      if seen.add((announcement.id, dialect)) { left_out.push(recording) }
+      if seen.add(announcement.version(dialect)) { left_out.push(recording) }
     }
 
     if not left_out.is_empty() { found.push(Imbalance { announcement, left_out, spares }) }

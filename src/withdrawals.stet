@@ -1,6 +1,6 @@
 // Finds the scheduled plays that have to come out, as after a host's edit or a change to a request.
 import ./counting
-import ./hours
+import ./hours { Version }
 import ./plans
 import ./promises
 import ./requests { Announcement }
@@ -30,6 +30,12 @@ pub fn Reason.text(self) -> Text {
 }
 
 pub data Withdrawal { slot: Slot, reason: Reason }
+
+// What the play came out for: the late dialect in a swap, and otherwise its own.
+pub fn Withdrawal.successor(self) -> Version {
+  dialect = if @reason is :swapped(late) { late } else { @slot.play.dialect }
+  Version { announcement: @slot.play.announcement, dialect }
+}
 
 fn objection(announcement: Announcement, slot: Slot) -> Reason? {
   if slot.end > announcement.expires { return :expired }

@@ -96,7 +96,9 @@ fn check_none_lost_for_nothing(
       expect first_start(after, loser.id, lost.play.dialect) is not none
       expect first_start(after, loser.id, dialect) is not none
       expect loser.urgent or ever_saved.any(slot => {
-        slot.start == lost.start and slot.play.version() == (loser.id, dialect)
+        slot.start == lost.start
+          and slot.play.announcement == loser.id
+          and slot.play.dialect == dialect
       })
 
       continue
