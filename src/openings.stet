@@ -63,14 +63,14 @@ fn corrected_places(
   bare: Station,
   unwanted: [Withdrawal],
 ) -> Map<Version, Moment> {
-  playing = Set.of(bare.counted_plays().map(play => play.version()))
+  with_play = bare.versions_with_play()
   in_order = unwanted.sorted_by(withdrawal => withdrawal.slot.start)
 
   var free = gaps.find(bare), places = Map<Version, Moment>()
   for may_start_earlier in [false, true] {
     for withdrawal in reverse in_order {
       slot = withdrawal.slot
-      if playing.has(slot.play.version()) or places.has(slot.play.version()) { continue }
+      if with_play.has(slot.play.version()) or places.has(slot.play.version()) { continue }
 
       (recording, expires) = correction(announcements, withdrawal) else continue
       index = free.find_where(gap => gap.overlaps(slot)) else continue
@@ -106,10 +106,10 @@ fn priority(announcement: Announcement) -> (Int, Moment) {
 fn first_turns(announcements: [Announcement], station: Station, reserved: Reserved) -> List<Turn> {
   claim every turn in result { is_from(turn, announcements) }
 
-  times = station.play_times()
+  owed = station.plays_owed(announcements)
   firsts = stations.first_starts(station.scheduled())
 
-  var seen = Set.of(station.log.aired.map(airing => airing.play.version()))
+  var seen = station.log.versions()
   var turns = List<Turn>()
   for announcement in announcements {
     if not announcement.urgent { continue }
@@ -129,8 +129,7 @@ fn first_turns(announcements: [Announcement], station: Station, reserved: Reserv
       }
     }
 
-    owed = announcement.plays - (times.get(announcement.id)?.size else 0)
-    turns.push(Turn { announcement, owed, untried })
+    turns.push(Turn { announcement, owed: owed[announcement.id], untried })
   }
 
   turns.sort_by(turn => priority(turn.announcement))

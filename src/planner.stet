@@ -183,7 +183,7 @@ fn book(
   closes = station.hours.last().map(hour => hour.end()) else return []
   all_free = gaps.find(station)
 
-  var free = copy all_free, standing = copy movable
+  var free = copy all_free, in_place = copy movable
   var waiting = progress_so_far(announcements, station, all_free, movable)
   var bookings = List<Booking>()
   while waiting.find_min_by(progress => progress.turn(order)) is some(next) {
@@ -194,7 +194,7 @@ fn book(
     invariant are_requested(announcements, station, bookings)
 
     edit progress = waiting[next]
-    open = room.for_repeat(progress.announcement.expires, free, standing)
+    open = room.for_repeat(progress.announcement.expires, free, in_place)
     (recording, place) = progress.next_play(open, closes, places) else {
       _ = waiting.remove(next)
       continue
@@ -205,7 +205,7 @@ fn book(
     bookings.push(booking)
     around = free.partition_point(other => (other.hour, other.to) < (gap.hour, gap.to))
     gaps.use_up(edit free, around, place.offset, recording.seconds)
-    standing.retain(play => not play.is_under(booking))
+    in_place.retain(play => not play.is_under(booking))
 
     start = gap.time_at(place.offset)
     old_interval = progress.interval()
@@ -220,8 +220,8 @@ fn book(
       )
 
       // What they'd displaced then stays, so a repeat in its spare seconds may have to go too.
-      standing = copy movable
-      bookings.retain(other => room.clear_for(other, edit standing))
+      in_place = copy movable
+      bookings.retain(other => room.clear_for(other, edit in_place))
       booked = plans.with_bookings(station, bookings)
       free = gaps.find(booked)
       waiting = progress_so_far(announcements, booked, all_free, movable)
@@ -293,8 +293,8 @@ pub fn changes(
     cleared = room.without(station, overlapped)
     booked = plans.with_bookings(cleared, copy urgent_plays + copy ordinary_plays)
 
-    standing = room.movable(announcements, booked)
-    repeats = best_bookings(urgent, plans.with_bookings(bare, urgent_plays), standing)
+    in_place = room.movable(announcements, booked)
+    repeats = best_bookings(urgent, plans.with_bookings(bare, urgent_plays), in_place)
     if not repeats.is_empty() {
       ordinary_plays.retain(
         play => not repeats.any(repeat => repeat.overlaps(play.hour, play.offset, play.end()))

@@ -5,7 +5,7 @@ import ./openings
 import ./plans { Booking }
 import ./requests { Announcement }
 import ./room
-import ./stations { Change, Station }
+import ./stations { Change, PlaysOwed, Station }
 import ./withdrawals { Withdrawal }
 
 // A play that's over the number has no replacement.
@@ -20,19 +20,11 @@ fn is_own_replacement(opening: Booking, withdrawal: Withdrawal) -> Bool {
   replaces(opening, withdrawal) and opening.play.version() == withdrawal.successor()
 }
 
-// By id, how many more plays each announcement may have. It's below 0 if it's over its number.
-type Allowances = Map<Text, Int>
-
-fn allowances(announcements: [Announcement], station: Station) -> Allowances {
-  times = station.play_times()
-  Map.of(announcements, wanted => (wanted.id, wanted.plays - (times.get(wanted.id)?.size else 0)))
-}
-
 // An announcement that's over its number can't gain a play. So this returns just enough to bring it
 // down before its replacements go in, and leaves a play for each of those.
-fn surplus(needed: [Withdrawal], planned: [Booking], allowed: Allowances) -> List<Withdrawal> {
+fn surplus(needed: [Withdrawal], planned: [Booking], owed: PlaysOwed) -> List<Withdrawal> {
   blocked = planned.filter(opening => {
-    allowed[opening.play.announcement] < 0 and needed.any(taken => replaces(opening, taken))
+    owed[opening.play.announcement] < 0 and needed.any(taken => replaces(opening, taken))
   })
 
   var others = copy needed
@@ -45,7 +37,7 @@ fn surplus(needed: [Withdrawal], planned: [Booking], allowed: Allowances) -> Lis
 
   ids = Set.of(blocked.map(opening => opening.play.announcement))
   ids.keys().flat_map(id => {
-    copy others.filter(taken => taken.slot.play.announcement == id).first_items(-allowed[id])
+    copy others.filter(taken => taken.slot.play.announcement == id).first_items(-owed[id])
   })
 }
 
@@ -54,7 +46,7 @@ fn surplus(needed: [Withdrawal], planned: [Booking], allowed: Allowances) -> Lis
 fn added_at_once(
   needed: [Withdrawal],
   planned: [Booking],
-  take allowed: Allowances,
+  take owed: PlaysOwed,
   hour_count: Size,
 ) -> List<Booking> {
   claim every opening in result { planned.has(opening) }
@@ -62,7 +54,7 @@ fn added_at_once(
   var added = List<Booking>()
   for hour in 0..hour_count {
     leaving = needed.filter(taken => taken.slot.hour == hour)
-    for taken in leaving { allowed[taken.slot.play.announcement] += 1 }
+    for taken in leaving { owed[taken.slot.play.announcement] += 1 }
 
     in_hour = planned.filter(opening => opening.hour == hour)
     if not in_hour.any(opening => leaving.any(taken => replaces(opening, taken))) { continue }
@@ -70,9 +62,9 @@ fn added_at_once(
     own_first =
       in_hour.sorted_by(opening => not leaving.any(taken => is_own_replacement(opening, taken)))
     for opening in own_first {
-      edit allowance = allowed[opening.play.announcement]
-      if allowance <= 0 { continue }
-      allowance -= 1
+      edit still_owed = owed[opening.play.announcement]
+      if still_owed <= 0 { continue }
+      still_owed -= 1
       added.push(opening)
     }
   }
@@ -99,11 +91,11 @@ pub fn changes(
   once_out = History { ..history, withdrawn: history.withdrawn + needed }
   planned = openings.book(announcements, room.without(cleared, movable), once_out)
 
-  allowed = allowances(announcements, station)
-  first_out = surplus(needed, planned, allowed)
+  owed = station.plays_owed(announcements)
+  first_out = surplus(needed, planned, owed)
   if not first_out.is_empty() { return withdrawals.changes(station, first_out) }
 
-  added = added_at_once(needed, planned, allowed, station.hours.size)
+  added = added_at_once(needed, planned, owed, station.hours.size)
   if not added.is_empty() { history.due = planned.map(opening => opening.play.version()) }
 
   overlapped = movable.filter(play => added.any(opening => play.is_under(opening)))

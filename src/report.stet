@@ -38,7 +38,7 @@ fn play_lines(titles: Map<Text, Text>, rows: [Row]) -> List<Text> {
 }
 
 fn left_out_lines(announcements: [Announcement], station: Station) -> List<Text> {
-  var named = Set.of(station.counted_plays().map(play => play.version()))
+  var named = station.versions_with_play()
   var lines = List<Text>()
   for announcement in announcements {
     if announcement.plays == 0 or announcement.expires <= station.now { continue }
@@ -93,17 +93,17 @@ pub fn text(announcements: [Announcement], station: Station, withdrawn: [Withdra
     remark: if slot.start < station.now { ": not in the aired log yet" } else { "" },
   })
 
-  playing = Set.of(station.counted_plays().map(play => play.version()))
+  playing = station.versions_with_play()
   taken_out = withdrawn.map(taken => Row {
     at: taken.slot.start,
     play: taken.slot.play,
     remark: ": {explanation(taken, playing)}",
   })
 
-  times = station.play_times()
+  owed = station.plays_owed(announcements)
   var unfitted = List<Text>(), waiting = List<Text>()
   for announcement in announcements {
-    missing = announcement.plays - (times.get(announcement.id)?.size else 0)
+    missing = owed[announcement.id]
     if missing <= 0 { continue }
 
     reason = shortfall(announcement, station)

@@ -18,8 +18,7 @@ fn Movable.gives_way_to_repeat(self, expires: Moment) -> Bool { @expires > expir
 pub fn movable(announcements: [Announcement], station: Station) -> List<Movable> {
   ordinary = announcements.filter(announcement => not announcement.urgent)
   expiries = Map.of(ordinary, announcement => (announcement.id, announcement.expires))
-  coming = station.scheduled().filter(slot => slot.start >= station.open_from())
-  coming.filter_map(slot => Movable {
+  station.changeable().filter_map(slot => Movable {
     item: slot.item,
     hour: slot.hour,
     from: (slot.start - station.hours[slot.hour].start).seconds(),
@@ -37,19 +36,19 @@ pub fn without(station: Station, plays: [Movable]) -> Station {
   Station { ..station, hours: station.hours.map(hour => hour.without_plays(ids)) }
 }
 
-// Returns what counts as filler to a repeat with this expiry. `free` has all of the `standing`
+// Returns what counts as filler to a repeat with this expiry. `free` has all of the `in_place`
 // plays as filler, so this cuts out the ones that don't give way. Both lists are earliest first.
-pub fn for_repeat(expires: Moment, free: [Gap], standing: [Movable]) -> List<Gap> {
+pub fn for_repeat(expires: Moment, free: [Gap], in_place: [Movable]) -> List<Gap> {
   claim every station: Station {
     if gaps.are_in(free, station) { gaps.are_in(result, station) }
   }
 
-  if standing.is_empty() { return free }  // This is quicker, for the ordinary announcements.
+  if in_place.is_empty() { return free }  // This is quicker, for the ordinary announcements.
 
   var open = List<Gap>(), next = 0
   for gap in free {
     var from = gap.from
-    while standing.get(next) is some(play) and (play.hour, play.from) < (gap.hour, gap.to) {
+    while in_place.get(next) is some(play) and (play.hour, play.from) < (gap.hour, gap.to) {
       next += 1
       if play.hour < gap.hour or play.gives_way_to_repeat(expires) { continue }
       if from < play.from { open.push(Gap { ..gap, from, to: play.from }) }
@@ -64,10 +63,10 @@ pub fn for_repeat(expires: Moment, free: [Gap], standing: [Movable]) -> List<Gap
 
 // Takes out the plays under a repeat. Returns false, and leaves them, if one doesn't give way to
 // it.
-pub fn clear_for(repeat: Booking, edit standing: List<Movable>) -> Bool {
+pub fn clear_for(repeat: Booking, edit in_place: List<Movable>) -> Bool {
   is_blocked =
-    standing.any(play => play.is_under(repeat) and not play.gives_way_to_repeat(repeat.expires))
-  if not is_blocked { standing.retain(play => not play.is_under(repeat)) }
+    in_place.any(play => play.is_under(repeat) and not play.gives_way_to_repeat(repeat.expires))
+  if not is_blocked { in_place.retain(play => not play.is_under(repeat)) }
   not is_blocked
 }
 

@@ -4,6 +4,7 @@ import ./counting {
   aired_count, all_pending, all_slots, has_aired, pending, slot_count, total_plays,
 }
 import ./hours { Hour, Play, Version }
+import ./requests { Announcement }
 
 // Nothing this close to air is changed, since the host is already cueing it.
 const lead_time = 2m
@@ -157,9 +158,25 @@ pub fn Station.scheduled(self) -> List<Slot> {
   slots
 }
 
+// Returns the scheduled plays that are far enough from air to be taken out.
+pub fn Station.changeable(self) -> List<Slot> {
+  @scheduled().filter(slot => slot.start >= @open_from())
+}
+
 // All that has aired or is scheduled.
 pub fn Station.counted_plays(self) -> List<Play> {
   @log.aired.map(airing => airing.play) + @scheduled().map(slot => slot.play)
+}
+
+pub fn AiredLog.versions(self) -> Set<Version> {
+  Set.of(@aired.map(airing => airing.play.version()))
+}
+
+// The versions that have aired or are scheduled.
+pub fn Station.versions_with_play(self) -> Set<Version> {
+  var versions = @log.versions()
+  for slot in @scheduled() { versions.add(slot.play.version()) }
+  versions
 }
 
 spec fn size_at(times: Map<Text, List<Moment>>, id: Text) -> Int { times.get(id)?.size else 0 }
@@ -192,6 +209,18 @@ pub fn Station.play_times(self) -> Map<Text, List<Moment>> {
   }
 
   times
+}
+
+// By id, how many plays each announcement is short of its number. It's below 0 if it's over.
+pub type PlaysOwed = Map<Text, Int>
+
+pub fn Station.plays_owed(self, announcements: [Announcement]) -> PlaysOwed {
+  var owed = Map.of(announcements, announcement => (announcement.id, Int(announcement.plays)))
+  for play in @counted_plays() {
+    if edit owed.get(play.announcement) is some(count) { count -= 1 }
+  }
+
+  owed
 }
 
 // Returns a reason why plays can't be counted safely from what the server sent, if there is one.

@@ -1,4 +1,4 @@
-import ./samples { airing, at, hour_of, station_at }
+import ./samples { airing, at, hour_of, station_at, wanted }
 
 fn morning(now: Str) -> Station {
   station_at(now, [hour_of("08:00", "news 300, storm/north 40, show 3260")])
@@ -58,6 +58,17 @@ test "a log that's behind doesn't make a play missed" {
   var station = morning("12:00")
   station.log.complete_until = at("08:00")
   expect station.scheduled().map(slot => (slot.start, slot.end)) == [(at("08:05"), at("08:05:40"))]
+}
+
+test "aired and scheduled plays both count against what's owed, and give their dialect a play" {
+  var station = morning("08:00")
+  station.log.aired = [airing("storm", "south", "07:00"), airing("bingo", "north", "07:00")]
+  storm = wanted("storm", each(0..=3), "12:00")
+  owed = station.plays_owed([storm, wanted("ice", 1, "12:00")])
+  expect owed.size == 2 and owed["storm"] == storm.plays - 2 and owed["ice"] == 1
+
+  dialect = each("north", "south", "west")
+  expect station.versions_with_play().has(storm.version(dialect)) == (dialect != "west")
 }
 
 test "what can't be counted safely is a contradiction" {

@@ -8,7 +8,7 @@ import ./requests { Announcement, Recording }
 import ./stations { Change, Slot, Station }
 import ./withdrawals { Withdrawal }
 
-// Returns the coming plays whose dialects have aired or are to come earlier, earliest first.
+// Returns the changeable plays whose dialects have aired or are to come earlier, earliest first.
 fn spare_repeats(station: Station) -> List<Slot> {
   // With all of them gone, each one's dialect would still have a play.
   claim every spare in result { promises.is_repeat(station, result, spare) }
@@ -18,39 +18,39 @@ fn spare_repeats(station: Station) -> List<Slot> {
     result.has(slot) == (slot.start >= station.now + 2m and promises.is_repeat(station, [], slot))
   }
 
-  aired = Set.of(station.log.aired.map(airing => airing.play.version()))
+  aired = station.log.versions()
 
   // A play that's overdue in the log may have been missed.
-  coming =
+  still_to_come =
     station.scheduled().filter(slot => slot.start >= station.now).sorted_by(slot => slot.start)
-  firsts = stations.first_starts(coming)
+  firsts = stations.first_starts(still_to_come)
 
   spec pending = all_pending(station.hours, station.now, station.log)
-  prove every slot in coming { pending.has(slot) and slot.start >= station.now }
+  prove every slot in still_to_come { pending.has(slot) and slot.start >= station.now }
   prove every slot in pending {
-    if slot.start >= station.now { coming.has(slot) }
+    if slot.start >= station.now { still_to_come.has(slot) }
   }
 
   // These tie the two lookups to the terms that the claims use.
-  prove every slot in coming {
+  prove every slot in still_to_come {
     aired.has(slot.play.version())
       == any airing in station.log.aired { promises.same_dialect(airing.play, slot.play) }
   }
 
-  prove every slot in coming {
-    any first in coming {
+  prove every slot in still_to_come {
+    any first in still_to_come {
       promises.same_dialect(first.play, slot.play)
         and firsts.get(slot.play.version()) == first.start
     }
   }
 
-  spares = coming.filter(slot => {
+  spares = still_to_come.filter(slot => {
     slot.start >= station.open_from()
       and (aired.has(slot.play.version()) or firsts[slot.play.version()] < slot.start)
   })
 
   prove every spare in spares { promises.is_repeat(station, spares, spare) }
-  prove every slot in coming {
+  prove every slot in still_to_come {
     spares.has(slot) == (slot.start >= station.now + 2m and promises.is_repeat(station, [], slot))
   }
 
@@ -71,7 +71,7 @@ spec fn is_from(imbalance: Imbalance, announcements: [Announcement]) -> Bool {
 pub fn imbalances(announcements: [Announcement], station: Station) -> List<Imbalance> {
   claim every imbalance in result { is_from(imbalance, announcements) }
 
-  var seen = Set.of(station.counted_plays().map(play => play.version()))
+  var seen = station.versions_with_play()
   spares_by_id = spare_repeats(station).group_by(slot => slot.play.announcement)
   var found = List<Imbalance>()
   for announcement in announcements {

@@ -46,7 +46,7 @@ fn objection(announcement: Announcement, slot: Slot) -> Reason? {
 }
 
 // The scheduled plays that are two minutes or more from air.
-spec fn coming(station: Station) -> [Slot] {
+spec fn changeable_slots(station: Station) -> [Slot] {
   counting.all_pending(station.hours, station.now, station.log)
     .filter(slot => slot.start >= station.now + 2m)
 }
@@ -60,7 +60,7 @@ spec fn is_unsuitable(wanted: Announcement, slot: Slot) -> Bool {
 // This is about saved plays, which have ids.
 pub spec fn are_all_suitable(announcements: [Announcement], station: Station) -> Bool {
   every wanted in announcements {
-    every slot in coming(station) { slot.item is none or not is_unsuitable(wanted, slot) }
+    every slot in changeable_slots(station) { slot.item is none or not is_unsuitable(wanted, slot) }
   }
 }
 
@@ -76,22 +76,23 @@ spec fn taken_count(taken: [Withdrawal], id: Text) -> Int {
   taken.count(withdrawal => withdrawal.slot.play.announcement == id)
 }
 
-// It's brought down to its number, or else loses all of its coming plays.
+// It's brought down to its number, or else loses all of its changeable plays.
 spec fn takes_excess(taken: [Withdrawal], wanted: Announcement, station: Station) -> Bool {
   excess = counting.total_plays(station, wanted.id) - wanted.plays
-  taken_count(taken, wanted.id) >= min(excess, counting.slot_count(coming(station), wanted.id))
+  taken_count(taken, wanted.id)
+    >= min(excess, counting.slot_count(changeable_slots(station), wanted.id))
 }
 
 // `total` is the announcement's aired and scheduled plays.
-fn needed_by(announcement: Announcement, total: Size, removable: [Slot]) -> List<Withdrawal> {
-  claim takes_unsuitable(result, announcement, removable)
+fn needed_by(announcement: Announcement, total: Size, changeable: [Slot]) -> List<Withdrawal> {
+  claim takes_unsuitable(result, announcement, changeable)
   claim taken_count(result, announcement.id)
-    >= min(total - announcement.plays, counting.slot_count(removable, announcement.id))
+    >= min(total - announcement.plays, counting.slot_count(changeable, announcement.id))
 
   var withdrawals = List<Withdrawal>(), suitable = List<Slot>()
-  for index, slot in removable {
+  for index, slot in changeable {
     invariant withdrawals.size + suitable.size
-      == counting.slot_count(removable[..index], announcement.id)
+      == counting.slot_count(changeable[..index], announcement.id)
 
     if slot.play.announcement != announcement.id { continue }
     if objection(announcement, slot) is some(reason) {
@@ -109,23 +110,26 @@ fn needed_by(announcement: Announcement, total: Size, removable: [Slot]) -> List
 }
 
 pub fn needed(announcements: [Announcement], station: Station) -> List<Withdrawal> {
-  claim every wanted in announcements { takes_unsuitable(result, wanted, coming(station)) }
+  claim every wanted in announcements {
+    takes_unsuitable(result, wanted, changeable_slots(station))
+  }
+
   claim every wanted in announcements { takes_excess(result, wanted, station) }
 
   times = station.play_times()
-  removable = station.scheduled().filter(slot => slot.start >= station.open_from())
+  changeable = station.changeable()
 
   var withdrawals = List<Withdrawal>()
-  prove removable == coming(station)
+  prove changeable == changeable_slots(station)
   for index, announcement in announcements {
     invariant every wanted in announcements[..index] {
-      takes_unsuitable(withdrawals, wanted, removable)
+      takes_unsuitable(withdrawals, wanted, changeable)
     }
 
     invariant every wanted in announcements[..index] { takes_excess(withdrawals, wanted, station) }
 
     starts = times.get(announcement.id) else continue
-    withdrawals.append(needed_by(announcement, starts.size, removable))
+    withdrawals.append(needed_by(announcement, starts.size, changeable))
   }
 
   withdrawals
