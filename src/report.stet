@@ -1,7 +1,7 @@
 // What the command prints.
 import printf
 import time
-import ./hours { Play, Version }
+import ./hours { Version }
 import ./requests { Announcement }
 import ./stations { Station }
 import ./withdrawals { Withdrawal }
@@ -27,14 +27,69 @@ fn title(announcement: Announcement) -> Text {
   "{announcement.id} ({urgency}{announcement.kind.name}, {announcement.community})"
 }
 
-type Row { at: Moment, play: Play, remark: Text = "" }
+// By id, the title of each announcement in the file.
+type Titles = Map<Text, Text>
 
-// Leaves out the plays that have no title.
-fn play_lines(titles: Map<Text, Text>, rows: [Row]) -> List<Text> {
-  rows.sorted_by(row => row.at).filter_map(row => {
-    name = try titles.get(row.play.announcement)
-    "{timestamp(row.at)}  {name} in {row.play.dialect}{row.remark}"
-  })
+// A line about one play. `name` stands for its announcement.
+type Row { at: Moment, name: Text, dialect: Text, remark: Text = "" }
+
+fn in_time_order(take rows: List<Row>) -> List<Text> {
+  rows.sort_by(row => row.at)
+  rows.map(row => "{timestamp(row.at)}  {row.name} in {row.dialect}{row.remark}")
+}
+
+fn aired_lines(titles: Titles, station: Station) -> List<Text> {
+  in_time_order(station.log.aired.filter_map(airing => Row {
+    at: airing.at,
+    name: try titles.get(airing.play.announcement),
+    dialect: airing.play.dialect,
+  }))
+}
+
+fn scheduled_lines(titles: Titles, station: Station) -> List<Text> {
+  in_time_order(station.scheduled().filter_map(slot => Row {
+    at: slot.start,
+    name: try titles.get(slot.play.announcement),
+    dialect: slot.play.dialect,
+    remark: if slot.start < station.now { ": not in the aired log yet" } else { "" },
+  }))
+}
+
+// Returns the lines for the owed plays that couldn't fit, and then for those that are waiting.
+fn owed_lines(announcements: [Announcement], station: Station) -> (List<Text>, List<Text>) {
+  owed = station.plays_owed(announcements)
+  var unfitted = List<Text>(), waiting = List<Text>()
+  for announcement in announcements {
+    if owed[announcement.id] <= 0 { continue }
+
+    reason = shortfall(announcement, station)
+    count = "{owed[announcement.id]} of {announcement.plays.with_noun("play", "plays")}"
+    edit lines = if reason is :awaits_hours { waiting } else { unfitted }
+    lines.push(
+      "{title(announcement)}, {count} due by {timestamp(announcement.expires)}: {reason.text}"
+    )
+  }
+
+  (unfitted, waiting)
+}
+
+fn explanation(taken: Withdrawal, with_play: Set<Version>) -> Text {
+  if taken.reason is :swapped(late) and not with_play.has(taken.successor()) {
+    return "a swap for {late} fell through"
+  }
+
+  taken.reason.text()
+}
+
+fn taken_out_lines(titles: Titles, station: Station, withdrawn: [Withdrawal]) -> List<Text> {
+  with_play = station.versions_with_play()
+  in_time_order(withdrawn.map(taken => Row {
+    at: taken.slot.start,
+    // An entry may have been deleted since this run took its play out.
+    name: titles.get(taken.slot.play.announcement) else taken.slot.play.announcement,
+    dialect: taken.slot.play.dialect,
+    remark: ": {explanation(taken, with_play)}",
+  }))
 }
 
 fn left_out_lines(announcements: [Announcement], station: Station) -> List<Text> {
@@ -63,21 +118,14 @@ pub fn leaves_out_urgent(announcements: [Announcement], station: Station) -> Boo
   not left_out_lines(announcements.filter(announcement => announcement.urgent), station).is_empty()
 }
 
-fn unknown_lines(announcements: [Announcement], now: Moment, scheduled: [Row]) -> List<Text> {
-  ids = Set.of(announcements.map(announcement => announcement.id))
-  scheduled
-    .filter(row => row.at >= now and not ids.has(row.play.announcement))
-    .sorted_by(row => row.at)
-    .map(row => "{timestamp(row.at)}  {row.play.announcement} in {row.play.dialect}")
-}
-
-// `playing` has the dialects that have aired or are scheduled.
-fn explanation(taken: Withdrawal, playing: Set<Version>) -> Text {
-  if taken.reason is :swapped(late) and not playing.has(taken.successor()) {
-    return "a swap for {late} fell through"
-  }
-
-  taken.reason.text()
+fn unknown_lines(titles: Titles, station: Station) -> List<Text> {
+  unknown = station.scheduled()
+    .filter(slot => slot.start >= station.now and not titles.has(slot.play.announcement))
+  in_time_order(unknown.map(slot => Row {
+    at: slot.start,
+    name: slot.play.announcement,
+    dialect: slot.play.dialect,
+  }))
 }
 
 fn section(heading: Str, lines: [Text]) -> Text {
@@ -85,54 +133,18 @@ fn section(heading: Str, lines: [Text]) -> Text {
   "{heading}\n" + lines.map(line => "  {printf.replace_control_chars(line)}\n").join("")
 }
 
+fn optional_section(heading: Str, lines: [Text]) -> Text {
+  if lines.is_empty() { "" } else { section(heading, lines) }
+}
+
 pub fn text(announcements: [Announcement], station: Station, withdrawn: [Withdrawal]) -> Text {
-  aired = station.log.aired.map(airing => Row { at: airing.at, play: airing.play })
-  scheduled = station.scheduled().map(slot => Row {
-    at: slot.start,
-    play: slot.play,
-    remark: if slot.start < station.now { ": not in the aired log yet" } else { "" },
-  })
-
-  playing = station.versions_with_play()
-  taken_out = withdrawn.map(taken => Row {
-    at: taken.slot.start,
-    play: taken.slot.play,
-    remark: ": {explanation(taken, playing)}",
-  })
-
-  owed = station.plays_owed(announcements)
-  var unfitted = List<Text>(), waiting = List<Text>()
-  for announcement in announcements {
-    missing = owed[announcement.id]
-    if missing <= 0 { continue }
-
-    reason = shortfall(announcement, station)
-    count = "{missing} of {announcement.plays.with_noun("play", "plays")}"
-    edit lines = if reason is :awaits_hours { waiting } else { unfitted }
-    lines.push(
-      "{title(announcement)}, {count} due by {timestamp(announcement.expires)}: {reason.text}"
-    )
-  }
-
-  var titles = Map.of(announcements, announcement => (announcement.id, title(announcement)))
-  var report = section("Aired", play_lines(titles, aired))
-  report += section("Scheduled", play_lines(titles, scheduled))
-  report += section("Couldn't fit before expiring", unfitted)
-  if not waiting.is_empty() { report += section("Waiting for later hours", waiting) }
-  if not taken_out.is_empty() {
-    // An entry may have been deleted since this run took its play out.
-    for row in taken_out {
-      _ = titles.get_or_insert(row.play.announcement, row.play.announcement)
-    }
-
-    report += section("Taken out", play_lines(titles, taken_out))
-  }
-
-  left_out = left_out_lines(announcements, station)
-  if not left_out.is_empty() { report += section("Dialects left out", left_out) }
-
-  unknown = unknown_lines(announcements, station.now, scheduled)
-  if not unknown.is_empty() { report += section("Not in the file", unknown) }
-
-  report
+  titles = Map.of(announcements, announcement => (announcement.id, title(announcement)))
+  (unfitted, waiting) = owed_lines(announcements, station)
+  section("Aired", aired_lines(titles, station))
+    + section("Scheduled", scheduled_lines(titles, station))
+    + section("Couldn't fit before expiring", unfitted)
+    + optional_section("Waiting for later hours", waiting)
+    + optional_section("Taken out", taken_out_lines(titles, station, withdrawn))
+    + optional_section("Dialects left out", left_out_lines(announcements, station))
+    + optional_section("Not in the file", unknown_lines(titles, station))
 }
