@@ -8,7 +8,6 @@ import ./report
 import ./replacements
 import ./request_file
 import ./requests
-import ./room
 import ./rules
 import ./withdrawals
 import ./swaps
@@ -27,7 +26,7 @@ claim before broadcast.Server.save(_, station, change, _) {
 // ordinary one is lost for nothing, and none is swapped out that's its dialect's only play.
 claim before broadcast.Server.save(_, station, change, _) {
   last requests.parse returned announcements
-    and last room.displaced(_, _, _, picked) returned _
+    and last rules.allows_losses(_, _, _, picked) returned true
     and promises.only_makes_room_or_swaps(announcements, station, change, picked)
 }
 

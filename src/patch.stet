@@ -1,14 +1,13 @@
 // Reads the station, plans its hours and saves them.
 import tasks
 import ./broadcast { Conflict, Server }
-import ./history { History }
+import ./history { History, displaced }
 import ./openings
 import ./planner
 import ./promises
 import ./replacements
 import ./request_file { RequestFile }
 import ./requests { Announcement }
-import ./room
 import ./rules
 import ./stations { Airing, Change, Station }
 import ./swaps
@@ -45,11 +44,14 @@ fn save_all(
     }
 
     if not rules.allows(announcements, station, change) { panic("a planned hour breaks the rules") }
+    if not rules.allows_losses(announcements, station, change, picked) {
+      panic("a planned hour loses a play that may not give way")
+    }
 
     // A save that's never sent mustn't be reported, even if another run takes the same plays out.
     if not file.is_unchanged() { fail request_file.Changed {} }
     history.withdrawn.append(picked.filter(withdrawal => withdrawal.slot.hour == change.index))
-    history.in_doubt = room.displaced(announcements, station, change, picked)
+    history.in_doubt = displaced(station, change, picked)
     station.revision = server.save(station, change, file)
     station.apply(change)
     history.withdrawn.append(replace(edit history.in_doubt, []))

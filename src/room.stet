@@ -1,10 +1,8 @@
-// Which plays give way to an urgent one, and the check on what a save that adds plays takes out.
+// Which plays give way to an urgent one.
 import ./gaps { Gap }
 import ./plans { Booking }
-import ./promises
 import ./requests { Announcement }
-import ./stations { Change, Slot, Station }
-import ./withdrawals { Withdrawal }
+import ./stations { Station }
 
 // A play that may give way. It runs from `from` up to `to`, in seconds into the hour at that index,
 // and its announcement lasts until `expires`.
@@ -68,83 +66,4 @@ pub fn clear_for(repeat: Booking, edit in_place: List<Movable>) -> Bool {
     in_place.any(play => play.is_under(repeat) and not play.gives_way_to_repeat(repeat.expires))
   if not is_blocked { in_place.retain(play => not play.is_under(repeat)) }
   not is_blocked
-}
-
-fn is_urgent(announcements: [Announcement], slot: Slot) -> Bool {
-  announcements.any(wanted => wanted.urgent and wanted.id == slot.play.announcement)
-}
-
-fn is_swap(station: Station, removed: [Slot], lost: Slot, winner: Slot) -> Bool {
-  claim result == promises.is_swap(station, removed, lost, winner)
-  claim if result { promises.can_be_heard(station, removed, lost.play) }
-
-  if winner.start != lost.start or winner.play.announcement != lost.play.announcement {
-    return false
-  }
-
-  (given_up, gained) = (lost.play.version(), winner.play.version())
-  scheduled = station.scheduled()
-  had_play = station.log.aired.any(airing => airing.play.version() == gained)
-    or scheduled.any(slot => slot.play.version() == gained)
-  keeps_play = station.log.aired.any(airing => airing.play.version() == given_up)
-    or scheduled.any(
-      slot => slot.play.version() == given_up
-        and station.now <= slot.start < lost.start
-        and not removed.has(slot)
-    )
-  keeps_play and not had_play
-}
-
-// Returns the plays that a change takes out for the ones that it adds. It goes by the hour that's
-// about to be saved, and not by the planner's bookings, so that it's a check on the planner too.
-// If the change replaces an urgent play, it may also take out the `picked` ones, which aren't
-// returned.
-pub fn displaced(
-  announcements: [Announcement],
-  station: Station,
-  change: Change,
-  picked: [Withdrawal] = [],
-) -> List<Withdrawal> {
-  claim promises.only_makes_room_or_swaps(announcements, station, change, picked)
-
-  old_plays = stations.slots_in(change.index, station.hours[change.index])
-  new_plays = stations.slots_in(change.index, change.hour)
-  added = new_plays.filter(slot => not old_plays.has(slot))
-  removed = old_plays.filter(slot => not new_plays.has(slot))
-
-  // This ties the two lists to the terms that the claim uses.
-  prove added == promises.added(station, change) and removed == promises.removed(station, change)
-  if added.is_empty() { return [] }
-
-  replaces_urgent = removed.any(lost => {
-    is_urgent(announcements, lost)
-      and added.any(winner => winner.play.announcement == lost.play.announcement)
-  })
-
-  var taken = List<Withdrawal>()
-  for slot in removed {
-    if replaces_urgent and picked.any(withdrawal => withdrawal.slot == slot) { continue }
-    if is_urgent(announcements, slot) { panic("an urgent play was planned to give way") }
-    if added.first_where(play => is_swap(station, removed, slot, play)) is some(winner) {
-      taken.push(Withdrawal { slot, reason: :swapped(winner.play.dialect) })
-      continue
-    }
-
-    earliest = added.first_where(play => play.overlaps(slot) and is_urgent(announcements, play))
-      else panic("a play was planned to give way for nothing")
-    taken.push(Withdrawal { slot, reason: :made_room(earliest.play.announcement) })
-  }
-
-  taken
-}
-
-// Whether the play's place has gone to the announcement or the dialect that it came out for.
-pub fn was_taken(withdrawal: Withdrawal, scheduled: [Slot]) -> Bool {
-  scheduled.filter(slot => slot.overlaps(withdrawal.slot)).any(slot => {
-    if slot.play.announcement == withdrawal.slot.play.announcement {
-      withdrawal.reason == :swapped(slot.play.dialect)
-    } else {
-      withdrawal.reason == :made_room(slot.play.announcement)
-    }
-  })
 }

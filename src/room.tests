@@ -1,3 +1,4 @@
+import ./history
 import ./planner
 import ./rules
 import ./samples { hour_of, layout, station_at, urgent, wanted }
@@ -7,9 +8,10 @@ fn planned(announcements: [Announcement], items: Str) -> List<Text> {
   station = station_at("09:00", [hour_of("10:00", items)])
   [change] = planner.changes(announcements, station) else return [items]
   expect rules.allows(announcements, station, change)
+  expect rules.allows_losses(announcements, station, change, [])
 
   var lines: List<Text> = [layout(change.hour)]
-  for taken in displaced(announcements, station, change) {
+  for taken in history.displaced(station, change, []) {
     lines.push("{taken.slot.play.announcement}: {taken.reason.text()}")
   }
 

@@ -1,11 +1,13 @@
-// The check that each change has to pass before it's saved. It shares only proved code with the
-// planner, so that a mistake there can't reach the air.
+// The two checks that each change has to pass before it's saved. They share only proved code with
+// the planner, so that a mistake there can't reach the air.
 import ./counting
 import ./hours { Hour, Item }
 import ./promises
 import ./requests { Announcement }
 import ./stations { Change, Slot, Station }
+import ./withdrawals { Withdrawal }
 
+// The first check: the hour keeps its frame, and each play that it gains was requested.
 pub fn allows(announcements: [Announcement], before: Station, change: Change) -> Bool {
   claim if result { promises.keeps_frame(before, change) }
   claim if result { promises.adds_within_number(announcements, before, change) }
@@ -86,4 +88,65 @@ fn is_within_number(announcement: Announcement, added: [Slot], was: Size, total:
 
   total <= announcement.plays
     or (total <= was and added.all(slot => slot.play.announcement != announcement.id))
+}
+
+// The second check: a change that adds plays loses only those that give way to them or are swapped.
+// If it replaces an urgent play, it may also lose the `picked` ones.
+pub fn allows_losses(
+  announcements: [Announcement],
+  station: Station,
+  change: Change,
+  picked: [Withdrawal],
+) -> Bool {
+  claim result == promises.only_makes_room_or_swaps(announcements, station, change, picked)
+
+  old_plays = stations.slots_in(change.index, station.hours[change.index])
+  new_plays = stations.slots_in(change.index, change.hour)
+  added = new_plays.filter(slot => not old_plays.has(slot))
+  removed = old_plays.filter(slot => not new_plays.has(slot))
+
+  // This ties the two lists to the terms that the claim uses.
+  prove added == promises.added(station, change) and removed == promises.removed(station, change)
+  if added.is_empty() { return true }
+
+  replaces_urgent = removed.any(lost => {
+    is_urgent(announcements, lost)
+      and added.any(winner => winner.play.announcement == lost.play.announcement)
+  })
+
+  for lost in removed {
+    if replaces_urgent and picked.any(withdrawal => withdrawal.slot == lost) { continue }
+    if is_urgent(announcements, lost) { return false }
+
+    is_swapped = added.any(winner => is_swap(station, removed, lost, winner))
+    gives_way = added.any(winner => winner.overlaps(lost) and is_urgent(announcements, winner))
+    if not is_swapped and not gives_way { return false }
+  }
+
+  true
+}
+
+fn is_urgent(announcements: [Announcement], slot: Slot) -> Bool {
+  announcements.any(wanted => wanted.urgent and wanted.id == slot.play.announcement)
+}
+
+fn is_swap(station: Station, removed: [Slot], lost: Slot, winner: Slot) -> Bool {
+  claim result == promises.is_swap(station, removed, lost, winner)
+  claim if result { promises.can_be_heard(station, removed, lost.play) }
+
+  if winner.start != lost.start or winner.play.announcement != lost.play.announcement {
+    return false
+  }
+
+  (given_up, gained) = (lost.play.version(), winner.play.version())
+  scheduled = station.scheduled()
+  had_play = station.log.aired.any(airing => airing.play.version() == gained)
+    or scheduled.any(slot => slot.play.version() == gained)
+  keeps_play = station.log.aired.any(airing => airing.play.version() == given_up)
+    or scheduled.any(
+      slot => slot.play.version() == given_up
+        and station.now <= slot.start < lost.start
+        and not removed.has(slot)
+    )
+  keeps_play and not had_play
 }

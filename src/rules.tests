@@ -1,4 +1,4 @@
-import ./samples { airing, at, hour_of, station_at, wanted }
+import ./samples { airing, at, hour_of, station_at, urgent, wanted }
 
 // Storm has two plays and expires at 10:10.
 fn is_allowed(station: Station, items: Str) -> Bool {
@@ -86,4 +86,26 @@ test "a copy of a logged play can't be traded for a copy of a coming one" {
   station.hours[0].items.insert(0, hour.items[0])
   hour.items.push(hour.items[2])
   expect not allows([wanted("storm", 2, "10:10")], station, Change { index: 0, hour })
+}
+
+// Ice and fog are urgent, and a and b are ordinary. The first play in the hour may have been
+// picked.
+fn may_lose(old_items: Str, new_items: Str, is_picked: Bool) -> Bool {
+  announcements =
+    ["ice", "fog"].map(id => urgent(id, 9, "11:00")) + ["a", "b"].map(id => wanted(id, 9, "11:00"))
+  station = station_at("09:00", [hour_of("10:00", old_items)])
+  first = Withdrawal { slot: station.scheduled()[0], reason: :wrong_length }
+  change = Change { index: 0, hour: hour_of("10:00", new_items) }
+  allows_losses(announcements, station, change, if is_picked { [first] } else { [] })
+}
+
+test may_lose {
+  "a/north 40", "ice/north 40", false                       => true
+  "a/north 40", "b/north 40", false                         => false
+  "a/north 40, filler 40", "filler 40, ice/north 40", false => false
+  "fog/north 40", "ice/north 40", true                      => false
+  "ice/north 40", "ice/north 30, filler 10", true           => true
+  "ice/north 40", "ice/north 30, filler 10", false          => false
+  "a/north 40, a/north 40", "a/north 40, a/south 40", false => true
+  "a/north 40", "a/south 40", false                         => false
 }

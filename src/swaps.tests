@@ -1,4 +1,4 @@
-import ./room
+import ./history
 import ./rules
 import ./samples { airing, hour_of, layout, station_at, wanted }
 
@@ -15,7 +15,8 @@ fn station_with(items: Str) -> Station { station_at("09:00", [hour_of("10:00", i
 fn swapped(announcement: Announcement, take station: Station) -> Text {
   for change in changes([announcement], station) {
     expect rules.allows([announcement], station, change)
-    expect room.displaced([announcement], station, change).all(taken => taken.reason is :swapped(_))
+    expect rules.allows_losses([announcement], station, change, [])
+    expect history.displaced(station, change, []).all(taken => taken.reason is :swapped(_))
     station.apply(change)
   }
 
