@@ -1,24 +1,12 @@
 // What a run remembers from one read of the station to the next.
-import ./hours { Version }
+import ./precedence { Precedence }
 import ./stations { Change, Slot, Station }
 import ./withdrawals { Reason, Withdrawal }
 
 pub data History {
   withdrawn: List<Withdrawal> = [],
   in_doubt: List<Withdrawal> = [],  // These were to give way in a save that failed.
-
-  // The urgent dialects whose corrected recordings fit where a play was, each with its start there.
-  corrected: Map<Version, Moment> = Map(),
-  pinned: List<Version> = [],  // Those of them that go ahead of the turns.
-
-  // The order of the opening plays, if some have been saved and the rest wait for the next read.
-  due: List<Version> = [],
-}
-
-// The order of the opening plays holds until they've been planned for saving, or something changes.
-pub fn History.end_plan(edit self) {
-  @pinned.clear()
-  @due.clear()
+  precedence: Precedence = Precedence {},
 }
 
 // Settles which plays really came out, by a new read of the station.
@@ -31,6 +19,10 @@ pub fn History.catch_up(edit self, station: Station) {
   // The save that was to take these out may have been refused.
   remaining = Set.of(station.hours.flat_map(hour => hour.items.map(item => item.id)))
   @withdrawn.retain(withdrawal => not remaining.has(withdrawal.slot.item))
+
+  // Nothing is promised for a play that turns out to have stayed.
+  @precedence.promised.clear()
+  @precedence.promise(@withdrawn)
 }
 
 // Why `lost` came out, given that `winner` has some of its seconds.

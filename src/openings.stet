@@ -1,8 +1,8 @@
 // An urgent announcement's first play in each dialect, which goes out as soon as it can.
 import ./gaps { Gap }
-import ./history { History }
 import ./hours { Version }
 import ./plans { Booking, are_requested }
+import ./precedence { Precedence, Reservation }
 import ./requests { Announcement, Recording }
 import ./room
 import ./stations { Slot, Station }
@@ -11,41 +11,6 @@ import ./withdrawals { Withdrawal }
 
 // A dialect's plays are booked afresh if it could open this much sooner.
 const worth_moving = 10m
-
-// If `plays` can't cover every dialect, the higher ranks have it. A sound play came out for a
-// promised one, while a corrected one's would have had to go anyway.
-table Standing | rank: Int {
-  unreserved   | 0
-  corrected    | 1
-  promised     | 2
-}
-
-// A dialect that plays have come out for. `start` is that of the earliest place that they left it.
-type Reservation { start: Moment, standing: Standing }
-type Reserved = Map<Version, Reservation>
-
-// Which dialects come before others. History describes `pinned` and `due`.
-type Precedence { reserved: Reserved, pinned: List<Version>, due: List<Version> }
-
-fn Precedence.new(history: History) -> Precedence {
-  var precedence = Precedence { reserved: Reserved(), pinned: history.pinned, due: history.due }
-  for version, start in history.corrected {
-    precedence.reserved[version] = Reservation { start, standing: :corrected }
-  }
-
-  precedence.reserve(history.withdrawn)
-  precedence
-}
-
-fn Precedence.reserve(edit self, withdrawn: [Withdrawal]) {
-  for withdrawal in withdrawn {
-    if withdrawal.reason is not :can_air_sooner | :swapped(_) { continue }
-
-    version = withdrawal.successor()
-    start = min(@reserved.get(version)?.start else withdrawal.slot.start, withdrawal.slot.start)
-    @reserved[version] = Reservation { start, standing: :promised }
-  }
-}
 
 // Returns the recording that's to replace an urgent play of the wrong length, and when it's due.
 fn correction(announcements: [Announcement], withdrawal: Withdrawal) -> (Recording, Moment)? {
@@ -87,7 +52,7 @@ fn corrected_places(
 }
 
 // A dialect that hasn't aired, with the start of its first scheduled play.
-type Unheard { recording: Recording, first: Moment?, standing: Standing }
+type Unheard { recording: Recording, first: Moment?, reservation: Reservation }
 
 // An announcement that's waiting for its turn, with the dialects that it has yet to try.
 type Turn { announcement: Announcement, owed: Int, untried: List<Unheard> }
@@ -103,7 +68,11 @@ fn priority(announcement: Announcement) -> (Int, Moment) {
   (announcement.kind.rank, announcement.expires)
 }
 
-fn first_turns(announcements: [Announcement], station: Station, reserved: Reserved) -> List<Turn> {
+fn first_turns(
+  announcements: [Announcement],
+  station: Station,
+  precedence: Precedence,
+) -> List<Turn> {
   claim every turn in result { is_from(turn, announcements) }
 
   owed = station.plays_owed(announcements)
@@ -118,15 +87,11 @@ fn first_turns(announcements: [Announcement], station: Station, reserved: Reserv
     for dialect in announcement.dialects {
       recording = announcement.recording_in(dialect) else continue
       version = announcement.version(dialect)
-      standing = if not firsts.has(version) and reserved.get(version) is some(held) {
-        held.standing
-      } else {
-        Standing.unreserved
-      }
+      if not seen.add(version) { continue }
 
-      if seen.add(version) {
-        untried.push(Unheard { recording, first: firsts.get(version), standing })
-      }
+      first = firsts.get(version)
+      reservation = if first is none { precedence.reservation(version) } else { :unreserved }
+      untried.push(Unheard { recording, first, reservation })
     }
 
     turns.push(Turn { announcement, owed: owed[announcement.id], untried })
@@ -141,9 +106,9 @@ fn earliest_gap(free: [Gap], seconds: Int, expires: Moment) -> Size? {
   free.find_where(gap => gap.can_take(gap.from, seconds, expires))
 }
 
-// A dialect waits while all that's owed is reserved for others of a higher standing.
+// A dialect waits while all that's owed is reserved for others of a higher rank.
 fn Turn.has_play_for(self, unheard: Unheard) -> Bool {
-  @owed > @untried.count(other => other.standing.rank > unheard.standing.rank)
+  @owed > @untried.count(other => other.reservation.rank > unheard.reservation.rank)
 }
 
 // Returns the position of the dialect to try next.
@@ -151,12 +116,15 @@ fn Turn.next(self) -> Size {
   @untried.find_where(unheard => unheard.first is not none or @has_play_for(unheard)) else 0
 }
 
-type Openings {
+pub type Openings {
   free: List<Gap>,
-  bookings: List<Booking> = [],
-  too_late: Version? = none,  // The first scheduled dialect that could have opened much sooner.
-  crowded_out: List<Version> = [],  // The reserved dialects that found no place.
-  ahead: List<Version> = [],  // Those that went ahead of the turns, since they would have.
+  pub readonly bookings: List<Booking> = [],
+
+  // The first scheduled dialect that could have opened much sooner.
+  pub readonly too_late: Version? = none,
+
+  // Those that went ahead of the turns, and any other reserved ones that found no place.
+  pub readonly ahead: List<Version>,
 }
 
 fn Openings.booked(self) -> Set<Version> {
@@ -165,10 +133,10 @@ fn Openings.booked(self) -> Set<Version> {
 
 // Tries the turn's dialect at this position, and returns whether it was booked.
 fn Openings.offer(edit self, edit turn: Turn, position: Size) -> Bool {
-  Unheard { recording, first, standing } = turn.untried.remove(position)
+  Unheard { recording, first, reservation } = turn.untried.remove(position)
   index = earliest_gap(@free, recording.seconds, turn.announcement.expires) else {
-    if standing != :unreserved and turn.owed > 0 {
-      @crowded_out.push(turn.announcement.version(recording.dialect))
+    if reservation != :unreserved and turn.owed > 0 {
+      @ahead.push_unique(turn.announcement.version(recording.dialect))
     }
 
     return false
@@ -189,18 +157,18 @@ fn Openings.offer(edit self, edit turn: Turn, position: Size) -> Bool {
   true
 }
 
-// The dialects in `ahead` are booked before the turns begin, if they still want a play.
+// Those that are `ahead` or due are booked before the turns begin, if they still want a play.
 fn take_turns(
   announcements: [Announcement],
   station: Station,
-  reserved: Reserved,
+  precedence: Precedence,
   ahead: [Version],
 ) -> Openings {
   claim are_requested(announcements, station, result.bookings)
 
-  var openings = Openings { free: gaps.find(station) }
-  var turns = first_turns(announcements, station, reserved)
-  for Version { announcement: id, dialect } in ahead {
+  var openings = Openings { free: gaps.find(station), ahead }
+  var turns = first_turns(announcements, station, precedence)
+  for Version { announcement: id, dialect } in ahead + precedence.due {
     edit turn = turns.first_where(other => other.announcement.id == id) else continue
     position = turn.untried.find_where(
       unheard => unheard.recording.dialect == dialect and unheard.first is none
@@ -227,28 +195,18 @@ fn take_turns(
   openings
 }
 
-// A reserved dialect that the turns would leave with no place goes ahead of them, as the pinned
-// ones do. Several go in the order of the plays that came out, so that none takes the place that a
-// later one left. Those that are due come next.
-fn plan(announcements: [Announcement], station: Station, precedence: Precedence) -> Openings {
+// Plans the opening plays. `station` has filler in place of every play that may give way. If the
+// turns leave a reserved dialect with no place, they start again with that one ahead of them.
+pub fn plan(announcements: [Announcement], station: Station, precedence: Precedence) -> Openings {
   claim are_requested(announcements, station, result.bookings)
 
-  var ahead = copy precedence.pinned
+  var ahead = copy precedence.ahead
   loop {
-    ahead.sort_by(version => precedence.reserved[version].start)
-    openings =
-      take_turns(announcements, station, precedence.reserved, copy ahead + copy precedence.due)
-    more = openings.crowded_out.filter(version => not ahead.has(version))
-    if more.is_empty() { return Openings { ..openings, ahead } }
-    ahead.append(more)
+    ahead.sort_by(version => precedence.place_left_for(version))
+    openings = take_turns(announcements, station, precedence, ahead)
+    if openings.ahead.size == ahead.size { return openings }
+    ahead = openings.ahead
   }
-}
-
-// Books the opening plays. `station` has filler in place of every play that may give way.
-pub fn book(announcements: [Announcement], station: Station, history: History) -> List<Booking> {
-  claim are_requested(announcements, station, result)
-
-  plan(announcements, station, Precedence(history)).bookings
 }
 
 // `bare` has filler in place of the `taken` plays, and of every play that may give way.
@@ -256,7 +214,7 @@ type Draft { bare: Station, precedence: Precedence, taken: List<Withdrawal> = []
 
 fn Draft.take_out(edit self, plays: [Withdrawal]) {
   for change in withdrawals.changes(@bare, plays) { @bare.apply(change) }
-  @precedence.reserve(plays)
+  @precedence.promise(plays)
   @taken.extend(plays)
 }
 
@@ -333,30 +291,37 @@ fn Draft.complete(edit self, announcements: [Announcement]) {
   }
 }
 
+// Returns the corrected dialects that the turns would leave with no place, if any play is to air
+// sooner.
+fn Draft.corrected_to_go_ahead(self, announcements: [Announcement]) -> List<Version> {
+  if not @taken.any(withdrawal => withdrawal.reason is :can_air_sooner) { return [] }
+  plan(announcements, @bare, @precedence).ahead
+    .filter(version => @precedence.corrected.has(version) and not @precedence.ahead.has(version))
+}
+
 // Returns the urgent plays that come out for opening plays, besides the `unwanted` ones. If those
-// that air sooner would crowd out a corrected recording, it's pinned, and they're chosen afresh.
+// that air sooner would crowd out a corrected recording, it goes ahead, and they're chosen afresh.
 pub fn withdrawals_needed(
   announcements: [Announcement],
   station: Station,
   unwanted: [Withdrawal],
-  edit history: History,
+  edit precedence: Precedence,
 ) -> List<Withdrawal> {
   cleared = withdrawals.after(station, unwanted)
   bare = room.without(cleared, room.movable(announcements, cleared))
   for version, start in corrected_places(announcements, bare, unwanted) {
-    history.corrected[version] = start
+    precedence.corrected[version] = start
   }
 
   loop {
-    var draft = Draft { bare, precedence: Precedence(history) }
+    var draft = Draft { bare, precedence }
     draft.complete(announcements)
-    if not draft.taken.any(withdrawal => withdrawal.reason is :can_air_sooner) {
+    more_ahead = draft.corrected_to_go_ahead(announcements)
+    if more_ahead.is_empty() {
+      precedence = draft.precedence
       return draft.taken
     }
 
-    crowded_out = plan(announcements, draft.bare, draft.precedence).ahead
-      .filter(version => history.corrected.has(version) and not history.pinned.has(version))
-    if crowded_out.is_empty() { return draft.taken }
-    history.pinned.append(crowded_out)
+    precedence.ahead.append(more_ahead)
   }
 }

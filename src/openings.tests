@@ -9,8 +9,12 @@ fn in_both(id: Str, plays: Size, south_seconds: requests.RecordingSeconds = 40) 
 
 fn station_with(items: Str) -> Station { station_at("09:00", [hour_of("10:00", items)]) }
 
-fn opened(announcements: [Announcement], station: Station, history: History = History {}) -> Text {
-  layout(plans.with_bookings(station, book(announcements, station, history)).hours[0])
+fn opened(
+  announcements: [Announcement],
+  station: Station,
+  precedence: Precedence = Precedence {},
+) -> Text {
+  layout(plans.with_bookings(station, plan(announcements, station, precedence).bookings).hours[0])
 }
 
 test "each requested dialect opens once, in the community's order, as far as the plays allow" {
@@ -60,14 +64,14 @@ test "turns go by kind, then expiry, then the file's order, for one play each" {
     urgent("fog", 1, "11:00"),
     urgent("ice", 1, "10:30"),
   ]
-  expect book(announcements, station_with("filler 900"), History {})
+  expect plan(announcements, station_with("filler 900"), Precedence {}).bookings
       .map(booking => booking.play.announcement)
     == ["ice", "storm", "fog", "medevac", "funeral", "storm"]
 }
 
 fn taken_out(announcements: [Announcement], station: Station) -> List<Withdrawal> {
-  var history = History {}
-  withdrawals_needed(announcements, station, [], edit history)
+  var precedence = Precedence {}
+  withdrawals_needed(announcements, station, [], edit precedence)
 }
 
 // Returns the positions in the hour of the plays that come out to air sooner.
@@ -111,10 +115,9 @@ test "the place that one dialect leaves can bring forward another, whose turn ca
 fn reopened(announcements: [Announcement], items: Str) -> Text {
   station = station_with(items)
   unwanted = withdrawals.needed(announcements, station)
-  var history = History {}
-  for_openings = withdrawals_needed(announcements, station, unwanted, edit history)
-  history.withdrawn = unwanted + for_openings
-  opened(announcements, withdrawals.after(station, history.withdrawn), history)
+  var precedence = Precedence {}
+  for_openings = withdrawals_needed(announcements, station, unwanted, edit precedence)
+  opened(announcements, withdrawals.after(station, unwanted + for_openings), precedence)
 }
 
 test "a dialect that comes out keeps a play, and the rest go in the community's order" {
@@ -135,8 +138,10 @@ test "a reserved play goes to another dialect, if a host's edit leaves its own n
   announcements = [in_both("storm", 1, 50)]
   taken = taken_out(announcements, station_with("filler 50, show 600, storm/south 50"))
   expect taken.size == 1
-  expect opened(announcements, station_with("filler 40"), History { withdrawn: taken })
-    == "storm/north 40"
+
+  var precedence = Precedence {}
+  precedence.promise(taken)
+  expect opened(announcements, station_with("filler 40"), precedence) == "storm/north 40"
 }
 
 const north = "storm/north 40"
@@ -213,9 +218,9 @@ test "no play comes out to air sooner, if together they'd leave a corrected one 
     urgent("fog", 1, "11:00"),
   ]
   station = station_with("medevac/north 41, show 600, ice/north 40, show 600, fog/north 40")
-  var history = History {}
+  var precedence = Precedence {}
   unwanted = withdrawals.needed(announcements, station)
-  expect withdrawals_needed(announcements, station, unwanted, edit history).is_empty()
+  expect withdrawals_needed(announcements, station, unwanted, edit precedence).is_empty()
 }
 
 test "if there's one play for two, a dialect that came out to air sooner has it, and not a corrected one" {

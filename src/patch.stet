@@ -79,12 +79,13 @@ fn attempt(server: Server, edit file: RequestFile, edit history: History) -> Out
 
   history.catch_up(station)
   unwanted = withdrawals.needed(announcements, station)
-  needed = unwanted + openings.withdrawals_needed(announcements, station, unwanted, edit history)
+  needed = unwanted
+    + openings.withdrawals_needed(announcements, station, unwanted, edit history.precedence)
 
   // Plays come out before others go in, so that no count is exceeded between two saves. That takes
   // time, so all but the replacements within an hour wait for a new reading of the clock.
   if not needed.is_empty() {
-    removals = replacements.changes(announcements, station, needed, edit history)
+    removals = replacements.changes(announcements, station, needed, edit history.precedence)
     save_all(server, file, announcements, edit station, removals, needed, edit history)
     return none
   }
@@ -92,8 +93,8 @@ fn attempt(server: Server, edit file: RequestFile, edit history: History) -> Out
   already_out = history.withdrawn.size
 
   // An ordinary announcement's swaps wait until booking can do no more.
-  booked = planner.changes(announcements, station, history)
-  history.end_plan()
+  booked = planner.changes(announcements, station, history.precedence)
+  history.precedence = history.precedence.reservations_only()
   additions = if booked.is_empty() { swaps.changes(announcements, station) } else { booked }
   save_all(server, file, announcements, edit station, additions, [], edit history)
 
@@ -119,7 +120,7 @@ pub fn run(server: Server, take file: RequestFile) -> Outcome {
         else => fail e
       }
 
-      history.end_plan()
+      history.precedence = history.precedence.reservations_only()
       continue
     }
 

@@ -1,8 +1,8 @@
 // Chooses a time and a dialect for each play that's still owed.
 import ./gaps { Gap }
-import ./history { History }
 import ./openings
 import ./plans { Booking, are_requested }
+import ./precedence { Precedence }
 import ./promises
 import ./requests { Announcement, Recording }
 import ./room { Movable }
@@ -269,7 +269,7 @@ fn best_bookings(
 pub fn changes(
   announcements: [Announcement],
   station: Station,
-  history: History = History {},
+  precedence: Precedence = Precedence {},
 ) -> List<Change> {
   // This doesn't rely on the check before a save.
   claim every change in result {
@@ -283,7 +283,7 @@ pub fn changes(
   bare = room.without(station, movable)
 
   // Each play opens a new place at its end, which may suit a repeat that had to wait.
-  var urgent_plays = openings.book(announcements, bare, history)
+  var urgent_plays = openings.plan(announcements, bare, precedence).bookings
   var ordinary_plays = List<Booking>()
   loop {
     invariant are_requested(announcements, station, urgent_plays)

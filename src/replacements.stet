@@ -1,8 +1,8 @@
 // Takes plays out. If an urgent one's announcement is to open in the same hour, that's done in the
 // same save, so that the server always has one or the other.
-import ./history { History }
 import ./openings
 import ./plans { Booking }
+import ./precedence { Precedence }
 import ./requests { Announcement }
 import ./room
 import ./stations { Change, PlaysOwed, Station }
@@ -73,12 +73,12 @@ fn added_at_once(
 }
 
 // Returns one change for each hour that loses a play, earliest first. If they add some of the
-// opening plays, `history` is given the order of them all, so that the next plan keeps to it.
+// opening plays, `precedence` is given the order of them all, so that the next plan keeps to it.
 pub fn changes(
   announcements: [Announcement],
   station: Station,
   needed: [Withdrawal],
-  edit history: History,
+  edit precedence: Precedence,
 ) -> List<Change> {
   // This doesn't rely on the check before a save.
   claim every change in result {
@@ -88,15 +88,16 @@ pub fn changes(
 
   cleared = withdrawals.after(station, needed)
   movable = room.movable(announcements, cleared)
-  once_out = History { ..history, withdrawn: history.withdrawn + needed }
-  planned = openings.book(announcements, room.without(cleared, movable), once_out)
+  planned = openings.plan(announcements, room.without(cleared, movable), precedence).bookings
 
   owed = station.plays_owed(announcements)
   first_out = surplus(needed, planned, owed)
   if not first_out.is_empty() { return withdrawals.changes(station, first_out) }
 
   added = added_at_once(needed, planned, owed, station.hours.size)
-  if not added.is_empty() { history.due = planned.map(opening => opening.play.version()) }
+  if not added.is_empty() {
+    precedence.due = planned.map(opening => opening.play.version())
+  }
 
   overlapped = movable.filter(play => added.any(opening => play.is_under(opening)))
   replaced = plans.changes_for(room.without(cleared, overlapped), added)
