@@ -60,6 +60,11 @@ pub fn find(station: Station) -> List<Gap> {
   gaps
 }
 
+// Returns the first gap whose start can take a play of this length.
+pub fn earliest(gaps: [Gap], seconds: Int, expires: Moment) -> Size? {
+  gaps.find_where(gap => gap.can_take(gap.from, seconds, expires))
+}
+
 // Returns the gap that this play would leave, with the filler on each side of it.
 pub fn around(station: Station, slot: Slot) -> Gap {
   hour = station.hours[slot.hour]

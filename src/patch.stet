@@ -2,7 +2,7 @@
 import tasks
 import ./broadcast { Conflict, Server }
 import ./history { History, displaced }
-import ./openings
+import ./picks { Picks }
 import ./planner
 import ./promises
 import ./replacements
@@ -78,15 +78,14 @@ fn attempt(server: Server, edit file: RequestFile, edit history: History) -> Out
   station.log.aired = airings_of(announcements, station.log.aired)
 
   history.catch_up(station)
-  unwanted = withdrawals.needed(announcements, station)
-  needed = unwanted
-    + openings.withdrawals_needed(announcements, station, unwanted, edit history.precedence)
+  Picks { plays: picked, precedence } = picks.choose(announcements, station, history.precedence)
+  history.precedence = precedence
 
   // Plays come out before others go in, so that no count is exceeded between two saves. That takes
   // time, so all but the replacements within an hour wait for a new reading of the clock.
-  if not needed.is_empty() {
-    removals = replacements.changes(announcements, station, needed, edit history.precedence)
-    save_all(server, file, announcements, edit station, removals, needed, edit history)
+  if not picked.is_empty() {
+    removals = replacements.changes(announcements, station, picked, edit history.precedence)
+    save_all(server, file, announcements, edit station, removals, picked, edit history)
     return none
   }
 

@@ -22,12 +22,12 @@ fn is_own_replacement(opening: Booking, withdrawal: Withdrawal) -> Bool {
 
 // An announcement that's over its number can't gain a play. So this returns just enough to bring it
 // down before its replacements go in, and leaves a play for each of those.
-fn surplus(needed: [Withdrawal], planned: [Booking], owed: PlaysOwed) -> List<Withdrawal> {
+fn surplus(picked: [Withdrawal], planned: [Booking], owed: PlaysOwed) -> List<Withdrawal> {
   blocked = planned.filter(opening => {
-    owed[opening.play.announcement] < 0 and needed.any(taken => replaces(opening, taken))
+    owed[opening.play.announcement] < 0 and picked.any(taken => replaces(opening, taken))
   })
 
-  var others = copy needed
+  var others = copy picked
   for opening in blocked {
     own = others.find_where(taken => is_own_replacement(opening, taken))
     if (own else others.find_where(taken => replaces(opening, taken))) is some(index) {
@@ -44,7 +44,7 @@ fn surplus(needed: [Withdrawal], planned: [Booking], owed: PlaysOwed) -> List<Wi
 // Returns the opening plays for the hours that have a replacement. The hours are saved in order,
 // and no save may take an announcement past its number, so some may be left for the next read.
 fn added_at_once(
-  needed: [Withdrawal],
+  picked: [Withdrawal],
   planned: [Booking],
   take owed: PlaysOwed,
   hour_count: Size,
@@ -53,7 +53,7 @@ fn added_at_once(
 
   var added = List<Booking>()
   for hour in 0..hour_count {
-    leaving = needed.filter(taken => taken.slot.hour == hour)
+    leaving = picked.filter(taken => taken.slot.hour == hour)
     for taken in leaving { owed[taken.slot.play.announcement] += 1 }
 
     in_hour = planned.filter(opening => opening.hour == hour)
@@ -77,7 +77,7 @@ fn added_at_once(
 pub fn changes(
   announcements: [Announcement],
   station: Station,
-  needed: [Withdrawal],
+  picked: [Withdrawal],
   edit precedence: Precedence,
 ) -> List<Change> {
   // This doesn't rely on the check before a save.
@@ -86,21 +86,21 @@ pub fn changes(
       and plans.gains_only_requested(announcements, station.hours[change.index], change.hour)
   }
 
-  cleared = withdrawals.after(station, needed)
+  cleared = withdrawals.after(station, picked)
   movable = room.movable(announcements, cleared)
   planned = openings.plan(announcements, room.without(cleared, movable), precedence).bookings
 
   owed = station.plays_owed(announcements)
-  first_out = surplus(needed, planned, owed)
+  first_out = surplus(picked, planned, owed)
   if not first_out.is_empty() { return withdrawals.changes(station, first_out) }
 
-  added = added_at_once(needed, planned, owed, station.hours.size)
+  added = added_at_once(picked, planned, owed, station.hours.size)
   if not added.is_empty() {
     precedence.due = planned.map(opening => opening.play.version())
   }
 
   overlapped = movable.filter(play => added.any(opening => play.is_under(opening)))
   replaced = plans.changes_for(room.without(cleared, overlapped), added)
-  withdrawals.changes(station, needed)
+  withdrawals.changes(station, picked)
     .map(removal => replaced.first_where(change => change.index == removal.index) else removal)
 }

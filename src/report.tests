@@ -40,7 +40,7 @@ test "the report lists what aired, what's scheduled and what's short, and why" {
 test "a play that was taken out is listed, with syllabics kept and control characters replaced" {
   announcements = [wanted("storm", 0, "11:00")]
   before = station_at("09:00", [hour_of("10:00", "storm/ᐊᐃ\nᕕᓕᒃ 40")])
-  expect text(announcements, station_at("09:00", []), withdrawals.needed(announcements, before))
+  expect text(announcements, station_at("09:00", []), withdrawals.unwanted(announcements, before))
     == """
       Aired
         none

@@ -84,7 +84,7 @@ spec fn takes_excess(taken: [Withdrawal], wanted: Announcement, station: Station
 }
 
 // `total` is the announcement's aired and scheduled plays.
-fn needed_by(announcement: Announcement, total: Size, changeable: [Slot]) -> List<Withdrawal> {
+fn unwanted_of(announcement: Announcement, total: Size, changeable: [Slot]) -> List<Withdrawal> {
   claim takes_unsuitable(result, announcement, changeable)
   claim taken_count(result, announcement.id)
     >= min(total - announcement.plays, counting.slot_count(changeable, announcement.id))
@@ -109,7 +109,7 @@ fn needed_by(announcement: Announcement, total: Size, changeable: [Slot]) -> Lis
   withdrawals + latest
 }
 
-pub fn needed(announcements: [Announcement], station: Station) -> List<Withdrawal> {
+pub fn unwanted(announcements: [Announcement], station: Station) -> List<Withdrawal> {
   claim every wanted in announcements {
     takes_unsuitable(result, wanted, changeable_slots(station))
   }
@@ -129,7 +129,7 @@ pub fn needed(announcements: [Announcement], station: Station) -> List<Withdrawa
     invariant every wanted in announcements[..index] { takes_excess(withdrawals, wanted, station) }
 
     starts = times.get(announcement.id) else continue
-    withdrawals.append(needed_by(announcement, starts.size, changeable))
+    withdrawals.append(unwanted_of(announcement, starts.size, changeable))
   }
 
   withdrawals

@@ -10,7 +10,7 @@ fn cleared(now: Str, items: Str) -> Text {
   var station = station_at(now, [hour_of("10:00", items)])
   station.log.aired = [airing("storm", "north", "08:00")]
 
-  planned = changes(station, needed(announcements, station))
+  planned = changes(station, unwanted(announcements, station))
   for change in planned {
     expect rules.allows(announcements, station, change)
     station.apply(change)
@@ -56,7 +56,7 @@ test "an announcement that isn't in the file is left alone" {
 
 test "each play that comes out has its own reason" {
   items = "storm/west 40, storm/north 40, storm/north 40, show 600, storm/north 40"
-  taken = needed([wanted("storm", 1, "10:10")], station_at("09:00", [hour_of("10:00", items)]))
+  taken = unwanted([wanted("storm", 1, "10:10")], station_at("09:00", [hour_of("10:00", items)]))
   in_order = taken.sorted_by(withdrawal => withdrawal.slot.start)
   expect in_order.filter_map(withdrawal => withdrawal.slot.item)
     == ["10:00#0", "10:00#2", "10:00#4"]
@@ -65,7 +65,7 @@ test "each play that comes out has its own reason" {
 
 // Storm is canceled, so every play is over the number too.
 fn first_reason(items: Str) -> Reason {
-  needed([wanted("storm", 0, "10:10")], station_at("09:00", [hour_of("10:00", items)]))[0].reason
+  unwanted([wanted("storm", 0, "10:10")], station_at("09:00", [hour_of("10:00", items)]))[0].reason
 }
 
 test first_reason {

@@ -85,7 +85,7 @@ fn check_none_lost_for_nothing(
     withdrawal.reason is :swapped(_) and entry_for(announcements, withdrawal.slot).urgent
   })
 
-  kept = withdrawals.after(before, withdrawals.needed(announcements, before)).scheduled()
+  kept = withdrawals.after(before, withdrawals.unwanted(announcements, before)).scheduled()
   final = after.scheduled()
   ever_saved = final + taken.map(withdrawal => withdrawal.slot)
   for lost in kept.filter(slot => not final.has(slot)) {
