@@ -66,7 +66,7 @@ claim before broadcast.Server.save(_, station, _, _) inside patch.attempt {
 // New plays are planned straight after a read, so that no save has run down the clock since.
 claim before planner.changes(_, _, _) inside patch.attempt { broadcast.Server.save never called }
 
-claim before replacements.changes(_, _, _, _) inside patch.attempt {
+claim before replacements.step_for(_, _, _) inside patch.attempt {
   broadcast.Server.save never called
 }
 

@@ -2,14 +2,12 @@
 import tasks
 import ./broadcast { Conflict, Server }
 import ./history { History, displaced }
-import ./picks { Picks }
-import ./planner
 import ./promises
-import ./replacements
 import ./request_file { RequestFile }
 import ./requests { Announcement }
 import ./rules
-import ./stations { Airing, Change, Station }
+import ./stations { Airing, Station }
+import ./steps { Step }
 import ./swaps
 import ./withdrawals { Withdrawal }
 
@@ -21,18 +19,16 @@ pub data Outcome {
   withdrawn: List<Withdrawal>,
 }
 
-// A play gives way in the save that adds the new one, so it never comes out for nothing. `picked`
-// has the other plays that these changes take out.
+// Checks and saves each of the step's changes, and records in `history` the plays that come out.
 fn save_all(
   server: Server,
   file: RequestFile,
   announcements: [Announcement],
   edit station: Station,
-  changes: [Change],
-  picked: [Withdrawal],
+  step: Step,
   edit history: History,
 ) {
-  for change in changes {
+  for change in step.changes {
     // `station` is as the saves have left it. Without this, main's claim takes a long search.
     invariant if Server.save called {
       last Server.save(_, earlier, saved, _) returned revision
@@ -44,14 +40,14 @@ fn save_all(
     }
 
     if not rules.allows(announcements, station, change) { panic("a planned hour breaks the rules") }
-    if not rules.allows_losses(announcements, station, change, picked) {
+    if not rules.allows_losses(announcements, station, change, step.picked) {
       panic("a planned hour loses a play that may not give way")
     }
 
     // A save that's never sent mustn't be reported, even if another run takes the same plays out.
     if not file.is_unchanged() { fail request_file.Changed {} }
-    history.withdrawn.append(picked.filter(withdrawal => withdrawal.slot.hour == change.index))
-    history.in_doubt = displaced(station, change, picked)
+    history.withdrawn.append(step.picked.filter(withdrawal => withdrawal.slot.hour == change.index))
+    history.in_doubt = displaced(station, change, step.picked)
     station.revision = server.save(station, change, file)
     station.apply(change)
     history.withdrawn.append(replace(edit history.in_doubt, []))
@@ -78,27 +74,18 @@ fn attempt(server: Server, edit file: RequestFile, edit history: History) -> Out
   station.log.aired = airings_of(announcements, station.log.aired)
 
   history.catch_up(station)
-  Picks { plays: picked, precedence } = picks.choose(announcements, station, history.precedence)
-  history.precedence = precedence
-
-  // Plays come out before others go in, so that no count is exceeded between two saves. That takes
-  // time, so all but the replacements within an hour wait for a new reading of the clock.
-  if not picked.is_empty() {
-    removals = replacements.changes(announcements, station, picked, edit history.precedence)
-    save_all(server, file, announcements, edit station, removals, picked, edit history)
-    return none
-  }
-
+  step = steps.next(announcements, station, history.precedence)
   already_out = history.withdrawn.size
 
-  // An ordinary announcement's swaps wait until booking can do no more.
-  booked = planner.changes(announcements, station, history.precedence)
-  history.precedence = history.precedence.reservations_only()
-  additions = if booked.is_empty() { swaps.changes(announcements, station) } else { booked }
-  save_all(server, file, announcements, edit station, additions, [], edit history)
+  // If a conflict or a change to the file cuts the saves short, only the reservations still hold.
+  history.precedence = step.precedence.reservations_only()
+  save_all(server, file, announcements, edit station, step, edit history)
+  history.precedence = step.precedence
 
-  may_have_more = not additions.is_empty()
-    and (history.withdrawn.size > already_out or swaps.may_be_due(announcements, station))
+  // A play that came out may be owed again, or have left room for another.
+  may_have_more = not step.picked.is_empty()
+    or history.withdrawn.size > already_out
+    or (not step.changes.is_empty() and swaps.may_be_due(announcements, station))
   if may_have_more { return none }
   Outcome { announcements, station, withdrawn: history.withdrawn }
 }
@@ -119,7 +106,6 @@ pub fn run(server: Server, take file: RequestFile) -> Outcome {
         else => fail e
       }
 
-      history.precedence = history.precedence.reservations_only()
       continue
     }
 

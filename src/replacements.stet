@@ -1,11 +1,13 @@
 // Takes plays out. If an urgent one's announcement is to open in the same hour, that's done in the
 // same save, so that the server always has one or the other.
 import ./openings
+import ./picks { Picks }
 import ./plans { Booking }
 import ./precedence { Precedence }
 import ./requests { Announcement }
 import ./room
-import ./stations { Change, PlaysOwed, Station }
+import ./stations { PlaysOwed, Station }
+import ./steps { Step }
 import ./withdrawals { Withdrawal }
 
 // A play that's over the number has no replacement.
@@ -72,35 +74,37 @@ fn added_at_once(
   added
 }
 
-// Returns one change for each hour that loses a play, earliest first. If they add some of the
-// opening plays, `precedence` is given the order of them all, so that the next plan keeps to it.
-pub fn changes(
-  announcements: [Announcement],
-  station: Station,
-  picked: [Withdrawal],
-  edit precedence: Precedence,
-) -> List<Change> {
+// Has one change for each hour that loses a play, earliest first. If they add some of the opening
+// plays, all of those become due, so that the next step keeps to their order.
+pub fn step_for(announcements: [Announcement], station: Station, picks: Picks) -> Step {
   // This doesn't rely on the check before a save.
-  claim every change in result {
+  claim every change in result.changes {
     change.index < station.hours.size
       and plans.gains_only_requested(announcements, station.hours[change.index], change.hour)
   }
 
+  Picks { plays: picked, precedence } = picks
   cleared = withdrawals.after(station, picked)
   movable = room.movable(announcements, cleared)
   planned = openings.plan(announcements, room.without(cleared, movable), precedence).bookings
 
   owed = station.plays_owed(announcements)
   first_out = surplus(picked, planned, owed)
-  if not first_out.is_empty() { return withdrawals.changes(station, first_out) }
-
-  added = added_at_once(picked, planned, owed, station.hours.size)
-  if not added.is_empty() {
-    precedence.due = planned.map(opening => opening.play.version())
+  if not first_out.is_empty() {
+    return Step { changes: withdrawals.changes(station, first_out), picked, precedence }
   }
 
+  added = added_at_once(picked, planned, owed, station.hours.size)
   overlapped = movable.filter(play => added.any(opening => play.is_under(opening)))
   replaced = plans.changes_for(room.without(cleared, overlapped), added)
-  withdrawals.changes(station, picked)
+  changes = withdrawals.changes(station, picked)
     .map(removal => replaced.first_where(change => change.index == removal.index) else removal)
+
+  due = if added.is_empty() {
+    precedence.due
+  } else {
+    planned.map(opening => opening.play.version())
+  }
+
+  Step { changes, picked, precedence: Precedence { ..precedence, due } }
 }
