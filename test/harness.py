@@ -70,7 +70,7 @@ class Handler(http.server.BaseHTTPRequestHandler):
 
 # Runs the command on a file, and returns how it ended. The server listens only for that long.
 def run(broadcast, file, stdin="", program=None):
-    with http.server.HTTPServer(("127.0.0.1", 0), Handler) as server:
+    with http.server.HTTPServer(("127.0.0.1", int(os.environ.get("PORT", 0))), Handler) as server:
         server.broadcast = broadcast
         threading.Thread(target=server.serve_forever, kwargs={"poll_interval": 0.01}, daemon=True).start()
         settings = {**os.environ, "BROADCAST_URL": f"http://127.0.0.1:{server.server_port}"}
