@@ -138,13 +138,14 @@ fn is_swap(station: Station, removed: [Slot], lost: Slot, winner: Slot) -> Bool 
     return false
   }
 
-  (given_up, gained) = (lost.play.version(), winner.play.version())
-  scheduled = station.scheduled()
-  had_play = station.log.aired.any(airing => airing.play.version() == gained)
-    or scheduled.any(slot => slot.play.version() == gained)
-  keeps_play = station.log.aired.any(airing => airing.play.version() == given_up)
+  id = lost.play.announcement
+  aired = station.log.aired.filter(airing => airing.play.announcement == id)
+  scheduled = station.scheduled().filter(slot => slot.play.announcement == id)
+  had_play = aired.any(airing => airing.play.dialect == winner.play.dialect)
+    or scheduled.any(slot => slot.play.dialect == winner.play.dialect)
+  keeps_play = aired.any(airing => airing.play.dialect == lost.play.dialect)
     or scheduled.any(
-      slot => slot.play.version() == given_up
+      slot => slot.play.dialect == lost.play.dialect
         and station.now <= slot.start < lost.start
         and not removed.has(slot)
     )
