@@ -1,5 +1,5 @@
 // What the claims mean by aired and scheduled plays. None of this runs. It has its own copy of the
-// times in NOTES.md, so that a slip in stations.stet can't change both.
+// times in README.md, so that a slip in stations.stet can't change both.
 import ./hours { Hour, Item, seconds_after }
 import ./stations { AiredLog, Airing, Slot, Station }
 
