@@ -12,7 +12,7 @@ import ./rules
 import ./withdrawals
 import ./swaps
 
-// No hour is sent to the server unless that very change has just passed the check.
+// No hour is sent to the server unless that very change has just passed the first check.
 claim before broadcast.Server.save(_, station, change, _) {
   last rules.allows(_, station, change) returned true
 }

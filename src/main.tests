@@ -46,7 +46,8 @@ fn write_storm_with(fields: Str) {
   write_file(
     "today.json",
     """
-      \{"communities": [\{"name": "Igloolik", "dialects": ["NB", "Aivilik"]}],
+      \{"communities": [
+       \{"name": "Pond", "dialects": ["NB"]}, \{"name": "Igloolik", "dialects": ["NB", "Aivilik"]}],
        "announcements": [\{
          "id": "storm", {fields}, "plays": 4, "expires": "2027-03-03T08:00:00Z",
          "recordings": [\{"dialect": "NB", "seconds": 45}, \{"dialect": "Aivilik", "seconds": 45}]}]}

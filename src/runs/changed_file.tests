@@ -1,8 +1,6 @@
 // The announcements file changes while a run is under way.
-import tasks
 import server/scenarios { CommandResult, Peers, run_command, start_command, write_file }
 import ../fake_server { FakeServer }
-import ../hours
 import ../requests { Announcement }
 import ../samples { recordings_of }
 import ./entries { file_text, only_in_nb, storm }

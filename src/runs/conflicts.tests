@@ -2,7 +2,6 @@
 import tasks
 import server/scenarios { Peers, run_command, set_peer, wait }
 import ../fake_server { FakeServer }
-import ../hours
 import ../requests { Announcement }
 import ../samples { at, hour_of, hours_from_ten, layout }
 import ./entries { afternoon_storm, storm }

@@ -1,8 +1,6 @@
 // An entry is changed, canceled or deleted between two runs.
-import tasks
 import server/scenarios { Peers, wait }
 import ../fake_server { FakeServer }
-import ../hours
 import ../requests { Announcement }
 import ../samples { at, layout, recordings_of }
 import ./entries { afternoon_storm, ice }

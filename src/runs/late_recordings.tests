@@ -2,7 +2,6 @@
 import tasks
 import server/scenarios { Peers, run_command, set_peer, start_command }
 import ../fake_server { FakeServer }
-import ../hours
 import ../requests { Announcement }
 import ../samples { at, hour_of, recordings_of }
 import ./entries { greeting, medevac, storm, urgent_storm }

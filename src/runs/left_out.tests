@@ -1,8 +1,6 @@
 // What's listed under "Dialects left out", and when that gives exit 3.
-import tasks
 import server/scenarios { Peers }
 import ../fake_server { FakeServer }
-import ../hours
 import ../requests { Announcement }
 import ../samples { at, recordings_of }
 import ./entries { flight, ice, marked_urgent }

@@ -1,8 +1,6 @@
 // An urgent announcement's first play in each dialect, and plays that come out to air sooner.
-import tasks
 import server/scenarios { Peers }
 import ../fake_server { FakeServer }
-import ../hours
 import ../requests { Announcement }
 import ../samples { at, hour_of }
 import ./entries { greeting, ice, marked_urgent, medevac, storm, urgent_storm }

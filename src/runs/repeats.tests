@@ -1,8 +1,6 @@
 // How repeats are spread, and when they wait for later hours.
-import tasks
 import server/scenarios { Peers }
 import ../fake_server { FakeServer }
-import ../hours
 import ../requests { Announcement }
 import ../samples { at }
 import ./entries { flight }

@@ -1,9 +1,7 @@
 // An urgent play that comes out for another of its own announcement: to air sooner, in a swap, or
 // because its length was corrected.
-import tasks
 import server/scenarios { Peers, run_command }
 import ../fake_server { FakeServer }
-import ../hours
 import ../requests { Announcement }
 import ../samples { at, hour_of, layout, recordings_of }
 import ./entries { ice, medevac, urgent_storm }
